@@ -24,6 +24,14 @@ pub fn Entry.last_day(self) -> DayNumber {
   }
 }
 
+pub fn Entry.storage(self) -> Amount? {
+  match self {
+    :measured(reading) => reading.storage
+    :interpolated(_, storage) => storage
+    :gap(_, _) => none
+  }
+}
+
 pub spec fn is_in_day_order(readings: [Reading]) -> Bool {
   every i in 1..readings.size { readings[i - 1].day < readings[i].day }
 }
