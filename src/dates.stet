@@ -1,0 +1,159 @@
+// Reads dates as operators type them, and never guesses between a day and a month.
+import time { Date }
+import ./curve { MonthDay }
+import ./unreadable { unreadable }
+
+// How to read 3/4/2027.
+pub type Order = month_first | day_first
+
+const weekday_names: [Str; 7] = [
+  "monday", "tuesday", "wednesday", "thursday", "friday", "saturday", "sunday",
+]
+
+const separators = ascii_set_where(c => c is not '0'..='9' | 'a'..='z' | ':')
+
+type Word = year(Int) | small(Int) | month(Int) | weekday(Int) | clock_time | other(Text)
+
+fn words_of(text: Str) -> List<Word> {
+  lowercase = text.replace("\u{a0}", " ").lower_ascii()
+  var words = List<Word>()
+  for piece in lowercase.split_in(separators) {
+    word = piece.trim_chars(":")
+
+    // In 2027-03-01T08:00, only a letter parts the day from the time.
+    if word.cut('t') is (day, some(clock)) and clock.has(':') and day.to_int() is not none {
+      words.append([classify(day), :clock_time])
+    } else if word != "" {
+      words.push(classify(word))
+    }
+  }
+
+  words
+}
+
+fn classify(word: Str) -> Word {
+  digits = if word.last_bytes(2) is "st" | "nd" | "rd" | "th" {
+    word[..word.size - 2]
+  } else {
+    word
+  }
+
+  if digits.size <= 4 and digits.to_int() is some(number) {
+    if word.size == 4 and digits.size == 4 { return :year(number) }
+    if digits.size <= 2 { return :small(number) }
+  }
+
+  if word[0].is_digit() and word.has(':') { return :clock_time }
+  if word.size >= 3 {
+    if time.month_names.find_where(name => name.lower_ascii().starts_with(word)) is some(at) {
+      return :month(at + 1)
+    }
+
+    if weekday_names.find_where(name => name.starts_with(word)) is some(at) {
+      return :weekday(at + 1)
+    }
+  }
+
+  :other(word)
+}
+
+// Returns the dates that three words could mean, which is none if they aren't a date.
+fn meanings(words: [Word], order: Order?) -> List<Date> {
+  candidates: List<Date?> = match words {
+    [:year(y), :small(m) | :month(m), :small(d)] => [Date.of(y, m, d)]
+    [:small(d), :month(m), :year(y)] | [:month(m), :small(d), :year(y)] => [Date.of(y, m, d)]
+    [:small(a), :small(b), :year(y)] => match order {
+      some(:month_first) => [Date.of(y, a, b)]
+      some(:day_first) => [Date.of(y, b, a)]
+      none => [Date.of(y, a, b), Date.of(y, b, a)]
+    }
+    else => []
+  }
+
+  candidates.filter_map(date => date)
+}
+
+// Returns none if there are no meanings, and fails if they differ.
+fn only_meaning(dates: [Date], text: Str) -> Date? {
+  first = try dates.first()
+  if dates.first_where(date => date != first) is some(second) {
+    hint = if first.day == second.month and first.month == second.day {
+      " (see --dates)"
+    } else {
+      ""
+    }
+
+    fail unreadable("\"{text}\" could mean {first} or {second}{hint}")
+  }
+
+  first
+}
+
+// Reads a date with its year. A weekday may come before it, and a time of day after it.
+pub fn parse(text: Str, order: Order?) -> Date {
+  all = words_of(text)
+  words = if all.first() is some(:weekday(_)) { all[1..] } else { all[..] }
+  is_just_a_date = match words.last_items(max(words.size - 3, 0)) {
+    [] | [:clock_time, ..] | [:other("at"), :clock_time, ..] => true
+    else => false
+  }
+
+  if not is_just_a_date
+      or only_meaning(meanings(words.first_items(3), order), text) is not some(date) {
+    fail unreadable("\"{text}\" isn't a date such as 2027-03-01")
+  }
+
+  if all[0] is :weekday(weekday) and weekday != date.weekday() {
+    fail unreadable("the weekday in \"{text}\" doesn't fit the date")
+  }
+
+  date
+}
+
+// Finds a date with its year among other words, as in a subject line.
+pub fn find(text: Str, order: Order?) -> Date? {
+  words = words_of(text)
+  var dates = List<Date>()
+  for end in 3..=words.size { dates.append(meanings(words[end - 3..end], order)) }
+  only_meaning(dates, text)
+}
+
+// Reads a day of the year, such as 03-01 (month first), "1 Mar" or "March 1".
+pub fn parse_month_day(text: Str, order: Order?) -> MonthDay {
+  day = match words_of(text) {
+    [:month(m), :small(d)] | [:small(d), :month(m)] => MonthDay.of(m, d)
+    [:small(d), :small(m)] if order == :day_first and not text.has('-') => MonthDay.of(m, d)
+    [:small(m), :small(d)] if order == :month_first or text.has('-') => MonthDay.of(m, d)
+    else => none
+  }
+
+  day else fail unreadable("\"{text}\" isn't a day of the year such as 03-01 or 1 Mar")
+}
+
+// Whether the text seems to speak of a day other than `date`. It errs toward yes.
+pub fn mentions_another_day(text: Str, date: Date) -> Bool {
+  words = words_of(text)
+  for at, word in words {
+    if word == :other("yesterday") { return true }
+    if word is :weekday(weekday) and weekday != date.weekday() { return true }
+    if word is :month(month) {
+      days = words[max(at - 1, 0)..min(at + 2, words.size)].filter_map(small_number)
+      if days.size > 0 and not (month == date.month and days.has(date.day)) { return true }
+    }
+
+    whole = meanings(words[at..min(at + 3, words.size)], none)
+    if whole.size > 0 and not whole.has(date) { return true }
+  }
+
+  // A date with no year, such as 3/1, is only told from other numbers by its slash.
+  text.words().any(word => {
+    word.has('/')
+      and words_of(word) is [:small(a), :small(b), ..]
+      and (a, b) != (date.month, date.day)
+      and (b, a) != (date.month, date.day)
+  })
+}
+
+fn small_number(word: Word) -> Int? {
+  if word is :small(number) { number } else { none }
+}

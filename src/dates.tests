@@ -1,0 +1,79 @@
+import ./unreadable { Unreadable }
+
+const march_4 = Date { year: 2027, month: 3, day: 4 }
+
+test "the ways to write a date" {
+  text = each(
+    "2027-03-04",
+    "2027/3/4",
+    "4 March 2027",
+    "4-Mar-2027",
+    "Thursday, March 4th, 2027.",
+    "2027-03-04 08:00",
+    "2027-03-04T08:00:00Z",
+    "Thu Mar 4 2027 at 7:30 am",
+  )
+  expect parse(text, each(none, Order.month_first, Order.day_first)) == march_4
+}
+
+test "a day and a month aren't guessed" {
+  expect parse("3/4/2027", none) fails Unreadable {
+    reason: `"3/4/2027" could mean 2027-03-04 or 2027-04-03 (see --dates)`,
+  }
+
+  expect parse("3/4/2027", :month_first) == march_4
+  expect parse("4.3.2027", :day_first) == march_4
+  expect "{parse(each("3/14/2027", "14/3/2027"), none)}" == "2027-03-14"
+  expect "{parse("3/3/2027", none)}" == "2027-03-03"
+  expect parse("14/3/2027", :month_first) fails Unreadable { .. }
+}
+
+test "what isn't one date is refused" {
+  text = each(
+    "",
+    "Monday",
+    "today",
+    "2027-02-29",
+    "4 March",
+    "3/4/27",
+    "2027-03-04 to 2027-03-05",
+    "Friday 4 March 2027",
+  )
+  expect parse(text, :month_first) fails Unreadable { .. }
+}
+
+test "any date is read back" (date: Date) { expect parse("{date}", none) == date }
+
+test "a date in a subject" {
+  expect find("Re: Gauge 2, 2027-03-04 (corrected)", none) == march_4
+  expect find("Gauge 2", none) is none
+  expect find("2027-03-04 and 2027-03-05", none) fails Unreadable { .. }
+}
+
+test "days of the year" {
+  expect "{parse_month_day(each("02-29", "2-29", "29 Feb", "29-Feb", "February 29"), none)}"
+    == "02-29"
+  expect "{parse_month_day("03-04", :day_first)}" == "03-04"
+  expect "{parse_month_day("4/3", :day_first)}" == "03-04"
+  expect "{parse_month_day("3/4", :month_first)}" == "03-04"
+  expect parse_month_day(each("3/4", "02-30", "2027-03-04", ""), none) fails Unreadable { .. }
+}
+
+test "talk of another day" {
+  expect mentions_another_day(
+    each("Yesterday's", "for Wednesday", "March 3", "3rd Mar", "for 3/3", "2027-03-03", "4 April"),
+    march_4,
+  )
+  expect not mentions_another_day(
+    each(
+      "Thursday",
+      "March 4",
+      "3/4",
+      "2027-03-04",
+      "it may rain",
+      "call 555-123-4567",
+      "Storage: 12.3",
+    ),
+    march_4,
+  )
+}
