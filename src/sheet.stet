@@ -1,0 +1,79 @@
+// Reads a CSV or tab-separated sheet whose columns are found by their headings.
+import csv
+import unicode
+import ./label { Kind }
+import ./unreadable { unreadable }
+
+pub data Column { index: Size, unit: Text }
+
+// `number` is the one that a spreadsheet shows beside the row.
+pub data Row { number: Size, cells: List<Text> }
+
+pub type Sheet { headings: List<Text>, pub readonly rows: List<Row>, has_semicolons: Bool }
+
+// The headings are the first row that has a date column and a `needed` column. Whatever is above
+// them is a title.
+pub fn parse(text: Str, needed: Kind) -> Sheet {
+  separator = csv.guess_separator(text)
+  rows = read_rows(text, separator) catch e { fail unreadable("it isn't valid CSV: {e}") }
+  top = rows.find_where(row => has_heading(row, :date) and has_heading(row, needed))
+    else fail unreadable("no row has the headings \"date\" and \"{needed.name}\"")
+
+  Sheet { headings: rows[top].cells, rows: rows[top + 1..], has_semicolons: separator == ';' }
+}
+
+fn read_rows(text: Str, separator: csv.Separator) -> List<Row> {
+  leniency = csv.Leniency { quotes: :allow_bare, trim_around_quotes: true, allow_lone_cr: true }
+  repaired = csv.repair(text, separator, leniency)
+  var reader = csv.reader(repaired, separator), rows = List<Row>()
+  while reader.next() {
+    cells = reader.row.map(cell => Text(unicode.trim(cell)))
+    if cells.any(cell => cell != "") { rows.push(Row { number: reader.row_number, cells }) }
+  }
+
+  rows
+}
+
+fn has_heading(row: Row, kind: Kind) -> Bool {
+  row.cells.any(cell => label.parse(cell)?.kind == kind)
+}
+
+pub fn Sheet.optional_column(self, kind: Kind) -> Column? {
+  var found: Column? = none
+  for index, heading in @headings {
+    if label.parse(heading) is some(named) and named.kind == kind {
+      if found is not none { fail unreadable("it has two \"{kind.name}\" columns") }
+      found = Column { index, unit: named.unit }
+    }
+  }
+
+  found
+}
+
+pub fn Sheet.column(self, kind: Kind) -> Column {
+  @optional_column(kind) else fail unreadable("it has no \"{kind.name}\" column")
+}
+
+// Returns "" for a cell that the row leaves off its end.
+pub fn Sheet.cell(self, row: Row, column: Column) -> Text {
+  // Otherwise an unquoted 12,345 would be read as 12.
+  if row.cells.size > @headings.size {
+    fail unreadable("it has more cells than there are headings (is there a comma in a number?)")
+  }
+
+  cell = row.cells.get(column.index) else return ""
+  if @has_semicolons and has_unsure_mark(cell) {
+    fail unreadable("in a sheet with semicolons, \"{cell}\" could have thousands or a fraction")
+  }
+
+  cell
+}
+
+// Semicolons come from countries where 1.500 is fifteen hundred, and 1,500 is one and a half.
+fn has_unsure_mark(cell: Str) -> Bool {
+  digits = ascii_set("0123456789")
+  mark = cell.bytes.skip(0, digits)
+  1 <= mark <= 3
+    and cell.get(mark) is some('.' | ',')
+    and cell.bytes.skip(mark + 1, digits) == mark + 4
+}
