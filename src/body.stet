@@ -1,0 +1,92 @@
+// Finds the figures that an operator typed into a message, on lines such as "Storage: 1,200 af".
+import unicode
+import ./label { Kind }
+import ./unreadable { unreadable }
+
+// `unit` comes from the label, and is "" if that has none.
+pub data Field { value: Text, unit: Text = "" }
+
+// The fields for one day, as they were written.
+pub data Record { date: Field? = none, storage: Field? = none, rain: Field? = none }
+
+// Leaves out quoted and forwarded mail, and the signature. A reply is received later than what it
+// quotes, so reading the quotation would bring back a figure that had been corrected.
+pub fn own_text(text: Str) -> Text {
+  var own = ""
+  for line in text.lines() {
+    if ends_own_text(line) { break }
+    if not unicode.trim(line).starts_with(">") { own.add("{line}\n") }
+  }
+
+  own
+}
+
+fn ends_own_text(line: Str) -> Bool {
+  lowercase = line.lower_ascii()
+  words = unicode.trim(lowercase).trim_chars(ascii_set("-*: "))
+  line.trim_end() == "--"
+    or words is "original message" | "forwarded message" | "begin forwarded message"
+    or words.starts_with("from:")
+}
+
+// A message may cover several days. Each begins with the label that the first one began with.
+pub fn records(text: Str) -> List<Record> {
+  fields = text.lines().flat_map(line => fields_on(line))
+  var found = List<Record>()
+  for (kind, field) in fields {
+    if kind == fields[0].0 { found.push(Record {}) }
+    edit record = found[found.size - 1]
+    earlier = match kind {
+      :date => replace(edit record.date, field)
+      :storage => replace(edit record.storage, field)
+      :rain => replace(edit record.rain, field)
+      :target | :lower => panic("parse_field leaves out the curve's labels")
+    }
+
+    if earlier is not none {
+      fail unreadable("the text has two \"{kind.name}\" lines for one reading")
+    }
+  }
+
+  if found.size > 1 and found.any(record => record.date is none) {
+    fail unreadable("the text has several readings, and doesn't give a date for each")
+  }
+
+  found
+}
+
+// A line that begins with a field may have more, after commas or semicolons. Any other is prose.
+fn fields_on(line: Str) -> List<(Kind, Field)> {
+  plain = line.replace(";", ", ").replace("*", "").replace("\u{a0}", " ")
+  var fields = List<(Kind, Field)>()
+  for clause in plain.trim().trim_prefix("- ").trim_prefix("•").split_text(", ") {
+    if parse_field(clause) is some(field) {
+      fields.push(field)
+    } else if fields.is_empty() {
+      break
+    } else {
+      fields[fields.size - 1].1.value.add(", {clause.trim()}")
+    }
+  }
+
+  fields
+}
+
+// The label ends at a colon or an equals sign, or else where a number begins.
+fn parse_field(clause: Str) -> (Kind, Field)? {
+  if clause.find_in(ascii_set(":=")) is some(at)
+      and labeled(clause[..at], clause[at + 1..]) is some(field) {
+    return field
+  }
+
+  at = try clause.find_in(ascii_set("0123456789"))
+  labeled(clause[..at], clause[at..])
+}
+
+fn labeled(name: Str, value: Str) -> (Kind, Field)? {
+  named = try label.parse(name)
+
+  // "Day 3 of the drawdown" isn't a date.
+  if named.kind is :target | :lower or name.trim().equals_no_case_ascii("day") { return none }
+  (named.kind, Field { value: unicode.trim(value), unit: named.unit })
+}

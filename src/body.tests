@@ -1,0 +1,59 @@
+import ./unreadable { Unreadable }
+
+fn field(value: Str) -> Field { Field { value } }
+
+test "the ways to lay out a reading" {
+  text = each(
+    "Morning,\n\nDate: March 4, 2027\nStorage: 1,200 af\nRain: 0.2\n\nAnn",
+    "RAINFALL = 0.2\r\n  storage level 1,200 af\r\ndate:March 4, 2027\r\n",
+    "Date: March 4, 2027, storage 1,200 af; rain 0.2",
+    "- *Date:* March 4, 2027\n• Storage:\u{a0}1,200 af\n* Rain: 0.2\nTarget: 5",
+  )
+  expect records(text)
+    == [Record { date: field("March 4, 2027"), storage: field("1,200 af"), rain: field("0.2") }]
+}
+
+test "a label may have the unit" {
+  expect records("Storage (m3): 7") == [Record { storage: Field { value: "7", unit: "m3" } }]
+}
+
+test "prose isn't a reading" {
+  text = each(
+    "",
+    "Storage is looking low",
+    "Last year, storage 900",
+    "Storage change: 5",
+    "Storage -5",
+    "Day 3 of the drawdown",
+  )
+  expect records(text).is_empty()
+}
+
+test "several days" {
+  expect records("Date: a\nStorage: 1\nDate: b\nRain: 3\nStorage: 2") == [
+    Record { date: field("a"), storage: field("1") },
+    Record { date: field("b"), storage: field("2"), rain: field("3") },
+  ]
+}
+
+test "figures that can't be paired with their days are refused" {
+  text = each(
+    "Storage: 1\nStorage: 2",
+    "Date: a\nStorage: 1\nStorage: 2",
+    "Storage: 1\nDate: a\nStorage: 2",
+  )
+  expect records(text) fails Unreadable { .. }
+}
+
+test "quoted and forwarded figures aren't the sender's own" {
+  start = each(
+    "> ",
+    " >> ",
+    "-----Original Message-----\n",
+    "---------- Forwarded message ---------\n",
+    "*From:* Ann\n",
+    "-- \n",
+  )
+  expect own_text("Storage: 2\n{start}Storage: 1\n") == "Storage: 2\n"
+  expect own_text("> Storage: 1\nStorage: 2\n") == "Storage: 2\n"
+}
