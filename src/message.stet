@@ -1,0 +1,134 @@
+// Turns one email into readings, and into reasons for whatever in it can't be read.
+import time { Date }
+import zone
+import extra/mbox
+import extra/mime { Headers, Part }
+import ./body { Record }
+import ./dates
+import ./figures
+import ./reading { Rain, Reading }
+import ./unreadable { unreadable }
+
+// `unit` is the curve's.
+pub data Conventions { unit: Text, date_order: dates.Order? = none }
+
+pub data Outcome {
+  sender: Text,
+  subject: Text,
+  received: Moment?,
+  readings: List<Reading> = [],
+  problems: List<Text> = [],
+}
+
+// No time zone is further ahead of UTC than this.
+const max_zone_offset = 14h
+
+pub fn read(message: mbox.Message, conventions: Conventions) -> Outcome {
+  claim result.readings.size > 0 or result.problems.size > 0
+
+  (root, flaws) = mime.parse(message.bytes, mime.Limits {})
+  var outcome = Outcome {
+    sender: sender_of(root.headers, message),
+    subject: root.headers.get_text("subject") else "",
+    received: receipt_time(root.headers, message),
+  }
+
+  if flaws.first() is some(flaw) {
+    outcome.problems.push("the message is damaged: {flaw}")
+  } else if outcome.received is none {
+    outcome.problems.push("the mailbox doesn't say when it was received")
+  } else {
+    outcome.read_body(root, conventions) catch e { outcome.problems.push(e.reason) }
+  }
+
+  if outcome.readings.is_empty() and outcome.problems.is_empty() {
+    outcome.problems.push("no storage figure was found")
+  }
+
+  outcome
+}
+
+fn sender_of(headers: Headers, message: mbox.Message) -> Text {
+  if mime.parse_mailboxes_lossy(headers.get("from") else []).first() is some(mailbox)
+      and mailbox.address != "" {
+    return mailbox.address
+  }
+
+  if message.sender is "" | "-" { "(unknown)" } else { message.sender }
+}
+
+// The Date header is never used for this, since it's only as good as the sender's clock.
+fn receipt_time(headers: Headers, message: mbox.Message) -> Moment? {
+  // Some exporters write the start of 1970 for a time that they don't know.
+  if message.received_at is some(moment) and moment != Moment.epoch() { return moment }
+
+  last_hop = try headers.get_text("received")
+  (try zone.parse_email_date((try last_hop.cut_last(';').1).trim())).moment()
+}
+
+fn Outcome.read_body(edit self, root: Part, conventions: Conventions) {
+  var text = ""
+  for part in root.body_parts("text/plain") { text.add("{decoded_text(part)}\n") }
+
+  own = body.own_text(text)
+  records = body.records(own)
+  for record in records {
+    // A lone date or rainfall may only be introducing a sheet.
+    if records.size == 1 and record.storage is none { return }
+
+    {
+      date = if record.date is some(field) {
+        dates.parse(field.value, conventions.date_order)
+      } else {
+        implied_date(root.headers, own, conventions.date_order)
+      }
+
+      @add(date, record, "", conventions)
+    } catch e {
+      @problems.push(e.reason)
+    }
+  }
+}
+
+// A wrong character set can't change a digit, but a damaged transfer encoding can.
+fn decoded_text(part: Part) -> Text {
+  _ = part.decoded_body_strict() catch e { fail unreadable("{e}") }
+  part.text_lossy()
+}
+
+// The day of a reading that has no Date line.
+fn implied_date(headers: Headers, text: Str, order: dates.Order?) -> Date {
+  subject = headers.get_text("subject") else ""
+  date = dates.find(subject, order)
+    else day_sent(headers)
+    else fail unreadable("it has no Date line, and doesn't say when it was sent")
+  if dates.mentions_another_day("{subject}\n{text}", date) {
+    fail unreadable("it has no Date line, and mentions a day other than {date}")
+  }
+
+  date
+}
+
+fn day_sent(headers: Headers) -> Date? {
+  (try zone.parse_email_date(try headers.get_text("date"))).local_time().date
+}
+
+// `place` begins any problem with the rainfall, which doesn't cost the day its storage.
+fn Outcome.add(edit self, date: Date, record: Record, place: Str, conventions: Conventions) {
+  received = @received else panic("a message with no receipt time isn't read")
+  if date > time.date(received + max_zone_offset) {
+    fail unreadable("{date} hadn't begun when the message was received")
+  }
+
+  figure = record.storage else fail unreadable("there's no storage figure for {date}")
+  storage = figures.parse_storage(figure.value, figure.unit, conventions.unit)
+  var rain: Rain? = none
+  if record.rain is some(field) {
+    rain = figures.parse_rain(field.value, field.unit) catch e {
+      @problems.push("{place}{e.reason} (the storage was read)")
+      none
+    }
+  }
+
+  @readings.push(Reading { day: date.day_number(), storage, rain, sender: @sender, received })
+}

@@ -1,0 +1,97 @@
+fn at(timestamp: Str) -> Moment { time.parse(timestamp) else panic("that's a timestamp") }
+
+// It was sent on the evening of 4 March, when it was already 5 March in UTC.
+fn mail(text: Str, headers: Str = "") -> mbox.Message {
+  mbox.Message {
+    bytes: concat([
+      "From: Ann <ann@dam.example>\nDate: Thu, 4 Mar 2027 18:00:00 -0800\n{headers}\n{text}",
+    ]),
+    received_at: at("2027-03-05T02:00:30Z"),
+  }
+}
+
+// Each reading as its day and storage, and then each problem.
+fn found(message: mbox.Message) -> List<Text> {
+  outcome = read(message, Conventions { unit: "af" })
+  outcome.readings.map(reading => {
+    "{Date.from_day_number(reading.day)} {reading.storage.text().without_trailing_zeros()}"
+  }) + outcome.problems
+}
+
+test "a typed reading" {
+  expect read(mail("Date: 1970-01-03\nStorage: 1,200\nRain: 2 mm"), Conventions {
+    unit: "af",
+  }).readings
+    == [
+      Reading {
+        day: 2,
+        storage: 1200,
+        rain: :depth(2, "mm"),
+        sender: "ann@dam.example",
+        received: at("2027-03-05T02:00:30Z"),
+      },
+    ]
+}
+
+test "the day comes from the text, or else the subject, or else the sender's clock" {
+  expect found(mail("Date: 2027-03-01\nStorage: 5", "Subject: 2027-03-02\n")) == ["2027-03-01 5"]
+  expect found(mail("Storage: 5", "Subject: Re: Gauge 2027-03-02\n")) == ["2027-03-02 5"]
+  expect found(mail("Storage: 5")) == ["2027-03-04 5"]
+}
+
+test "an undated reading isn't put on a day that's in doubt" {
+  message = each(
+    mail("Sorry, yesterday's was wrong.\nStorage: 5"),
+    mail("Storage: 5", "Subject: Gauge for March 3\n"),
+    mail("Storage: 5\nOn Wed, Mar 3, 2027 Ann wrote:\n> Storage: 4"),
+  )
+  expect found(message) == ["it has no Date line, and mentions a day other than 2027-03-04"]
+}
+
+test "a day in the future is refused, and the others are read" {
+  expect found(mail("Date: 2027-03-06\nStorage: 6\nDate: 2027-03-05\nStorage: 5\nDate: 2027-03-04"))
+    == [
+      "2027-03-05 5",
+      "2027-03-06 hadn't begun when the message was received",
+      "there's no storage figure for 2027-03-04",
+    ]
+}
+
+test "a bad rainfall leaves the storage" {
+  expect found(mail("Storage: 5\nRain: 2 days"))
+    == ["2027-03-04 5", `the rainfall "2 days" isn't in inches or mm (the storage was read)`]
+}
+
+test "a reply that only quotes a reading has none" {
+  expect found(mail("Thanks\n> Date: 2027-03-01\n> Storage: 5")) == ["no storage figure was found"]
+}
+
+test "transfer encodings" {
+  base64 = "Content-Transfer-Encoding: base64\n"
+  printable =
+    "Content-Type: text/plain; charset=iso-8859-1\nContent-Transfer-Encoding: quoted-printable\n"
+  expect found(mail("U3RvcmFnZTogMTIzNA==\n", base64)) == ["2027-03-04 1234"]
+  expect found(mail("Storage=3A=A012=\n34\n", printable)) == ["2027-03-04 1234"]
+  expect found(mail("U3RvcmFnZTogMTIzN\n", base64))
+    == ["a part's Base64, quoted-printable or uuencode is damaged"]
+}
+
+test "a message that was cut short isn't read" {
+  [problem] = found(mail("--b\n\nStorage: 12", "Content-Type: multipart/mixed; boundary=b\n"))
+    else panic("one line")
+  expect problem.starts_with("the message is damaged")
+}
+
+test "without a time from the mailbox, the last server's is used" {
+  unknown = each(none, some(Moment.epoch()))
+  hops = "Received: by b; Fri, 5 Mar 2027 04:00:00 +0100\nReceived: by a; Fri, 5 Mar 2027 02:00:00 +0000\n"
+  relayed = mbox.Message { ..mail("Storage: 5", hops), received_at: unknown }
+  expect read(relayed, Conventions { unit: "af" }).received == at("2027-03-05T03:00:00Z")
+  expect found(mbox.Message { ..mail("Storage: 5"), received_at: unknown })
+    == ["the mailbox doesn't say when it was received"]
+}
+
+test "without a From header, the sender comes from the mailbox" {
+  message = mbox.Message { bytes: concat(["\nHello"]), sender: "bob@dam.example" }
+  expect read(message, Conventions { unit: "af" }).sender == "bob@dam.example"
+}
