@@ -3,10 +3,11 @@ import time { Date }
 import zone
 import extra/mbox
 import extra/mime { Headers, Part }
-import ./body { Record }
+import ./body { Field, Record }
 import ./dates
 import ./figures
 import ./reading { Rain, Reading }
+import ./sheet
 import ./unreadable { unreadable }
 
 // `unit` is the curve's.
@@ -38,6 +39,7 @@ pub fn read(message: mbox.Message, conventions: Conventions) -> Outcome {
   } else if outcome.received is none {
     outcome.problems.push("the mailbox doesn't say when it was received")
   } else {
+    outcome.read_attachments(root, conventions)
     outcome.read_body(root, conventions) catch e { outcome.problems.push(e.reason) }
   }
 
@@ -68,7 +70,9 @@ fn receipt_time(headers: Headers, message: mbox.Message) -> Moment? {
 
 fn Outcome.read_body(edit self, root: Part, conventions: Conventions) {
   var text = ""
-  for part in root.body_parts("text/plain") { text.add("{decoded_text(part)}\n") }
+  for part in root.body_parts("text/plain") {
+    if file_kind(part.headers) is :other { text.add("{decoded_text(part)}\n") }
+  }
 
   own = body.own_text(text)
   records = body.records(own)
@@ -86,6 +90,57 @@ fn Outcome.read_body(edit self, root: Part, conventions: Conventions) {
       @add(date, record, "", conventions)
     } catch e {
       @problems.push(e.reason)
+    }
+  }
+}
+
+type FileKind = sheet | workbook | other
+
+// The name comes first, because Windows labels a CSV file as an Excel workbook.
+fn file_kind(headers: Headers) -> FileKind {
+  name = (headers.file_name() else "").lower_ascii()
+  match name.cut_last('.').1 else "" {
+    "csv" | "tsv" => :sheet
+    "xlsx" | "xlsm" | "xls" | "ods" | "numbers" => :workbook
+    else => if headers.content_type() is "text/csv" | "text/tab-separated-values" {
+      :sheet
+    } else {
+      :other
+    }
+  }
+}
+
+fn Outcome.read_attachments(edit self, root: Part, conventions: Conventions) {
+  for part in root.attachments() {
+    name = part.headers.file_name() else "the attached sheet"
+    match file_kind(part.headers) {
+      :sheet => @read_sheet(decoded_text(part), name, conventions) catch e {
+        @problems.push("{name}: {e.reason}")
+      }
+      :workbook => @problems.push("{name}: a workbook can't be read, so ask for it as CSV")
+      :other => {}
+    }
+  }
+}
+
+// A bad row doesn't spoil the others, since it may be resent in every later sheet of the month.
+fn Outcome.read_sheet(edit self, text: Str, name: Str, conventions: Conventions) {
+  gauges = sheet.parse(text, :storage)
+  (date_column, storage_column) = (gauges.column(:date), gauges.column(:storage))
+  rain_column = gauges.optional_column(:rain)
+  for row in gauges.rows {
+    place = "{name}, row {row.number}: "
+    {
+      storage = Field { value: gauges.cell(row, storage_column), unit: storage_column.unit }
+
+      // A form for the month has rows for days that were missed, or are still to come.
+      if storage.value == "" { continue }
+
+      rain = rain_column.map(column => Field { value: gauges.cell(row, column), unit: column.unit })
+      date = dates.parse(gauges.cell(row, date_column), conventions.date_order)
+      @add(date, Record { storage, rain }, place, conventions)
+    } catch e {
+      @problems.push("{place}{e.reason}")
     }
   }
 }
