@@ -6,6 +6,7 @@ import extra/mime { Headers, Part }
 import ./body { Field, Record }
 import ./dates
 import ./figures
+import ./html_text
 import ./reading { Rain, Reading }
 import ./sheet
 import ./unreadable { unreadable }
@@ -71,7 +72,13 @@ fn receipt_time(headers: Headers, message: mbox.Message) -> Moment? {
 fn Outcome.read_body(edit self, root: Part, conventions: Conventions) {
   var text = ""
   for part in root.body_parts("text/plain") {
-    if file_kind(part.headers) is :other { text.add("{decoded_text(part)}\n") }
+    if file_kind(part.headers) is not :other { continue }
+
+    content = decoded_text(part)
+    text.add(
+      if part.headers.content_type() == "text/html" { html_text.lines(content) } else { content }
+    )
+    text.push('\n')
   }
 
   own = body.own_text(text)

@@ -142,3 +142,21 @@ test "files that aren't sheets of readings" {
     == [`a.csv: no row has the headings "date" and "storage"`]
   expect found(with_file("dam.jpg", "x", "Storage: 6")) == ["2027-03-04 6"]
 }
+
+test "a message that's only HTML" {
+  page = each(
+    "<title>Storage: 1</title><div>Date: 2027-03-01<br><b>Storage:</b>&nbsp;1,2<i>00</i></div>",
+    "<table><tr><td>Date</td><td>2027-03-01</td></tr><tr><td>Storage</td><td>1200</td></tr></table>",
+    "<pre>Date: 2027-03-01\nStorage: 1200</pre>",
+    "<p>Date:\r\n2027-03-01</p><p>Storage: <s>9</s>1200</p>",
+    "<p>Date: 2027-03-01<p>Storage: <span style='text-decoration: line-through'><span>9</span>9</span>1200",
+    "<blockquote><blockquote>Hi</blockquote>Storage: 9</blockquote>Storage: 1200<br>Date: 2027-03-01",
+    "Date: 2027-03-01<br>Storage: 1200<hr><b>From:</b> Ann<br>Storage: 9",
+  )
+  expect found(mail(page, "Content-Type: text/html\n")) == ["2027-03-01 1200"]
+}
+
+test "a message in both plain text and HTML is read once" {
+  parts = "--b\n\nStorage: 5\n--b\nContent-Type: text/html\n\n<p>Storage: 5</p>\n--b--\n"
+  expect found(mail(parts, "Content-Type: multipart/alternative; boundary=b\n")) == ["2027-03-04 5"]
+}
