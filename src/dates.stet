@@ -115,7 +115,9 @@ pub fn find(text: Str, order: Order?) -> Date? {
   words = words_of(text)
   var dates = List<Date>()
   for end in 3..=words.size { dates.append(meanings(words[end - 3..end], order)) }
-  only_meaning(dates, text)
+
+  // The 1204 in "Gauge 1204, 3/14" isn't a year.
+  only_meaning(dates.filter(date => date.year >= 1970), text)
 }
 
 // Reads a day of the year, such as 03-01 (month first), "1 Mar" or "March 1".
@@ -145,13 +147,17 @@ pub fn mentions_another_day(text: Str, date: Date) -> Bool {
     if whole.size > 0 and not whole.has(date) { return true }
   }
 
-  // A date with no year, such as 3/1, is only told from other numbers by its slash.
-  text.words().any(word => {
-    word.has('/')
-      and words_of(word) is [:small(a), :small(b), ..]
-      and (a, b) != (date.month, date.day)
-      and (b, a) != (date.month, date.day)
-  })
+  text.lower_ascii().words().any(word => is_another_short_date(word, date))
+}
+
+// Only a slash or an ending tells 3/1 and 3rd from other numbers.
+fn is_another_short_date(word: Str, date: Date) -> Bool {
+  match words_of(word) {
+    [:small(a), :small(b), ..] if word.has('/') =>
+      (a, b) != (date.month, date.day) and (b, a) != (date.month, date.day)
+    [:small(day)] if word.bytes.any(byte => byte.is_letter()) => day != date.day
+    else => false
+  }
 }
 
 fn small_number(word: Word) -> Int? {

@@ -46,7 +46,7 @@ test "any date is read back" (date: Date) { expect parse("{date}", none) == date
 
 test "a date in a subject" {
   expect find("Re: Gauge 2, 2027-03-04 (corrected)", none) == march_4
-  expect find("Gauge 2", none) is none
+  expect find(each("Gauge 2", "Gauge 1204, 3/14"), none) is none
   expect find("2027-03-04 and 2027-03-05", none) fails Unreadable { .. }
 }
 
@@ -61,7 +61,16 @@ test "days of the year" {
 
 test "talk of another day" {
   expect mentions_another_day(
-    each("Yesterday's", "for Wednesday", "March 3", "3rd Mar", "for 3/3", "2027-03-03", "4 April"),
+    each(
+      "Yesterday's",
+      "for Wednesday",
+      "March 3",
+      "3rd Mar",
+      "for the 3rd.",
+      "for 3/3",
+      "2027-03-03",
+      "4 April",
+    ),
     march_4,
   )
   expect not mentions_another_day(
@@ -70,6 +79,7 @@ test "talk of another day" {
       "March 4",
       "3/4",
       "2027-03-04",
+      "the 4th",
       "it may rain",
       "call 555-123-4567",
       "Storage: 12.3",
