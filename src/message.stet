@@ -25,9 +25,11 @@ pub data Outcome {
 // No time zone is further ahead of UTC than this.
 const max_zone_offset = 14h
 
-pub fn read(message: mbox.Message, conventions: Conventions) -> Outcome {
+pub fn read(take message: mbox.Message, conventions: Conventions) -> Outcome {
   claim result.readings.size > 0 or result.problems.size > 0
 
+  // Some mail programs leave a deleted message in the file until it's compacted.
+  is_deleted = message.take_flags().standard.has(:deleted)
   (root, flaws) = mime.parse(message.bytes, mime.Limits {})
   var outcome = Outcome {
     sender: sender_of(root.headers, message),
@@ -35,7 +37,9 @@ pub fn read(message: mbox.Message, conventions: Conventions) -> Outcome {
     received: receipt_time(root.headers, message),
   }
 
-  if flaws.first() is some(flaw) {
+  if is_deleted {
+    outcome.problems.push("the message is marked as deleted")
+  } else if flaws.first() is some(flaw) {
     outcome.problems.push("the message is damaged: {flaw}")
   } else if outcome.received is none {
     outcome.problems.push("the mailbox doesn't say when it was received")

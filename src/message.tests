@@ -160,3 +160,9 @@ test "a message in both plain text and HTML is read once" {
   parts = "--b\n\nStorage: 5\n--b\nContent-Type: text/html\n\n<p>Storage: 5</p>\n--b--\n"
   expect found(mail(parts, "Content-Type: multipart/alternative; boundary=b\n")) == ["2027-03-04 5"]
 }
+
+test "a deleted message doesn't count" {
+  expect found(mail("Storage: 5", each("X-Status: D\n", "X-Mozilla-Status: 0009\n")))
+    == ["the message is marked as deleted"]
+  expect found(mail("Storage: 5", "X-Mozilla-Status: 0001\n")) == ["2027-03-04 5"]
+}
