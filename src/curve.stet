@@ -35,6 +35,8 @@ pub type Error = no_points | repeated_day(MonthDay)
 
 // The points may be in any order.
 pub fn Curve.new(points: [Point]) -> Curve {
+  claim if succeeds { is_permutation(result.points, points) }
+
   if points.is_empty() { fail Error.no_points }
   sorted = points.sorted_by(point => point.on.position())
   for i in 1..sorted.size {
