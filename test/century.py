@@ -1,0 +1,145 @@
+#!/usr/bin/env python3
+# Sends a century of shuffled gauge mail, written by Python's mail library, through the built
+# program, and compares the report with a plain model of the spec.
+import base64
+import math
+import os
+import random
+import re
+import subprocess
+import time
+from datetime import date, datetime, timedelta
+from email.mime.multipart import MIMEMultipart
+from email.mime.text import MIMEText
+from fractions import Fraction
+
+rng = random.Random(1)
+ONE_DAY = timedelta(days=1)
+YEAR = [date(2000, 1, 1) + n * ONE_DAY for n in range(366)]
+
+
+def line(start, end, step, steps):
+    """Figures are in thousandths, and a half rounds up."""
+    return math.floor(start + Fraction((end - start) * step, steps) + Fraction(1, 2))
+
+
+def shown(thousandths):
+    return f"{thousandths // 1000:,}.{thousandths % 1000:03}"
+
+
+def write_curve():
+    points = {}
+    for at in rng.sample(range(366), 12):
+        target = rng.randrange(1_000_000, 2_000_000)
+        points[at] = (target, target - rng.randrange(300_000))
+    with open("curve.csv", "w") as file:
+        file.write("date,target (af),lower\n")
+        for at, (target, lower) in points.items():
+            file.write(f'{YEAR[at]:%m-%d},"{shown(target)}","{shown(lower)}"\n')
+    return points
+
+
+def band_on(points, day):
+    at = YEAR.index(day.replace(year=2000))
+    back = next(n for n in range(366) if (at - n) % 366 in points)
+    ahead = next(n for n in range(1, 367) if (at + n) % 366 in points)
+    pairs = zip(points[(at - back) % 366], points[(at + ahead) % 366])
+    return [line(a, b, back, back + ahead) for a, b in pairs]
+
+
+def email_for(day, storage):
+    text = f"Date: {day:%B %d, %Y}\nStorage: {shown(storage)} af\n"
+    style = rng.randrange(4)
+    if style == 0:
+        return MIMEText(f"{text}\n> Date: {day}\n> Storage: 1\n")
+    if style == 1:
+        return MIMEText(f"Grüezi\n{text}", "plain", rng.choice(["utf-8", "iso-8859-1"]))
+    if style == 2:
+        return MIMEText(text.replace("\n", "<br>"), "html")
+    sheet = MIMEText(f'Date,Storage\r\n{day},"{shown(storage)}"\r\n', "csv", "utf-8")
+    sheet.add_header("Content-Disposition", "attachment", filename="gauge.csv")
+    return MIMEMultipart(_subparts=[MIMEText("See attached."), sheet])
+
+
+def write_mailbox():
+    sent, day = [], date(1975, 1, 1)
+    while day.year < 2075:
+        for _ in range(rng.choice([1, 1, 1, 2, 3])):
+            received = datetime(day.year, day.month, day.day, 9) + rng.randrange(3) * ONE_DAY
+            sent.append((day, rng.randrange(700_000, 2_000_000), received))
+        day += rng.choice([1] * 30 + [2, 3, 4, 5, 6]) * ONE_DAY
+    rng.shuffle(sent)
+
+    with open("gauges.mbox", "w") as file:
+        for day, storage, received in sent:
+            file.write(f"From ann@dam.example {received.ctime()}\n{email_for(day, storage)}\n\n")
+        # One message of 40 MB, which has no reading.
+        file.write("From bob@dam.example Mon Mar  1 08:00:00 2027\nContent-Type: image/jpeg\n")
+        file.write("Content-Transfer-Encoding: base64\n\n")
+        file.write(base64.encodebytes(bytes(30_000_000)).decode())
+    return sent
+
+
+def model(sent, points):
+    """Returns the table's rows, the days below the band, and the days that stay empty."""
+    standing = {}
+    for day, storage, received in sent:
+        if day not in standing or received > standing[day][1]:
+            standing[day] = (storage, received)
+
+    rows, low, empty = [], [], []
+    for day in days_in(min(standing), max(standing)):
+        back = next(n for n in range(99) if day - n * ONE_DAY in standing)
+        ahead = next(n for n in range(99) if day + n * ONE_DAY in standing)
+        if back + ahead - 1 > 3:
+            empty.append(day)
+            continue
+        before, after = standing[day - back * ONE_DAY][0], standing[day + ahead * ONE_DAY][0]
+        storage = line(before, after, back, back + ahead) if back else before
+        target, lower = band_on(points, day)
+        sign = "+" if storage > target else "-" if storage < target else ""
+        notes = ["BELOW BAND"] * (storage < lower) + ["interpolated"] * (back > 0)
+        figures = [shown(storage), shown(target), shown(lower), sign + shown(abs(storage - target))]
+        rows.append(f"{day} {' '.join(figures)} {', '.join(notes)}".split())
+        if storage < lower:
+            low.append(day)
+    return rows, low, empty
+
+
+def days_in(first, last):
+    return [first + n * ONE_DAY for n in range((last - first).days + 1)]
+
+
+def days_listed(section):
+    days = []
+    for row in section.splitlines()[1:]:
+        ends = [date.fromisoformat(end) for end in re.findall(r"\d+-\d+-\d+", row)]
+        span = days_in(ends[0], ends[-1])
+        assert int(row.split()[-2]) == len(span), row
+        days += span
+    return days
+
+
+points = write_curve()
+sent = write_mailbox()
+rows, low, empty = model(sent, points)
+
+started = time.monotonic()
+command = [os.environ["PROGRAM"], "gauges.mbox", "curve.csv"]
+run = subprocess.run(command, capture_output=True, encoding="utf-8")
+print(f"{len(sent) + 1} messages took {time.monotonic() - started:.1f} s")
+assert (run.returncode, run.stderr) == (1, ""), run.stderr
+
+table, below, gaps, _, unread = run.stdout.split("\n\n")
+printed = [row.split() for row in table.splitlines()[2:] if "no readings" not in row]
+assert len(printed) == len(rows)
+for got, expected in zip(printed, rows):
+    assert got == expected, (got, expected)
+assert below.startswith(f"Days below the lower band: {len(low)} of {len(rows)} ")
+assert low and days_listed(below) == low
+assert empty and days_listed(gaps) == empty
+assert unread.splitlines() == [
+    f"Messages that couldn't be read in full: 1 of {len(sent) + 1}",
+    "  bob@dam.example  received 2027-03-01T08:00:00Z",
+    "    no storage figure was found",
+], unread
