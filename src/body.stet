@@ -72,15 +72,24 @@ fn fields_on(line: Str) -> List<(Kind, Field)> {
   fields
 }
 
-// The label ends at a colon or an equals sign, or else where a number begins.
+// The label ends at a colon or an equals sign, or else where a figure begins.
 fn parse_field(clause: Str) -> (Kind, Field)? {
   if clause.find_in(ascii_set(":=")) is some(at)
       and labeled(clause[..at], clause[at + 1..]) is some(field) {
     return field
   }
 
-  at = try clause.find_in(ascii_set("0123456789"))
-  labeled(clause[..at], clause[at..])
+  if clause.find_in(ascii_set("0123456789")) is some(at) {
+    return labeled(clause[..at], clause[at..])
+  }
+
+  (name, last_word) = clause.trim().cut_last(' ')
+  value = try last_word
+  if value.lower_ascii().trim_suffix(".") is "none" | "nil" | "trace" {
+    labeled(name, value)
+  } else {
+    none
+  }
 }
 
 fn labeled(name: Str, value: Str) -> (Kind, Field)? {

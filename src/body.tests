@@ -17,6 +17,12 @@ test "a label may have the unit" {
   expect records("Storage (m3): 7") == [Record { storage: Field { value: "7", unit: "m3" } }]
 }
 
+test "a rainfall in words needs no colon" {
+  expect records("Storage 11,650; rain none")
+    == [Record { storage: field("11,650"), rain: field("none") }]
+  expect records("Rain expected").is_empty()
+}
+
 test "prose isn't a reading" {
   text = each(
     "",
