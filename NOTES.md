@@ -4,7 +4,10 @@
 
 - **Can a mailbox hold several reservoirs?** There's one curve, so a mailbox is taken to be about
   one. Any sender's reading can replace any other's, and the report names both senders.
-- **Which day is a reading for, if it doesn't say?** The day it was sent, by the sender's clock.
+- **Which day is a reading for, if it has no Date line?** The date in the subject, or else the day
+  it was sent, by the sender's clock. It's refused if the subject or the text seems to mention
+  another day ("yesterday", "Monday", "the 3rd", "3/1"). So a correction that's sent the next day and
+  names no day at all is taken for that next day.
 - **Where does the lower band come from?** From a column of the curve, beside the target.
 - **What is a sheet?** A CSV or tab-separated file. A workbook (.xlsx, .xls, .ods) is listed as
   unreadable, with a request for CSV.
@@ -21,3 +24,31 @@
    either side of it.
 5. Every day whose storage is under the lower band is reported, and no other day is.
 6. No message is dropped silently. It gives a reading, or is listed with its sender and the reason.
+
+## Other rules
+
+- The report runs from the first reading to the last. Days outside that aren't a gap.
+- Interpolated days count toward the days below the band, and days in a long gap don't. Storage
+  that's exactly on the band isn't below it.
+- Figures run from 0 to a trillion, and are rounded to thousandths. The table shows one more place
+  than any storage or curve figure has, up to three. A day is judged before that rounding.
+- A comma in a figure may only set off thousands. In a sheet with semicolons, 1.500 and 1,500 are
+  both refused.
+- The curve lays out every year as a leap year, so a day has the same target in all years. Any
+  mistake in it, such as a lower band above the target, refuses the whole curve.
+- The receipt time is the one on the mailbox's "From " line, read as UTC if it has no zone. Failing
+  that it's the newest Received header's. A message with neither is listed as unreadable.
+- A correction replaces the whole reading, so one without a rainfall removes the earlier rainfall.
+- A resent reading with the same figures isn't listed as a conflict.
+- Within a message, sheets come before the text, and the first reading for a day stands.
+- Rainfall is shown as it was given, and is never interpolated. If it can't be read, the message is
+  listed and its storage still counts.
+- A date needs a four-digit year. A reading is refused if its day hadn't begun anywhere when it was
+  received, or if its weekday doesn't fit its date.
+- Quoted, forwarded, struck-out and hidden text is ignored, and so is a signature. So are attached
+  messages, and attachments that aren't sheets or workbooks.
+- A sheet's row with no storage is a missing day. A bad row is listed, and the other rows count.
+- A message that's marked as deleted, or whose MIME structure is damaged, is listed and not read.
+- The labels are date or reading date (or day, in a sheet); storage, storage level or corrected
+  storage; rain, rainfall, precip or precipitation; target or target storage; and lower or lower
+  band. Case doesn't matter, and a unit may follow, as in "Storage (af)".

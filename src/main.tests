@@ -103,3 +103,15 @@ test "a reader that goes away ends the tool with 141" with scenarios {
     expect process.wait_for_exit(1m) == 141
   })
 }
+
+const example_mailbox: [u8] = embed "../example/gauges.mbox"
+const example_curve: [u8] = embed "../example/curve.csv"
+const example_report: Str = embed "../example/report.txt"
+
+test "the README's example" with scenarios {
+  with_mailbox("", () => {
+    write_file("mail", example_mailbox)
+    write_file("curve", example_curve)
+    expect run_command("mail curve") == CommandResult { exit_code: 1, stdout: example_report }
+  })
+}
