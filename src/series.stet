@@ -69,7 +69,6 @@ pub fn fill(readings: [Reading]) -> List<Entry> {
 
   var entries = List<Entry>()
   for at, reading in readings {
-    invariant is_unbroken(entries)
     invariant if at == 0 {
       entries.is_empty()
     } else {

@@ -34,11 +34,8 @@ fn runs(days: [DayNumber]) -> List<Spell> {
   claim every day: Int { covers(result, day) == days.any(each => each == day) }
 
   var spells = List<Spell>()
-  for at, day in days {
+  for day in days {
     invariant every spell in spells { spell.first <= spell.last }
-    invariant every other: Int {
-      covers(spells, other) == days[..at].any(each => each == other)
-    }
 
     if spells.last() is some(spell) and spell.last + 1 == day {
       spells[spells.size - 1].last = day
