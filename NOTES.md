@@ -2,17 +2,11 @@
 
 ## Open questions about the spec
 
-- **Can a mailbox hold several reservoirs?** There's one curve, so a mailbox is taken to be about
-  one. Any sender's reading can replace any other's, and the report names both senders.
-- **Which day is a reading for, if it has no Date line?** The date in the subject, or else the day
-  it was sent, by the sender's clock. It's refused if the subject or the text seems to mention
-  another day ("yesterday", "Monday", "the 3rd", "3/1"). So a correction that's sent the next day and
-  names no day at all is taken for that next day.
-- **Where does the lower band come from?** From a column of the curve, beside the target.
-- **What is a sheet?** A CSV or tab-separated file. A workbook (.xlsx, .xls, .ods) is listed as
-  unreadable, with a request for CSV.
-- **Which of two readings stands if they were received in the same second?** Neither is later, so
-  the first in the mailbox stands. The report shows both.
+- **Is "Re: Gauge 3/2" a subject with a date?** It's taken not to be, since a date needs a
+  four-digit year. So that reply counts only if the message that it answers bears it out.
+- **What if a reply names several Message-IDs, or several messages have the one that it names?** It
+  counts only if every one of them gave a reading for its day and no other. A copy that's marked as
+  deleted is left out. Undated replies that answer each other in a loop are all listed.
 
 ## Rules that must always hold
 
@@ -24,9 +18,19 @@
    either side of it.
 5. Every day whose storage is under the lower band is reported, and no other day is.
 6. No message is dropped silently. It gives a reading, or is listed with its sender and the reason.
+7. A reply that names no day never gives or replaces a reading for any day but the one that it
+   answers.
+8. Whether a reply counts doesn't depend on the order of the mailbox.
 
 ## Other rules
 
+- Any sender's reading can replace any other's, and the report names both senders. Of two that were
+  received in the same second, the first in the mailbox stands, and the report shows both.
+- A typed reading with no Date line is for the date in the subject, or else the day it was sent, by
+  the sender's clock. It's refused if the subject or the text seems to mention another day
+  ("yesterday", "Monday", "the 3rd", "3/1").
+- An undated reply whose reading is refused for another reason is listed with that reason alone.
+  Only an ID in angle brackets names a message.
 - The report runs from the first reading to the last. Days outside that aren't a gap.
 - Interpolated days count toward the days below the band, and days in a long gap don't. Storage
   that's exactly on the band isn't below it.
@@ -47,6 +51,7 @@
   received, or if its weekday doesn't fit its date.
 - Quoted, forwarded, struck-out and hidden text is ignored, and so is a signature. So are attached
   messages, and attachments that aren't sheets or workbooks.
+- A workbook (.xlsx, .xls, .ods) is listed as unreadable, with a request for CSV.
 - A sheet's row with no storage is a missing day. A bad row is listed, and the other rows count.
 - A message that's marked as deleted, or whose MIME structure is damaged, is listed and not read.
 - The labels are date or reading date (or day, in a sheet); storage, storage level or corrected

@@ -55,7 +55,14 @@ for several. Only the storage is needed.
     Storage: 11,710 af
     Rain: 0.2 in
 
-It may also have attached .csv or .tsv sheets, with the columns `date`, `storage` and, optionally,
+Without a Date line, the day is the date in the subject, or else the day that the message was sent.
+A reply could be a correction or a new reading, so one that names no day counts only if the message
+that it answers gave a reading for the day the reply was sent, and for no other. That message may be
+such a reply too, and may stand anywhere in the mailbox. Otherwise the reply is listed, and its typed
+reading isn't used. A reply is a message with an In-Reply-To header, or whose subject begins with
+"Re:" in any case.
+
+A message may also have attached .csv or .tsv sheets, with the columns `date`, `storage` and, optionally,
 `rain`. Excel workbooks aren't read.
 
 A date such as 3/4/2026 is refused unless you pass `--dates month-first` or `--dates day-first`. A
@@ -74,7 +81,10 @@ Proved, for any readings and any curve:
   either side. On a point's own day they equal that point.
 - The spells below the band cover exactly the days that were judged low. The comparison that judges
   a day is only tested.
-- Reading a message gives at least one reading or one reason.
+- A reply that was found to name no day is listed, unless the message that it answers is in the
+  mailbox and gave a reading for the reply's day and no other. Recognizing such a reply and its IDs
+  is only tested. So is that it does count when it should, whatever the mailbox's order.
+- Each message ends up with at least one reading or one reason.
 
 Only tested: getting the right dates, figures, senders and receipt times out of the mail and the
 curve file, that the curve is straight between its points, and the printed report with its counts.

@@ -8,6 +8,7 @@ import extra/mbox
 import ./curve_file { CurveFile }
 import ./dates
 import ./message { Conventions, Outcome }
+import ./replies
 import ./report
 import ./unreadable { Unreadable }
 
@@ -32,7 +33,7 @@ fn read_mailbox(path: Path, conventions: Conventions) -> List<Outcome> {
     if not mail.is_folder_data() { outcomes.push(message.read(mail, conventions)) }
   }
 
-  outcomes
+  replies.settle(outcomes)
 }
 
 fn report_error(exit_code: u8, text: Str) -> u8 {

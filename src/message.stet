@@ -14,19 +14,37 @@ import ./unreadable { unreadable }
 // `unit` is the curve's.
 pub data Conventions { unit: Text, date_order: dates.Order? = none }
 
+// A problem with the rainfall doesn't cost the day its storage.
+pub data Found { reading: Reading, rain_problem: Text? = none }
+
+// The typed reading of a reply that names no day. It's dated the day that the reply was sent, and
+// `replies.settle` decides whether it counts. `answers` has the IDs in the In-Reply-To header.
+pub data UndatedReply { found: Found, answers: List<Text> }
+
 pub data Outcome {
   sender: Text,
   subject: Text,
   received: Moment?,
+  id: Text? = none,
   readings: List<Reading> = [],
   problems: List<Text> = [],
+  held: UndatedReply? = none,
+}
+
+pub spec fn has_something_to_show(outcome: Outcome) -> Bool {
+  outcome.readings.size > 0 or outcome.problems.size > 0
+}
+
+pub fn Outcome.add(edit self, found: Found) {
+  @readings.push(found.reading)
+  if found.rain_problem is some(problem) { @problems.push(problem) }
 }
 
 // No time zone is further ahead of UTC than this.
 const max_zone_offset = 14h
 
 pub fn read(take message: mbox.Message, conventions: Conventions) -> Outcome {
-  claim result.readings.size > 0 or result.problems.size > 0
+  claim has_something_to_show(result) or result.held is not none
 
   // Some mail programs leave a deleted message in the file until it's compacted.
   is_deleted = message.take_flags().standard.has(:deleted)
@@ -35,6 +53,9 @@ pub fn read(take message: mbox.Message, conventions: Conventions) -> Outcome {
     sender: sender_of(root.headers, message),
     subject: root.headers.get_text("subject") else "",
     received: receipt_time(root.headers, message),
+
+    // A deleted copy mustn't cast doubt on a reply to the copy that was kept.
+    id: if is_deleted { none } else { message_ids(root.headers, "message-id").first() },
   }
 
   if is_deleted {
@@ -48,7 +69,7 @@ pub fn read(take message: mbox.Message, conventions: Conventions) -> Outcome {
     outcome.read_body(root, conventions) catch e { outcome.problems.push(e.reason) }
   }
 
-  if outcome.readings.is_empty() and outcome.problems.is_empty() {
+  if outcome.readings.is_empty() and outcome.problems.is_empty() and outcome.held is none {
     outcome.problems.push("no storage figure was found")
   }
 
@@ -62,6 +83,14 @@ fn sender_of(headers: Headers, message: mbox.Message) -> Text {
   }
 
   if message.sender is "" | "-" { "(unknown)" } else { message.sender }
+}
+
+fn message_ids(headers: Headers, name: Str) -> List<Text> {
+  headers.get_all(name).flat_map(value => mime.parse_message_ids(value))
+}
+
+fn is_reply(headers: Headers, subject: Str) -> Bool {
+  headers.get("in-reply-to") is not none or subject.trim().lower_ascii().starts_with("re:")
 }
 
 // The Date header is never used for this, since it's only as good as the sender's clock.
@@ -92,13 +121,18 @@ fn Outcome.read_body(edit self, root: Part, conventions: Conventions) {
     if records.size == 1 and record.storage is none { return }
 
     {
-      date = if record.date is some(field) {
-        dates.parse(field.value, conventions.date_order)
+      (date, is_named) = if record.date is some(field) {
+        (dates.parse(field.value, conventions.date_order), true)
       } else {
         implied_date(root.headers, own, conventions.date_order)
       }
 
-      @add(date, record, "", conventions)
+      found = @read_figures(date, record, "", conventions)
+      if not is_named and is_reply(root.headers, @subject) {
+        @held = UndatedReply { found, answers: message_ids(root.headers, "in-reply-to") }
+      } else {
+        @add(found)
+      }
     } catch e {
       @problems.push(e.reason)
     }
@@ -149,7 +183,7 @@ fn Outcome.read_sheet(edit self, text: Str, name: Str, conventions: Conventions)
 
       rain = rain_column.map(column => Field { value: gauges.cell(row, column), unit: column.unit })
       date = dates.parse(gauges.cell(row, date_column), conventions.date_order)
-      @add(date, Record { storage, rain }, place, conventions)
+      @add(@read_figures(date, Record { storage, rain }, place, conventions))
     } catch e {
       @problems.push("{place}{e.reason}")
     }
@@ -162,25 +196,32 @@ fn decoded_text(part: Part) -> Text {
   part.text_lossy()
 }
 
-// The day of a reading that has no Date line.
-fn implied_date(headers: Headers, text: Str, order: dates.Order?) -> Date {
+// The day of a reading that has no Date line, and whether the subject names it.
+fn implied_date(headers: Headers, text: Str, order: dates.Order?) -> (Date, Bool) {
   subject = headers.get_text("subject") else ""
-  date = dates.find(subject, order)
+  named = dates.find(subject, order)
+  date = named
     else day_sent(headers)
     else fail unreadable("it has no Date line, and doesn't say when it was sent")
   if dates.mentions_another_day("{subject}\n{text}", date) {
     fail unreadable("it has no Date line, and mentions a day other than {date}")
   }
 
-  date
+  (date, named is not none)
 }
 
 fn day_sent(headers: Headers) -> Date? {
   (try zone.parse_email_date(try headers.get_text("date"))).local_time().date
 }
 
-// `place` begins any problem with the rainfall, which doesn't cost the day its storage.
-fn Outcome.add(edit self, date: Date, record: Record, place: Str, conventions: Conventions) {
+// `place` begins any problem with the rainfall.
+fn Outcome.read_figures(
+  self,
+  date: Date,
+  record: Record,
+  place: Str,
+  conventions: Conventions,
+) -> Found {
   received = @received else panic("a message with no receipt time isn't read")
   if date > time.date(received + max_zone_offset) {
     fail unreadable("{date} hadn't begun when the message was received")
@@ -188,13 +229,14 @@ fn Outcome.add(edit self, date: Date, record: Record, place: Str, conventions: C
 
   figure = record.storage else fail unreadable("there's no storage figure for {date}")
   storage = figures.parse_storage(figure.value, figure.unit, conventions.unit)
-  var rain: Rain? = none
+  var rain: Rain? = none, rain_problem: Text? = none
   if record.rain is some(field) {
     rain = figures.parse_rain(field.value, field.unit) catch e {
-      @problems.push("{place}{e.reason} (the storage was read)")
+      rain_problem = "{place}{e.reason} (the storage was read)"
       none
     }
   }
 
-  @readings.push(Reading { day: date.day_number(), storage, rain, sender: @sender, received })
+  reading = Reading { day: date.day_number(), storage, rain, sender: @sender, received }
+  Found { reading, rain_problem }
 }

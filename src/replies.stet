@@ -1,0 +1,145 @@
+// Settles whether a reply that names no day counts for the day that it was sent.
+import graph
+import time { DayNumber }
+import ./message { Outcome, UndatedReply, has_something_to_show }
+
+const reason = "it's a reply that names no day, so ask for it with a Date line"
+
+spec fn answers(reply: UndatedReply, other: Outcome) -> Bool {
+  other.id is some(id) and reply.answers.has(id)
+}
+
+spec fn answers_known_mail(reply: UndatedReply, mailbox: [Outcome]) -> Bool {
+  reply.answers.size > 0 and every id in reply.answers { mailbox.any(other => other.id == id) }
+}
+
+// Whether `other` gave a reading for the reply's day, and for no other day.
+spec fn agrees(reply: UndatedReply, other: Outcome) -> Bool {
+  other.readings.size > 0
+    and every reading in other.readings { reading.day == reply.found.reading.day }
+}
+
+// Whether `after` has the same readings as `before`, and the reason if one was held back.
+spec fn is_listed(before: Outcome, after: Outcome) -> Bool {
+  after.readings == before.readings
+    and after.problems
+      == if before.held is none { before.problems } else { before.problems + [reason] }
+}
+
+// Uses or lists each reading that `message.read` held back. `outcomes` is the whole mailbox.
+pub fn settle(outcomes: [Outcome]) -> List<Outcome> {
+  claim result.size == outcomes.size
+  claim every at, outcome in outcomes {
+    is_listed(outcome, result[at])
+      or (outcome.held is some(reply)
+        and result[at].readings == outcome.readings + [reply.found.reading]
+        and answers_known_mail(reply, outcomes)
+        and every i, other in outcomes {
+          if answers(reply, other) { agrees(reply, result[i]) }
+        })
+  }
+
+  claim every at, outcome in outcomes {
+    if has_something_to_show(outcome) or outcome.held is not none {
+      has_something_to_show(result[at])
+    }
+  }
+
+  // Each reply is listed until it's found to count. One that's `waiting` may still gain a reading.
+  by_id = positions_by_id(outcomes)
+  order = answered_first(outcomes)
+  var settled = all_listed(outcomes), waiting = Set.of(order)
+  for at in order {
+    invariant settled.size == outcomes.size
+    invariant every done, outcome in outcomes {
+      is_listed(outcome, settled[done])
+        or (outcome.held is some(reply)
+          and settled[done].readings == outcome.readings + [reply.found.reading]
+          and answers_known_mail(reply, outcomes)
+          and every i, other in outcomes {
+            if answers(reply, other) { not waiting.has(i) and agrees(reply, settled[i]) }
+          })
+    }
+
+    if outcomes[at].held is some(reply)
+        and waiting.has(at)
+        and counts(reply, settled, by_id, waiting) {
+      settled[at] = used(outcomes[at], reply)
+    }
+
+    _ = waiting.swap_remove(at)
+  }
+
+  settled
+}
+
+fn all_listed(take outcomes: List<Outcome>) -> List<Outcome> {
+  claim result.size == (old outcomes).size
+  claim every at, outcome in old outcomes { is_listed(outcome, result[at]) }
+
+  for edit outcome in outcomes {
+    if outcome.held.take() is not none { outcome.problems.push(reason) }
+  }
+
+  outcomes
+}
+
+fn used(take outcome: Outcome, reply: UndatedReply) -> Outcome {
+  outcome.held = none
+  outcome.add(reply.found)
+  outcome
+}
+
+// If the reply names several IDs, or several messages have one, they all have to agree.
+fn counts(
+  reply: UndatedReply,
+  settled: [Outcome],
+  by_id: Map<Text, List<Size>>,
+  waiting: Set<Size>,
+) -> Bool {
+  reply.answers.size > 0 and reply.answers.all(id => {
+    by_id.get(id) is some(answered)
+      and answered.all(
+        at => not waiting.has(at) and is_only_for(settled[at], reply.found.reading.day)
+      )
+  })
+}
+
+fn is_only_for(outcome: Outcome, day: DayNumber) -> Bool {
+  outcome.readings.size > 0 and outcome.readings.all(reading => reading.day == day)
+}
+
+fn positions_by_id(outcomes: [Outcome]) -> Map<Text, List<Size>> {
+  claim every id, positions in result {
+    positions.size > 0 and every at in positions { at < outcomes.size and outcomes[at].id == id }
+  }
+
+  claim every at, outcome in outcomes {
+    if outcome.id is some(id) { result.has(id) and result[id].has(at) }
+  }
+
+  var by_id = Map<Text, List<Size>>()
+  for at, outcome in outcomes {
+    if outcome.id is some(id) { by_id.get_or_insert(id, []).push(at) }
+  }
+
+  by_id
+}
+
+// A reply leads to the IDs that it answers, and an ID to the held replies that have it.
+type Node = reply(Size) | id(Text)
+
+// Lists the position of each held reply after those that it answers. It leaves out any in a loop.
+fn answered_first(outcomes: [Outcome]) -> List<Size> {
+  var nodes = List<Node>(), edges = List<(Node, Node)>()
+  for at, outcome in outcomes {
+    reply = outcome.held else continue
+    nodes.push(:reply(at))
+    for id in reply.answers { edges.push((:reply(at), :id(id))) }
+    if outcome.id is some(id) { edges.push((:id(id), :reply(at))) }
+  }
+
+  graph.strongly_connected_components(nodes, edges).filter_map(group => {
+    if group is [:reply(at)] { at } else { none }
+  })
+}

@@ -1,0 +1,54 @@
+import extra/mbox
+
+const original = "Message-ID: <a@dam.example>\n\nStorage: 4"
+const answering = "In-Reply-To: <a@dam.example>\n"
+
+// The storages and then the problems of `reply`. All the messages were sent on the same day.
+fn found(reply: Str, others: [Str]) -> List<Text> {
+  outcomes = ([reply] + others).map(text => {
+    mail = mbox.Message {
+      bytes: concat(["Date: Thu, 4 Mar 2027 08:00:00 +0000\n{text}"]),
+      received_at: time.parse("2027-03-04T08:00:30Z"),
+    }
+
+    message.read(mail, message.Conventions { unit: "af" })
+  })
+
+  outcome = settle(outcomes)[0]
+  outcome.readings.map(reading => reading.storage.text().without_trailing_zeros())
+    + outcome.problems
+}
+
+test "what makes a message a reply" {
+  header =
+    each("In-Reply-To:", "In-Reply-To: <>", "Subject: re:Gauge", "Subject: =?utf-8?q?_RE=3A?=")
+  expect found("{header}\n\nStorage: 5", [original]) == [reason]
+  expect found("Subject: {each("Reading: Gauge", "Gauge re: dam")}\n\nStorage: 5", []) == ["5"]
+}
+
+test "a date in the subject needs its year" {
+  expect found("Subject: Re: Gauge 4 March 2027\n\nStorage: 5", []) == ["5"]
+  expect found("Subject: Re: Gauge {each("4 March", "3/4/27")}\n\nStorage: 5", []) == [reason]
+}
+
+test "IDs may be folded, and have comments" {
+  expect found("in-reply-to: (Ann's)\n <a@dam.example>\n\nStorage: 5", [original]) == ["5"]
+}
+
+test "a reply that's refused for another reason gives only that one" {
+  expect found("{answering}\nStorage: 5%", [])
+    == [`the storage "5%" is in "%", but the curve is in "af"`]
+}
+
+test "a reply's storage is only said to be read if it counts" {
+  reply = "{answering}\nStorage: 5\nRain: 2 days"
+  expect found(reply, []) == [reason]
+  expect found(reply, [original])
+    == ["5", `the rainfall "2 days" isn't in inches or mm (the storage was read)`]
+}
+
+test "a deleted message isn't one that a reply can answer" {
+  (reply, deleted) = ("{answering}\nStorage: 5", "X-Status: D\n{original}")
+  expect found(reply, [deleted]) == [reason]
+  expect found(reply, [deleted, original]) == ["5"]
+}
