@@ -89,4 +89,5 @@ Proved, for any readings and any curve:
 Only tested: getting the right dates, figures, senders and receipt times out of the mail and the
 curve file, that the curve is straight between its points, and the printed report with its counts.
 test/century.py compares the report for a century of shuffled mail with a plain model. Its 41,000
-messages take the program about a second.
+messages take the program about a second. So does the thread of 40,000 replies in
+test/long_thread.py.
