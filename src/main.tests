@@ -417,3 +417,40 @@ test "any threads, in any order, put each reading on the model's day" (seed: u64
     expect run_command("mail curve").stdout.lines().sorted() == printed.lines().sorted()
   })
 }
+
+test "a short date with dashes or points is noticed, and other numbers aren't" with scenarios {
+  mailbox = gauge("02 16:00", "Subject: Gauge 3-1-26", "Storage: 11,710")
+    + gauge("03 16:00", "Subject: Gauge", "2.3.26\nStorage: 11,700")
+    + gauge("04 16:00", "Subject: Gauge 03-04-26", "Storage: 11,690")
+    + gauge(
+      "05 16:00",
+      "Subject: Gauge",
+      "Storage: 11,680\nGate 2.5 turns, pumps 1-2. Call 555-123-4567.",
+    )
+    + gauge(
+      "07 16:00",
+      "Subject: Gauge",
+      "Date: 2026-03-06\nStorage: 11,670\nThe gauge was cleaned 3-1-26.",
+    )
+  expected = """
+    Storage against the rule curve (af)
+    Date         Storage    Target     Lower  Vs target  Rain  Notes
+    2026-03-04  11,690.0  12,000.0  11,000.0     -310.0
+    2026-03-05  11,680.0  12,000.0  11,000.0     -320.0
+    2026-03-06  11,670.0  12,000.0  11,000.0     -330.0
+
+    Days below the lower band: 0 of 3
+
+    Gaps too long to fill: 0
+
+    Conflicting readings: 0
+
+    Messages that couldn't be read in full: 2 of 5
+      ann@dam.example  received 2026-03-02T16:00:00Z  "Gauge 3-1-26"
+        it has no Date line, and mentions a day other than 2026-03-02
+      ann@dam.example  received 2026-03-03T16:00:00Z  "Gauge"
+        it has no Date line, and mentions a day other than 2026-03-03
+
+    """
+  expect_report(mailbox, 1, expected)
+}
