@@ -50,6 +50,38 @@ test "an undated reading isn't put on a day that's in doubt" {
   expect found(message) == ["it has no Date line, and mentions a day other than 2027-03-04"]
 }
 
+type Short = Int where 0 <= it <= 99
+
+test "three short numbers mean the same with dashes or points as with slashes" (
+  a: Short,
+  b: Short,
+  c: Short,
+  is_padded: Bool,
+) {
+  numbers = [a, b, c].map(number => number.zero_pad(if is_padded { 2 } else { 1 }))
+  for place in ["#", "Gauge #.", "(#)", "#, am", "#am", "#...", "#-am", "for #_0800", "no.#"] {
+    [slashes, dashes, points] = ["/", "-", "."].map(mark => {
+      words = place.replace("#", numbers.join(mark))
+      (found(mail("Storage: 5", "Subject: {words}\n")), found(mail("{words}\nStorage: 5")))
+    }) else panic("there are three marks")
+
+    expect dashes == slashes
+    expect points == slashes
+  }
+}
+
+test "a short date only lets a reading through on the day that it could mean" (date: Date) {
+  could_be_today = (date.month, date.day) is (3, 4) | (4, 3)
+  numbers = each([date.month, date.day, 27], [date.day, date.month, 27])
+  subject = "Subject: Gauge {numbers.map(number => "{number}").join(each("/", "-", "."))}\n"
+  expect found(mail("Storage: 5", subject))
+    == if could_be_today {
+      ["2027-03-04 5"]
+    } else {
+      ["it has no Date line, and mentions a day other than 2027-03-04"]
+    }
+}
+
 test "a day in the future is refused, and the others are read" {
   expect found(mail("Date: 2027-03-06\nStorage: 6\nDate: 2027-03-05\nStorage: 5\nDate: 2027-03-04"))
     == [
