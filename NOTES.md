@@ -28,7 +28,10 @@
   received in the same second, the first in the mailbox stands, and the report shows both.
 - A typed reading with no Date line is for the date in the subject, or else the day it was sent, by
   the sender's clock. It's refused if the subject or the text seems to mention another day
-  ("yesterday", "Monday", "the 3rd", "3/1").
+  ("yesterday", "Monday", "the 3rd", "3/1", "3-1-26", "3.1.26").
+- A short date is noticed at the start of a word, and only its first two numbers are compared, in
+  either order. With dashes or points it takes exactly three numbers and one kind of mark, so "1-2",
+  "2.5-3" and "10.0.0.1" aren't dates.
 - An undated reply whose reading is refused for another reason is listed with that reason alone.
   Only an ID in angle brackets names a message.
 - The report runs from the first reading to the last. Days outside that aren't a gap.

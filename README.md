@@ -56,6 +56,10 @@ for several. Only the storage is needed.
     Rain: 0.2 in
 
 Without a Date line, the day is the date in the subject, or else the day that the message was sent.
+Such a message is listed if it seems to mention another day, as with "yesterday", 3/1, 3-1-26 or
+3.1.26. One limit remains: a message that isn't a reply, and names no day in a form that's noticed, is
+taken for the day it was sent.
+
 A reply could be a correction or a new reading, so one that names no day counts only if the message
 that it answers gave a reading for the day the reply was sent, and for no other. That message may be
 such a reply too, and may stand anywhere in the mailbox. Otherwise the reply is listed, and its typed

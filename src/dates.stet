@@ -150,14 +150,24 @@ pub fn mentions_another_day(text: Str, date: Date) -> Bool {
   text.lower_ascii().words().any(word => is_another_short_date(word, date))
 }
 
-// Only a slash or an ending tells 3/1 and 3rd from other numbers.
+// Only a slash, a third number or an ending tells 3/1, 3-1-26 and 3rd from other numbers.
 fn is_another_short_date(word: Str, date: Date) -> Bool {
   match words_of(word) {
-    [:small(a), :small(b), ..] if word.has('/') =>
+    [:small(a), :small(b), ..] if word.has('/') or has_three_short_numbers(word) =>
       (a, b) != (date.month, date.day) and (b, a) != (date.month, date.day)
     [:small(day)] if word.bytes.any(byte => byte.is_letter()) => day != date.day
     else => false
   }
+}
+
+const not_digit_or_dash = ascii_set_where(c => c is not '0'..='9' | '-')
+const not_digit_or_point = ascii_set_where(c => c is not '0'..='9' | '.')
+
+// Exactly three have to be joined by the same mark, so that 2.5-3 and 10.0.0.1 aren't dates.
+fn has_three_short_numbers(word: Str) -> Bool {
+  dashed = word.split_in(not_digit_or_dash).map(run => run.trim_chars("-").split('-').list())
+  pointed = word.split_in(not_digit_or_point).map(run => run.trim_chars(".").split('.').list())
+  (dashed + pointed).any(run => run.size == 3 and run.all(number => 1 <= number.size <= 2))
 }
 
 fn small_number(word: Word) -> Int? {

@@ -68,6 +68,7 @@ test "talk of another day" {
       "3rd Mar",
       "for the 3rd.",
       "for 3/3",
+      "3.1.27-3.3.27",
       "2027-03-03",
       "4 April",
     ),
@@ -83,6 +84,9 @@ test "talk of another day" {
       "it may rain",
       "call 555-123-4567",
       "Storage: 12.3",
+      "2.5-3 turns, or 1.5-2.5",
+      "pumps 1-2, 1-2-300 or 1,2,3",
+      "logger 10.0.0.1",
     ),
     march_4,
   )
