@@ -454,3 +454,28 @@ test "a short date with dashes or points is noticed, and other numbers aren't" w
     """
   expect_report(mailbox, 1, expected)
 }
+
+test "a figure may begin with a point" with scenarios {
+  mailbox = gauge("01 16:00", "Subject: Gauge", "Storage 11,710\nRain .25")
+    + gauge("02 16:00", "Subject: Gauge", "Storage 11,700; rain .5 in")
+    + gauge("03 16:00", "Subject: Gauge", "Storage 11,690\nRain: .25")
+    + gauge("04 16:00", "Subject: Gauge", "Storage 11,680\nRainfall (mm) .8")
+  expected = """
+    Storage against the rule curve (af)
+    Date         Storage    Target     Lower  Vs target    Rain  Notes
+    2026-03-01  11,710.0  12,000.0  11,000.0     -290.0    0.25
+    2026-03-02  11,700.0  12,000.0  11,000.0     -300.0  0.5 in
+    2026-03-03  11,690.0  12,000.0  11,000.0     -310.0    0.25
+    2026-03-04  11,680.0  12,000.0  11,000.0     -320.0  0.8 mm
+
+    Days below the lower band: 0 of 4
+
+    Gaps too long to fill: 0
+
+    Conflicting readings: 0
+
+    Messages that couldn't be read in full: 0 of 4
+
+    """
+  expect_report(mailbox, 0, expected)
+}
