@@ -17,6 +17,22 @@ test "a label may have the unit" {
   expect records("Storage (m3): 7") == [Record { storage: Field { value: "7", unit: "m3" } }]
 }
 
+test "any figure is read after a space as it is after a colon" (whole: u16?, fraction: u16) {
+  figure = "{whole.map(number => Int(number).with_commas()) else ""}.{fraction}"
+  for name in ["Storage", "storage level (af)", "Rain", "rain mm", "Precip (in.)", "*Rainfall*"] {
+    for line in ["#", "# in", "#.", "- #", "Date: March 4, 2027; #", "#, date: March 4, 2027"] {
+      expected = records(line.replace("#", "{name}: {figure}"))
+      expect expected.any(
+        record => (record.storage else record.rain) is some(found)
+          and found.value.starts_with(figure)
+      )
+      for space in [" ", "  ", "\t", "\u{a0}"] {
+        expect records(line.replace("#", "{name}{space}{figure}")) == expected
+      }
+    }
+  }
+}
+
 test "a rainfall in words needs no colon" {
   expect records("Storage 11,650; rain none")
     == [Record { storage: field("11,650"), rain: field("none") }]
