@@ -7,6 +7,9 @@
 - **What if a reply names several Message-IDs, or several messages have the one that it names?** It
   counts only if every one of them gave a reading for its day and no other. A copy that's marked as
   deleted is left out. Undated replies that answer each other in a loop are all listed.
+- **Should "Storage (m3) 7" be read without a colon?** A line whose label has a digit is taken for
+  prose unless it has a colon, or its figure begins with a point. So "Rain (24h) 0.5" shows no rain.
+  Reading it would make "Rain (7 days) 1.5" a second rainfall, and refuse a message that's read now.
 
 ## Rules that must always hold
 
@@ -60,3 +63,4 @@
 - The labels are date or reading date (or day, in a sheet); storage, storage level or corrected
   storage; rain, rainfall, precip or precipitation; target or target storage; and lower or lower
   band. Case doesn't matter, and a unit may follow, as in "Storage (af)".
+- A typed label needs no colon before a figure, even one that begins with a point, as in "Rain .25".

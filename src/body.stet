@@ -79,6 +79,10 @@ fn parse_field(clause: Str) -> (Kind, Field)? {
     return field
   }
 
+  if find_leading_point(clause) is some(at) and labeled(clause[..at], clause[at..]) is some(field) {
+    return field
+  }
+
   if clause.find_in(ascii_set("0123456789")) is some(at) {
     return labeled(clause[..at], clause[at..])
   }
@@ -90,6 +94,15 @@ fn parse_field(clause: Str) -> (Kind, Field)? {
   } else {
     none
   }
+}
+
+// Finds the first figure that follows a space and begins with a point, as in "Rain .25".
+fn find_leading_point(clause: Str) -> Size? {
+  for at in 1..clause.size - 1 {
+    if clause[at] == '.' and clause[at - 1].is_space() and clause[at + 1].is_digit() { return at }
+  }
+
+  none
 }
 
 fn labeled(name: Str, value: Str) -> (Kind, Field)? {

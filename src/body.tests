@@ -14,6 +14,7 @@ test "the ways to lay out a reading" {
 }
 
 test "a label may have the unit" {
+  expect records("Storage (m3) .7") == [Record { storage: Field { value: ".7", unit: "m3" } }]
   expect records("Storage (m3): 7") == [Record { storage: Field { value: "7", unit: "m3" } }]
 }
 
@@ -46,6 +47,9 @@ test "prose isn't a reading" {
     "Last year, storage 900",
     "Storage change: 5",
     "Storage -5",
+    "Storage -.5",
+    "Rain. 25 people came",
+    "Rain ...25 people came",
     "Day 3 of the drawdown",
   )
   expect records(text).is_empty()
