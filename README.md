@@ -57,17 +57,17 @@ for several. Only the storage is needed.
 
 Without a Date line, the day is the date in the subject, or else the day that the message was sent.
 Such a message is listed if it seems to mention another day, as with "yesterday", 3/1, 3-1-26 or
-3.1.26. One limit remains: a message that isn't a reply, and names no day in a form that's noticed, is
-taken for the day it was sent.
+3.1.26. One limit remains: a message that isn't a reply, and names no day in a form that's noticed,
+is taken for the day it was sent.
 
 A reply could be a correction or a new reading, so one that names no day counts only if the message
 that it answers gave a reading for the day the reply was sent, and for no other. That message may be
-such a reply too, and may stand anywhere in the mailbox. Otherwise the reply is listed, and its typed
-reading isn't used. A reply is a message with an In-Reply-To header, or whose subject begins with
-"Re:" in any case.
+such a reply too, and may stand anywhere in the mailbox. Otherwise the reply is listed, and its
+typed reading isn't used. A reply is a message with an In-Reply-To header, or whose subject begins
+with "Re:" in any case.
 
-A message may also have attached .csv or .tsv sheets, with the columns `date`, `storage` and, optionally,
-`rain`. Excel workbooks aren't read.
+A message may also have attached .csv or .tsv sheets, with the columns `date`, `storage` and,
+optionally, `rain`. Excel workbooks aren't read.
 
 A date such as 3/4/2026 is refused unless you pass `--dates month-first` or `--dates day-first`. A
 storage with no unit is taken to be in the curve's, and one in another unit is refused.

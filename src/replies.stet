@@ -45,7 +45,8 @@ pub fn settle(outcomes: [Outcome]) -> List<Outcome> {
     }
   }
 
-  // Each reply is listed until it's found to count. One that's `waiting` may still gain a reading.
+  // Each reply is listed until it's found to count. One that's `waiting` may still gain a reading,
+  // so it bears out no other. That keeps the claims true whatever `order` is.
   by_id = positions_by_id(outcomes)
   order = answered_first(outcomes)
   var settled = all_listed(outcomes), waiting = Set.of(order)
