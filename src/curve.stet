@@ -1,6 +1,6 @@
 // The seasonal rule curve, which gives a target and a lower band for every day of the year.
 import time { Date }
-import ./amount { Amount, interpolate, is_between }
+import ./amount { Amount, interpolate, is_between, is_on_line }
 
 // Every year is laid out as a leap year. So a point may be on 29 February, and a day of the year
 // has the same target in all years.
@@ -22,7 +22,11 @@ MonthDay is Shown {
 }
 
 // Counts from 0 for 1 January.
-fn MonthDay.position(self) -> Int { days_before_month[@month - 1] + @day - 1 }
+fn MonthDay.position(self) -> Int {
+  claim result == day_of_leap_year(self) - 1
+
+  days_before_month[@month - 1] + @day - 1
+}
 
 pub data Band { target: Amount, lower: Amount }
 pub data Point { on: MonthDay, band: Band }
@@ -33,9 +37,16 @@ pub type Curve { pub readonly points: List<Point> }
 
 pub type Error = no_points | repeated_day(MonthDay)
 
+spec fn repeats_a_day(points: [Point]) -> Bool {
+  any j in 0..points.size {
+    any i in 0..j { points[i].on == points[j].on }
+  }
+}
+
 // The points may be in any order.
 pub fn Curve.new(points: [Point]) -> Curve {
   claim if succeeds { is_permutation(result.points, points) }
+  claim fails == (points.is_empty() or repeats_a_day(points))
 
   if points.is_empty() { fail Error.no_points }
   sorted = points.sorted_by(point => point.on.position())
@@ -67,6 +78,25 @@ spec fn band_is_between(band: Band, a: Band, b: Band) -> Bool {
   is_between(band.target, a.target, b.target) and is_between(band.lower, a.lower, b.lower)
 }
 
+// Counts by the calendar's months, so that a slip in `days_before_month` would show.
+spec fn day_of_leap_year(day: MonthDay) -> Int {
+  opaque
+  range_list(1, 13)
+      .sum(month => if month < day.month { time.days_in_month(2000, month) } else { 0 })
+    + day.day
+}
+
+spec fn days_until(start: MonthDay, end: MonthDay) -> Int {
+  day_of_leap_year(end) - day_of_leap_year(start) + if is_earlier(end, start) { 366 } else { 0 }
+}
+
+// Whether `band` is on the straight lines from `a` to `b`. A lone point is a year from itself.
+spec fn band_is_on_line(band: Band, day: MonthDay, a: Point, b: Point) -> Bool {
+  (step, steps) = (days_until(a.on, day), if a.on == b.on { 366 } else { days_until(a.on, b.on) })
+  is_on_line(band.target, a.band.target, b.band.target, step, steps)
+    and is_on_line(band.lower, a.band.lower, b.band.lower, step, steps)
+}
+
 pub fn Curve.band_on(self, day: MonthDay) -> Band {
   claim any i in 0..@points.size {
     surround(@points, i, day)
@@ -77,17 +107,44 @@ pub fn Curve.band_on(self, day: MonthDay) -> Band {
       )
   }
 
+  claim every i, point in @points {
+    if surround(@points, i, day) {
+      band_is_on_line(result, day, point, @points[if i == @points.size - 1 { 0 } else { i + 1 }])
+    }
+  }
+
   claim every point in @points {
     if point.on == day { result == point.band }
   }
 
+  at = @last_point_by(day)
+  band_between(@points[at], @points[if at == @points.size - 1 { 0 } else { at + 1 }], day)
+}
+
+// Finds the last point that isn't after `day`, which may be in the year before.
+fn Curve.last_point_by(self, day: MonthDay) -> Size {
+  claim surround(@points, result, day)
+  claim every i in 0..@points.size {
+    if surround(@points, i, day) or @points[i].on == day { i == result }
+  }
+
+  prove every i in 0..@points.size {
+    is_earlier(day, @points[i].on) == (day.position() < @points[i].on.position())
+  } by {
+    positions_are_in_order(day, @points[i].on)
+  }
+
   passed = @points.partition_point(point => point.on.position() <= day.position())
-  at = if passed == 0 { @points.size - 1 } else { passed - 1 }
-  before = @points[at]
-  after = @points[if at == @points.size - 1 { 0 } else { at + 1 }]
+  if passed == 0 { @points.size - 1 } else { passed - 1 }
+}
+
+fn band_between(before: Point, after: Point, day: MonthDay) -> Band {
+  claim band_is_between(result, before.band, after.band)
+  claim band_is_on_line(result, day, before, after)
+  claim if day == before.on { result == before.band }
 
   step = days_from(before.on, day)
-  steps = if @points.size == 1 { days_in_year } else { days_from(before.on, after.on) }
+  steps = if before.on == after.on { days_in_year } else { days_from(before.on, after.on) }
   Band {
     target: interpolate(before.band.target, after.band.target, step, steps),
     lower: interpolate(before.band.lower, after.band.lower, step, steps),
@@ -96,6 +153,15 @@ pub fn Curve.band_on(self, day: MonthDay) -> Band {
 
 // Counts forward, into the next year if need be.
 fn days_from(start: MonthDay, end: MonthDay) -> Int {
+  claim result == days_until(start, end)
+  claim (result == 0) == (start == end)
+
+  proof positions_are_in_order(end, start)
   days = end.position() - start.position()
   if days < 0 { days + days_in_year } else { days }
+}
+
+proof fn positions_are_in_order(a: MonthDay, b: MonthDay) {
+  claim is_earlier(a, b) == (a.position() < b.position())
+  claim (a == b) == (a.position() == b.position())
 }

@@ -41,3 +41,13 @@ test "a curve needs a point, and only one on each day" {
 
   expect MonthDay.of(2, 30) is none
 }
+
+test "any curve has a band for every day" (first: Point, others: [Point], on: MonthDay) {
+  var points = [first] + others
+  points.sort_by(point => (point.on.month, point.on.day))
+  points.dedup_by(point => point.on)
+
+  targets = points.map(point => point.band.target)
+  target = Curve(points).band_on(on).target
+  expect targets.any(other => other <= target) and targets.any(other => other >= target)
+}
