@@ -7,7 +7,7 @@ import ./curve_file { CurveFile }
 import ./logbook { Duplicate }
 import ./message { Outcome }
 import ./reading { Rain, Reading }
-import ./series { Entry }
+import ./series { Entry, is_chronological }
 import ./spells
 
 // `outcomes` has one item for each message, in the mailbox's order.
@@ -65,6 +65,8 @@ fn daily_row(entry: Entry, rule_curve: Curve, places: Int) -> List<Text> {
 }
 
 fn days_below(entries: [Entry], rule_curve: Curve) -> Text {
+  proved require is_chronological(entries)
+
   low = entries.filter(entry => spells.is_low(entry, rule_curve))
   known = entries.count(entry => entry.storage() is not none)
   interpolated = low.count(entry => entry is :interpolated(_, _))

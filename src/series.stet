@@ -36,6 +36,12 @@ pub spec fn is_in_day_order(readings: [Reading]) -> Bool {
   every i in 1..readings.size { readings[i - 1].day < readings[i].day }
 }
 
+pub spec fn is_chronological(entries: [Entry]) -> Bool {
+  every j in 0..entries.size {
+    every i in 0..j { entries[i].first_day() < entries[j].first_day() }
+  }
+}
+
 // Each entry begins on the day after the one before it ends.
 spec fn is_unbroken(entries: [Entry]) -> Bool {
   every i in 1..entries.size { entries[i].first_day() == entries[i - 1].last_day() + 1 }
@@ -58,6 +64,7 @@ spec fn may_stand_between(entry: Entry, before: Reading, after: Reading) -> Bool
 pub fn fill(readings: [Reading]) -> List<Entry> {
   proved require is_in_day_order(readings)
   claim is_unbroken(result)
+  claim is_chronological(result)
   claim every reading in readings { result.has(:measured(reading)) }
   claim every entry in result {
     if entry is :measured(reading) {
