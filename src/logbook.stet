@@ -59,17 +59,59 @@ fn find_standing(readings: [Reading]) -> Map<DayNumber, Size> {
 // A reading that doesn't count, beside the one that does.
 pub data Duplicate { dropped: Reading, kept: Reading }
 
+spec fn says_the_same(a: Reading, b: Reading) -> Bool {
+  a.day == b.day and a.storage == b.storage and a.rain == b.rain
+}
+
+spec fn is_conflict(listed: Duplicate, readings: [Reading], settled: [Reading]) -> Bool {
+  readings.has(listed.dropped)
+    and settled.has(listed.kept)
+    and listed.dropped.day == listed.kept.day
+    and not says_the_same(listed.dropped, listed.kept)
+}
+
+spec fn has_no_repeats(found: [Duplicate]) -> Bool {
+  every j in 0..found.size {
+    every i in 0..j { not says_the_same(found[i].dropped, found[j].dropped) }
+  }
+}
+
 // Lists the readings that `settle` dropped, by day and then by receipt. It leaves out plain
 // repeats, since a sheet for the month so far repeats every earlier day.
 pub fn duplicates(readings: [Reading], settled: [Reading]) -> List<Duplicate> {
+  claim every reading in readings {
+    settled.any(kept => says_the_same(kept, reading))
+      or result.any(listed => says_the_same(listed.dropped, reading))
+  }
+
+  claim every listed in result { is_conflict(listed, readings, settled) }
+  claim has_no_repeats(result)
+
   by_day = Map.of(settled, kept => (kept.day, kept))
-  var seen = Set<(DayNumber, Amount, Rain?)>(), found = List<Duplicate>()
-  for kept in settled { seen.add((kept.day, kept.storage, kept.rain)) }
-  for reading in readings.sorted_by(reading => (reading.day, reading.received)) {
-    if seen.add((reading.day, reading.storage, reading.rain)) {
+  prove every day, kept in by_day { kept.day == day and settled.has(kept) }
+  sorted = readings.sorted_by(reading => (reading.day, reading.received))
+  prove every reading in sorted { readings.has(reading) }
+  prove every reading in readings { sorted.has(reading) }
+  var seen = Set.of(settled.map(kept => figures(kept))), found = List<Duplicate>()
+  for at, reading in sorted {
+    invariant every kept in settled { seen.has(figures(kept)) }
+    invariant every done in sorted[..at] { seen.has(figures(done)) }
+    invariant every listed in found { seen.has(figures(listed.dropped)) }
+    invariant every listed in found { is_conflict(listed, readings, settled) }
+    invariant has_no_repeats(found)
+    invariant every key in seen {
+      settled.any(kept => figures(kept) == key)
+        or found.any(listed => figures(listed.dropped) == key)
+    }
+
+    if seen.add(figures(reading)) {
       found.push(Duplicate { dropped: reading, kept: by_day[reading.day] })
     }
   }
 
   found
+}
+
+fn figures(reading: Reading) -> (DayNumber, Amount, Rain?) {
+  (reading.day, reading.storage, reading.rain)
 }

@@ -106,6 +106,28 @@ def model(sent, points):
     return rows, low, empty
 
 
+def conflicts_in(sent):
+    """Returns the two rows for each figure that was overruled, by day and then by receipt."""
+    by_day = {}
+    for day, storage, received in sent:
+        by_day.setdefault(day, []).append((storage, received))
+
+    def cells(storage, received):
+        figure = shown(storage).rstrip("0").rstrip(".")
+        return f"{figure} ann@dam.example received {received.isoformat()}Z"
+
+    rows = []
+    for day, readings in sorted(by_day.items()):
+        kept = max(readings, key=lambda reading: reading[1])
+        seen = {kept[0]}
+        for storage, received in sorted(readings, key=lambda reading: reading[1]):
+            if storage not in seen:
+                seen.add(storage)
+                verdict = "replaced" if received < kept[1] else "not later"
+                rows += [f"{day} kept {cells(*kept)}", f"{verdict} {cells(storage, received)}"]
+    return rows
+
+
 def days_in(first, last):
     return [first + n * ONE_DAY for n in range((last - first).days + 1)]
 
@@ -130,7 +152,7 @@ run = subprocess.run(command, capture_output=True, encoding="utf-8")
 print(f"{len(sent) + 1} messages took {time.monotonic() - started:.1f} s")
 assert (run.returncode, run.stderr) == (1, ""), run.stderr
 
-table, below, gaps, _, unread = run.stdout.split("\n\n")
+table, below, gaps, conflicts, unread = run.stdout.split("\n\n")
 printed = [row.split() for row in table.splitlines()[2:] if "no readings" not in row]
 assert len(printed) == len(rows)
 for got, expected in zip(printed, rows):
@@ -138,6 +160,10 @@ for got, expected in zip(printed, rows):
 assert below.startswith(f"Days below the lower band: {len(low)} of {len(rows)} ")
 assert low and days_listed(below) == low
 assert empty and days_listed(gaps) == empty
+overruled = conflicts_in(sent)
+title, *listed = [" ".join(row.split()) for row in conflicts.splitlines()]
+assert title == f"Conflicting readings: {len(overruled) // 2}", title
+assert overruled and listed == overruled
 assert unread.splitlines() == [
     f"Messages that couldn't be read in full: 1 of {len(sent) + 1}",
     "  bob@dam.example  received 2027-03-01T08:00:00Z",
