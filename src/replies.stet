@@ -19,11 +19,40 @@ spec fn agrees(reply: UndatedReply, other: Outcome) -> Bool {
     and every reading in other.readings { reading.day == reply.found.reading.day }
 }
 
+// Whether all that `reply` answers is in the mailbox, and agrees with it once that's `settled`.
+spec fn is_borne_out(reply: UndatedReply, mailbox: [Outcome], settled: [Outcome]) -> Bool {
+  settled.size == mailbox.size
+    and answers_known_mail(reply, mailbox)
+    and every i, other in mailbox {
+      if answers(reply, other) { agrees(reply, settled[i]) }
+    }
+}
+
+spec fn is_same_mail(before: Outcome, after: Outcome) -> Bool {
+  after.sender == before.sender
+    and after.subject == before.subject
+    and after.received == before.received
+    and after.id == before.id
+    and after.held is none
+}
+
 // Whether `after` has the same readings as `before`, and the reason if one was held back.
 spec fn is_listed(before: Outcome, after: Outcome) -> Bool {
-  after.readings == before.readings
+  is_same_mail(before, after)
+    and after.readings == before.readings
     and after.problems
       == if before.held is none { before.problems } else { before.problems + [reason] }
+}
+
+// Whether `after` has gained the reading that was held back, and any complaint about its rainfall.
+spec fn is_used(before: Outcome, after: Outcome) -> Bool {
+  is_same_mail(before, after)
+    and before.held is some(reply)
+    and after.readings == before.readings + [reply.found.reading]
+    and after.problems == match reply.found.rain_problem {
+      some(problem) => before.problems + [problem]
+      none => before.problems
+    }
 }
 
 // Uses or lists each reading that `message.read` held back. `outcomes` is the whole mailbox.
@@ -32,11 +61,8 @@ pub fn settle(outcomes: [Outcome]) -> List<Outcome> {
   claim every at, outcome in outcomes {
     is_listed(outcome, result[at])
       or (outcome.held is some(reply)
-        and result[at].readings == outcome.readings + [reply.found.reading]
-        and answers_known_mail(reply, outcomes)
-        and every i, other in outcomes {
-          if answers(reply, other) { agrees(reply, result[i]) }
-        })
+        and is_used(outcome, result[at])
+        and is_borne_out(reply, outcomes, result))
   }
 
   claim every at, outcome in outcomes {
@@ -55,7 +81,7 @@ pub fn settle(outcomes: [Outcome]) -> List<Outcome> {
     invariant every done, outcome in outcomes {
       is_listed(outcome, settled[done])
         or (outcome.held is some(reply)
-          and settled[done].readings == outcome.readings + [reply.found.reading]
+          and is_used(outcome, settled[done])
           and answers_known_mail(reply, outcomes)
           and every i, other in outcomes {
             if answers(reply, other) { not waiting.has(i) and agrees(reply, settled[i]) }
