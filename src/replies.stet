@@ -1,13 +1,9 @@
 // Settles whether a reply that names no day counts for the day that it was sent.
-import graph
 import time { DayNumber }
 import ./message { Outcome, UndatedReply, has_something_to_show }
+import ./threads { answered_first, answers, thread_ends }
 
 const reason = "it's a reply that names no day, so ask for it with a Date line"
-
-spec fn answers(reply: UndatedReply, other: Outcome) -> Bool {
-  other.id is some(id) and reply.answers.has(id)
-}
 
 spec fn answers_known_mail(reply: UndatedReply, mailbox: [Outcome]) -> Bool {
   reply.answers.size > 0 and every id in reply.answers { mailbox.any(other => other.id == id) }
@@ -66,17 +62,25 @@ pub fn settle(outcomes: [Outcome]) -> List<Outcome> {
   }
 
   claim every at, outcome in outcomes {
+    if outcome.held is some(reply)
+        and thread_ends(outcome, outcomes)
+        and is_borne_out(reply, outcomes, result) {
+      is_used(outcome, result[at])
+    }
+  }
+
+  claim every at, outcome in outcomes {
     if has_something_to_show(outcome) or outcome.held is not none {
       has_something_to_show(result[at])
     }
   }
 
   // Each reply is listed until it's found to count. One that's `waiting` may still gain a reading,
-  // so it bears out no other. That keeps the claims true whatever `order` is.
+  // so it bears out no other. So a reply is never wrongly used, whatever `order` is.
   by_id = positions_by_id(outcomes)
   order = answered_first(outcomes)
   var settled = all_listed(outcomes), waiting = Set.of(order)
-  for at in order {
+  for place, at in order {
     invariant settled.size == outcomes.size
     invariant every done, outcome in outcomes {
       is_listed(outcome, settled[done])
@@ -86,6 +90,18 @@ pub fn settle(outcomes: [Outcome]) -> List<Outcome> {
           and every i, other in outcomes {
             if answers(reply, other) { not waiting.has(i) and agrees(reply, settled[i]) }
           })
+    }
+
+    invariant every i in waiting { order[place..].has(i) }
+    invariant every done in order {
+      if not waiting.has(done) and outcomes[done].held is some(reply) {
+        (every i in waiting { not answers(reply, outcomes[i]) })
+          and (is_used(outcomes[done], settled[done]) or not is_borne_out(reply, outcomes, settled))
+      }
+    }
+
+    prove if outcomes[at].held is some(reply) {
+      every i in waiting { not answers(reply, outcomes[i]) }
     }
 
     if outcomes[at].held is some(reply)
@@ -151,22 +167,4 @@ fn positions_by_id(outcomes: [Outcome]) -> Map<Text, List<Size>> {
   }
 
   by_id
-}
-
-// A reply leads to the IDs that it answers, and an ID to the held replies that have it.
-type Node = reply(Size) | id(Text)
-
-// Lists the position of each held reply after those that it answers. It leaves out any in a loop.
-fn answered_first(outcomes: [Outcome]) -> List<Size> {
-  var nodes = List<Node>(), edges = List<(Node, Node)>()
-  for at, outcome in outcomes {
-    reply = outcome.held else continue
-    nodes.push(:reply(at))
-    for id in reply.answers { edges.push((:reply(at), :id(id))) }
-    if outcome.id is some(id) { edges.push((:id(id), :reply(at))) }
-  }
-
-  graph.strongly_connected_components(nodes, edges).filter_map(group => {
-    if group is [:reply(at)] { at } else { none }
-  })
 }
