@@ -1,7 +1,9 @@
 // Settles whether a reply that names no day counts for the day that it was sent.
+part proofs/replies
+
 import time { DayNumber }
 import ./message { Outcome, UndatedReply, has_something_to_show }
-import ./threads { answered_first, answers, thread_ends }
+import ./threads { answered_first, answers, ends_within, thread_ends }
 
 const reason = "it's a reply that names no day, so ask for it with a Date line"
 
@@ -114,6 +116,19 @@ pub fn settle(outcomes: [Outcome]) -> List<Outcome> {
   }
 
   settled
+}
+
+// A message is settled the same way wherever it stands, and however the others are arranged.
+pub proof fn order_is_ignored(a: [Outcome], b: [Outcome], in_a: Size, in_b: Size) {
+  require is_permutation(a, b), in_a < a.size, in_b < b.size, a[in_a] == b[in_b]
+  require thread_ends(a[in_a], a)
+  claim if settle(a) returns settled_a {
+    if settle(b) returns settled_b { settled_a[in_a] == settled_b[in_b] }
+  }
+
+  if settle(a) returns settled_a {
+    if settle(b) returns settled_b { settle_alike(a, b, settled_a, settled_b, in_a, in_b, a.size) }
+  }
 }
 
 fn all_listed(take outcomes: List<Outcome>) -> List<Outcome> {

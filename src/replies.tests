@@ -1,4 +1,5 @@
 import extra/mbox
+import ./reading { Reading }
 
 const original = "Message-ID: <a@dam.example>\n\nStorage: 4"
 const answering = "In-Reply-To: <a@dam.example>\n"
@@ -51,4 +52,38 @@ test "a deleted message isn't one that a reply can answer" {
   (reply, deleted) = ("{answering}\nStorage: 5", "X-Status: D\n{original}")
   expect found(reply, [deleted]) == [reason]
   expect found(reply, [deleted, original]) == ["5"]
+}
+
+// An undated reply that was sent on day 1, with a sheet that has a row for each of `sheet_days`.
+fn held_reply(id: Str, answered: Str, sheet_days: [DayNumber]) -> Outcome {
+  Outcome {
+    sender: "",
+    subject: "",
+    received: none,
+    id,
+    readings: sheet_days.map(day => Reading { day, storage: 4 }),
+    held: UndatedReply {
+      found: message.Found { reading: Reading { day: 1, storage: 5 } },
+      answers: [answered],
+    },
+  }
+}
+
+test "replies in a loop are listed even if their sheets agree, but a reply to one counts" {
+  outcomes = [held_reply("a", "b", [1]), held_reply("b", "a", [1]), held_reply("c", "a", [])]
+  expect settle(outcomes).map(outcome => outcome.problems.has(reason)) == [true, true, false]
+}
+
+// The proof leaves out loops, and every reply here leads to one.
+test "the order of three replies that only answer each other doesn't matter" {
+  sheets: List<List<DayNumber>> = [[], [1], [2]]
+  outcomes = [
+    held_reply("a", each("a", "b", "c"), sheets[each(0..3)]),
+    held_reply("b", each("a", "b", "c"), sheets[each(0..3)]),
+    held_reply("c", each("a", "b", "c"), sheets[each(0..3)]),
+  ]
+  settled = settle(outcomes)
+  for order in [[0, 2, 1], [1, 0, 2], [1, 2, 0], [2, 0, 1], [2, 1, 0]] {
+    expect settle(order.map(at => outcomes[at])) == order.map(at => settled[at])
+  }
 }
