@@ -60,6 +60,8 @@
 - A workbook (.xlsx, .xls, .ods) is listed as unreadable, with a request for CSV.
 - A sheet's row with no storage is a missing day. A bad row is listed, and the other rows count.
 - A message that's marked as deleted, or whose MIME structure is damaged, is listed and not read.
+- A mail server's own record isn't a message, and is neither listed nor counted. It has both an
+  X-IMAP header and the subject "DON'T DELETE THIS MESSAGE -- FOLDER INTERNAL DATA".
 - The labels are date or reading date (or day, in a sheet); storage, storage level or corrected
   storage; rain, rainfall, precip or precipitation; target or target storage; and lower or lower
   band. Case doesn't matter, and a unit may follow, as in "Storage (af)".

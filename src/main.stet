@@ -30,7 +30,7 @@ fn read_mailbox(path: Path, conventions: Conventions) -> List<Outcome> {
   var file = io.reader(path), reader = mbox.Reader.new(), outcomes = List<Outcome>()
   reader.max_message_bytes = system.no_limit
   while reader.next(() => file.next()) is some(mail) {
-    if not mail.is_folder_data() { outcomes.push(message.read(mail, conventions)) }
+    if not message.is_folder_data(mail) { outcomes.push(message.read(mail, conventions)) }
   }
 
   replies.settle(outcomes)

@@ -144,6 +144,31 @@ fn expect_report(mailbox: Str, exit_code: u8, stdout: Str) {
   })
 }
 
+test "an operator's message isn't taken for a mail server's folder data" with scenarios {
+  folder_data = gauge(
+    "01 00:00",
+    "Subject: DON'T DELETE THIS MESSAGE -- FOLDER INTERNAL DATA\nX-IMAP: 1772323200 0000000002",
+    "This text is part of the internal format of your mail folder.",
+  )
+  mail = gauge("01 16:00", "Subject: Gauge\nX-IMAP: synced", "Storage: 10,900")
+  expected = """
+    Storage against the rule curve (af)
+    Date         Storage    Target     Lower  Vs target  Rain  Notes
+    2026-03-01  10,900.0  12,000.0  11,000.0   -1,100.0        BELOW BAND
+
+    Days below the lower band: 1 of 1
+      2026-03-01  1 day
+
+    Gaps too long to fill: 0
+
+    Conflicting readings: 0
+
+    Messages that couldn't be read in full: 0 of 1
+
+    """
+  expect_report(each(mail, folder_data + mail, mail + folder_data), 0, expected)
+}
+
 test "a correction that's sent the next day doesn't replace that day's reading" with scenarios {
   mailbox = gauge("01 16:00", first("a"), "Storage: 17,110")
     + gauge("02 08:00", first("b"), "Storage: 10,900")

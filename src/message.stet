@@ -40,6 +40,15 @@ pub fn Outcome.add(edit self, found: Found) {
   if found.rain_problem is some(problem) { @problems.push(problem) }
 }
 
+// Whether this is the record in which Dovecot and Alpine keep a folder's own data. The library only
+// looks for an X-IMAP header, which an operator's message could have too.
+pub fn is_folder_data(message: mbox.Message) -> Bool {
+  if not message.is_folder_data() { return false }
+
+  (root, _) = mime.parse(message.bytes, mime.Limits {})
+  root.headers.get_text("subject") == "DON'T DELETE THIS MESSAGE -- FOLDER INTERNAL DATA"
+}
+
 // No time zone is further ahead of UTC than this.
 const max_zone_offset = 14h
 
