@@ -7,7 +7,7 @@ import system
 import extra/mbox
 import ./curve_file { CurveFile }
 import ./dates
-import ./message { Conventions, Outcome }
+import ./message { Conventions, Outcome, has_something_to_show }
 import ./replies
 import ./report
 import ./unreadable { Unreadable }
@@ -27,9 +27,23 @@ fn read_curve(options: Options) -> CurveFile {
 }
 
 fn read_mailbox(path: Path, conventions: Conventions) -> List<Outcome> {
+  claim if succeeds {
+    result.all(outcome => has_something_to_show(outcome) and outcome.held is none)
+  }
+
+  // It reads to the end of the file, and gives an outcome for all but a server's own record.
+  claim if succeeds { last mbox.Reader.next returned none }
+  claim after mbox.Reader.next returned some(mail) {
+    message.is_folder_data(mail) returned true or message.read(mail, conventions) called
+  }
+
+  claim if succeeds { result.size == message.read.calls.size }
+
   var file = io.reader(path), reader = mbox.Reader.new(), outcomes = List<Outcome>()
   reader.max_message_bytes = system.no_limit
   while reader.next(() => file.next()) is some(mail) {
+    invariant outcomes.size == message.read.calls.size
+
     if not message.is_folder_data(mail) { outcomes.push(message.read(mail, conventions)) }
   }
 

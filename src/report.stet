@@ -5,13 +5,15 @@ import ./amount { Amount, Thousandths }
 import ./curve { Curve, MonthDay }
 import ./curve_file { CurveFile }
 import ./logbook { Duplicate }
-import ./message { Outcome }
+import ./message { Outcome, has_something_to_show }
 import ./reading { Rain, Reading }
 import ./series { Entry, is_chronological }
 import ./spells
 
 // `outcomes` has one item for each message, in the mailbox's order.
 pub fn text(outcomes: [Outcome], file: CurveFile) -> Text {
+  proved require outcomes.all(outcome => has_something_to_show(outcome) and outcome.held is none)
+
   readings = outcomes.flat_map(outcome => outcome.readings)
   settled = logbook.settle(readings)
   entries = series.fill(settled)
