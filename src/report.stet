@@ -13,6 +13,11 @@ import ./spells
 // `outcomes` has one item for each message, in the mailbox's order.
 pub fn text(outcomes: [Outcome], file: CurveFile) -> Text {
   proved require outcomes.all(outcome => has_something_to_show(outcome) and outcome.held is none)
+  claim every outcome in outcomes {
+    if outcome.problems.size > 0 { result.contains(listing(outcome)) }
+  }
+
+  claim result.contains(unread_title(outcomes))
 
   readings = outcomes.flat_map(outcome => outcome.readings)
   settled = logbook.settle(readings)
@@ -116,22 +121,58 @@ fn reading_cells(reading: Reading) -> List<Text> {
   ["{exact(reading.storage)}{rain}", reading.sender, "received {timestamp(reading.received)}"]
 }
 
-// Senders' text is only printed through `format_table`, which replaces its control characters.
+spec fn unread_title(outcomes: [Outcome]) -> [u8] {
+  unread = outcomes.count(outcome => outcome.problems.size > 0)
+  "Messages that couldn't be read in full: {unread} of {outcomes.size}\n"
+}
+
 fn problems(outcomes: [Outcome]) -> Text {
-  count = outcomes.count(outcome => outcome.problems.size > 0)
-  var listing = "Messages that couldn't be read in full: {count} of {outcomes.size}\n"
-  for outcome in outcomes {
-    if outcome.problems.is_empty() { continue }
-
-    received = if outcome.received is some(moment) { "  received {timestamp(moment)}" } else { "" }
-
-    subject = if outcome.subject == "" { "" } else { "  \"{outcome.subject}\"" }
-    listing.add(unicode.format_table([["  {outcome.sender}{received}{subject}"]], []))
-    for problem in outcome.problems { listing.add(unicode.format_table([["    {problem}"]], [])) }
+  claim every outcome in outcomes {
+    if outcome.problems.size > 0 { result.contains(listing(outcome)) }
   }
 
-  listing
+  claim result.starts_with(unread_title(outcomes))
+
+  count = outcomes.count(outcome => outcome.problems.size > 0)
+  var printed = "Messages that couldn't be read in full: {count} of {outcomes.size}\n"
+  for at, outcome in outcomes {
+    invariant printed.starts_with(unread_title(outcomes))
+    invariant every done in outcomes[..at] {
+      if done.problems.size > 0 { printed.contains(listing(done)) }
+    }
+
+    if outcome.problems.size > 0 { printed.add(listing(outcome)) }
+  }
+
+  printed
 }
+
+fn listing(outcome: Outcome) -> Text {
+  claim result.starts_with(line(heading(outcome)))
+  claim every problem in outcome.problems { result.contains(line("    {problem}")) }
+
+  var printed = line(heading(outcome))
+  spec first = printed
+  for at, problem in outcome.problems {
+    invariant printed.starts_with(first)
+    invariant every done in outcome.problems[..at] { printed.contains(line("    {done}")) }
+
+    printed.add(line("    {problem}"))
+  }
+
+  printed
+}
+
+fn heading(outcome: Outcome) -> Text {
+  claim result.starts_with("  {outcome.sender}")
+
+  received = if outcome.received is some(moment) { "  received {timestamp(moment)}" } else { "" }
+  subject = if outcome.subject == "" { "" } else { "  \"{outcome.subject}\"" }
+  "  {outcome.sender}{received}{subject}"
+}
+
+// Senders' text is only printed through `format_table`, which replaces its control characters.
+fn line(words: Str) -> Text { unicode.format_table([[words]], []) }
 
 fn section(title: Str, rows: [List<Text>]) -> Text {
   "{title}\n{unicode.format_table(rows.map(row => [Text("")] + row), [])}"
