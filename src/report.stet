@@ -19,30 +19,89 @@ pub fn text(outcomes: [Outcome], file: CurveFile) -> Text {
 
   claim result.contains(unread_title(outcomes))
 
+  // The counts are those of the rows in the table that the report begins with.
+  claim any daily_table(rows, _) returned table {
+    result.starts_with(table)
+      and result.contains(
+        below_title(
+          rows.count(row => says_low(row)),
+          rows.count(row => not says_gap(row)),
+          rows.count(row => says_low(row) and says_interpolated(row)),
+        )
+      )
+      and result.contains(gaps_title(rows.count(row => says_gap(row))))
+  }
+
   readings = outcomes.flat_map(outcome => outcome.readings)
   settled = logbook.settle(readings)
   entries = series.fill(settled)
-  [
-    daily_table(entries, file, places_to_show(settled, file.curve)),
-    days_below(entries, file.curve),
-    gaps(entries),
-    duplicates(logbook.duplicates(readings, settled)),
-    problems(outcomes),
-  ].join("\n")
+  rows = daily_rows(entries, file.curve, places_to_show(settled, file.curve))
+  table = daily_table(rows, file.unit)
+  below = days_below(entries, file.curve)
+  long_gaps = gaps(entries)
+  conflicts = duplicates(logbook.duplicates(readings, settled))
+  printed = "{table}\n{below}\n{long_gaps}\n{conflicts}\n{problems(outcomes)}"
+  prove printed.starts_with(table)
+  prove printed[table.size + 1..].starts_with(below)
+  prove printed[table.size + below.size + 2..].starts_with(long_gaps)
+  prove appears_at(
+    printed,
+    below_title(
+      rows.count(row => says_low(row)),
+      rows.count(row => not says_gap(row)),
+      rows.count(row => says_low(row) and says_interpolated(row)),
+    ),
+    table.size + 1,
+  )
+  prove appears_at(
+    printed,
+    gaps_title(rows.count(row => says_gap(row))),
+    table.size + below.size + 2,
+  )
+  printed
 }
 
-fn daily_table(entries: [Entry], file: CurveFile, places: Int) -> Text {
-  if entries.is_empty() { return "No readings were found.\n" }
+fn daily_table(rows: [List<Text>], unit: Str) -> Text {
+  if rows.is_empty() { return "No readings were found.\n" }
 
-  var rows: List<List<Text>> = [
+  headings: List<List<Text>> = [
     ["Date", "Storage", "Target", "Lower", "Vs target", "Rain", "Notes"],
   ]
-  for entry in entries { rows.push(daily_row(entry, file.curve, places)) }
-  unicode.format_table([["Storage against the rule curve ({file.unit})"]], [])
-    + unicode.format_table(rows, [:left, :right, :right, :right, :right, :right, :left])
+  line("Storage against the rule curve ({unit})")
+    + unicode.format_table(headings + rows, [:left, :right, :right, :right, :right, :right, :left])
+}
+
+// What a reader sees in a row's Notes column.
+spec fn says_low(row: [Text]) -> Bool { row.size == 7 and row[6].starts_with("BELOW BAND") }
+
+spec fn says_interpolated(row: [Text]) -> Bool {
+  row.size == 7 and row[6].ends_with("interpolated")
+}
+
+spec fn says_gap(row: [Text]) -> Bool { row.size == 7 and row[6].starts_with("no readings") }
+
+spec fn shows(row: [Text], entry: Entry, rule_curve: Curve) -> Bool {
+  says_low(row) == spells.is_low(entry, rule_curve)
+    and says_gap(row) == (entry is :gap(_, _))
+    and (says_gap(row) or says_interpolated(row) == (entry is :interpolated(_, _)))
+}
+
+fn daily_rows(entries: [Entry], rule_curve: Curve, places: Int) -> List<List<Text>> {
+  claim result.size == entries.size
+  claim every i, entry in entries { shows(result[i], entry, rule_curve) }
+  claim result.count(row => says_low(row))
+    == entries.count(entry => spells.is_low(entry, rule_curve))
+  claim result.count(row => says_gap(row)) == entries.count(entry => entry is :gap(_, _))
+  claim result.count(row => not says_gap(row)) == entries.count(entry => entry is not :gap(_, _))
+  claim result.count(row => says_low(row) and says_interpolated(row))
+    == entries.count(entry => spells.is_low(entry, rule_curve) and entry is :interpolated(_, _))
+
+  entries.map(entry => daily_row(entry, rule_curve, places))
 }
 
 fn daily_row(entry: Entry, rule_curve: Curve, places: Int) -> List<Text> {
+  claim shows(result, entry, rule_curve)
+
   date = Date.from_day_number(entry.first_day())
   storage = entry.storage() else return [
     "{date}",
@@ -71,8 +130,24 @@ fn daily_row(entry: Entry, rule_curve: Curve, places: Int) -> List<Text> {
   ]
 }
 
+spec fn below_title(low: Int, known: Int, interpolated: Int) -> [u8] {
+  opaque
+  if interpolated > 0 {
+    "Days below the lower band: {low} of {known} ({interpolated} interpolated)\n"
+  } else {
+    "Days below the lower band: {low} of {known}\n"
+  }
+}
+
 fn days_below(entries: [Entry], rule_curve: Curve) -> Text {
   proved require is_chronological(entries)
+  claim result.starts_with(
+    below_title(
+      entries.count(entry => spells.is_low(entry, rule_curve)),
+      entries.count(entry => entry is not :gap(_, _)),
+      entries.count(entry => spells.is_low(entry, rule_curve) and entry is :interpolated(_, _)),
+    )
+  )
 
   low = entries.filter(entry => spells.is_low(entry, rule_curve))
   known = entries.count(entry => entry.storage() is not none)
@@ -83,7 +158,11 @@ fn days_below(entries: [Entry], rule_curve: Curve) -> Text {
   )
 }
 
+spec fn gaps_title(count: Int) -> [u8] { "Gaps too long to fill: {count}\n" }
+
 fn gaps(entries: [Entry]) -> Text {
+  claim result.starts_with(gaps_title(entries.count(entry => entry is :gap(_, _))))
+
   rows = entries.filter_map(entry => if entry is :gap(first, last) {
     span_row(first, last)
   } else {
