@@ -55,6 +55,24 @@ fn report_error(exit_code: u8, text: Str) -> u8 {
 }
 
 fn main() -> u8 {
+  // Apart from --help, an exit code of 0 or 1 means that the whole report was printed.
+  claim if result <= 1 {
+    read_curve never called or any report.text(_, _) returned text { io.printed() == text }
+  }
+
+  claim before report.text(outcomes, file) {
+    last read_mailbox returned all
+      and all == outcomes
+      and last read_curve returned given
+      and given == file
+  }
+
+  claim every report.text(outcomes, _) returned _ {
+    if result <= 1 {
+      (result == 0) == (outcomes.size > 0 and outcomes.all(outcome => outcome.problems.is_empty()))
+    }
+  }
+
   options = cli.read<Options>("rulecurve") catch e { return cli.report(e) }
   file = read_curve(options) catch e {
     return match e {

@@ -19,6 +19,15 @@ pub fn text(outcomes: [Outcome], file: CurveFile) -> Text {
 
   claim result.contains(unread_title(outcomes))
 
+  // The table has a row for each day and gap of the record that all the messages' readings make.
+  claim any daily_table(rows, _) returned _ {
+    shows_each(
+      rows,
+      series.fill(logbook.settle(outcomes.flat_map(outcome => outcome.readings))),
+      file.curve,
+    )
+  }
+
   // The counts are those of the rows in the table that the report begins with.
   claim any daily_table(rows, _) returned table {
     result.starts_with(table)
@@ -81,14 +90,20 @@ spec fn says_interpolated(row: [Text]) -> Bool {
 spec fn says_gap(row: [Text]) -> Bool { row.size == 7 and row[6].starts_with("no readings") }
 
 spec fn shows(row: [Text], entry: Entry, rule_curve: Curve) -> Bool {
-  says_low(row) == spells.is_low(entry, rule_curve)
+  row.size == 7
+    and row[0] == "{Date.from_day_number(entry.first_day())}"
+    and (not says_gap(row) or row[1] == "")
+    and says_low(row) == spells.is_low(entry, rule_curve)
     and says_gap(row) == (entry is :gap(_, _))
     and (says_gap(row) or says_interpolated(row) == (entry is :interpolated(_, _)))
 }
 
+spec fn shows_each(rows: [List<Text>], entries: [Entry], rule_curve: Curve) -> Bool {
+  rows.size == entries.size and every i, entry in entries { shows(rows[i], entry, rule_curve) }
+}
+
 fn daily_rows(entries: [Entry], rule_curve: Curve, places: Int) -> List<List<Text>> {
-  claim result.size == entries.size
-  claim every i, entry in entries { shows(result[i], entry, rule_curve) }
+  claim shows_each(result, entries, rule_curve)
   claim result.count(row => says_low(row))
     == entries.count(entry => spells.is_low(entry, rule_curve))
   claim result.count(row => says_gap(row)) == entries.count(entry => entry is :gap(_, _))

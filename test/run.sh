@@ -23,6 +23,11 @@ printf 'From ann@dam.example Mon Mar  1 08:00:00 2027\n\nDate: 2027-03-01\nStora
 expect_exit 0 "$PROGRAM" mail curve
 expect_text out 'Days below the lower band: 1 of 1'
 
+if [ -c /dev/full ]; then
+  expect_exit 3 sh -c '"$0" mail curve > /dev/full' "$PROGRAM"
+  expect_text err 'the report is incomplete'
+fi
+
 expect_exit 2 "$PROGRAM" missing curve
 expect_text err 'no such file or folder'
 
