@@ -79,6 +79,7 @@ spec fn has_no_repeats(found: [Duplicate]) -> Bool {
 // Lists the readings that `settle` dropped, by day and then by receipt. It leaves out plain
 // repeats, since a sheet for the month so far repeats every earlier day.
 pub fn duplicates(readings: [Reading], settled: [Reading]) -> List<Duplicate> {
+  proved require every reading in readings { settled.any(kept => kept.day == reading.day) }
   claim every reading in readings {
     settled.any(kept => says_the_same(kept, reading))
       or result.any(listed => says_the_same(listed.dropped, reading))
