@@ -77,6 +77,7 @@ test "quoted and forwarded figures aren't the sender's own" {
     " >> ",
     "-----Original Message-----\n",
     "---------- Forwarded message ---------\n",
+    "Begin forwarded message:\n",
     "*From:* Ann\n",
     "-- \n",
   )

@@ -41,3 +41,15 @@ test "mistakes in the rows" {
   expect refusal(top + "01-01,1,000,800").starts_with("row 2: it has more cells")
   expect refusal(top + "01-01,\"5,4").starts_with("it isn't valid CSV")
 }
+
+test "the lower band may reach the target" {
+  expect refusal("date,target (af),lower\n01-01,5,5") == "accepted"
+  expect refusal("date,target (af),lower\n01-01,5,5.001")
+    == "row 2: the lower band is above the target"
+}
+
+test "the curve's days follow --dates" {
+  text = "date,target (af),lower\n3/4,5,4"
+  expect parse(text, :month_first).curve.points[0].on == MonthDay { month: 3, day: 4 }
+  expect parse(text, :day_first).curve.points[0].on == MonthDay { month: 4, day: 3 }
+}

@@ -59,3 +59,17 @@ test "rainfall" {
   expect parse_rain(each("", "n/a"), "mm") is none
   expect parse_rain(each("heavy", "2 days ago"), "") fails Unreadable { .. }
 }
+
+test "a unit's spellings are taken for each other, and for no other unit" {
+  spellings = each(
+    "af,ac-ft,ac ft,acft,acre-ft,acre ft,acre-feet,acre feet",
+    "ML,megalitres,megaliters",
+    "m3,m³,cubic metres,cubic meters",
+    "%,percent",
+    "ft,feet",
+    "m,metres,meters",
+    "in,inch,inches,\"",
+    "mm",
+  )
+  for spelling in spellings.split(',') { expect unit_name(spelling) == spellings.cut(',').0 }
+}

@@ -198,3 +198,67 @@ test "a deleted message doesn't count" {
     == ["the message is marked as deleted"]
   expect found(mail("Storage: 5", "X-Mozilla-Status: 0001\n")) == ["2027-03-04 5"]
 }
+
+test "a unit in a label or a heading has to be the curve's too" {
+  refusal = `the storage "5" is in "ML", but the curve is in "af"`
+  expect found(mail("Storage (megalitres): 5")) == [refusal]
+  expect found(with_file("a.csv", "date,storage ML\n2027-03-01,5\n")) == ["a.csv, row 2: {refusal}"]
+}
+
+test "a day begins when it does in the furthest time zone" {
+  early = mail("Date: 2027-03-06\nStorage: 5")
+  expect found(mbox.Message { ..early, received_at: at("2027-03-05T10:00:00Z") })
+    == ["2027-03-06 5"]
+  expect found(mbox.Message { ..early, received_at: at("2027-03-05T09:59:59Z") })
+    == ["2027-03-06 hadn't begun when the message was received"]
+}
+
+test "the receipt time doesn't stand in for the day that a message was sent" {
+  bytes = concat(["{each("", "Date: soon\n")}\nStorage: 5"])
+  expect found(mbox.Message { ..mail(""), bytes })
+    == ["it has no Date line, and doesn't say when it was sent"]
+}
+
+test "a message that names no sender anywhere" {
+  message = mbox.Message { bytes: concat(["\nHello"]), sender: each("", "-") }
+  expect read(message, Conventions { unit: "af" }).sender == "(unknown)"
+}
+
+test "a bad rainfall in a sheet is listed with its row" {
+  expect found(with_file("a.csv", "date,storage,rain\n2027-03-01,5,2 days\n")) == [
+    "2027-03-01 5",
+    `a.csv, row 2: the rainfall "2 days" isn't in inches or mm (the storage was read)`,
+  ]
+}
+
+test "a sheet with semicolons doesn't guess what a mark means" {
+  figure = each("1.500", "1,500")
+  expect found(with_file("a.csv", "date;storage\n2027-03-01;{figure}\n2027-03-02;1500\n")) == [
+    "2027-03-02 1500",
+    "a.csv, row 2: in a sheet with semicolons, \"{figure}\" could have thousands or a fraction",
+  ]
+}
+
+test "a sheet isn't also read as typed text" {
+  headers =
+    each("Content-Type: text/tab-separated-values\n", "Content-Type: text/plain; name=a.tsv\n")
+  expect found(mail("Storage 2027\t\ndate\tstorage\n2027-03-01\t5\n", headers)) == ["2027-03-01 5"]
+}
+
+test "each kind of workbook is listed, even beside a typed reading" {
+  name = "a.{each("xlsx", "xlsm", "XLS", "ods", "numbers")}"
+  expect found(with_file(name, "PK", "Storage: 6"))
+    == ["2027-03-04 6", "{name}: a workbook can't be read, so ask for it as CSV"]
+}
+
+test "a figure that's struck out or hidden isn't read" {
+  tag = each("s", "strike", "del", "style", "script", "span style='Display: none'")
+  page = "<p>Storage: <{tag}>9</{tag.cut(' ').0}>1200</p>"
+  expect found(mail(page, "Content-Type: text/html\n")) == ["2027-03-04 1200"]
+}
+
+test "the figures in two HTML blocks don't run together" {
+  tag = each("p", "div", "li", "tr", "pre", "table", "h1", "h2", "h3", "h4", "h5", "h6")
+  expect found(mail("<{tag}>Storage: 12</{tag}>34", "Content-Type: text/html\n"))
+    == ["2027-03-04 12"]
+}
