@@ -504,3 +504,55 @@ test "a figure may begin with a point" with scenarios {
     """
   expect_report(mailbox, 0, expected)
 }
+
+// The words in the table's row for a reading on 1 March 2026.
+fn row_for(storage: Str, points: Str) -> Text {
+  var row = ""
+  with_mailbox(gauge("01 16:00", "Subject: Gauge", "Storage: {storage}"), () => {
+    write_file("curve", "date,target (af),lower\n{points}\n")
+    row = run_command("mail curve").stdout.lines()[2].words().list()[1..].join(" ")
+  })
+
+  row
+}
+
+test "the table has one more place than any storage or curve figure" with scenarios {
+  (storage, points, expected) = each(
+    ("10", "01-01,10,8", "10.0 10.0 8.0 0.0"),
+    ("10.5", "01-01,10,8", "10.50 10.00 8.00 +0.50"),
+    ("10", "01-01,10.5,8", "10.00 10.50 8.00 -0.50"),
+    ("10", "01-01,10,8.25", "10.000 10.000 8.250 0.000"),
+  )
+  expect row_for(storage, points) == expected
+}
+
+test "a half rounds up, and the difference is that of the figures shown" with scenarios {
+  expect row_for("20", "02-29,10,0\n03-04,11,0") == "20.0 10.3 0.0 +9.7"
+}
+
+test "a day is judged before its figures are rounded" with scenarios {
+  expect row_for("8", "02-29,10,8\n04-09,10,9") == "8.0 10.0 8.0 -2.0 BELOW BAND"
+}
+
+test "a message is listed with all its reasons, and without what it lacks" with scenarios {
+  mailbox = "From bob@dam.example\n\nStorage: 5\n\n"
+    + gauge("02 16:00", "Subject: Gauge" + multipart, with_sheet("soon,5", "Storage: 5%"))
+  expected = """
+    No readings were found.
+
+    Days below the lower band: 0 of 0
+
+    Gaps too long to fill: 0
+
+    Conflicting readings: 0
+
+    Messages that couldn't be read in full: 2 of 2
+      bob@dam.example
+        the mailbox doesn't say when it was received
+      ann@dam.example  received 2026-03-02T16:00:00Z  "Gauge"
+        g.csv, row 2: "soon" isn't a date such as 2027-03-01
+        the storage "5%" is in "%", but the curve is in "af"
+
+    """
+  expect_report(mailbox, 1, expected)
+}
