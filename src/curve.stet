@@ -130,8 +130,6 @@ fn Curve.last_point_by(self, day: MonthDay) -> Size {
 
   prove every i in 0..@points.size {
     is_earlier(day, @points[i].on) == (day.position() < @points[i].on.position())
-  } by {
-    positions_are_in_order(day, @points[i].on)
   }
 
   passed = @points.partition_point(point => point.on.position() <= day.position())
@@ -156,12 +154,6 @@ fn days_from(start: MonthDay, end: MonthDay) -> Int {
   claim result == days_until(start, end)
   claim (result == 0) == (start == end)
 
-  proof positions_are_in_order(end, start)
   days = end.position() - start.position()
   if days < 0 { days + days_in_year } else { days }
-}
-
-proof fn positions_are_in_order(a: MonthDay, b: MonthDay) {
-  claim is_earlier(a, b) == (a.position() < b.position())
-  claim (a == b) == (a.position() == b.position())
 }

@@ -89,7 +89,10 @@ pub fn duplicates(readings: [Reading], settled: [Reading]) -> List<Duplicate> {
   claim has_no_repeats(result)
 
   by_day = Map.of(settled, kept => (kept.day, kept))
+
+  // So a conflict is shown beside the reading that was kept for its own day.
   prove every day, kept in by_day { kept.day == day and settled.has(kept) }
+
   sorted = readings.sorted_by(reading => (reading.day, reading.received))
   prove every reading in sorted { readings.has(reading) }
   prove every reading in readings { sorted.has(reading) }

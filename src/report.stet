@@ -50,9 +50,8 @@ pub fn text(outcomes: [Outcome], file: CurveFile) -> Text {
   long_gaps = gaps(entries)
   conflicts = duplicates(logbook.duplicates(readings, settled))
   printed = "{table}\n{below}\n{long_gaps}\n{conflicts}\n{problems(outcomes)}"
-  prove printed.starts_with(table)
-  prove printed[table.size + 1..].starts_with(below)
-  prove printed[table.size + below.size + 2..].starts_with(long_gaps)
+
+  // Each title is at the start of its section.
   prove appears_at(
     printed,
     below_title(
@@ -230,7 +229,6 @@ fn problems(outcomes: [Outcome]) -> Text {
   count = outcomes.count(outcome => outcome.problems.size > 0)
   var printed = "Messages that couldn't be read in full: {count} of {outcomes.size}\n"
   for at, outcome in outcomes {
-    invariant printed.starts_with(unread_title(outcomes))
     invariant every done in outcomes[..at] {
       if done.problems.size > 0 { printed.contains(listing(done)) }
     }
@@ -246,9 +244,7 @@ fn listing(outcome: Outcome) -> Text {
   claim every problem in outcome.problems { result.contains(line("    {problem}")) }
 
   var printed = line(heading(outcome))
-  spec first = printed
   for at, problem in outcome.problems {
-    invariant printed.starts_with(first)
     invariant every done in outcome.problems[..at] { printed.contains(line("    {done}")) }
 
     printed.add(line("    {problem}"))

@@ -65,7 +65,6 @@ fn puts_answered_first(order: [Size], outcomes: [Outcome]) -> Bool {
 
   var later_ids = Set<Text>()
   for place, at in reverse order {
-    invariant is_answered_first(order[place..], outcomes)
     invariant every later in order[place..] {
       if outcomes[later].id is some(id) { later_ids.has(id) }
     }
