@@ -70,6 +70,10 @@ pub fn text(outcomes: [Outcome], file: CurveFile) -> Text {
 }
 
 fn daily_table(rows: [List<Text>], unit: Str) -> Text {
+  claim rows.is_empty() or any unicode.format_table(given, _) returned lined_up {
+    given.size == rows.size + 1 and given[1..] == rows and result.ends_with(lined_up)
+  }
+
   if rows.is_empty() { return "No readings were found.\n" }
 
   headings: List<List<Text>> = [
@@ -94,7 +98,7 @@ spec fn shows(row: [Text], entry: Entry, rule_curve: Curve) -> Bool {
     and (not says_gap(row) or row[1] == "")
     and says_low(row) == spells.is_low(entry, rule_curve)
     and says_gap(row) == (entry is :gap(_, _))
-    and (says_gap(row) or says_interpolated(row) == (entry is :interpolated(_, _)))
+    and says_interpolated(row) == (entry is :interpolated(_, _))
 }
 
 spec fn shows_each(rows: [List<Text>], entries: [Entry], rule_curve: Curve) -> Bool {
