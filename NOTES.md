@@ -10,6 +10,9 @@
 - **Should "Storage (m3) 7" be read without a colon?** A line whose label has a digit is taken for
   prose unless it has a colon, or its figure begins with a point. So "Rain (24h) 0.5" shows no rain.
   Reading it would make "Rain (7 days) 1.5" a second rainfall, and refuse a message that's read now.
+- **Should a Content-Length header be trusted?** It is, if it ends exactly where a message does,
+  since Mutt and Dovecot rely on it. So in another program's export, a sender who guessed the next
+  message's exact size could make it part of their own, and it would be neither read nor listed.
 
 ## Rules that must always hold
 

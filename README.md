@@ -81,17 +81,37 @@ Proved, for any readings and any curve:
 - Each interpolated value is on the straight line between the measured values on either side, to the
   nearest thousandth, and lies between them.
 - The reading that counts for a day is the one received last, or the first of those that tie.
-- The target and the lower band for any day, including 29 February, lie between the curve points on
-  either side. On a point's own day they equal that point.
-- The spells below the band cover exactly the days that were judged low. The comparison that judges
-  a day is only tested.
+- Each other storage and rainfall that was read for that day is found as a conflict, once, and is
+  paired with the reading that counts. Nothing else is. Printing the conflicts is only tested.
+- The target and the lower band for any day, including 29 February, are on the straight line between
+  the curve points on either side, to the nearest thousandth, and lie between them. On a point's own
+  day they equal that point.
+- A day is below the band exactly when its measured or interpolated storage is less than that day's
+  lower band. The spells cover just those days, in order, and each is as long as it can be. Printing
+  the lists of spells and gaps is only tested.
+- The table has a row for each day or long gap, with its date, and says "BELOW BAND", "interpolated"
+  or "no readings" exactly where that's so. The counts of days below the band and of gaps are those
+  of the table's rows. The figures in the other columns are only tested.
+- Each message that's found in the mailbox reaches the report with at least one reading or one
+  reason. Each that has a reason is counted, and is listed with its sender and all its reasons.
+  Splitting the file into messages, and telling a mail server's own record from them, is only
+  tested.
 - A reply that was found to name no day is listed, unless the message that it answers is in the
-  mailbox and gave a reading for the reply's day and no other. Recognizing such a reply and its IDs
-  is only tested. So is that it does count when it should, whatever the mailbox's order.
-- Each message ends up with at least one reading or one reason.
+  mailbox and gave a reading for the reply's day and no other. One that counts keeps any complaint
+  about its rainfall. Recognizing such a reply and its IDs is only tested.
+- If the exit code is 0 or 1, the whole report was printed, and it's 0 exactly when there were
+  messages and none had a reason. That leaves out `--help`.
+
+The proofs about the report stop at the library that lines up its rows and replaces control
+characters. What that does with a row or a line is only tested.
+
+Proved, but with one step that's checked on every run: an undated reply does count if what it
+answers bears it out, and the mailbox's order makes no difference to that. A library puts the
+replies in order, and the program checks its answer, and would stop with an error if that were
+wrong. This leaves out undated replies that answer each other in a loop, or lead back to one. For
+those, both rules are only tested.
 
 Only tested: getting the right dates, figures, senders and receipt times out of the mail and the
-curve file, that the curve is straight between its points, and the printed report with its counts.
-test/century.py compares the report for a century of shuffled mail with a plain model. Its 41,000
-messages take the program about a second. So does the thread of 40,000 replies in
-test/long_thread.py.
+curve file, the other exit codes, and that no input makes the program crash. test/century.py
+compares the report for a century of shuffled mail with a plain model. Its 41,000 messages take the
+program about a second. So does the thread of 40,000 replies in test/long_thread.py.
