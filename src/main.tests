@@ -556,3 +556,38 @@ test "a message is listed with all its reasons, and without what it lacks" with 
     """
   expect_report(mailbox, 1, expected)
 }
+
+// The day and the storage in each row of the table, and then each reason in the listing.
+fn summary(
+  mailbox: Str,
+  curve: [u8] = "date,target (af),lower\n01-01,12000,11000\n",
+) -> List<Text> {
+  var printed = ""
+  with_mailbox(mailbox, () => {
+    write_file("curve", curve)
+    printed = run_command("mail curve").stdout
+  })
+
+  rows = printed.lines().filter(line => line.get(0) is some('0'..='9'))
+  listing = printed.cut_text("couldn't be read in full").1 else panic("a report was printed")
+  rows.map(row => row.words().list()[..2].join(" "))
+    + listing.lines().filter_map(line => line.strip_prefix("    ").map(reason => Text(reason)))
+}
+
+test "thanks for a reading doesn't undo its correction" with scenarios {
+  wrong = "Date: 2026-03-01\nStorage: 17,110"
+  introduction = each(
+    "    On Sunday, March 1, 2026 at 08:00:00 AM PST, Ann <ann@dam.example> wrote:\n",
+    ">>> Ann <ann@dam.example> 3/1/2026 8:00 AM >>>",
+  )
+  mailbox = gauge("01 16:00", first("a"), wrong)
+    + gauge("01 17:00", first("b"), "Date: 2026-03-01\nStorage: 10,900")
+    + gauge("02 08:00", reply("c", "a"), "Thanks\n{introduction}\n{wrong}")
+  expect summary(mailbox) == ["2026-03-01 10,900.0", "no storage figure was found"]
+}
+
+test "a forwarded message's Date header isn't the reading's date" with scenarios {
+  forward = "----- Forwarded message from Bob -----\n\nDate: Sun, 1 Mar 2026 08:00 -0800\nFrom: Bob"
+  expect summary(gauge("02 16:00", first("a"), "Storage: 10,900\n\n{forward}"))
+    == ["2026-03-02 10,900.0"]
+}
