@@ -262,3 +262,39 @@ test "the figures in two HTML blocks don't run together" {
   expect found(mail("<{tag}>Storage: 12</{tag}>34", "Content-Type: text/html\n"))
     == ["2027-03-04 12"]
 }
+
+// How mail programs set off text that isn't the sender's own. Each line of it is put for the #.
+const plain_quotations: List<(Text, Text)> = [
+  ("On Mon, Mar 1, 2027 at 8:00 AM Bob wrote:\n", "> #\n"),
+  ("  On Monday, March 1, 2027, Bob <bob@dam.example> wrote:  \n \n", " #\n"),
+  ("In a message dated 3/1/2027, bob@dam.example\nwrites:\n\n", "#\n"),
+  (">>> Bob <bob@dam.example> 3/1/2027 8:00 AM >>>\n", "#\n"),
+  ("________________________________\nFrom: Bob\nSent: Monday\n\n", "#\n"),
+  ("-------- Original message --------From: Bob\n", "#\n"),
+  ("----- Forwarded message from Bob -----\n\n", "#\n"),
+  ("-- \n", "#\n"),
+]
+
+const html_quotations: List<(Text, Text)> = [
+  ("<div>On Mon, Mar 1, 2027 Bob wrote:<br></div>", "<blockquote>#</blockquote>"),
+  ("<div class=yahoo_quoted><div>\n On Monday, Bob wrote:\n</div><div><br></div>", "<div>#</div>"),
+  ("<br>&gt;&gt;&gt; Bob 3/1/2027 8:00 AM &gt;&gt;&gt;<br>", "#<br>"),
+  ("<div>--&nbsp;</div>", "<div>#</div>"),
+]
+
+test "only the sender's own figure is read, however the rest is set off" (own: u16, quoted: u16) {
+  (quotations, headers, end) =
+    each((plain_quotations, "", "\n"), (html_quotations, "Content-Type: text/html\n", "<br>"))
+  reading = "Date: 2027-03-02{end}Storage: {own}{end}"
+  for (introduction, line) in quotations {
+    quotation = introduction
+      + ["Date: 2027-03-01", "Storage: {quoted}"].map(text => line.replace("#", text)).join("")
+    expect found(mail(quotation, headers)) == ["no storage figure was found"]
+    expect found(mail(reading + quotation, headers)) == ["2027-03-02 {own}"]
+
+    // Where each line is marked, it's clear where the sender takes over again.
+    if line.starts_with(">") or line.starts_with("<blockquote>") {
+      expect found(mail(quotation + reading, headers)) == ["2027-03-02 {own}"]
+    }
+  }
+}
