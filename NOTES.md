@@ -60,6 +60,8 @@
   received, or if its weekday doesn't fit its date.
 - Quoted, forwarded, struck-out and hidden text is ignored, and so is a signature. So are attached
   messages, and attachments that aren't sheets or workbooks.
+- The sender's own text ends at a line such as "--", "From: Ann" or "--- Original message ---". It
+  also ends at one such as "Ann wrote:" or ">>> Ann >>>", unless what follows is marked as quoted.
 - A workbook (.xlsx, .xls, .ods) is listed as unreadable, with a request for CSV.
 - A sheet's row with no storage is a missing day. A bad row is listed, and the other rows count.
 - A message that's marked as deleted, or whose MIME structure is damaged, is listed and not read.

@@ -12,21 +12,40 @@ pub data Record { date: Field? = none, storage: Field? = none, rain: Field? = no
 // Leaves out quoted and forwarded mail, and the signature. A reply is received later than what it
 // quotes, so reading the quotation would bring back a figure that had been corrected.
 pub fn own_text(text: Str) -> Text {
-  var own = ""
+  var own = "", expects_quotation = false
   for line in text.lines() {
     if ends_own_text(line) { break }
-    if not unicode.trim(line).starts_with(">") { own.add("{line}\n") }
+
+    content = unicode.trim(line)
+    if content == "" { continue }
+    if not content.starts_with(">") {
+      // Some mail programs don't mark the lines that they quote, so all the rest may be quoted.
+      if expects_quotation { break }
+      own.add("{line}\n")
+    }
+
+    expects_quotation = introduces_quotation(content)
   }
 
   own
 }
 
 fn ends_own_text(line: Str) -> Bool {
-  lowercase = line.lower_ascii()
-  words = unicode.trim(lowercase).trim_chars(ascii_set("-*: "))
-  line.trim_end() == "--"
-    or words is "original message" | "forwarded message" | "begin forwarded message"
+  lowercase = line.replace("\u{a0}", " ").lower_ascii()
+  content = unicode.trim(lowercase)
+  words = content.trim_chars(ascii_set("-*: "))
+  lowercase.trim_end() == "--"
     or words.starts_with("from:")
+    or ["original message", "forwarded message", "begin forwarded message"].any(
+      title => words == title or (content.starts_with("--") and words.starts_with(title))
+    )
+}
+
+// Most mail programs write "On Monday, Ann wrote:", and GroupWise ">>> Ann 3/1/2027 8:00 AM >>>".
+fn introduces_quotation(line: Str) -> Bool {
+  if line.starts_with(">") { return line.starts_with(">>> ") and line.ends_with(" >>>") }
+
+  line.ends_with("wrote:") or line.ends_with("writes:")
 }
 
 // A message may cover several days. Each begins with the label that the first one began with.

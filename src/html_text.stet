@@ -1,7 +1,7 @@
 // Gets the lines of text out of a message that was only sent as HTML.
 import html { Tag }
 
-// Leaves out quotations, and whatever is struck out or hidden.
+// Leaves out whatever is struck out or hidden, and puts a line with just ">" for each quotation.
 pub fn lines(source: Str) -> Text {
   var text = "", is_preformatted = false
 
@@ -13,6 +13,7 @@ pub fn lines(source: Str) -> Text {
       :end(name) if depth > 0 => if name == skipped { depth -= 1 }
       :start(tag) => {
         text.add(separator_for(tag.name))
+        if tag.name == "blockquote" { text.add(">\n") }
         if tag.name == "pre" { is_preformatted = true }
         if is_left_out(tag) {
           skipped = tag.name
