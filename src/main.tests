@@ -591,3 +591,14 @@ test "a forwarded message's Date header isn't the reading's date" with scenarios
   expect summary(gauge("02 16:00", first("a"), "Storage: 10,900\n\n{forward}"))
     == ["2026-03-02 10,900.0"]
 }
+
+test "a phone's punctuation doesn't hide the day that's meant" with scenarios {
+  today = gauge("02 08:00", first("a"), "Storage: 10,900")
+  text = each("Yesterday’s was wrong.", "yesterdays was wrong", "Sunday’s", "Fixed:March 1")
+  expect summary(today + gauge("02 16:00", first("b"), "{text}\nStorage: 11,710"))
+    == ["2026-03-02 10,900.0", "it has no Date line, and mentions a day other than 2026-03-02"]
+
+  subject = each("Gauge 2026-03-01—corrected", "Gauge:2026-03-01")
+  expect summary(today + gauge("02 16:00", "Subject: {subject}", "Storage: 11,710"))
+    == ["2026-03-01 11,710.0", "2026-03-02 10,900.0"]
+}
