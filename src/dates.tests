@@ -91,3 +91,39 @@ test "talk of another day" {
     march_4,
   )
 }
+
+// Days of February 2027, which is the month before `march_4`.
+type February = Int where 1 <= it <= 28
+
+test "a day is noticed whatever punctuation is around it or in it" (day: February) {
+  date = Date { year: 2027, month: 2, day }
+  for (before, after) in [
+    ("", "’s"),
+    ("“", "”"),
+    ("gauge—", "—sorry"),
+    ("gauge:", ":ok"),
+    ("•", "…"),
+  ] {
+    for mention in ["yesterday", "Monday", "Feb {day}", "{day} Feb", "2/{day}", "2.{day}.27"] {
+      expect mentions_another_day("{before}{mention}{after}", march_4)
+    }
+
+    expect find("{before}{date}{after}", none) == date
+    expect not mentions_another_day("{before}Thursday, March 4{after}", march_4)
+  }
+
+  for mark in ["–", "‑", "−", "\u{200e}-\u{200e}"] {
+    expect mentions_another_day("2{mark}{day}{mark}27", march_4)
+    expect parse("2027{mark}02{mark}{day}", none) == date
+    expect parse_month_day("02{mark}{day}", :day_first) == MonthDay.of_date(date)
+  }
+
+  for space in ["\u{a0}", "\u{2009}", "\u{202f}"] {
+    expect parse("{day}{space}Feb{space}2027{space}8:00{space}AM", none) == date
+  }
+}
+
+test "a day's name is noticed without its apostrophe, but not inside another word" {
+  expect mentions_another_day(each("yesterdays", "Mondays"), march_4)
+  expect not mentions_another_day(each("Thursdays", "Thurs", "Monçon", "Sunbury", "thus"), march_4)
+}
