@@ -38,6 +38,8 @@
 - A short date is noticed at the start of a word, and only its first two numbers are compared, in
   either order. With dashes or points it takes exactly three numbers and one kind of mark, so "1-2",
   "2.5-3" and "10.0.0.1" aren't dates.
+- Around or in a date, an en dash counts as a dash. A curly quote, a long dash or a colon that isn't
+  in a time counts as a space.
 - An undated reply whose reading is refused for another reason is listed with that reason alone.
   Only an ID in angle brackets names a message.
 - The report runs from the first reading to the last. Days outside that aren't a gap.

@@ -1,5 +1,6 @@
 // Reads dates as operators type them, and never guesses between a day and a month.
 import time { Date }
+import unicode
 import ./curve { MonthDay }
 import ./unreadable { unreadable }
 
@@ -14,12 +15,26 @@ const separators = ascii_set_where(c => c is not '0'..='9' | 'a'..='z' | ':')
 
 type Word = year(Int) | small(Int) | month(Int) | weekday(Int) | clock_time | other(Text)
 
-fn words_of(text: Str) -> List<Word> {
-  lowercase = text.replace("\u{a0}", " ").lower_ascii()
-  var words = List<Word>()
-  for piece in lowercase.split_in(separators) {
-    word = piece.trim_chars(":")
+// Returns the text in lowercase, with "-" for any short dash and a space for the other marks that
+// ASCII lacks. A colon is only kept between digits, where it's part of a time.
+fn plain(text: Str) -> Text {
+  chars = text.lower_ascii().char_list().filter(c => not unicode.is_default_ignorable(c))
+  var simplified = ""
+  for at, c in chars {
+    simplified.push_char(match c {
+      '\u{2010}'..='\u{2013}' | '\u{2212}' => '-'
+      ':' if not [at - 1, at + 1].all(i => chars.get(i) is some('0'..='9')) => ' '
+      else => if c.utf8_size() == 1 or unicode.is_letter(c) { c } else { ' ' }
+    })
+  }
 
+  simplified
+}
+
+fn words_of(text: Str) -> List<Word> {
+  simplified = plain(text)
+  var words = List<Word>()
+  for word in simplified.split_in(separators) {
     // In 2027-03-01T08:00, only a letter parts the day from the time.
     if word.cut('t') is (day, some(clock)) and clock.has(':') and day.to_int() is not none {
       words.append([classify(day), :clock_time])
@@ -49,7 +64,8 @@ fn classify(word: Str) -> Word {
       return :month(at + 1)
     }
 
-    if weekday_names.find_where(name => name.starts_with(word)) is some(at) {
+    if weekday_names.find_where(name => name.starts_with(word) or word.strip_suffix("s") == name)
+        is some(at) {
       return :weekday(at + 1)
     }
   }
@@ -122,10 +138,11 @@ pub fn find(text: Str, order: Order?) -> Date? {
 
 // Reads a day of the year, such as 03-01 (month first), "1 Mar" or "March 1".
 pub fn parse_month_day(text: Str, order: Order?) -> MonthDay {
+  has_dash = plain(text).has('-')
   day = match words_of(text) {
     [:month(m), :small(d)] | [:small(d), :month(m)] => MonthDay.of(m, d)
-    [:small(d), :small(m)] if order == :day_first and not text.has('-') => MonthDay.of(m, d)
-    [:small(m), :small(d)] if order == :month_first or text.has('-') => MonthDay.of(m, d)
+    [:small(d), :small(m)] if order == :day_first and not has_dash => MonthDay.of(m, d)
+    [:small(m), :small(d)] if order == :month_first or has_dash => MonthDay.of(m, d)
     else => none
   }
 
@@ -136,7 +153,7 @@ pub fn parse_month_day(text: Str, order: Order?) -> MonthDay {
 pub fn mentions_another_day(text: Str, date: Date) -> Bool {
   words = words_of(text)
   for at, word in words {
-    if word == :other("yesterday") { return true }
+    if word is :other("yesterday" | "yesterdays") { return true }
     if word is :weekday(weekday) and weekday != date.weekday() { return true }
     if word is :month(month) {
       days = words[max(at - 1, 0)..min(at + 2, words.size)].filter_map(small_number)
@@ -147,7 +164,7 @@ pub fn mentions_another_day(text: Str, date: Date) -> Bool {
     if whole.size > 0 and not whole.has(date) { return true }
   }
 
-  text.lower_ascii().words().any(word => is_another_short_date(word, date))
+  plain(text).words().any(word => is_another_short_date(word, date))
 }
 
 // Only a slash, a third number or an ending tells 3/1, 3-1-26 and 3rd from other numbers.
