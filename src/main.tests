@@ -602,3 +602,13 @@ test "a phone's punctuation doesn't hide the day that's meant" with scenarios {
   expect summary(today + gauge("02 16:00", "Subject: {subject}", "Storage: 11,710"))
     == ["2026-03-01 11,710.0", "2026-03-02 10,900.0"]
 }
+
+test "a Content-Length header can't make the next message vanish" with scenarios {
+  bobs = "From bob@dam.example Sun Mar 01 17:00:00 2026\nFrom: bob@dam.example\n\n"
+    + "Date: 2026-03-01\nStorage: 10,900\n"
+  text = "Date: 2026-03-01\nStorage: 11,500"
+  mailbox = gauge("01 16:00", "Content-Length: {text.size + 2 + bobs.size}", text) + bobs + "\n"
+  expect summary(mailbox) == [
+    "its Content-Length takes in what may be a message from bob@dam.example, so neither was read",
+  ]
+}
