@@ -612,3 +612,36 @@ test "a Content-Length header can't make the next message vanish" with scenarios
     "its Content-Length takes in what may be a message from bob@dam.example, so neither was read",
   ]
 }
+
+test "whatever the Content-Length headers say, the report names each sender" (seed: u64)
+    with scenarios {
+  var rng = random.new(seed), mails = List<Text>()
+  folder_data = "X-IMAP: 1 2\nSubject: DON'T DELETE THIS MESSAGE -- FOLDER INTERNAL DATA\n"
+  var senders = List<Text>()
+
+  // A length is right, or covers some of the messages that follow, or is a few bytes out.
+  for number in reverse 1..=5 {
+    text = "Date: 2026-03-01\nStorage: {number}\n"
+    covered = mails.first_items(rng.below(3)).sum(mail => mail.size)
+    length = ["", "Content-Length: {text.size + covered + [0, 0, 0, 3][rng.below(4)]}\n"]
+    headers = length[rng.below(2)] + ["", "", "X-Status: D\n", folder_data][rng.below(4)]
+    if not headers.contains(folder_data) { senders.push("{number}@dam.example") }
+    mails.insert(
+      0,
+      "From {number}@dam.example Sun Mar 01 0{number}:00:00 2026\n{headers}\n{text}\n",
+    )
+  }
+
+  // This overrules the others, so that each one that's read is listed as a conflict.
+  last = gauge("02 08:00", "Subject: Gauge", "Date: 2026-03-01\nStorage: 9")
+  with_mailbox(mails.join("") + last, () => {
+    printed = run_command("mail curve").stdout
+    for sender in senders { expect printed.contains(sender) }
+  })
+}
+
+test "a message with an honest Content-Length is read" with scenarios {
+  text = "From Ann at the dam\nDate: 2026-03-01\nStorage: 10,900"
+  expect summary(gauge("01 16:00", "Content-Length: {text.size + 1}", text))
+    == ["2026-03-01 10,900.0"]
+}
