@@ -10,9 +10,6 @@
 - **Should "Storage (m3) 7" be read without a colon?** A line whose label has a digit is taken for
   prose unless it has a colon, or its figure begins with a point. So "Rain (24h) 0.5" shows no rain.
   Reading it would make "Rain (7 days) 1.5" a second rainfall, and refuse a message that's read now.
-- **Should a Content-Length header be trusted?** It is, if it ends exactly where a message does,
-  since Mutt and Dovecot rely on it. So in another program's export, a sender who guessed the next
-  message's exact size could make it part of their own, and it would be neither read nor listed.
 
 ## Rules that must always hold
 
@@ -67,6 +64,8 @@
 - A workbook (.xlsx, .xls, .ods) is listed as unreadable, with a request for CSV.
 - A sheet's row with no storage is a missing day. A bad row is listed, and the other rows count.
 - A message that's marked as deleted, or whose MIME structure is damaged, is listed and not read.
+- A Content-Length header is trusted if it ends exactly where a message does. But if it covers what
+  could be another message, neither is read, and the listing names both senders.
 - A mail server's own record isn't a message, and is neither listed nor counted. It has both an
   X-IMAP header and the subject "DON'T DELETE THIS MESSAGE -- FOLDER INTERNAL DATA".
 - The labels are date or reading date (or day, in a sheet); storage, storage level or corrected

@@ -26,14 +26,21 @@ fn read_curve(options: Options) -> CurveFile {
   curve_file.parse(io.read(options.curve.path()).utf8_lossy(), options.dates)
 }
 
+fn next_mail(edit reader: mbox.Reader, edit file: io.Reader) -> mbox.Message? {
+  claim mbox.Reader.next.calls.size <= 1
+  claim if succeeds { last mbox.Reader.next returned mail and mail == result }
+
+  reader.next(() => file.next())
+}
+
 fn read_mailbox(path: Path, conventions: Conventions) -> List<Outcome> {
   claim if succeeds {
     result.all(outcome => has_something_to_show(outcome) and outcome.held is none)
   }
 
   // It reads to the end of the file, and gives an outcome for all but a server's own record.
-  claim if succeeds { last mbox.Reader.next returned none }
-  claim after mbox.Reader.next returned some(mail) {
+  claim if succeeds { last next_mail returned none }
+  claim after next_mail returned some(mail) {
     message.is_folder_data(mail) returned true or message.read(mail, conventions) called
   }
 
@@ -41,7 +48,7 @@ fn read_mailbox(path: Path, conventions: Conventions) -> List<Outcome> {
 
   var file = io.reader(path), reader = mbox.Reader.new(), outcomes = List<Outcome>()
   reader.max_message_bytes = system.no_limit
-  while reader.next(() => file.next()) is some(mail) {
+  while next_mail(edit reader, edit file) is some(mail) {
     invariant outcomes.size == message.read.calls.size
 
     if not message.is_folder_data(mail) { outcomes.push(message.read(mail, conventions)) }

@@ -624,7 +624,8 @@ test "whatever the Content-Length headers say, the report names each sender" (se
     text = "Date: 2026-03-01\nStorage: {number}\n"
     covered = mails.first_items(rng.below(3)).sum(mail => mail.size)
     length = ["", "Content-Length: {text.size + covered + [0, 0, 0, 3][rng.below(4)]}\n"]
-    headers = length[rng.below(2)] + ["", "", "X-Status: D\n", folder_data][rng.below(4)]
+    headers =
+      ["", "", "X-Status: D\n", "damaged\n", folder_data][rng.below(5)] + length[rng.below(2)]
     if not headers.contains(folder_data) { senders.push("{number}@dam.example") }
     mails.insert(
       0,

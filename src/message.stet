@@ -1,4 +1,5 @@
 // Turns one email into readings, and into reasons for whatever in it can't be read.
+import system
 import time { Date }
 import zone
 import extra/mbox
@@ -47,6 +48,28 @@ pub fn is_folder_data(message: mbox.Message) -> Bool {
 
   (root, _) = mime.parse(message.bytes, mime.Limits {})
   root.headers.get_text("subject") == "DON'T DELETE THIS MESSAGE -- FOLDER INTERNAL DATA"
+    and enclosed_senders(message).is_empty()
+}
+
+// The library takes all that a Content-Length header covers for one message, as Mutt and Dovecot
+// need. But in another program's export, that's the sender's header, and it may cover other mail.
+fn enclosed_senders(message: mbox.Message) -> List<Text> {
+  // This doesn't parse the header, since the two libraries may end a damaged one differently.
+  if not message.bytes.lower_ascii().contains("content-length") { return [] }
+
+  var reader = mbox.Reader.new(), senders = List<Text>()
+  reader.max_message_bytes = system.no_limit
+  reader.trusts_content_length = false
+  var file: List<u8>? = concat(["From -\n", message.bytes])
+  {
+    while reader.next(() => file.take()) is some(piece) {
+      senders.push(sender_of(Headers.parse(piece.bytes), piece))
+    }
+  } catch _ {
+    panic("the file begins with a From line, and the reader has no limit")
+  }
+
+  senders[1..]
 }
 
 // No time zone is further ahead of UTC than this.
@@ -54,6 +77,8 @@ const max_zone_offset = 14h
 
 pub fn read(take message: mbox.Message, conventions: Conventions) -> Outcome {
   claim has_something_to_show(result) or result.held is not none
+
+  enclosed = enclosed_senders(message)
 
   // Some mail programs leave a deleted message in the file until it's compacted.
   is_deleted = message.take_flags().standard.has(:deleted)
@@ -67,7 +92,11 @@ pub fn read(take message: mbox.Message, conventions: Conventions) -> Outcome {
     id: if is_deleted { none } else { message_ids(root.headers, "message-id").first() },
   }
 
-  if is_deleted {
+  if enclosed.size > 0 {
+    outcome.problems = enclosed.map(sender => {
+      "its Content-Length takes in what may be a message from {sender}, so neither was read"
+    })
+  } else if is_deleted {
     outcome.problems.push("the message is marked as deleted")
   } else if flaws.first() is some(flaw) {
     outcome.problems.push("the message is damaged: {flaw}")
