@@ -646,3 +646,14 @@ test "a message with an honest Content-Length is read" with scenarios {
   expect summary(gauge("01 16:00", "Content-Length: {text.size + 1}", text))
     == ["2026-03-01 10,900.0"]
 }
+
+test "a time on the Date line doesn't put the reading on the wrong day" with scenarios {
+  (date, reason) = each(
+    ("March 2 0800", "0800-03-02 is before 1900, so its year may be a time of day"),
+    (
+      "2026-03-01 08:00 to 2026-03-02 08:00",
+      `"2026-03-01 08:00 to 2026-03-02 08:00" isn't a date such as 2027-03-01`,
+    ),
+  )
+  expect summary(gauge("02 16:00", first("a"), "Date: {date}\nStorage: 10,900")) == [reason]
+}
