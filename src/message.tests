@@ -298,3 +298,32 @@ test "only the sender's own figure is read, however the rest is set off" (own: u
     }
   }
 }
+
+// The readings from a date that's typed, and from the same one in a sheet.
+fn readings_dated(date: Str) -> List<Reading> {
+  [mail("Date: {date}\nStorage: 5"), with_file("a.csv", "date,storage\n\"{date}\",5")].flat_map(
+    message => read(message, Conventions { unit: "af" }).readings
+  )
+}
+
+// From 19:00 on, four digits could really be a year. NOTES.md asks about that.
+type Hour = Int where 0 <= it <= 18
+type Minute = Int where 0 <= it <= 59
+
+test "a time of day doesn't make a date of what isn't one" (hour: Hour, minute: Minute) {
+  for mark in ["", ":"] {
+    clock = "{hour.zero_pad(2)}{mark}{minute.zero_pad(2)}"
+    for date in ["March 2 #", "# 2 Mar", "# March 2", "2/14 #", "1 Mar 2027 # - 2 Mar 2027 #"] {
+      expect readings_dated(date.replace("#", clock)).is_empty()
+    }
+  }
+}
+
+test "a whole date is read with any time after it" (hour: Hour, minute: Minute) {
+  clock = "{hour}:{minute.zero_pad(2)}"
+  for rest in ["", " am", ":30.25 -0800 (PST)", " to 23:59", " to 1 Mar 2027 23:59"] {
+    expect readings_dated("1 Mar 2027 {clock}{rest}") == readings_dated("2027-03-01")
+  }
+
+  expect readings_dated(each("2027-03-01", "1900-01-01")).size == 2
+}
