@@ -10,6 +10,9 @@
 - **Should "Storage (m3) 7" be read without a colon?** A line whose label has a digit is taken for
   prose unless it has a colon, or its figure begins with a point. So "Rain (24h) 0.5" shows no rain.
   Reading it would make "Rain (7 days) 1.5" a second rainfall, and refuse a message that's read now.
+- **How old may a reading be?** Any day from 1900 on is taken, so that old records can be sent in.
+  So "March 2 2000", meant as 8 pm, is filed under the year 2000, and a sender whose clock says 1970
+  is believed. The report then shows a very long gap. A limit such as ten years would list those.
 
 ## Rules that must always hold
 
@@ -56,7 +59,8 @@
 - Rainfall is shown as it was given, and is never interpolated. If it can't be read, the message is
   listed and its storage still counts.
 - A date needs a four-digit year. A reading is refused if its day hadn't begun anywhere when it was
-  received, or if its weekday doesn't fit its date.
+  received, if it's before 1900, or if its weekday doesn't fit its date. A date in a subject has to
+  be from 1970 on. Whatever follows a time on a Date line is ignored, unless it has another date.
 - Quoted, forwarded, struck-out and hidden text is ignored, and so is a signature. So are attached
   messages, and attachments that aren't sheets or workbooks.
 - The sender's own text ends at a line such as "--", "From: Ann" or "--- Original message ---". It

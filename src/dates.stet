@@ -115,7 +115,8 @@ pub fn parse(text: Str, order: Order?) -> Date {
   }
 
   if not is_just_a_date
-      or only_meaning(meanings(words.first_items(3), order), text) is not some(date) {
+      or only_meaning(meanings(words.first_items(3), order), text) is not some(date)
+      or has_another_date(words, date) {
     fail unreadable("\"{text}\" isn't a date such as 2027-03-01")
   }
 
@@ -124,6 +125,16 @@ pub fn parse(text: Str, order: Order?) -> Date {
   }
 
   date
+}
+
+// Whether any three words in a row are a whole date that can't be `date`.
+fn has_another_date(words: [Word], date: Date) -> Bool {
+  for end in 3..=words.size {
+    whole = meanings(words[end - 3..end], none)
+    if whole.size > 0 and not whole.has(date) { return true }
+  }
+
+  false
 }
 
 // Finds a date with its year among other words, as in a subject line.
@@ -159,12 +170,10 @@ pub fn mentions_another_day(text: Str, date: Date) -> Bool {
       days = words[max(at - 1, 0)..min(at + 2, words.size)].filter_map(small_number)
       if days.size > 0 and not (month == date.month and days.has(date.day)) { return true }
     }
-
-    whole = meanings(words[at..min(at + 3, words.size)], none)
-    if whole.size > 0 and not whole.has(date) { return true }
   }
 
-  plain(text).words().any(word => is_another_short_date(word, date))
+  has_another_date(words, date)
+    or plain(text).words().any(word => is_another_short_date(word, date))
 }
 
 // Only a slash, a third number or an ending tells 3/1, 3-1-26 and 3rd from other numbers.

@@ -75,6 +75,9 @@ fn enclosed_senders(message: mbox.Message) -> List<Text> {
 // No time zone is further ahead of UTC than this.
 const max_zone_offset = 14h
 
+// The 0800 in "March 2 0800" isn't a year.
+const earliest_year = 1900
+
 pub fn read(take message: mbox.Message, conventions: Conventions) -> Outcome {
   claim has_something_to_show(result) or result.held is not none
 
@@ -263,6 +266,10 @@ fn Outcome.read_figures(
   received = @received else panic("a message with no receipt time isn't read")
   if date > time.date(received + max_zone_offset) {
     fail unreadable("{date} hadn't begun when the message was received")
+  }
+
+  if date.year < earliest_year {
+    fail unreadable("{date} is before {earliest_year}, so its year may be a time of day")
   }
 
   figure = record.storage else fail unreadable("there's no storage figure for {date}")
