@@ -657,3 +657,16 @@ test "a time on the Date line doesn't put the reading on the wrong day" with sce
   )
   expect summary(gauge("02 16:00", first("a"), "Date: {date}\nStorage: 10,900")) == [reason]
 }
+
+test "a rainfall that can't be read doesn't hide a low day" with scenarios {
+  expect summary(gauge("01 16:00", first("a"), "Storage: 10,900\nRain: 0.2\nRain (month): 3")) == [
+    "2026-03-01 10,900.0",
+    `the text has two "rain" lines for one reading (the storage was read)`,
+  ]
+
+  sheet = "date;storage;rain\n2026-03-01;10900;0.250"
+  expect summary(gauge("01 16:00", "Content-Type: text/csv; name=g.csv", sheet)) == [
+    "2026-03-01 10,900.0",
+    `g.csv, row 2: in a sheet with semicolons, "0.250" could have thousands or a fraction (the storage was read)`,
+  ]
+}
