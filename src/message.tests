@@ -327,3 +327,34 @@ test "a whole date is read with any time after it" (hour: Hour, minute: Minute) 
 
   expect readings_dated(each("2027-03-01", "1900-01-01")).size == 2
 }
+
+type Rainfall = good | words | doubtful_mark | negative
+
+// A heading for a rain column or line, and its figure.
+fn Rainfall.field(self) -> (Str, Str) {
+  match self {
+    :good => ("Rain", "0.2")
+    :words => ("Rain (in)", "heavy")
+    :doubtful_mark => ("Precip", "0,250")
+    :negative => ("Rain (month)", "-1")
+  }
+}
+
+test "the storage counts whatever rainfalls are beside it" (
+  before: List<Rainfall>,
+  after: List<Rainfall>,
+) {
+  fields = before.map(rain => rain.field())
+    + [("Date", "2027-03-01"), ("Storage", "5")]
+    + after.map(rain => rain.field())
+  typed = fields.map(((name, value)) => "{name}: {value}").join("\n")
+  csv = "{fields.map(field => field.0).join(";")}\n{fields.map(field => field.1).join(";")}"
+  outcome = read(each(mail(typed), with_file("a.csv", csv)), Conventions { unit: "af" })
+  expect outcome.readings.map(reading => reading.storage) == [5]
+
+  // A rainfall is only shown if there's no doubt about it, and it's never lost without a word.
+  rainfalls = before + after
+  is_shown = rainfalls == [:good]
+  expect outcome.readings[0].rain == if is_shown { some(:depth(0.2, "")) } else { none }
+  expect outcome.problems.size == if is_shown or rainfalls.is_empty() { 0 } else { 1 }
+}
