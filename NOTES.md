@@ -56,8 +56,9 @@
 - A correction replaces the whole reading, so one without a rainfall removes the earlier rainfall.
 - A resent reading with the same figures isn't listed as a conflict.
 - Within a message, sheets come before the text, and the first reading for a day stands.
-- Rainfall is shown as it was given, and is never interpolated. If it can't be read, the message is
-  listed and its storage still counts.
+- Rainfall is shown as it was given, and is never interpolated. If it can't be read, or there are
+  two for one reading, the message is listed and its storage still counts.
+- A typed date or rainfall with no storage is ignored if the message has a sheet with readings.
 - A date needs a four-digit year. A reading is refused if its day hadn't begun anywhere when it was
   received, if it's before 1900, or if its weekday doesn't fit its date. A date in a subject has to
   be from 1970 on. Whatever follows a time on a Date line is ignored, unless it has another date.

@@ -6,8 +6,13 @@ import ./unreadable { unreadable }
 // `unit` comes from the label, and is "" if that has none.
 pub data Field { value: Text, unit: Text = "" }
 
-// The fields for one day, as they were written.
-pub data Record { date: Field? = none, storage: Field? = none, rain: Field? = none }
+// The fields for one day, as they were written. `rain_doubt` is a reason not to use `rain`.
+pub data Record {
+  date: Field? = none,
+  storage: Field? = none,
+  rain: Field? = none,
+  rain_doubt: Text? = none,
+}
 
 // Leaves out quoted and forwarded mail, and the signature. A reply is received later than what it
 // quotes, so reading the quotation would bring back a figure that had been corrected.
@@ -51,9 +56,11 @@ fn introduces_quotation(line: Str) -> Bool {
 // A message may cover several days. Each begins with the label that the first one began with.
 pub fn records(text: Str) -> List<Record> {
   fields = text.lines().flat_map(line => fields_on(line))
+  has_several_days =
+    [Kind.date, Kind.storage].any(kind => fields.count(field => field.0 == kind) > 1)
   var found = List<Record>()
   for (kind, field) in fields {
-    if kind == fields[0].0 { found.push(Record {}) }
+    if found.is_empty() or (has_several_days and kind == fields[0].0) { found.push(Record {}) }
     edit record = found[found.size - 1]
     earlier = match kind {
       :date => replace(edit record.date, field)
@@ -63,7 +70,9 @@ pub fn records(text: Str) -> List<Record> {
     }
 
     if earlier is not none {
-      fail unreadable("the text has two \"{kind.name}\" lines for one reading")
+      reason = "the text has two \"{kind.name}\" lines for one reading"
+      if kind is not :rain { fail unreadable(reason) }
+      record.rain_doubt = reason
     }
   }
 

@@ -213,7 +213,11 @@ fn Outcome.read_attachments(edit self, root: Part, conventions: Conventions) {
 fn Outcome.read_sheet(edit self, text: Str, name: Str, conventions: Conventions) {
   gauges = sheet.parse(text, :storage)
   (date_column, storage_column) = (gauges.column(:date), gauges.column(:storage))
-  rain_column = gauges.optional_column(:rain)
+  rain_column = gauges.optional_column(:rain) catch e {
+    @problems.push(rain_complaint("{name}: ", e.reason))
+    none
+  }
+
   for row in gauges.rows {
     place = "{name}, row {row.number}: "
     {
@@ -222,9 +226,16 @@ fn Outcome.read_sheet(edit self, text: Str, name: Str, conventions: Conventions)
       // A form for the month has rows for days that were missed, or are still to come.
       if storage.value == "" { continue }
 
-      rain = rain_column.map(column => Field { value: gauges.cell(row, column), unit: column.unit })
+      var record = Record { storage }
+      if rain_column is some(column) {
+        record.rain = Field { value: gauges.cell(row, column), unit: column.unit } catch e {
+          record.rain_doubt = e.reason
+          none
+        }
+      }
+
       date = dates.parse(gauges.cell(row, date_column), conventions.date_order)
-      @add(@read_figures(date, Record { storage, rain }, place, conventions))
+      @add(@read_figures(date, record, place, conventions))
     } catch e {
       @problems.push("{place}{e.reason}")
     }
@@ -275,9 +286,11 @@ fn Outcome.read_figures(
   figure = record.storage else fail unreadable("there's no storage figure for {date}")
   storage = figures.parse_storage(figure.value, figure.unit, conventions.unit)
   var rain: Rain? = none, rain_problem: Text? = none
-  if record.rain is some(field) {
+  if record.rain_doubt is some(reason) {
+    rain_problem = rain_complaint(place, reason)
+  } else if record.rain is some(field) {
     rain = figures.parse_rain(field.value, field.unit) catch e {
-      rain_problem = "{place}{e.reason} (the storage was read)"
+      rain_problem = rain_complaint(place, e.reason)
       none
     }
   }
@@ -285,3 +298,5 @@ fn Outcome.read_figures(
   reading = Reading { day: date.day_number(), storage, rain, sender: @sender, received }
   Found { reading, rain_problem }
 }
+
+fn rain_complaint(place: Str, reason: Str) -> Text { "{place}{reason} (the storage was read)" }
