@@ -670,3 +670,14 @@ test "a rainfall that can't be read doesn't hide a low day" with scenarios {
     `g.csv, row 2: in a sheet with semicolons, "0.250" could have thousands or a fraction (the storage was read)`,
   ]
 }
+
+test "digits that a reader doesn't see in a figure aren't added to it" with scenarios {
+  page = each(
+    "Storage: <span hidden>9</span>10900",
+    "Storage: <span style='display:\n none'>9</span>10900",
+    "<section>Storage: 10900</section><section>2 gates open</section>",
+  )
+  expect summary(gauge("01 16:00", "Content-Type: text/html", page)) == ["2026-03-01 10,900.0"]
+  expect summary(gauge("01 16:00", "Content-Type: text/html", "Storage: 10900<sup>1</sup>"))
+    == [`the storage "10900^1" is in "^1", but the curve is in "af"`]
+}
