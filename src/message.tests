@@ -358,3 +358,40 @@ test "the storage counts whatever rainfalls are beside it" (
   expect outcome.readings[0].rain == if is_shown { some(:depth(0.2, "")) } else { none }
   expect outcome.problems.size == if is_shown or rainfalls.is_empty() { 0 } else { 1 }
 }
+
+fn found_in_html(page: Str) -> List<Text> { found(mail(page, "Content-Type: text/html\n")) }
+
+// The elements that the HTML standard shows as blocks, or as parts of a table or a list.
+const html_blocks = """
+  address article aside caption center dd details dialog dir div dl dt fieldset figcaption figure
+  footer form h1 h2 h3 h4 h5 h6 header hgroup legend li main menu nav ol p pre search section
+  summary table tbody tfoot thead tr ul
+  """
+
+test "a figure in HTML has just the digits that a reader sees in it" (figure: u16, other: u8) {
+  for tag in html_blocks.words() {
+    expect found_in_html("Storage: {figure}<{tag}>{other}</{tag}>") == ["2027-03-04 {figure}"]
+  }
+
+  for tag in [
+    "span hidden",
+    "template",
+    "b style='visibility: hidden'",
+    "b style='color:red;display:\r\n\tnone'",
+  ] {
+    expect found_in_html("Storage: {figure}<{tag}>{other}</{tag.cut(' ').0}>")
+      == ["2027-03-04 {figure}"]
+  }
+
+  for tag in ["sup", "sub"] {
+    [problem] =
+      found_in_html("Storage: {figure}<{tag}><b>{other}</b></{tag}>") else panic("one line")
+    expect problem.starts_with("the storage")
+  }
+}
+
+test "raised letters, and the 3 of m3, stay with their word" {
+  page = "Date: March 1<sup>st</sup>, 2027<br>Storage: 5 m<sup>3</sup>"
+  outcome = read(mail(page, "Content-Type: text/html\n"), Conventions { unit: "m3" })
+  expect outcome.problems.is_empty() and outcome.readings.size == 1
+}
