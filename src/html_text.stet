@@ -3,7 +3,7 @@ import html { Tag }
 
 // Leaves out whatever is struck out or hidden, and puts a line with just ">" for each quotation.
 pub fn lines(source: Str) -> Text {
-  var text = "", is_preformatted = false
+  var text = "", is_preformatted = false, is_off_the_line = false
 
   // While `depth` is above 0, we're inside that many elements with the name `skipped`.
   var skipped = "", depth = 0
@@ -15,6 +15,7 @@ pub fn lines(source: Str) -> Text {
         text.add(separator_for(tag.name))
         if tag.name == "blockquote" { text.add(">\n") }
         if tag.name == "pre" { is_preformatted = true }
+        if tag.name is "sup" | "sub" { is_off_the_line = true }
         if is_left_out(tag) {
           skipped = tag.name
           depth = 1
@@ -23,9 +24,17 @@ pub fn lines(source: Str) -> Text {
       :end(name) => {
         text.add(separator_for(name))
         if name == "pre" { is_preformatted = false }
+        if name is "sup" | "sub" { is_off_the_line = false }
       }
-      :text(run) if depth == 0 =>
+      :text(run) if depth == 0 => {
+        // A footnote's number or a power isn't one more digit of the figure before it.
+        if is_off_the_line
+            and (text.bytes.last(), run.get(0)) is (some('0'..='9'), some('0'..='9')) {
+          text.push('^')
+        }
+
         text.add(if is_preformatted { run } else { run.replace("\r", "").replace("\n", " ") })
+      }
       :text(_) | :comment(_) => {}
     }
   }
@@ -36,14 +45,21 @@ pub fn lines(source: Str) -> Text {
 fn is_left_out(tag: Tag) -> Bool {
   if html.is_void(tag.name) { return false }
 
-  style = (tag.get("style") else "").lower_ascii().replace(" ", "")
-  tag.name is "blockquote" | "s" | "strike" | "del" | "style" | "script" | "title"
+  style = (tag.get("style") else "").lower_ascii().words().list().join("")
+  tag.name is "blockquote" | "s" | "strike" | "del" | "style" | "script" | "title" | "template"
+    or tag.get("hidden") is not none
     or style.contains("line-through")
     or style.contains("display:none")
+    or style.contains("visibility:hidden")
 }
 
 table separator_for(tag_name: Str) -> Str {
-  "br" or "p" or "div" or "li" or "tr" or "hr" or "pre" or "blockquote" or "table" => "\n"
+  "br" or "p" or "div" or "hr" or "pre" or "blockquote" or "center" or "address" => "\n"
+  "ul" or "ol" or "menu" or "dir" or "li" or "dl" or "dt" or "dd" => "\n"
+  "table" or "caption" or "thead" or "tbody" or "tfoot" or "tr" => "\n"
+  "main" or "article" or "section" or "aside" or "nav" or "header" or "footer" or "hgroup" => "\n"
+  "figure" or "figcaption" or "details" or "summary" or "dialog" => "\n"
+  "form" or "fieldset" or "legend" or "search" => "\n"
   "h1" or "h2" or "h3" or "h4" or "h5" or "h6" => "\n"
   "td" or "th"                                 => " "
   else                                         => ""
