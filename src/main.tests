@@ -681,3 +681,9 @@ test "digits that a reader doesn't see in a figure aren't added to it" with scen
   expect summary(gauge("01 16:00", "Content-Type: text/html", "Storage: 10900<sup>1</sup>"))
     == [`the storage "10900^1" is in "^1", but the curve is in "af"`]
 }
+
+test "a label in cubic meters needs no colon" with scenarios {
+  curve = "date,target (m3),lower\n01-01,12000,11000\n"
+  expect summary(gauge("01 16:00", first("a"), "Storage (m3) 10,900"), curve)
+    == ["2026-03-01 10,900.0"]
+}
