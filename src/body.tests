@@ -84,3 +84,13 @@ test "quoted and forwarded figures aren't the sender's own" {
   expect own_text("Storage: 2\n{start}Storage: 1\n") == "Storage: 2\n"
   expect own_text("> Storage: 1\nStorage: 2\n") == "Storage: 2\n"
 }
+
+test "a label with any unit is read after a space as it is after a colon" (figure: u16) {
+  for unit in ["af", "ML", "%", "ft", "m", "m3", "M3", "m³", "hm3", "dam3", "cubic meters"] {
+    for name in ["Storage ({unit})", "Storage level({unit})", "Storage {unit}"] {
+      expect records("{name} {figure}") == records("{name}: {figure}")
+    }
+
+    expect records("Storage ({unit}) {figure} {unit}").size == 1
+  }
+}
