@@ -7,9 +7,9 @@
 - **What if a reply names several Message-IDs, or several messages have the one that it names?** It
   counts only if every one of them gave a reading for its day and no other. A copy that's marked as
   deleted is left out. Undated replies that answer each other in a loop are all listed.
-- **Should "Storage (m3) 7" be read without a colon?** A line whose label has a digit is taken for
-  prose unless it has a colon, or its figure begins with a point. So "Rain (24h) 0.5" shows no rain.
-  Reading it would make "Rain (7 days) 1.5" a second rainfall, and refuse a message that's read now.
+- **Which periods in a rainfall's label mean the day's rain?** None is known. With a colon, any is
+  taken, so a lone "Rain (YTD): 12 in" shows as the day's. Without one, a label with a number is
+  prose, so "Rain (24h) 0.5" shows no rain and isn't listed. A list of periods would settle both.
 - **How old may a reading be?** Any day from 1900 on is taken, so that old records can be sent in.
   So "March 2 2000", meant as 8 pm, is filed under the year 2000, and a sender whose clock says 1970
   is believed. The report then shows a very long gap. A limit such as ten years would list those.

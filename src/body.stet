@@ -100,6 +100,8 @@ fn fields_on(line: Str) -> List<(Kind, Field)> {
   fields
 }
 
+const digits = ascii_set("0123456789")
+
 // The label ends at a colon or an equals sign, or else where a figure begins.
 fn parse_field(clause: Str) -> (Kind, Field)? {
   if clause.find_in(ascii_set(":=")) is some(at)
@@ -111,9 +113,13 @@ fn parse_field(clause: Str) -> (Kind, Field)? {
     return field
   }
 
-  if clause.find_in(ascii_set("0123456789")) is some(at) {
-    return labeled(clause[..at], clause[at..])
+  // The 3 in "Storage (m3) 7" is part of the label.
+  if clause.lower_ascii().replace("m3", "m_").find_in(digits) is some(at)
+      and labeled(clause[..at], clause[at..]) is some(field) {
+    return field
   }
+
+  if clause.find_in(digits) is some(at) { return labeled(clause[..at], clause[at..]) }
 
   (name, last_word) = clause.trim().cut_last(' ')
   value = try last_word
