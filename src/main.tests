@@ -687,3 +687,13 @@ test "a label in cubic meters needs no colon" with scenarios {
   expect summary(gauge("01 16:00", first("a"), "Storage (m3) 10,900"), curve)
     == ["2026-03-01 10,900.0"]
 }
+
+test "a curve is read in the character sets that Excel saves" with scenarios {
+  text = "date\ttarget (m³)\tlower\r\n01-01\t12000\t11000\r\n"
+  windows = text.char_list().map(c => u8(Int(c)))
+  utf16 = concat([[0xff, 0xfe], windows.flat_map(byte => [byte, 0])])
+  for curve in [copy text.bytes, windows, utf16] {
+    expect summary(gauge("01 16:00", first("a"), "Storage: 10,900 m3"), curve)
+      == ["2026-03-01 10,900.0"]
+  }
+}
