@@ -39,8 +39,9 @@ a file can't be used, and 3 if the report couldn't be written.
 
 ## The curve
 
-A CSV file with a row for each point. The target's heading names the unit of storage. Between
-points, and across the new year, the target and the lower band follow straight lines.
+A CSV file with a row for each point, in UTF-8, UTF-16 or Windows-1252. The target's heading names
+the unit of storage. Between points, and across the new year, the target and the lower band follow
+straight lines.
 
     date,target (af),lower
     01-01,11000,9500

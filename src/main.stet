@@ -5,6 +5,7 @@ import cli
 import io
 import system
 import extra/mbox
+import extra/mime
 import ./curve_file { CurveFile }
 import ./dates
 import ./message { Conventions, Outcome, has_something_to_show }
@@ -22,8 +23,9 @@ data Options {
 Options is cli.Cli { mailbox as "MAILBOX", curve as "CURVE", dates as "--dates" }
 
 fn read_curve(options: Options) -> CurveFile {
-  // Only a title or a note could be in another character set, and those aren't used.
-  curve_file.parse(io.read(options.curve.path()).utf8_lossy(), options.dates)
+  // This is how an attached sheet that names no character set is decoded.
+  text = mime.decode_web_page_lossy(io.read(options.curve.path()), "text/csv")
+  curve_file.parse(text, options.dates)
 }
 
 fn next_mail(edit reader: mbox.Reader, edit file: io.Reader) -> mbox.Message? {
