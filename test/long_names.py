@@ -33,3 +33,19 @@ with open("curve.csv", "w") as file:
 wide = check(mail("5,1", rain=f"rain ({LONG})"))
 assert wide.returncode == 0
 assert f"Days below the lower band: {ROWS} of {ROWS}\n" in wide.stdout
+
+# Each text is tried in a sheet whose rows are read, are refused, and are overruled by another's.
+for long in [
+    {"sender": LONG},
+    {"name": LONG},
+    {"storage": f"storage ({LONG})"},
+    {"rain": f"rain ({LONG})"},
+]:
+    for cells in ["5,1", "5,wet", "low,1"]:
+        check(mail(cells, **long))
+        check(mail(cells, **long) + mail("6,1"))
+        check(mail("6,1") + mail(cells, **long))
+
+# The longest address that mail allows is shown whole.
+longest = "a" * (254 - len("@dam.example"))
+assert f"  {longest}@dam.example  " in check(mail("low,1", sender=longest)).stdout
