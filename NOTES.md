@@ -69,6 +69,7 @@
 - The sender's own text ends at a line such as "--", "From: Ann" or "--- Original message ---". It
   also ends at one such as "Ann wrote:" or ">>> Ann >>>", unless what follows is marked as quoted.
 - A workbook (.xlsx, .xls, .ods) is listed as unreadable, with a request for CSV.
+- A sender, a file's name or a label's unit is cut off after 255 bytes.
 - A sheet's row with no storage is a missing day. A bad row is listed, and the other rows count.
 - A message that's marked as deleted, or whose MIME structure is damaged, is listed and not read.
 - A Content-Length header is trusted if it ends exactly where a message does. But if it covers what

@@ -1,6 +1,7 @@
 // Recognizes the name of a figure, in a column's heading or at the start of a typed line.
 import unicode
 import ./figures
+import ./names { shortened }
 
 pub type Kind = date | storage | rain | target | lower
 
@@ -26,7 +27,7 @@ pub fn parse(text: Str) -> Label? {
 
   if plain.cut('(') is (name, some(rest)) {
     unit = try rest.strip_suffix(")")
-    return Label { kind: try kind_named(name.trim()), unit: figures.unit_name(unit) }
+    return Label { kind: try kind_named(name.trim()), unit: shortened(figures.unit_name(unit)) }
   }
 
   (name, last_word) = plain.cut_last(' ')

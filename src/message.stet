@@ -8,6 +8,7 @@ import ./body { Field, Record }
 import ./dates
 import ./figures
 import ./html_text
+import ./names { shortened }
 import ./reading { Rain, Reading }
 import ./sheet
 import ./unreadable { unreadable }
@@ -87,7 +88,7 @@ pub fn read(take message: mbox.Message, conventions: Conventions) -> Outcome {
   is_deleted = message.take_flags().standard.has(:deleted)
   (root, flaws) = mime.parse(message.bytes, mime.Limits {})
   var outcome = Outcome {
-    sender: sender_of(root.headers, message),
+    sender: shortened(sender_of(root.headers, message)),
     subject: root.headers.get_text("subject") else "",
     received: receipt_time(root.headers, message),
 
@@ -198,7 +199,7 @@ fn file_kind(headers: Headers) -> FileKind {
 
 fn Outcome.read_attachments(edit self, root: Part, conventions: Conventions) {
   for part in root.attachments() {
-    name = part.headers.file_name() else "the attached sheet"
+    name = shortened(part.headers.file_name() else "the attached sheet")
     match file_kind(part.headers) {
       :sheet => @read_sheet(decoded_text(part), name, conventions) catch e {
         @problems.push("{name}: {e.reason}")
