@@ -94,14 +94,15 @@ Proved, for any readings and any curve:
   or "no readings" exactly where that's so. The counts of days below the band and of gaps are those
   of the table's rows. The figures in the other columns are only tested.
 - Each message that's found in the mailbox reaches the report with at least one reading or one
-  reason. Each that has a reason is counted, and is listed with its sender and all its reasons.
-  Splitting the file into messages, and telling a mail server's own record from them, is only
-  tested.
+  reason. It keeps its place in the mailbox's order, and all that was read from it. Each that has a
+  reason is counted, and is listed with its sender and all its reasons. Splitting the file into
+  messages, and telling a mail server's own record from them, is only tested.
 - A reply that was found to name no day is listed, unless the message that it answers is in the
   mailbox and gave a reading for the reply's day and no other. One that counts keeps any complaint
   about its rainfall. Recognizing such a reply and its IDs is only tested.
 - If the exit code is 0 or 1, the whole report was printed, and it's 0 exactly when there were
-  messages and none had a reason. That leaves out `--help`.
+  messages and none had a reason. That leaves out `--help` and wrong options. The report is made
+  unless reading the options or one of the files fails.
 
 The proofs about the report stop at the library that lines up its rows and replaces control
 characters. What that does with a row or a line is only tested.

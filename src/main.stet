@@ -46,12 +46,20 @@ fn read_mailbox(path: Path, conventions: Conventions) -> List<Outcome> {
     message.is_folder_data(mail) returned true or message.read(mail, conventions) called
   }
 
-  claim if succeeds { result.size == message.read.calls.size }
+  // Nothing but the settling of replies comes between reading the messages and the result.
+  claim if succeeds {
+    last replies.settle(read) returned settled
+      and settled == result
+      and read.size == message.read.calls.size
+      and result.size == read.size
+      and every at, call in message.read.calls { call.result == read[at] }
+  }
 
   var file = io.reader(path), reader = mbox.Reader.new(), outcomes = List<Outcome>()
   reader.max_message_bytes = system.no_limit
   while next_mail(edit reader, edit file) is some(mail) {
     invariant outcomes.size == message.read.calls.size
+    invariant every at, call in message.read.calls { call.result == outcomes[at] }
 
     if not message.is_folder_data(mail) { outcomes.push(message.read(mail, conventions)) }
   }
@@ -66,7 +74,17 @@ fn report_error(exit_code: u8, text: Str) -> u8 {
 fn main() -> u8 {
   // Apart from --help, an exit code of 0 or 1 means that the whole report was printed.
   claim if result <= 1 {
-    read_curve never called or any report.text(_, _) returned text { io.printed() == text }
+    cli.read<Options> failed _ or any report.text(_, _) returned text { io.printed() == text }
+  }
+
+  // Files that can be used aren't refused.
+  claim cli.read<Options> failed _
+    or read_curve failed _
+    or read_mailbox failed _
+    or report.text called
+
+  claim before read_mailbox(_, conventions) {
+    last read_curve returned file and conventions.unit == file.unit
   }
 
   claim before report.text(outcomes, file) {
