@@ -2,14 +2,30 @@
 
 ## Open questions about the spec
 
+- **Should `--dates day-first` apply to a curve's day with a dash?** It doesn't, so one curve file
+  means the same with any option. But then 01-03, meant as 1 March, is silently 3 January, though
+  01-03-2026 in the mail is 1 March. The alternative is to refuse such a day with that option.
+- **Is `2026-03-01,11,710` under `date,storage,rain` a storage of 11 and a rainfall of 710?** It's
+  read so, though it may be 11,710 with its quotes and its rainfall left off. The alternative is to
+  list any row whose cells could be one number, which would lose a small reservoir's wettest days.
+- **Should a damaged export be noticed?** If the file is cut off in the middle of "Storage: 11,710",
+  the storage is 11. Listing a last message that has no line end would catch that, and some files
+  made by hand. And a separator with neither a time nor an address, such as "From root", is taken
+  for text, so its message isn't listed. Splitting there would also split a line like "From Ann".
+- **Do operators' mail programs speak other languages?** Only English marks of a quotation are
+  known. Under Outlook's "Von:" or "De :", the quoted figure is read as new, and can undo a
+  correction. The report shows the conflict. Each language needs its own words.
+- **Should more ways to name a day be noticed?** "01MAR2026", "Gauge-3/1", "Weds" and "last night"
+  aren't, so such a reading is for the day it was sent. Each new form also refuses some good mail.
 - **Is "Re: Gauge 3/2" a subject with a date?** It's taken not to be, since a date needs a
   four-digit year. So that reply counts only if the message that it answers bears it out.
 - **What if a reply names several Message-IDs, or several messages have the one that it names?** It
   counts only if every one of them gave a reading for its day and no other. A copy that's marked as
   deleted is left out. Undated replies that answer each other in a loop are all listed.
-- **Which periods in a rainfall's label mean the day's rain?** None is known. With a colon, any is
-  taken, so a lone "Rain (YTD): 12 in" shows as the day's. Without one, a label with a number is
-  prose, so "Rain (24h) 0.5" shows no rain and isn't listed. A list of periods would settle both.
+- **Which words in a label's parentheses still mean the day's reading?** With a colon, any do. So a
+  lone "Rain (YTD): 12 in" shows as the day's rain, and "Date (last inspection):" dates the reading.
+  Without a colon, a label with a number is prose, so "Rain (24h) 0.5" shows no rain and isn't
+  listed. A list of the words that are allowed would settle both.
 - **How old may a reading be?** Any day from 1900 on is taken, so that old records can be sent in.
   So "March 2 2000", meant as 8 pm, is filed under the year 2000, and a sender whose clock says 1970
   is believed. The report then shows a very long gap. A limit such as ten years would list those.

@@ -35,13 +35,14 @@ That prints:
         the storage "78%" is in "%", but the curve is in "af"
 
 It exits with 0 if every message was read, 1 if some weren't or there were none, 2 if the options or
-a file can't be used, and 3 if the report couldn't be written.
+a file can't be used, and 3 if the report couldn't be written. A closed pipe ends it with 141.
 
 ## The curve
 
 A CSV file with a row for each point, in UTF-8, UTF-16 or Windows-1252. The target's heading names
 the unit of storage. Between points, and across the new year, the target and the lower band follow
-straight lines.
+straight lines. A day with a dash, such as 03-01, has its month first, whatever `--dates` says.
+"1 Mar" works too.
 
     date,target (af),lower
     01-01,11000,9500
@@ -117,3 +118,4 @@ Only tested: getting the right dates, figures, senders and receipt times out of 
 curve file, the other exit codes, and that no input makes the program crash. test/century.py
 compares the report for a century of shuffled mail with a plain model. Its 41,000 messages take the
 program about a second. So does the thread of 40,000 replies in test/long_thread.py.
+test/long_names.py checks that very long names don't swell the report.
