@@ -80,8 +80,8 @@
   be from 1970 on. Whatever follows a time on a Date line is ignored, unless it has another date.
 - Quoted, forwarded, struck-out and hidden text is ignored, and so is a signature. So are attached
   messages, and attachments that aren't sheets or workbooks.
-- HTML is hidden or struck out by its own tag or attributes. Style sheets aren't applied. A raised or
-  lowered digit right after a figure is shown as in "950^1", and refuses the figure.
+- HTML is hidden or struck out by its own tag or attributes. Style sheets aren't applied. A raised
+  or lowered digit right after a figure is shown as in "950^1", and refuses the figure.
 - The sender's own text ends at a line such as "--", "From: Ann" or "--- Original message ---". It
   also ends at one such as "Ann wrote:" or ">>> Ann >>>", unless what follows is marked as quoted.
 - A workbook (.xlsx, .xls, .ods) is listed as unreadable, with a request for CSV.

@@ -28,6 +28,7 @@ fn read_curve(options: Options) -> CurveFile {
   curve_file.parse(text, options.dates)
 }
 
+// `message.read` has a reader too, so the claims below name this function to mean the file's.
 fn next_mail(edit reader: mbox.Reader, edit file: io.Reader) -> mbox.Message? {
   claim mbox.Reader.next.calls.size <= 1
   claim if succeeds { last mbox.Reader.next returned mail and mail == result }
