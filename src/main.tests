@@ -697,3 +697,19 @@ test "a curve is read in the character sets that Excel saves" with scenarios {
       == ["2026-03-01 10,900.0"]
   }
 }
+
+test "with --dates day-first, a curve's day that could be two days is refused" with scenarios {
+  with_mailbox(gauge("02 16:00", "Subject: Gauge", "Date: 01-03-2026\nStorage: 11,710"), () => {
+    curve = "date,target (af),lower\n01-01,10000,9000\n#,13000,12000\n10-15,9000,8000\n"
+    write_file("curve", curve.replace("#", "01-03"))
+    expect run_command("mail curve --dates day-first")
+      == refused(`"curve": row 3: "01-03" could mean 3 Jan or 1 Mar, so use the month's name`)
+
+    write_file("curve", curve.replace("#", "1 Mar"))
+    result = run_command("mail curve --dates day-first")
+    expect result.exit_code == 0
+    expect result.stdout.contains(
+      "\n2026-03-01  11,710.0  13,000.0  12,000.0   -1,290.0        BELOW BAND\n"
+    )
+  })
+}
