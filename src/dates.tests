@@ -127,3 +127,23 @@ test "a day's name is noticed without its apostrophe, but not inside another wor
   expect mentions_another_day(each("yesterdays", "Mondays"), march_4)
   expect not mentions_another_day(each("Thursdays", "Thurs", "Monçon", "Sunbury", "thus"), march_4)
 }
+
+// Whoever passes --dates day-first may have written the curve that way, or month first as README.md
+// shows it. Neither may get a day that they didn't mean.
+test "a dashed day of the year is read unless it could be meant for another" {
+  for month in 1..=12 {
+    for day in 1..=time.days_in_month(2000, month) {
+      meant = MonthDay { month, day }
+      for order in [none, some(Order.month_first)] {
+        expect parse_month_day("{meant}", order) == meant
+      }
+
+      [month_first, day_first] = ["{meant}", "{day}-{month}"].map(text => {
+        some(parse_month_day(text, :day_first)) catch _ { none }
+      }) else panic("there are two ways")
+
+      expect day_first is none or day_first == meant
+      expect month_first == if day > 12 or day == month { some(meant) } else { none }
+    }
+  }
+}
