@@ -2,9 +2,6 @@
 
 ## Open questions about the spec
 
-- **Should `--dates day-first` apply to a curve's day with a dash?** It doesn't, so one curve file
-  means the same with any option. But then 01-03, meant as 1 March, is silently 3 January, though
-  01-03-2026 in the mail is 1 March. The alternative is to refuse such a day with that option.
 - **Is `2026-03-01,11,710` under `date,storage,rain` a storage of 11 and a rainfall of 710?** It's
   read so, though it may be 11,710 with its quotes and its rainfall left off. The alternative is to
   list any row whose cells could be one number, which would lose a small reservoir's wettest days.

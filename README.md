@@ -41,8 +41,8 @@ a file can't be used, and 3 if the report couldn't be written. A closed pipe end
 
 A CSV file with a row for each point, in UTF-8, UTF-16 or Windows-1252. The target's heading names
 the unit of storage. Between points, and across the new year, the target and the lower band follow
-straight lines. A day with a dash, such as 03-01, has its month first, whatever `--dates` says.
-"1 Mar" works too.
+straight lines. A day with a dash, such as 03-01, has its month first. With `--dates day-first`, one
+that could mean two different days refuses the curve. "1 Mar" always works.
 
     date,target (af),lower
     01-01,11000,9500

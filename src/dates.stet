@@ -153,12 +153,18 @@ pub fn parse_month_day(text: Str, order: Order?) -> MonthDay {
   day = match words_of(text) {
     [:month(m), :small(d)] | [:small(d), :month(m)] => MonthDay.of(m, d)
     [:small(d), :small(m)] if order == :day_first and not has_dash => MonthDay.of(m, d)
+    [:small(a), :small(b)] if order == :day_first and a != b and 1 <= a <= 12 and 1 <= b <= 12 => {
+      choices = "{b} {short_month_name(a)} or {a} {short_month_name(b)}"
+      fail unreadable("\"{text}\" could mean {choices}, so use the month's name")
+    }
     [:small(m), :small(d)] if order == :month_first or has_dash => MonthDay.of(m, d)
     else => none
   }
 
   day else fail unreadable("\"{text}\" isn't a day of the year such as 03-01 or 1 Mar")
 }
+
+fn short_month_name(month: time.Month) -> Text { time.month_names[month - 1].first_bytes(3) }
 
 // Whether the text seems to speak of a day other than `date`. It errs toward yes.
 pub fn mentions_another_day(text: Str, date: Date) -> Bool {

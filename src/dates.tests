@@ -53,7 +53,7 @@ test "a date in a subject" {
 test "days of the year" {
   expect "{parse_month_day(each("02-29", "2-29", "29 Feb", "29-Feb", "February 29"), none)}"
     == "02-29"
-  expect "{parse_month_day("03-04", :day_first)}" == "03-04"
+  expect parse_month_day(each("03-04", "3–4"), :day_first) fails Unreadable { .. }
   expect "{parse_month_day("4/3", :day_first)}" == "03-04"
   expect "{parse_month_day("3/4", :month_first)}" == "03-04"
   expect parse_month_day(each("3/4", "02-30", "2027-03-04", ""), none) fails Unreadable { .. }
@@ -115,7 +115,12 @@ test "a day is noticed whatever punctuation is around it or in it" (day: Februar
   for mark in ["–", "‑", "−", "\u{200e}-\u{200e}"] {
     expect mentions_another_day("2{mark}{day}{mark}27", march_4)
     expect parse("2027{mark}02{mark}{day}", none) == date
-    expect parse_month_day("02{mark}{day}", :day_first) == MonthDay.of_date(date)
+    expect parse_month_day("02{mark}{day}", none) == MonthDay.of_date(date)
+    if day == 2 or day > 12 {
+      expect parse_month_day("02{mark}{day}", :day_first) == MonthDay.of_date(date)
+    } else {
+      expect parse_month_day("02{mark}{day}", :day_first) fails Unreadable { .. }
+    }
   }
 
   for space in ["\u{a0}", "\u{2009}", "\u{202f}"] {

@@ -2,7 +2,7 @@
 import random
 import server/scenarios { CommandResult, run_command, start_command, write_file }
 
-const curve_csv = "date,target (af),lower\n02-27,1000,900\n03-08,1100,1000\n"
+const curve_csv = "date,target (af),lower\n02-27,1000,900\n8 Mar,1100,1000\n"
 
 // `received` is a day and a time in March 2028.
 fn mail(received: Str, text: Str, sender: Str = "ann@dam.example") -> Text {
