@@ -713,3 +713,16 @@ test "with --dates day-first, a curve's day that could be two days is refused" w
     )
   })
 }
+
+fn too_old(date: Str) -> Text {
+  "{date} is over 300 days before the message was received, so ask for it in a sheet"
+}
+
+test "a typed reading from over 300 days ago is listed, and one in a sheet is read" with scenarios {
+  mailbox = gauge("02 12:00", "Subject: Gauge", "Date: March 2 2000\nStorage: 11,710")
+    + gauge("02 13:00", "Subject: Gauge", "Date: 2025-05-06\nStorage: 11,500")
+    + gauge("02 14:00", "Subject: Gauge" + multipart, with_sheet("2025-05-05,11600"))
+    + gauge("02 15:00", "Subject: Gauge", "Date: 2025-05-05\nStorage: 10,400")
+  expect summary(mailbox)
+    == ["2025-05-05 11,600.0", "2025-05-06 11,500.0", too_old("2000-03-02"), too_old("2025-05-05")]
+}
