@@ -9,6 +9,7 @@ import extra/mime
 import ./curve_file { CurveFile }
 import ./dates
 import ./message { Conventions, Outcome, has_something_to_show }
+import ./reading { is_believable }
 import ./replies
 import ./report
 import ./unreadable { Unreadable }
@@ -40,6 +41,8 @@ fn read_mailbox(path: Path, conventions: Conventions) -> List<Outcome> {
   claim if succeeds {
     result.all(outcome => has_something_to_show(outcome) and outcome.held is none)
   }
+
+  claim if succeeds { result.all(outcome => outcome.readings.all(is_believable)) }
 
   // It reads to the end of the file, and gives an outcome for all but a server's own record.
   claim if succeeds { last next_mail returned none }

@@ -9,7 +9,7 @@ import ./dates
 import ./figures
 import ./html_text
 import ./names { shortened }
-import ./reading { Rain, Reading }
+import ./reading { Rain, Reading, is_believable }
 import ./sheet
 import ./unreadable { unreadable }
 
@@ -81,6 +81,7 @@ const earliest_year = 1900
 
 pub fn read(take message: mbox.Message, conventions: Conventions) -> Outcome {
   claim has_something_to_show(result) or result.held is not none
+  claim result.readings.all(is_believable)
 
   enclosed = enclosed_senders(message)
 
@@ -236,7 +237,9 @@ fn Outcome.read_sheet(edit self, text: Str, name: Str, conventions: Conventions)
       }
 
       date = dates.parse(gauges.cell(row, date_column), conventions.date_order)
-      @add(@read_figures(date, record, place, conventions))
+      var found = @read_figures(date, record, place, conventions)
+      found.reading.is_from_sheet = true
+      @add(found)
     } catch e {
       @problems.push("{place}{e.reason}")
     }

@@ -11,4 +11,10 @@ pub data Reading {
   rain: Rain? = none,
   sender: Text = "",
   received: Moment = Moment.epoch(),
+  is_from_sheet: Bool = false,
+}
+
+// Whether the reading is from a sheet, or its day ended less than 300 days before it was received.
+pub spec fn is_believable(reading: Reading) -> Bool {
+  reading.is_from_sheet or reading.received.ms() < (reading.day + 1 + 300) * 86_400_000
 }
