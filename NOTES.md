@@ -23,9 +23,6 @@
   lone "Rain (YTD): 12 in" shows as the day's rain, and "Date (last inspection):" dates the reading.
   Without a colon, a label with a number is prose, so "Rain (24h) 0.5" shows no rain and isn't
   listed. A list of the words that are allowed would settle both.
-- **How old may a reading be?** Any day from 1900 on is taken, so that old records can be sent in.
-  So "March 2 2000", meant as 8 pm, is filed under the year 2000, and a sender whose clock says 1970
-  is believed. The report then shows a very long gap. A limit such as ten years would list those.
 
 ## Rules that must always hold
 
@@ -40,6 +37,7 @@
 7. A reply that names no day never gives or replaces a reading for any day but the one that it
    answers.
 8. Whether a reply counts doesn't depend on the order of the mailbox.
+9. No typed reading counts for a day more than 300 days before its receipt.
 
 ## Other rules
 
@@ -55,6 +53,8 @@
   in a time counts as a space.
 - An undated reply whose reading is refused for another reason is listed with that reason alone.
   Only an ID in angle brackets names a message.
+- A typed reading's age is counted in whole days, to the day of its receipt in UTC. It's only listed
+  for its age if it would otherwise have counted, as a reply to one of the same day and age would.
 - The report runs from the first reading to the last. Days outside that aren't a gap.
 - Interpolated days count toward the days below the band, and days in a long gap don't. Storage
   that's exactly on the band isn't below it.

@@ -62,6 +62,9 @@ Such a message is listed if it seems to mention another day, as with "yesterday"
 3.1.26. One limit remains: a message that isn't a reply, and names no day in a form that's noticed,
 is taken for the day it was sent.
 
+A typed reading for a day more than 300 days before its receipt is listed and not used, since its
+year may be wrong. Older records have to come in a sheet.
+
 A reply could be a correction or a new reading, so one that names no day counts only if the message
 that it answers gave a reading for the day the reply was sent, and for no other. That message may be
 such a reply too, and may stand anywhere in the mailbox. Otherwise the reply is listed, and its
@@ -101,6 +104,8 @@ Proved, for any readings and any curve:
 - A reply that was found to name no day is listed, unless the message that it answers is in the
   mailbox and gave a reading for the reply's day and no other. One that counts keeps any complaint
   about its rainfall. Recognizing such a reply and its IDs is only tested.
+- No typed reading counts for a day more than 300 days before its receipt, even in a reply. Marking
+  just a sheet's readings as exempt is only tested.
 - If the exit code is 0 or 1, the whole report was printed, and it's 0 exactly when there were
   messages and none had a reason. That leaves out `--help` and wrong options. The report is made
   unless reading the options or one of the files fails.
@@ -109,10 +114,10 @@ The proofs about the report stop at the library that lines up its rows and repla
 characters. What that does with a row or a line is only tested.
 
 Proved, but with one step that's checked on every run: an undated reply does count if what it
-answers bears it out, and the mailbox's order makes no difference to that. A library puts the
-replies in order, and the program checks its answer, and would stop with an error if that were
-wrong. This leaves out undated replies that answer each other in a loop, or lead back to one. For
-those, both rules are only tested.
+answers bears it out and it isn't too old, and the mailbox's order makes no difference to that. A
+library puts the replies in order, and the program checks its answer, and would stop with an error
+if that were wrong. This leaves out undated replies that answer each other in a loop, or lead back
+to one. For those, both rules are only tested.
 
 Only tested: getting the right dates, figures, senders and receipt times out of the mail and the
 curve file, the other exit codes, and that no input makes the program crash. test/century.py

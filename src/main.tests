@@ -726,3 +726,19 @@ test "a typed reading from over 300 days ago is listed, and one in a sheet is re
   expect summary(mailbox)
     == ["2025-05-05 11,600.0", "2025-05-06 11,500.0", too_old("2000-03-02"), too_old("2025-05-05")]
 }
+
+test "a reply from a wrong clock is listed for its age, if it would have counted" with scenarios {
+  sent = "2 Mar 2000 08:00 +0000"
+  mailbox = gauge("02 08:00", first("a"), "Storage: 11,700", sent)
+    + gauge("02 09:00", reply("b", "a"), "Storage: 11,710", sent)
+    + gauge("02 10:00", reply("c", "b"), "Storage: 11,720\nRain: wet", sent)
+    + gauge("02 11:00", first("d") + multipart, with_sheet("2000-03-02,11730"))
+    + gauge("02 12:00", reply("e", "d"), "Storage: 11,740", sent)
+    + gauge("02 13:00", reply("f", "gone"), "Storage: 11,750", sent)
+    + gauge("02 14:00", reply("g", "a"), "Storage: 11,760", "3 Mar 2000 08:00 +0000")
+    + gauge("02 15:00", reply("h", "a"), "Storage: 11,770")
+  expect summary(mailbox)
+    == ["2000-03-02 11,730.0"]
+      + List.filled(4, too_old("2000-03-02"))
+      + List.filled(3, Text("it's a reply that names no day, so ask for it with a Date line"))
+}

@@ -1,6 +1,6 @@
 // Turns one email into readings, and into reasons for whatever in it can't be read.
 import system
-import time { Date }
+import time { Date, DayNumber }
 import zone
 import extra/mbox
 import extra/mime { Headers, Part }
@@ -9,7 +9,7 @@ import ./dates
 import ./figures
 import ./html_text
 import ./names { shortened }
-import ./reading { Rain, Reading, is_believable }
+import ./reading { Rain, Reading, is_believable, max_typed_age_days }
 import ./sheet
 import ./unreadable { unreadable }
 
@@ -23,6 +23,7 @@ pub data Found { reading: Reading, rain_problem: Text? = none }
 // `replies.settle` decides whether it counts. `answers` has the IDs in the In-Reply-To header.
 pub data UndatedReply { found: Found, answers: List<Text> }
 
+// `too_old` has the day of each typed reading that was listed for its age.
 pub data Outcome {
   sender: Text,
   subject: Text,
@@ -30,6 +31,7 @@ pub data Outcome {
   id: Text? = none,
   readings: List<Reading> = [],
   problems: List<Text> = [],
+  too_old: List<DayNumber> = [],
   held: UndatedReply? = none,
 }
 
@@ -37,9 +39,20 @@ pub spec fn has_something_to_show(outcome: Outcome) -> Bool {
   outcome.readings.size > 0 or outcome.problems.size > 0
 }
 
+// The age is judged last, so that a reading with another fault is listed for that.
 pub fn Outcome.add(edit self, found: Found) {
-  @readings.push(found.reading)
-  if found.rain_problem is some(problem) { @problems.push(problem) }
+  if found.reading.is_too_old() {
+    @too_old.push(found.reading.day)
+    @problems.push(age_complaint(found.reading.day))
+  } else {
+    @readings.push(found.reading)
+    if found.rain_problem is some(problem) { @problems.push(problem) }
+  }
+}
+
+pub fn age_complaint(day: DayNumber) -> Text {
+  "{Date.from_day_number(day)} is over {max_typed_age_days} days before the message was received"
+    + ", so ask for it in a sheet"
 }
 
 // Whether this is the record in which Dovecot and Alpine keep a folder's own data. The library only
@@ -146,6 +159,8 @@ fn receipt_time(headers: Headers, message: mbox.Message) -> Moment? {
 }
 
 fn Outcome.read_body(edit self, root: Part, conventions: Conventions) {
+  claim if (old @readings).all(is_believable) { @readings.all(is_believable) }
+
   var text = ""
   for part in root.body_parts("text/plain") {
     if file_kind(part.headers) is not :other { continue }
@@ -199,6 +214,8 @@ fn file_kind(headers: Headers) -> FileKind {
 }
 
 fn Outcome.read_attachments(edit self, root: Part, conventions: Conventions) {
+  claim if (old @readings).all(is_believable) { @readings.all(is_believable) }
+
   for part in root.attachments() {
     name = shortened(part.headers.file_name() else "the attached sheet")
     match file_kind(part.headers) {
@@ -213,6 +230,8 @@ fn Outcome.read_attachments(edit self, root: Part, conventions: Conventions) {
 
 // A bad row doesn't spoil the others, since it may be resent in every later sheet of the month.
 fn Outcome.read_sheet(edit self, text: Str, name: Str, conventions: Conventions) {
+  claim if (old @readings).all(is_believable) { @readings.all(is_believable) }
+
   gauges = sheet.parse(text, :storage)
   (date_column, storage_column) = (gauges.column(:date), gauges.column(:storage))
   rain_column = gauges.optional_column(:rain) catch e {

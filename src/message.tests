@@ -21,12 +21,12 @@ fn found(message: mbox.Message) -> List<Text> {
 }
 
 test "a typed reading" {
-  expect read(mail("Date: 1970-01-03\nStorage: 1,200\nRain: 2 mm"), Conventions {
+  expect read(mail("Date: 2027-01-03\nStorage: 1,200\nRain: 2 mm"), Conventions {
     unit: "af",
   }).readings
     == [
       Reading {
-        day: 2,
+        day: 20_821,
         storage: 1200,
         rain: :depth(2, "mm"),
         sender: "ann@dam.example",
@@ -306,7 +306,7 @@ fn readings_dated(date: Str) -> List<Reading> {
   )
 }
 
-// From 19:00 on, four digits could really be a year. NOTES.md asks about that.
+// From 19:00 on, four digits could really be a year, and a sheet may be that old.
 type Hour = Int where 0 <= it <= 18
 type Minute = Int where 0 <= it <= 59
 
@@ -325,7 +325,32 @@ test "a whole date is read with any time after it" (hour: Hour, minute: Minute) 
     expect readings_dated("1 Mar 2027 {clock}{rest}") == readings_dated("2027-03-01")
   }
 
-  expect readings_dated(each("2027-03-01", "1900-01-01")).size == 2
+  expect readings_dated("2027-03-01").size == 2
+  expect readings_dated("1900-01-01").map(reading => reading.is_from_sheet) == [true]
+}
+
+fn too_old(date: Str) -> Text {
+  "{date} is over 300 days before the message was received, so ask for it in a sheet"
+}
+
+test "a typed reading's age runs to the day of its receipt in UTC, however it's dated" {
+  received_at = at(each("2027-03-05T00:00:00Z", "2027-03-05T23:59:59Z"))
+  form = each(
+    "\nDate: # May 2026\nStorage: 5",
+    "Subject: Gauge # May 2026\n\nStorage: 5",
+    "Date: # May 2026 23:00 -0800\n\nStorage: 5",
+  )
+  expect found(mbox.Message { bytes: concat([form.replace("#", "9")]), received_at })
+    == ["2026-05-09 5"]
+  expect found(mbox.Message { bytes: concat([form.replace("#", "8")]), received_at })
+    == [too_old("2026-05-08")]
+}
+
+test "a reading is only listed for its age if nothing else refuses it" {
+  expect found(mail("Date: 2000-03-02\nStorage: 5%"))
+    == [`the storage "5%" is in "%", but the curve is in "af"`]
+  expect found(mail("Date: 2000-03-02\nDate: 2000-03-03\nStorage: 5\nRain: wet"))
+    == ["there's no storage figure for 2000-03-02", too_old("2000-03-03")]
 }
 
 type Rainfall = good | words | doubtful_mark | negative

@@ -18,3 +18,13 @@ pub data Reading {
 pub spec fn is_believable(reading: Reading) -> Bool {
   reading.is_from_sheet or reading.received.ms() < (reading.day + 1 + 300) * 86_400_000
 }
+
+// An older day is likelier to have a wrong year, as when "March 2 2000" is meant as 8 pm.
+pub const max_typed_age_days = 300
+
+pub fn Reading.is_too_old(self) -> Bool {
+  claim result == not is_believable(self)
+
+  day_received = @received.ms().floor_div(24h.ms())
+  not @is_from_sheet and day_received - @day > max_typed_age_days
+}

@@ -1,8 +1,8 @@
 // Settles whether a reply that names no day counts for the day that it was sent.
 part proofs/replies
 
-import time { DayNumber }
-import ./message { Outcome, UndatedReply, has_something_to_show }
+import ./message { Outcome, UndatedReply, age_complaint, has_something_to_show }
+import ./reading { is_believable }
 import ./threads { answered_first, answers, ends_within, thread_ends }
 
 const reason = "it's a reply that names no day, so ask for it with a Date line"
@@ -11,10 +11,13 @@ spec fn answers_known_mail(reply: UndatedReply, mailbox: [Outcome]) -> Bool {
   reply.answers.size > 0 and every id in reply.answers { mailbox.any(other => other.id == id) }
 }
 
-// Whether `other` gave a reading for the reply's day, and for no other day.
+// Whether `other` gave a reading for the reply's day, and for no other day. A reply that's too old
+// is never used, and is told so if nothing else is wrong. So for it, those that were too old count.
 spec fn agrees(reply: UndatedReply, other: Outcome) -> Bool {
-  other.readings.size > 0
-    and every reading in other.readings { reading.day == reply.found.reading.day }
+  own = reply.found.reading
+  (other.readings.size > 0 or (own.is_too_old() and other.too_old.size > 0))
+    and (every reading in other.readings { reading.day == own.day })
+    and (not own.is_too_old() or every day in other.too_old { day == own.day })
 }
 
 // Whether all that `reply` answers is in the mailbox, and agrees with it once that's `settled`.
@@ -38,18 +41,28 @@ spec fn is_same_mail(before: Outcome, after: Outcome) -> Bool {
 spec fn is_listed(before: Outcome, after: Outcome) -> Bool {
   is_same_mail(before, after)
     and after.readings == before.readings
+    and after.too_old == before.too_old
     and after.problems
       == if before.held is none { before.problems } else { before.problems + [reason] }
 }
 
 // Whether `after` has gained the reading that was held back, and any complaint about its rainfall.
+// If that reading is too old, it has gained just that reason.
 spec fn is_used(before: Outcome, after: Outcome) -> Bool {
+  reply = before.held else return false
+  reading = reply.found.reading
   is_same_mail(before, after)
-    and before.held is some(reply)
-    and after.readings == before.readings + [reply.found.reading]
-    and after.problems == match reply.found.rain_problem {
-      some(problem) => before.problems + [problem]
-      none => before.problems
+    and if reading.is_too_old() {
+      after.readings == before.readings
+        and after.too_old == before.too_old + [reading.day]
+        and after.problems == before.problems + [age_complaint(reading.day)]
+    } else {
+      after.readings == before.readings + [reading]
+        and after.too_old == before.too_old
+        and after.problems == match reply.found.rain_problem {
+          some(problem) => before.problems + [problem]
+          none => before.problems
+        }
     }
 }
 
@@ -75,6 +88,10 @@ pub fn settle(outcomes: [Outcome]) -> List<Outcome> {
     if has_something_to_show(outcome) or outcome.held is not none {
       has_something_to_show(result[at])
     }
+  }
+
+  claim every at, outcome in outcomes {
+    if outcome.readings.all(is_believable) { result[at].readings.all(is_believable) }
   }
 
   // Each reply is listed until it's found to count. One that's `waiting` may still gain a reading,
@@ -157,14 +174,18 @@ fn counts(
 ) -> Bool {
   reply.answers.size > 0 and reply.answers.all(id => {
     by_id.get(id) is some(answered)
-      and answered.all(
-        at => not waiting.has(at) and is_only_for(settled[at], reply.found.reading.day)
-      )
+      and answered.all(at => not waiting.has(at) and bears_out(settled[at], reply))
   })
 }
 
-fn is_only_for(outcome: Outcome, day: DayNumber) -> Bool {
-  outcome.readings.size > 0 and outcome.readings.all(reading => reading.day == day)
+fn bears_out(outcome: Outcome, reply: UndatedReply) -> Bool {
+  claim result == agrees(reply, outcome)
+
+  own = reply.found.reading
+  too_old = if own.is_too_old() { outcome.too_old[..] } else { [] }
+  outcome.readings.size + too_old.size > 0
+    and outcome.readings.all(reading => reading.day == own.day)
+    and too_old.all(day => day == own.day)
 }
 
 fn positions_by_id(outcomes: [Outcome]) -> Map<Text, List<Size>> {

@@ -1,3 +1,4 @@
+import time { DayNumber }
 import extra/mbox
 import ./reading { Reading }
 
