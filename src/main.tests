@@ -133,8 +133,8 @@ fn reply(id: Str, answers: Str, subject: Str = "Re: Gauge") -> Text {
 
 const multipart = "\nContent-Type: multipart/mixed; boundary=p"
 
-fn with_sheet(rows: Str, text: Str = "See attached.") -> Text {
-  "--p\n\n{text}\n--p\nContent-Type: text/csv; name=g.csv\n\ndate,storage\n{rows}\n--p--"
+fn with_sheet(rows: Str, text: Str = "See attached.", headings: Str = "date,storage") -> Text {
+  "--p\n\n{text}\n--p\nContent-Type: text/csv; name=g.csv\n\n{headings}\n{rows}\n--p--"
 }
 
 fn expect_report(mailbox: Str, exit_code: u8, stdout: Str) {
@@ -741,4 +741,24 @@ test "a reply from a wrong clock is listed for its age, if it would have counted
     == ["2000-03-02 11,730.0"]
       + List.filled(4, too_old("2000-03-02"))
       + List.filled(3, Text("it's a reply that names no day, so ask for it with a Date line"))
+}
+
+test "a row whose storage may have been split at its comma is listed" with scenarios {
+  rows = """
+    2026-03-01,"11,720",120
+    2026-03-02,11,710,0.2
+    2026-03-03,11700,0
+    2026-03-04,24,000
+    2026-03-05,850,120
+    """
+  text = with_sheet(rows, headings: "date,storage,rain (mm),notes")
+  expect summary(gauge("05 16:00", "Subject: Gauge" + multipart, text)) == [
+    "2026-03-01 11,720.0",
+    "2026-03-02 11,710.0",
+    "2026-03-03 11,700.0",
+    "2026-03-04 6,275.0",
+    "2026-03-05 850.0",
+    `g.csv, row 3: "11,710" may be one number, so ask for it in quotes`,
+    `g.csv, row 5: "24,000" may be one number, so ask for it in quotes`,
+  ]
 }
