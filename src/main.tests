@@ -762,3 +762,25 @@ test "a row whose storage may have been split at its comma is listed" with scena
     `g.csv, row 5: "24,000" may be one number, so ask for it in quotes`,
   ]
 }
+
+// From a thousand to twice the highest target below.
+type Grouped = Int where 1_000 <= it <= 24_000
+
+test "a storage is read whole or listed, with or without its quotes" (storage: Grouped)
+    with scenarios {
+  curve = "date,target (af),lower\n01-01,500,400\n07-01,12000,11000\n10-01,900,800\n"
+  (headings, row) = each(
+    ("date,storage,rain", "2026-03-01,#"),
+    ("date,storage,notes", "2026-03-01,#"),
+    ("date,rain,storage (af),,", "2026-03-01,0.2,#,"),
+    ("storage,rain,notes,date", "#,,2026-03-01"),
+  )
+  figure = storage.with_commas()
+  as_sheet = "Content-Type: text/csv; name=g.csv"
+  split = gauge("01 16:00", as_sheet, "{headings}\n{row.replace("#", figure)}")
+  quoted = gauge("02 16:00", as_sheet, "date,storage,rain\n2026-03-02,\"{figure}\",100")
+  expect summary(split + quoted, curve) == [
+    "2026-03-02 {figure}.0",
+    "g.csv, row 2: \"{figure}\" may be one number, so ask for it in quotes",
+  ]
+}
