@@ -2,9 +2,6 @@
 
 ## Open questions about the spec
 
-- **Is `2026-03-01,11,710` under `date,storage,rain` a storage of 11 and a rainfall of 710?** It's
-  read so, though it may be 11,710 with its quotes and its rainfall left off. The alternative is to
-  list any row whose cells could be one number, which would lose a small reservoir's wettest days.
 - **Should a damaged export be noticed?** If the file is cut off in the middle of "Storage: 11,710",
   the storage is 11. Listing a last message that has no line end would catch that, and some files
   made by hand. And a separator with neither a time nor an address, such as "From root", is taken
@@ -84,6 +81,7 @@
 - A workbook (.xlsx, .xls, .ods) is listed as unreadable, with a request for CSV.
 - A sender, a file's name or a label's unit is cut off after 255 bytes.
 - A sheet's row with no storage is a missing day. A bad row is listed, and the other rows count.
+  It's only listed for a storage that may be split at its comma if it would otherwise have counted.
 - A message that's marked as deleted, or whose MIME structure is damaged, is listed and not read.
 - A Content-Length header is trusted if it ends exactly where a message does. But if it covers what
   could be another message, neither is read, and the listing names both senders.

@@ -72,7 +72,9 @@ typed reading isn't used. A reply is a message with an In-Reply-To header, or wh
 with "Re:" in any case.
 
 A message may also have attached .csv or .tsv sheets, with the columns `date`, `storage` and,
-optionally, `rain`. Excel workbooks aren't read.
+optionally, `rain`. Excel workbooks aren't read. In a sheet with commas, a row such as
+`2026-03-01,11,710` is listed if the storage and the next cell together make a storage of no more
+than twice the curve's highest target.
 
 A date such as 3/4/2026 is refused unless you pass `--dates month-first` or `--dates day-first`. A
 storage with no unit is taken to be in the curve's, and one in another unit is refused.

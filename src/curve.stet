@@ -59,6 +59,10 @@ pub fn Curve.new(points: [Point]) -> Curve {
   Curve { points: sorted }
 }
 
+pub fn Curve.highest_target(self) -> Amount {
+  @points.map(point => point.band.target).max() else panic("a curve has a point")
+}
+
 spec fn is_earlier(a: MonthDay, b: MonthDay) -> Bool {
   a.month < b.month or (a.month == b.month and a.day < b.day)
 }

@@ -112,7 +112,12 @@ fn main() -> u8 {
     }
   }
 
-  conventions = Conventions { unit: file.unit, date_order: options.dates }
+  conventions = Conventions {
+    unit: file.unit,
+    highest_target: file.curve.highest_target(),
+    date_order: options.dates,
+  }
+
   outcomes = read_mailbox(options.mailbox.path(), conventions) catch e {
     return match e {
       io.Error(cause) => report_error(2, "{cause}")

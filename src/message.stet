@@ -4,6 +4,7 @@ import time { Date, DayNumber }
 import zone
 import extra/mbox
 import extra/mime { Headers, Part }
+import ./amount { Amount }
 import ./body { Field, Record }
 import ./dates
 import ./figures
@@ -13,8 +14,8 @@ import ./reading { Rain, Reading, is_believable, max_typed_age_days }
 import ./sheet
 import ./unreadable { unreadable }
 
-// `unit` is the curve's.
-pub data Conventions { unit: Text, date_order: dates.Order? = none }
+// `unit` and `highest_target` are the curve's.
+pub data Conventions { unit: Text, highest_target: Amount, date_order: dates.Order? = none }
 
 // A problem with the rainfall doesn't cost the day its storage.
 pub data Found { reading: Reading, rain_problem: Text? = none }
@@ -257,12 +258,23 @@ fn Outcome.read_sheet(edit self, text: Str, name: Str, conventions: Conventions)
 
       date = dates.parse(gauges.cell(row, date_column), conventions.date_order)
       var found = @read_figures(date, record, place, conventions)
+      if gauges.joined_with_next(row, storage_column) is some(joined)
+          and could_be_storage(joined, conventions) {
+        fail unreadable("\"{joined}\" may be one number, so ask for it in quotes")
+      }
+
       found.reading.is_from_sheet = true
       @add(found)
     } catch e {
       @problems.push("{place}{e.reason}")
     }
   }
+}
+
+// Without the limit, a small reservoir's wettest days would be refused, as in 850,120.
+fn could_be_storage(text: Str, conventions: Conventions) -> Bool {
+  storage = figures.parse_storage(text, "", conventions.unit) catch _ { return false }
+  storage.units <= 2 * conventions.highest_target.units
 }
 
 // A wrong character set can't change a digit, but a damaged transfer encoding can.

@@ -1,5 +1,7 @@
 import codec
 
+const acre_feet = Conventions { unit: "af", highest_target: 12_000 }
+
 fn at(timestamp: Str) -> Moment { time.parse(timestamp) else panic("that's a timestamp") }
 
 // It was sent on the evening of 4 March, when it was already 5 March in UTC.
@@ -14,25 +16,22 @@ fn mail(text: Str, headers: Str = "") -> mbox.Message {
 
 // Each reading as its day and storage, and then each problem.
 fn found(message: mbox.Message) -> List<Text> {
-  outcome = read(message, Conventions { unit: "af" })
+  outcome = read(message, acre_feet)
   outcome.readings.map(reading => {
     "{Date.from_day_number(reading.day)} {reading.storage.text().without_trailing_zeros()}"
   }) + outcome.problems
 }
 
 test "a typed reading" {
-  expect read(mail("Date: 2027-01-03\nStorage: 1,200\nRain: 2 mm"), Conventions {
-    unit: "af",
-  }).readings
-    == [
-      Reading {
-        day: 20_821,
-        storage: 1200,
-        rain: :depth(2, "mm"),
-        sender: "ann@dam.example",
-        received: at("2027-03-05T02:00:30Z"),
-      },
-    ]
+  expect read(mail("Date: 2027-01-03\nStorage: 1,200\nRain: 2 mm"), acre_feet).readings == [
+    Reading {
+      day: 20_821,
+      storage: 1200,
+      rain: :depth(2, "mm"),
+      sender: "ann@dam.example",
+      received: at("2027-03-05T02:00:30Z"),
+    },
+  ]
 }
 
 test "the day comes from the text, or else the subject, or else the sender's clock" {
@@ -120,14 +119,14 @@ test "without a time from the mailbox, the last server's is used" {
   unknown = each(none, some(Moment.epoch()))
   hops = "Received: by b; Fri, 5 Mar 2027 04:00:00 +0100\nReceived: by a; Fri, 5 Mar 2027 02:00:00 +0000\n"
   relayed = mbox.Message { ..mail("Storage: 5", hops), received_at: unknown }
-  expect read(relayed, Conventions { unit: "af" }).received == at("2027-03-05T03:00:00Z")
+  expect read(relayed, acre_feet).received == at("2027-03-05T03:00:00Z")
   expect found(mbox.Message { ..mail("Storage: 5"), received_at: unknown })
     == ["the mailbox doesn't say when it was received"]
 }
 
 test "without a From header, the sender comes from the mailbox" {
   message = mbox.Message { bytes: concat(["\nHello"]), sender: "bob@dam.example" }
-  expect read(message, Conventions { unit: "af" }).sender == "bob@dam.example"
+  expect read(message, acre_feet).sender == "bob@dam.example"
 }
 
 fn with_file(name: Str, contents: [u8], text: Str = "See attached.") -> mbox.Message {
@@ -140,7 +139,7 @@ test "an attached sheet" {
   rows = "2027-03-01,4,\"1,200\"\r\n2027-03-02,,1190\r\n2027-03-31,,\r\n"
   message = with_file("March.CSV", "Pine Lake\r\nDate,Rain (mm),Storage (af)\r\n{rows}")
   expect found(message) == ["2027-03-01 1200", "2027-03-02 1190"]
-  expect read(message, Conventions { unit: "af" }).readings.map(reading => reading.rain)
+  expect read(message, acre_feet).readings.map(reading => reading.rain)
     == [some(:depth(4, "mm")), none]
 }
 
@@ -221,7 +220,7 @@ test "the receipt time doesn't stand in for the day that a message was sent" {
 
 test "a message that names no sender anywhere" {
   message = mbox.Message { bytes: concat(["\nHello"]), sender: each("", "-") }
-  expect read(message, Conventions { unit: "af" }).sender == "(unknown)"
+  expect read(message, acre_feet).sender == "(unknown)"
 }
 
 test "a bad rainfall in a sheet is listed with its row" {
@@ -302,7 +301,7 @@ test "only the sender's own figure is read, however the rest is set off" (own: u
 // The readings from a date that's typed, and from the same one in a sheet.
 fn readings_dated(date: Str) -> List<Reading> {
   [mail("Date: {date}\nStorage: 5"), with_file("a.csv", "date,storage\n\"{date}\",5")].flat_map(
-    message => read(message, Conventions { unit: "af" }).readings
+    message => read(message, acre_feet).readings
   )
 }
 
@@ -374,7 +373,7 @@ test "the storage counts whatever rainfalls are beside it" (
     + after.map(rain => rain.field())
   typed = fields.map(((name, value)) => "{name}: {value}").join("\n")
   csv = "{fields.map(field => field.0).join(";")}\n{fields.map(field => field.1).join(";")}"
-  outcome = read(each(mail(typed), with_file("a.csv", csv)), Conventions { unit: "af" })
+  outcome = read(each(mail(typed), with_file("a.csv", csv)), acre_feet)
   expect outcome.readings.map(reading => reading.storage) == [5]
 
   // A rainfall is only shown if there's no doubt about it, and it's never lost without a word.
@@ -417,6 +416,32 @@ test "a figure in HTML has just the digits that a reader sees in it" (figure: u1
 
 test "raised letters, and the 3 of m3, stay with their word" {
   page = "Date: March 1<sup>st</sup>, 2027<br>Storage: 5 m<sup>3</sup>"
-  outcome = read(mail(page, "Content-Type: text/html\n"), Conventions { unit: "m3" })
+  outcome = read(mail(page, "Content-Type: text/html\n"), Conventions { ..acre_feet, unit: "m3" })
   expect outcome.problems.is_empty() and outcome.readings.size == 1
+}
+
+fn found_in_row(cells: Str, separator: Str = ",") -> List<Text> {
+  found(with_file("a.csv", "date,storage,rain\n2027-03-01,{cells}\n".replace(",", separator)))
+}
+
+test "two cells are only doubted if they make a storage of up to twice the highest target" {
+  joined = each("1,000", "11,710.5", "11,710 af", "24,000")
+  expect found_in_row(joined)
+    == ["a.csv, row 2: \"{joined}\" may be one number, so ask for it in quotes"]
+  expect found_in_row(joined, each(";", "\t"))[0] == "2027-03-01 {joined.cut(',').0}"
+  for cells in ["24,000.001", "11,71", "11,0.5", "11,710 mm", "11.5,710", "0,710", "11,", "11"] {
+    expect found_in_row(cells) == ["2027-03-01 {cells.cut(',').0}"]
+  }
+}
+
+test "a row is only listed for its comma if nothing else refuses it" {
+  csv = "date,storage,rain\n2027-03-01,11,710,0\nsoon,11,710\n2027-03-09,11,710\n"
+  expect found(with_file("a.csv", csv)) == [
+    "a.csv, row 2: it has more cells than there are headings (is there a comma in a number?)",
+    `a.csv, row 3: "soon" isn't a date such as 2027-03-01`,
+    "a.csv, row 4: 2027-03-09 hadn't begun when the message was received",
+  ]
+
+  expect found(with_file("a.csv", "date,storage (ML),rain\n2027-03-01,11,710\n"))
+    == [`a.csv, row 2: the storage "11" is in "ML", but the curve is in "af"`]
 }

@@ -13,7 +13,7 @@ fn found(reply: Str, others: [Str]) -> List<Text> {
       received_at: time.parse("2027-03-04T08:00:30Z"),
     }
 
-    message.read(mail, message.Conventions { unit: "af" })
+    message.read(mail, message.Conventions { unit: "af", highest_target: 10 })
   })
 
   outcome = settle(outcomes)[0]

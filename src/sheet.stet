@@ -9,7 +9,7 @@ pub data Column { index: Size, unit: Text }
 // `number` is the one that a spreadsheet shows beside the row.
 pub data Row { number: Size, cells: List<Text> }
 
-pub type Sheet { headings: List<Text>, pub readonly rows: List<Row>, has_semicolons: Bool }
+pub type Sheet { headings: List<Text>, pub readonly rows: List<Row>, separator: csv.Separator }
 
 // The headings are the first row that has a date column and a `needed` column. Whatever is above
 // them is a title.
@@ -19,7 +19,7 @@ pub fn parse(text: Str, needed: Kind) -> Sheet {
   top = rows.find_where(row => has_heading(row, :date) and has_heading(row, needed))
     else fail unreadable("no row has the headings \"date\" and \"{needed.name}\"")
 
-  Sheet { headings: rows[top].cells, rows: rows[top + 1..], has_semicolons: separator == ';' }
+  Sheet { headings: rows[top].cells, rows: rows[top + 1..], separator }
 }
 
 fn read_rows(text: Str, separator: csv.Separator) -> List<Row> {
@@ -62,11 +62,19 @@ pub fn Sheet.cell(self, row: Row, column: Column) -> Text {
   }
 
   cell = row.cells.get(column.index) else return ""
-  if @has_semicolons and has_unsure_mark(cell) {
+  if @separator == ';' and has_unsure_mark(cell) {
     fail unreadable("in a sheet with semicolons, \"{cell}\" could have thousands or a fraction")
   }
 
   cell
+}
+
+// What the cell would be if the comma that ends it was meant as part of it.
+pub fn Sheet.joined_with_next(self, row: Row, column: Column) -> Text? {
+  if @separator != ',' { return none }
+
+  next = try row.cells.get(column.index + 1)
+  "{row.cells[column.index]},{next}"
 }
 
 // Semicolons come from countries where 1.500 is fifteen hundred, and 1,500 is one and a half.
