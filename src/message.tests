@@ -445,3 +445,8 @@ test "a row is only listed for its comma if nothing else refuses it" {
   expect found(with_file("a.csv", "date,storage (ML),rain\n2027-03-01,11,710\n"))
     == [`a.csv, row 2: the storage "11" is in "ML", but the curve is in "af"`]
 }
+
+test "a rainfall above the first of several days doesn't cost them their storages" {
+  expect found(mail("Rain: 0.2\nDate: 2027-03-01\nStorage: 5\nDate: 2027-03-02\nStorage: 6"))
+    == ["2027-03-01 5", "2027-03-02 6"]
+}
