@@ -450,3 +450,20 @@ test "a rainfall above the first of several days doesn't cost them their storage
   expect found(mail("Rain: 0.2\nDate: 2027-03-01\nStorage: 5\nDate: 2027-03-02\nStorage: 6"))
     == ["2027-03-01 5", "2027-03-02 6"]
 }
+
+test "several days' storages count wherever rainfalls stand among them" (
+  rainfalls: [List<Rainfall>; 5],
+) {
+  lines = each(
+    ["Date: 2027-03-01", "Storage: 5", "Date: 2027-03-02", "Storage: 6", ""],
+    ["Storage: 5", "Date: 2027-03-01", "Storage: 6", "Date: 2027-03-02", ""],
+  )
+  end = each("\n", ", ")
+  var text = ""
+  for at, line in lines {
+    for rain in rainfalls[at] { text.add("{rain.field().0}: {rain.field().1}{end}") }
+    text.add(if at < 3 { "{line}{end}" } else { "{line}\n" })
+  }
+
+  expect found(mail(text)).first_items(2) == ["2027-03-01 5", "2027-03-02 6"]
+}
