@@ -35,6 +35,7 @@
    answers.
 8. Whether a reply counts doesn't depend on the order of the mailbox.
 9. No typed reading counts for a day more than 300 days before its receipt.
+10. A doubt about a rainfall never costs the day its storage.
 
 ## Other rules
 
@@ -68,6 +69,8 @@
 - Within a message, sheets come before the text, and the first reading for a day stands.
 - Rainfall is shown as it was given, and is never interpolated. If it can't be read, or there are
   two for one reading, the message is listed and its storage still counts.
+- A rainfall that's typed between two days is the earlier one's, unless the first label that's read
+  in the text is a rainfall's.
 - A typed date or rainfall with no storage is ignored if the message has a sheet with readings.
 - A date needs a four-digit year. A reading is refused if its day hadn't begun anywhere when it was
   received, if it's before 1900, or if its weekday doesn't fit its date. A date in a subject has to

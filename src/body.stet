@@ -53,14 +53,16 @@ fn introduces_quotation(line: Str) -> Bool {
   line.ends_with("wrote:") or line.ends_with("writes:")
 }
 
-// A message may cover several days. Each begins with the label that the first one began with.
+// A message may cover several days. Each has its date and storage in the order of the first.
 pub fn records(text: Str) -> List<Record> {
   fields = text.lines().flat_map(line => fields_on(line))
-  has_several_days =
-    [Kind.date, Kind.storage].any(kind => fields.count(field => field.0 == kind) > 1)
+  leader = first_besides_rain(fields)
   var found = List<Record>()
-  for (kind, field) in fields {
-    if found.is_empty() or (has_several_days and kind == fields[0].0) { found.push(Record {}) }
+  for at, (kind, field) in fields {
+    if at == 0 or begins_next_day(fields, at, leader, found[found.size - 1]) {
+      found.push(Record {})
+    }
+
     edit record = found[found.size - 1]
     earlier = match kind {
       :date => replace(edit record.date, field)
@@ -81,6 +83,26 @@ pub fn records(text: Str) -> List<Record> {
   }
 
   found
+}
+
+fn first_besides_rain(fields: [(Kind, Field)]) -> Kind? {
+  fields.first_where(field => field.0 is not :rain).map(field => field.0)
+}
+
+// Only dates and storages tell the days apart, so a rainfall too many or too few can't lose one.
+// A rainfall between two days is the later one's if the text began with a rainfall.
+fn begins_next_day(fields: [(Kind, Field)], at: Size, leader: Kind?, current: Record) -> Bool {
+  may_begin = if fields[at].0 is :rain {
+    fields[0].0 is :rain and fields[at - 1].0 is not :rain
+  } else {
+    fields[at].0 == leader
+  }
+
+  may_begin and match first_besides_rain(fields[at..]) {
+    some(:date) => current.date is not none
+    some(:storage) => current.storage is not none
+    else => false
+  }
 }
 
 // A line that begins with a field may have more, after commas or semicolons. Any other is prose.

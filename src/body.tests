@@ -62,6 +62,15 @@ test "several days" {
   ]
 }
 
+test "a rainfall between two days goes with the later one if the text began with a rainfall" {
+  text = "Rain: 3\nDate: a\nStorage: 1\nDate: b\nStorage: 2\nRain: 4\nStorage: 5\nDate: c"
+  expect records(text) == [
+    Record { date: field("a"), storage: field("1"), rain: field("3") },
+    Record { date: field("b"), storage: field("2") },
+    Record { date: field("c"), storage: field("5"), rain: field("4") },
+  ]
+}
+
 test "figures that can't be paired with their days are refused" {
   text = each(
     "Storage: 1\nStorage: 2",
