@@ -784,3 +784,54 @@ test "a storage is read whole or listed, with or without its quotes" (storage: G
     "g.csv, row 2: \"{figure}\" may be one number, so ask for it in quotes",
   ]
 }
+
+test "only the day's rain is shown as rain, and any other isn't lost in silence" with scenarios {
+  sheet = "Subject: Gauge" + multipart
+  headings = "date,storage,rain (YTD)"
+  mailbox = gauge("01 16:00", "Subject: Gauge", "Storage: 11,710\nRain (24h) 0.5")
+    + gauge(
+      "02 16:00",
+      "Subject: Gauge",
+      "Storage: 11,720\nRain (24 hr): 0.2 in\nRain (YTD): 12 in",
+    )
+    + gauge("03 16:00", "Subject: Gauge", "Storage: 11,730, Rain (YTD): 12 in")
+    + gauge("04 16:00", "Subject: Gauge", "Storage: 11,740\nRain today: 0.5\nPrecip. 25")
+    + gauge(
+      "05 16:00",
+      "Subject: Gauge",
+      "Storage: 11,750\nRain is on its way.\nRainbow trout: 200 stocked",
+    )
+    + gauge(
+      "06 16:00",
+      sheet,
+      with_sheet("2026-03-06,11760,12.7,0.1", headings: "{headings},rain (24h)"),
+    )
+    + gauge("07 16:00", sheet, with_sheet("2026-03-07,11770,12.7", headings: headings))
+  expected = """
+    Storage against the rule curve (af)
+    Date         Storage    Target     Lower  Vs target    Rain  Notes
+    2026-03-01  11,710.0  12,000.0  11,000.0     -290.0     0.5
+    2026-03-02  11,720.0  12,000.0  11,000.0     -280.0  0.2 in
+    2026-03-03  11,730.0  12,000.0  11,000.0     -270.0
+    2026-03-04  11,740.0  12,000.0  11,000.0     -260.0
+    2026-03-05  11,750.0  12,000.0  11,000.0     -250.0
+    2026-03-06  11,760.0  12,000.0  11,000.0     -240.0     0.1
+    2026-03-07  11,770.0  12,000.0  11,000.0     -230.0
+
+    Days below the lower band: 0 of 7
+
+    Gaps too long to fill: 0
+
+    Conflicting readings: 0
+
+    Messages that couldn't be read in full: 3 of 7
+      ann@dam.example  received 2026-03-03T16:00:00Z  "Gauge"
+        its rainfall isn't in a form that's read (the storage was read)
+      ann@dam.example  received 2026-03-04T16:00:00Z  "Gauge"
+        its rainfall isn't in a form that's read (the storage was read)
+      ann@dam.example  received 2026-03-07T16:00:00Z  "Gauge"
+        g.csv: its rainfall isn't in a form that's read (the storage was read)
+
+    """
+  expect_report(mailbox, 1, expected)
+}
