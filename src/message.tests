@@ -467,3 +467,64 @@ test "several days' storages count wherever rainfalls stand among them" (
 
   expect found(mail(text)).first_items(2) == ["2027-03-01 5", "2027-03-02 6"]
 }
+
+// Each label of the day's rain, and the unit that it gives.
+const rain_labels: List<(Text, Text)> = [
+  ("Rain", ""),
+  ("rain_mm", "mm"),
+  ("Rainfall (Inches)", "in"),
+  ("Precip (in.)", "in."),
+  ("Rain(24h)", ""),
+  ("Precipitation (24 HR)", ""),
+  ("Rain ( 24 hours )", ""),
+]
+
+const other_rain_labels: List<Text> = [
+  "Rain (YTD)",
+  "Rain (48h)",
+  "Rain (24h) (YTD)",
+  "Rain (24h total)",
+  "Rainfall (cm)",
+  "Rain %",
+  "Rain today",
+  "rain_ytd",
+  "Precip.",
+  "PRECIPITATION, this month",
+]
+
+// The ways to send a storage of 5 on 1 March with some labeled figures.
+fn layouts(fields: [(Text, Text)]) -> List<mbox.Message> {
+  reading: List<(Text, Text)> = [("Date", "2027-03-01"), ("Storage", "5")]
+  var messages = List<mbox.Message>()
+  for all in [fields + reading, reading + fields] {
+    for (mark, end) in [(": ", "\n"), (" ", "\n"), (" = ", ", "), (" ", "; ")] {
+      messages.push(mail(all.map(((name, value)) => "{name}{mark}{value}").join(end)))
+    }
+
+    rows = [all.map(field => field.0).join("\t"), all.map(field => field.1).join("\t")]
+    messages.push(with_file("a.tsv", rows.join("\n")))
+  }
+
+  messages
+}
+
+test "the day's rain is shown in any layout, whatever other rain is beside it" {
+  figure = each("0.5", ".25", "24", "none", "trace")
+  (name, unit) = rain_labels[each(0..rain_labels.size)]
+  others = other_rain_labels.map(other => (other, Text("12")))
+  for message in layouts([(name, figure)]) + layouts(others + [(name, figure)]) {
+    expect found(message) == ["2027-03-01 5"]
+    expect read(message, acre_feet).readings[0].rain == figures.parse_rain(figure, unit)
+  }
+}
+
+test "any other rain is listed once in any layout, and leaves the storage" {
+  figure = each("12", ".5 in", "about 1,200 mm")
+  others = other_rain_labels.map(other => (other, Text(figure)))
+  for message in layouts(others) + others.flat_map(other => layouts([other])) {
+    outcome = read(message, acre_feet)
+    expect outcome.readings.map(reading => (reading.storage, reading.rain)) == [(5, none)]
+    expect outcome.problems.map(problem => Text(problem.trim_prefix("a.tsv: ")))
+      == ["its rainfall isn't in a form that's read (the storage was read)"]
+  }
+}
