@@ -16,10 +16,8 @@
 - **What if a reply names several Message-IDs, or several messages have the one that it names?** It
   counts only if every one of them gave a reading for its day and no other. A copy that's marked as
   deleted is left out. Undated replies that answer each other in a loop are all listed.
-- **Which words in a label's parentheses still mean the day's reading?** With a colon, any do. So a
-  lone "Rain (YTD): 12 in" shows as the day's rain, and "Date (last inspection):" dates the reading.
-  Without a colon, a label with a number is prose, so "Rain (24h) 0.5" shows no rain and isn't
-  listed. A list of the words that are allowed would settle both.
+- **Which words in a Date label's parentheses still mean the reading's date?** With a colon, any do.
+  So "Date (last inspection):" dates the reading.
 
 ## Rules that must always hold
 
@@ -94,3 +92,8 @@
   storage; rain, rainfall, precip or precipitation; target or target storage; and lower or lower
   band. Case doesn't matter, and a unit may follow, as in "Storage (af)".
 - A typed label needs no colon before a figure, even one that begins with a point, as in "Rain .25".
+- A rain label's unit is in, in., inch, inches, " or mm, with or without parentheses, so "Rain %"
+  isn't one. "Rain 24h: 0.5" is the label "Rain" with a figure that can't be read.
+- A clause follows a comma and a space, or a semicolon. One that begins with a word for rain is never
+  part of the figure before it. A line that begins with rain that isn't the day's is still read for
+  a storage, unless that rain has no figure or colon, as in "Rain is coming, storage 900 soon".

@@ -76,6 +76,11 @@ optionally, `rain`. Excel workbooks aren't read. In a sheet with commas, a row s
 `2026-03-01,11,710` is listed if the storage and the next cell together make a storage of no more
 than twice the curve's highest target.
 
+A rain label may have inches or mm in parentheses, or else `24h`, `24 hr` or `24 hours`. Any other
+heading that begins with rain, rainfall, precip or precipitation, such as "Rain (YTD)", isn't the
+day's rain. Nor is a typed line or clause that begins so and has a digit, such as "Rain today: 0.5".
+It's listed if that sheet or text gave a reading and has no proper rain label. The storage counts.
+
 A date such as 3/4/2026 is refused unless you pass `--dates month-first` or `--dates day-first`. A
 storage with no unit is taken to be in the curve's, and one in another unit is refused.
 [NOTES.md](NOTES.md) has the finer rules.

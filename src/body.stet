@@ -105,21 +105,77 @@ fn begins_next_day(fields: [(Kind, Field)], at: Size, leader: Kind?, current: Re
   }
 }
 
-// A line that begins with a field may have more, after commas or semicolons. Any other is prose.
+// A `rain_remark` begins with a word for rain, but isn't the day's rain, as in "Rain (YTD): 12".
+type Clause = field(Kind, Field) | rain_remark(Text) | prose
+
+// A line that begins with a figure may have more, after commas or semicolons. Any other is prose.
 fn fields_on(line: Str) -> List<(Kind, Field)> {
+  clauses = clauses_on(line)
+  is_prose = match clauses[0] {
+    :field(_, _) => false
+    :rain_remark(remark) => not has_figure(remark)
+    :prose => true
+  }
+
+  if is_prose { return [] }
+  clauses.filter_map(clause => if clause is :field(kind, field) { (kind, field) } else { none })
+}
+
+// Whether the text seems to give a rainfall without a label for the day's rain.
+pub fn has_unlabeled_rain(text: Str) -> Bool {
+  text.lines().any(line => clauses_on(line).any(clause => {
+    clause is :rain_remark(remark) and remark.find_in(digits) is not none
+  }))
+}
+
+// What follows a comma or a semicolon goes with what's before it, unless it begins a new clause.
+fn clauses_on(line: Str) -> List<Clause> {
   plain = line.replace(";", ", ").replace("*", "").replace("\u{a0}", " ")
-  var fields = List<(Kind, Field)>()
-  for clause in plain.trim().trim_prefix("- ").trim_prefix("•").split_text(", ") {
-    if parse_field(clause) is some(field) {
-      fields.push(field)
-    } else if fields.is_empty() {
-      break
+  unbulleted = plain.trim().trim_prefix("- ").trim_prefix("•")
+  var clauses = List<Clause>()
+  for piece in without_label_notes(unbulleted).split_text(", ") {
+    if parse_field(piece) is some((kind, field)) {
+      clauses.push(:field(kind, field))
+    } else if label.begins_with_rain(piece) {
+      clauses.push(:rain_remark(piece))
+    } else if clauses.is_empty() {
+      clauses.push(:prose)
     } else {
-      fields[fields.size - 1].1.value.add(", {clause.trim()}")
+      match edit clauses[clauses.size - 1] {
+        :field(_, field) => field.value.add(", {piece.trim()}")
+        :rain_remark(remark) => remark.add(", {piece}")
+        :prose => {}
+      }
     }
   }
 
-  fields
+  clauses
+}
+
+// Empties the parentheses in "Rain (24h)", so that the 24 isn't taken for the start of the figure.
+fn without_label_notes(line: Str) -> Text {
+  pieces = line.split('(').list()
+  var kept = Text(pieces[0])
+  for at in 1..pieces.size {
+    name = pieces[at - 1].cut_last(',').1 else pieces[at - 1]
+    if pieces[at].cut(')') is (note, some(rest)) and label.ignores_note(name, note) {
+      kept.add("(){rest}")
+    } else {
+      kept.add("({pieces[at]}")
+    }
+  }
+
+  kept
+}
+
+fn has_figure(remark: Str) -> Bool {
+  remark.find_in(digits) is not none
+    or remark.find_in(ascii_set(":=")) is not none
+    or remark.words().any(is_figure_in_words)
+}
+
+fn is_figure_in_words(word: Str) -> Bool {
+  word.lower_ascii().trim_suffix(".") is "none" | "nil" | "trace"
 }
 
 const digits = ascii_set("0123456789")
@@ -145,11 +201,7 @@ fn parse_field(clause: Str) -> (Kind, Field)? {
 
   (name, last_word) = clause.trim().cut_last(' ')
   value = try last_word
-  if value.lower_ascii().trim_suffix(".") is "none" | "nil" | "trace" {
-    labeled(name, value)
-  } else {
-    none
-  }
+  if is_figure_in_words(value) { labeled(name, value) } else { none }
 }
 
 // Finds the first figure that follows a space and begins with a point, as in "Rain .25".

@@ -27,11 +27,34 @@ pub fn parse(text: Str) -> Label? {
 
   if plain.cut('(') is (name, some(rest)) {
     unit = try rest.strip_suffix(")")
-    return Label { kind: try kind_named(name.trim()), unit: shortened(figures.unit_name(unit)) }
+    return with_unit(try kind_named(name.trim()), figures.unit_name(unit))
   }
 
   (name, last_word) = plain.cut_last(' ')
-  Label { kind: try kind_named(name), unit: try figures.known_unit(try last_word) }
+  with_unit(try kind_named(name), try figures.known_unit(try last_word))
+}
+
+// A storage's unit is checked against the curve's. A rainfall's is only shown, so it's checked
+// here, or "Rain (YTD)" would be the day's rain.
+fn with_unit(kind: Kind, unit: Str) -> Label? {
+  if kind is not :rain { return Label { kind, unit: shortened(unit) } }
+
+  match unit {
+    "in" | "in." | "mm" => Label { kind, unit }
+    "" | "24h" | "24 hr" | "24 hours" => Label { kind, unit: "" }
+    else => none
+  }
+}
+
+// Whether `note`, in parentheses after `name`, is allowed there and says nothing that's needed.
+pub fn ignores_note(name: Str, note: Str) -> Bool {
+  parse("{name}({note})") == Label { kind: :rain, unit: "" }
+}
+
+// Whether the first word is a name for rain, whether or not the whole is a label.
+pub fn begins_with_rain(text: Str) -> Bool {
+  (word, _) = unicode.split_prefix_where(text.trim_chars(ascii_set(" \t_")), unicode.is_letter)
+  kind_named(word.lower_ascii()) == :rain
 }
 
 expect parse(" Storage  Level ") == Label { kind: :storage, unit: "" }

@@ -659,7 +659,7 @@ test "a time on the Date line doesn't put the reading on the wrong day" with sce
 }
 
 test "a rainfall that can't be read doesn't hide a low day" with scenarios {
-  expect summary(gauge("01 16:00", first("a"), "Storage: 10,900\nRain: 0.2\nRain (month): 3")) == [
+  expect summary(gauge("01 16:00", first("a"), "Storage: 10,900\nRain: 0.2\nRain (mm): 3")) == [
     "2026-03-01 10,900.0",
     `the text has two "rain" lines for one reading (the storage was read)`,
   ]

@@ -175,6 +175,7 @@ fn Outcome.read_body(edit self, root: Part, conventions: Conventions) {
 
   own = body.own_text(text)
   records = body.records(own)
+  earlier_readings = @readings.size
   for record in records {
     // A lone date or rainfall may only be introducing a sheet.
     if records.size == 1 and record.storage is none { return }
@@ -194,6 +195,16 @@ fn Outcome.read_body(edit self, root: Part, conventions: Conventions) {
       }
     } catch e {
       @problems.push(e.reason)
+    }
+  }
+
+  has_reading = @readings.size > earlier_readings or @held is not none
+  if has_reading and records.all(record => record.rain is none) and body.has_unlabeled_rain(own) {
+    complaint = rain_complaint("", unlabeled_rain)
+    if edit @held is some(reply) {
+      reply.found.rain_problem = complaint
+    } else {
+      @problems.push(complaint)
     }
   }
 }
@@ -240,6 +251,7 @@ fn Outcome.read_sheet(edit self, text: Str, name: Str, conventions: Conventions)
     none
   }
 
+  earlier_readings = @readings.size
   for row in gauges.rows {
     place = "{name}, row {row.number}: "
     {
@@ -268,6 +280,10 @@ fn Outcome.read_sheet(edit self, text: Str, name: Str, conventions: Conventions)
     } catch e {
       @problems.push("{place}{e.reason}")
     }
+  }
+
+  if @readings.size > earlier_readings and gauges.has_only_unlabeled_rain() {
+    @problems.push(rain_complaint("{name}: ", unlabeled_rain))
   }
 }
 
@@ -333,5 +349,7 @@ fn Outcome.read_figures(
   reading = Reading { day: date.day_number(), storage, rain, sender: @sender, received }
   Found { reading, rain_problem }
 }
+
+const unlabeled_rain = "its rainfall isn't in a form that's read"
 
 fn rain_complaint(place: Str, reason: Str) -> Text { "{place}{reason} (the storage was read)" }

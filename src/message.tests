@@ -360,7 +360,7 @@ fn Rainfall.field(self) -> (Str, Str) {
     :good => ("Rain", "0.2")
     :words => ("Rain (in)", "heavy")
     :doubtful_mark => ("Precip", "0,250")
-    :negative => ("Rain (month)", "-1")
+    :negative => ("Rain (24h)", "-1")
   }
 }
 
@@ -524,7 +524,37 @@ test "any other rain is listed once in any layout, and leaves the storage" {
   for message in layouts(others) + others.flat_map(other => layouts([other])) {
     outcome = read(message, acre_feet)
     expect outcome.readings.map(reading => (reading.storage, reading.rain)) == [(5, none)]
-    expect outcome.problems.map(problem => Text(problem.trim_prefix("a.tsv: ")))
-      == ["its rainfall isn't in a form that's read (the storage was read)"]
+    expect outcome.problems.map(problem => Text(problem.trim_prefix("a.tsv: "))) == [unread_rain]
+  }
+}
+
+const unread_rain = "its rainfall isn't in a form that's read (the storage was read)"
+
+test "other rain is listed once for each sheet or text that gave a reading" {
+  sheet = "date,storage,rain (YTD)\n2027-03-01,5,12\n2027-03-02,6,12\n"
+  text = "Date: 2027-03-03\nStorage: 7\nRain today: 1\nDate: 2027-03-04\nStorage: 8\nRain today: 2"
+  readings: List<Text> = ["2027-03-01 5", "2027-03-02 6", "2027-03-03 7", "2027-03-04 8"]
+  expect found(with_file("a.csv", sheet, text)) == readings + ["a.csv: {unread_rain}", unread_rain]
+  expect found(with_file("a.csv", sheet, "Rain today: 1"))
+    == readings[..2] + ["a.csv: {unread_rain}"]
+  expect found(with_file("a.csv", "date,storage,rain (YTD)\n2027-03-01,,12\n", "Storage: 8"))
+    == ["2027-03-04 8"]
+  expect found(mail("Date: 2000-03-02\nStorage: 5\nRain today: 1")) == [too_old("2000-03-02")]
+}
+
+test "talk of rain leaves the storage, and is only listed if it has a digit" {
+  for text in [
+    "Storage: 5, rain expected, heavy at times",
+    "Rain (YTD): n/a, storage 5",
+    "Rain (week) none; storage 5",
+    "Storage: 5\nRain is coming, storage 9 soon",
+    "Storage: 5\nRainbow trout: 200\nNo rain for 20 days\nRain (24h)",
+    "Storage: 5\n> Rain today: 1",
+  ] {
+    expect found(mail(text)) == ["2027-03-04 5"]
+  }
+
+  for text in ["Rain overnight, about 0.5", "All well, rain today 0.5", "• Rain - 0.5"] {
+    expect found(mail("Storage: 5\n{text}")) == ["2027-03-04 5", unread_rain]
   }
 }

@@ -43,10 +43,13 @@ test "a reply that's refused for another reason gives only that one" {
 }
 
 test "a reply's storage is only said to be read if it counts" {
-  reply = "{answering}\nStorage: 5\nRain: 2 days"
+  (rain, problem) = each(
+    ("Rain: 2 days", `the rainfall "2 days" isn't in inches or mm`),
+    ("Rain today: 2", "its rainfall isn't in a form that's read"),
+  )
+  reply = "{answering}\nStorage: 5\n{rain}"
   expect found(reply, []) == [reason]
-  expect found(reply, [original])
-    == ["5", `the rainfall "2 days" isn't in inches or mm (the storage was read)`]
+  expect found(reply, [original]) == ["5", "{problem} (the storage was read)"]
 }
 
 test "a deleted message isn't one that a reply can answer" {

@@ -54,6 +54,12 @@ pub fn Sheet.column(self, kind: Kind) -> Column {
   @optional_column(kind) else fail unreadable("it has no \"{kind.name}\" column")
 }
 
+// Whether a heading is about rain, and none is a label for the day's rain.
+pub fn Sheet.has_only_unlabeled_rain(self) -> Bool {
+  @headings.any(heading => label.begins_with_rain(heading))
+    and not @headings.any(heading => label.parse(heading)?.kind == :rain)
+}
+
 // Returns "" for a cell that the row leaves off its end.
 pub fn Sheet.cell(self, row: Row, column: Column) -> Text {
   // Otherwise an unquoted 12,345 would be read as 12.

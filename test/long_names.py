@@ -31,7 +31,8 @@ with open("curve.csv", "w") as file:
     file.write("date,target (af),lower\n01-01,12000,11000\n")
 
 wide = check(mail("5,1", rain=f"rain ({LONG})"))
-assert wide.returncode == 0
+assert wide.returncode == 1
+assert wide.stdout.count("its rainfall isn't in a form that's read") == 1
 assert f"Days below the lower band: {ROWS} of {ROWS}\n" in wide.stdout
 
 # Each text is tried in a sheet whose rows are read, are refused, and are overruled by another's.
