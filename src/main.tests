@@ -835,3 +835,16 @@ test "only the day's rain is shown as rain, and any other isn't lost in silence"
     """
   expect_report(mailbox, 1, expected)
 }
+
+test "a Date line about something else doesn't date the reading" with scenarios {
+  inspected = "Date (last inspection): 2026-02-01"
+  mailbox = gauge("02 14:00", "Subject: Gauge", "Date (yyyy-mm-dd): 2026-03-01\nStorage: 11,700")
+    + gauge("02 16:00", "Subject: Gauge", "Storage: 11,710\n{inspected}")
+    + gauge("03 16:00", "Subject: Gauge", "Date: 2026-03-03\nStorage: 11,720\n{inspected}")
+  expect summary(mailbox) == [
+    "2026-03-01 11,700.0",
+    "2026-03-02 11,710.0",
+    "2026-03-03 11,720.0",
+    "it has no Date line, and mentions a day other than 2026-03-02",
+  ]
+}
