@@ -103,3 +103,22 @@ test "a label with any unit is read after a space as it is after a colon" (figur
     expect records("Storage ({unit}) {figure} {unit}").size == 1
   }
 }
+
+const pattern_pieces = ["d", "DD", "m", "mmm", "yyyy", "-", "–", "/", ".", ":", ", ", ";", " "]
+
+test "a Date label is read if its parentheses hold a pattern, and is otherwise prose" (
+  before: List<u8>,
+  after: List<u8>,
+) {
+  [start, end] = [before, after].map(picks => {
+    picks.map(pick => pattern_pieces[pick % pattern_pieces.size]).join("")
+  }) else panic("there are two halves")
+
+  for line in ["Date (#): 2027-03-01", "reading date(#) 2027-03-01"] {
+    dates = records(line.replace("#", start + end)).filter_map(record => record.date?.value)
+    expect dates == ["2027-03-01"]
+    for other in ["last inspection", "due", "meters", "percent", "2", "é"] {
+      expect records(line.replace("#", start + other + end)).is_empty()
+    }
+  }
+}
