@@ -16,8 +16,6 @@
 - **What if a reply names several Message-IDs, or several messages have the one that it names?** It
   counts only if every one of them gave a reading for its day and no other. A copy that's marked as
   deleted is left out. Undated replies that answer each other in a loop are all listed.
-- **Which words in a Date label's parentheses still mean the reading's date?** With a colon, any do.
-  So "Date (last inspection):" dates the reading.
 
 ## Rules that must always hold
 
@@ -97,3 +95,5 @@
 - A clause follows a comma and a space, or a semicolon. One that begins with a word for rain is never
   part of the figure before it. A line that begins with rain that isn't the day's is still read for
   a storage, unless that rain has no figure or colon, as in "Rain is coming, storage 900 soon".
+- The pattern in a typed Date label may have spaces, and doesn't settle the order of day and month.
+  A sheet's date heading may have anything in parentheses.

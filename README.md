@@ -57,6 +57,9 @@ for several. Only the storage is needed.
     Storage: 11,710 af
     Rain: 0.2 in
 
+A Date label may have a pattern of d, m, y and punctuation in parentheses, such as (yyyy-mm-dd),
+which is ignored. With anything else there, it isn't a Date line.
+
 Without a Date line, the day is the date in the subject, or else the day that the message was sent.
 Such a message is listed if it seems to mention another day, as with "yesterday", 3/1, 3-1-26 or
 3.1.26. One limit remains: a message that isn't a reply, and names no day in a form that's noticed,

@@ -152,7 +152,8 @@ fn clauses_on(line: Str) -> List<Clause> {
   clauses
 }
 
-// Empties the parentheses in "Rain (24h)", so that the 24 isn't taken for the start of the figure.
+// Empties the parentheses in "Rain (24h)" and "Date (mmm d, yyyy)", so that nothing in them is
+// taken for the start of the figure or of another clause.
 fn without_label_notes(line: Str) -> Text {
   pieces = line.split('(').list()
   var kept = Text(pieces[0])
@@ -218,5 +219,8 @@ fn labeled(name: Str, value: Str) -> (Kind, Field)? {
 
   // "Day 3 of the drawdown" isn't a date.
   if named.kind is :target | :lower or name.trim().equals_no_case_ascii("day") { return none }
+
+  // A pattern has been taken out by now, so this is a note such as "(last inspection)".
+  if named.kind is :date and name.has('(') and named.unit != "" { return none }
   (named.kind, Field { value: unicode.trim(value), unit: named.unit })
 }

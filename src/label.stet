@@ -48,7 +48,16 @@ fn with_unit(kind: Kind, unit: Str) -> Label? {
 
 // Whether `note`, in parentheses after `name`, is allowed there and says nothing that's needed.
 pub fn ignores_note(name: Str, note: Str) -> Bool {
-  parse("{name}({note})") == Label { kind: :rain, unit: "" }
+  named = parse("{name}({note})") else return false
+  match named.kind {
+    :date => note.lower_ascii().chars.all(is_in_date_pattern)
+    :rain => named.unit == ""
+    :storage | :target | :lower => false
+  }
+}
+
+fn is_in_date_pattern(c: Char) -> Bool {
+  c is 'd' | 'm' | 'y' or c.is_space() or unicode.is_punctuation_or_symbol(c)
 }
 
 // Whether the first word is a name for rain, whether or not the whole is a label.
