@@ -848,3 +848,21 @@ test "a Date line about something else doesn't date the reading" with scenarios 
     "it has no Date line, and mentions a day other than 2026-03-02",
   ]
 }
+
+test "a From line only ends the text of a reply, or above a forward's headers" with scenarios {
+  wrong = "Date: 2026-03-01\nStorage: 17,110"
+  mailbox = gauge("02 14:00", "Subject: Gauge", "Storage: 10,900")
+    + gauge("02 16:00", "Subject: Gauge", "Storage: 11,710\nFrom: staff gauge\nDate: 2026-03-01")
+    + gauge(
+      "02 17:00",
+      "Subject: FW: Gauge",
+      "For your files.\n\nFrom: Bob\nTo: Ann\nSubject: Gauge\n\n{wrong}",
+    )
+    + gauge("02 18:00", "Subject: Re: Gauge", "Thanks.\n\nFrom: Bob\n{wrong}")
+  expect summary(mailbox) == [
+    "2026-03-01 11,710.0",
+    "2026-03-02 10,900.0",
+    "no storage figure was found",
+    "no storage figure was found",
+  ]
+}
