@@ -558,3 +558,26 @@ test "talk of rain leaves the storage, and is only listed if it has a digit" {
     expect found(mail("Storage: 5\n{text}")) == ["2027-03-04 5", unread_rain]
   }
 }
+
+test "a From line hides what's under it just in a reply, or if Sent or Subject comes later" {
+  (headers, is_answer) =
+    each(("", false), ("Subject: Re: Gauge\n", true), ("In-Reply-To: <a@dam.example>\n", true))
+  (other, is_header) = each(
+    ("Sent: Monday", true),
+    (" *SUBJECT:* Gauge", true),
+    ("Subject:", true),
+    ("Sent from my phone", false),
+    ("Subject to change: yes", false),
+    ("> Subject: Gauge", false),
+  )
+  source = each("From: staff gauge", "*FROM:* Bob")
+  lines: List<Text> = ["Date: 2027-03-01", "Storage: 5", "Date: 2027-03-02", "Storage: 6", "--"]
+  for other_at in 0..=lines.size {
+    var text = copy lines
+    text.insert(other_at, other)
+    text.insert(if other_at < 2 { 3 } else { 2 }, source)
+    is_hidden = is_answer or (is_header and other_at >= 2)
+    expect found(mail(text.join("\n"), headers))
+      == if is_hidden { ["2027-03-01 5"] } else { ["2027-03-01 5", "2027-03-02 6"] }
+  }
+}
