@@ -16,10 +16,13 @@ pub data Record {
 
 // Leaves out quoted and forwarded mail, and the signature. A reply is received later than what it
 // quotes, so reading the quotation would bring back a figure that had been corrected.
-pub fn own_text(text: Str) -> Text {
+pub fn own_text(text: Str, is_reply: Bool) -> Text {
+  lines = text.lines()
+  last_header = lines.find_last_where(is_sent_or_subject)
   var own = "", expects_quotation = false
-  for line in text.lines() {
-    if ends_own_text(line) { break }
+  for at, line in lines {
+    may_quote_headers = is_reply or (last_header is some(header) and header > at)
+    if ends_own_text(line, may_quote_headers) { break }
 
     content = unicode.trim(line)
     if content == "" { continue }
@@ -35,12 +38,19 @@ pub fn own_text(text: Str) -> Text {
   own
 }
 
-fn ends_own_text(line: Str) -> Bool {
+fn is_sent_or_subject(line: Str) -> Bool {
+  (name, some(_)) = line.cut(':') else return false
+  word = unicode.trim_where(name, c => c.is_space() or c is '-' | '*')
+  word.equals_no_case_ascii("sent") or word.equals_no_case_ascii("subject")
+}
+
+// Where no mail's headers may be quoted, a line such as "From: staff gauge" is the sender's own.
+fn ends_own_text(line: Str, may_quote_headers: Bool) -> Bool {
   lowercase = line.replace("\u{a0}", " ").lower_ascii()
   content = unicode.trim(lowercase)
   words = content.trim_chars(ascii_set("-*: "))
   lowercase.trim_end() == "--"
-    or words.starts_with("from:")
+    or (may_quote_headers and words.starts_with("from:"))
     or ["original message", "forwarded message", "begin forwarded message"].any(
       title => words == title or (content.starts_with("--") and words.starts_with(title))
     )

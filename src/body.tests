@@ -87,11 +87,12 @@ test "quoted and forwarded figures aren't the sender's own" {
     "-----Original Message-----\n",
     "---------- Forwarded message ---------\n",
     "Begin forwarded message:\n",
-    "*From:* Ann\n",
+    "*From:* Ann\n\u{a0}*Sent:* Monday\n",
     "-- \n",
   )
-  expect own_text("Storage: 2\n{start}Storage: 1\n") == "Storage: 2\n"
-  expect own_text("> Storage: 1\nStorage: 2\n") == "Storage: 2\n"
+  is_reply = each(false, true)
+  expect own_text("Storage: 2\n{start}Storage: 1\n", is_reply) == "Storage: 2\n"
+  expect own_text("> Storage: 1\nStorage: 2\n", is_reply) == "Storage: 2\n"
 }
 
 test "a label with any unit is read after a space as it is after a colon" (figure: u16) {

@@ -173,7 +173,8 @@ fn Outcome.read_body(edit self, root: Part, conventions: Conventions) {
     text.push('\n')
   }
 
-  own = body.own_text(text)
+  is_answer = is_reply(root.headers, @subject)
+  own = body.own_text(text, is_answer)
   records = body.records(own)
   earlier_readings = @readings.size
   for record in records {
@@ -188,7 +189,7 @@ fn Outcome.read_body(edit self, root: Part, conventions: Conventions) {
       }
 
       found = @read_figures(date, record, "", conventions)
-      if not is_named and is_reply(root.headers, @subject) {
+      if not is_named and is_answer {
         @held = UndatedReply { found, answers: message_ids(root.headers, "in-reply-to") }
       } else {
         @add(found)

@@ -182,7 +182,7 @@ test "a message that's only HTML" {
     "<p>Date:\r\n2027-03-01</p><p>Storage: <s>9</s>1200</p>",
     "<p>Date: 2027-03-01<p>Storage: <span style='text-decoration: line-through'><span>9</span>9</span>1200",
     "<blockquote><blockquote>Hi</blockquote>Storage: 9</blockquote>Storage: 1200<br>Date: 2027-03-01",
-    "Date: 2027-03-01<br>Storage: 1200<hr><b>From:</b> Ann<br>Storage: 9",
+    "Date: 2027-03-01<br>Storage: 1200<hr><b>From:</b> Ann<br><b>Sent:</b> Monday<br>Storage: 9",
   )
   expect found(mail(page, "Content-Type: text/html\n")) == ["2027-03-01 1200"]
 }
