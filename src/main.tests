@@ -866,3 +866,11 @@ test "a From line only ends the text of a reply, or above a forward's headers" w
     "no storage figure was found",
   ]
 }
+
+const cut_off = "the mailbox ends in the middle of a line, so it may be cut off"
+
+test "a mailbox that stops in the middle of a figure doesn't give its first digits" with scenarios {
+  mailbox = gauge("01 16:00", "Subject: Gauge", "Storage: 11,700")
+    + gauge("02 16:00", "Subject: Gauge", "Storage: 11,710").trim_suffix(",710\n\n")
+  expect summary(mailbox) == ["2026-03-01 11,700.0", cut_off]
+}
