@@ -874,3 +874,24 @@ test "a mailbox that stops in the middle of a figure doesn't give its first digi
     + gauge("02 16:00", "Subject: Gauge", "Storage: 11,710").trim_suffix(",710\n\n")
   expect summary(mailbox) == ["2026-03-01 11,700.0", cut_off]
 }
+
+test "wherever a mailbox is cut, its readings are true, and half a line is listed" with scenarios {
+  text = "Storage: 11,702\n"
+  whole = gauge("01 16:00", "Subject: Gauge", "Storage: 11,701")
+    + gauge("02 16:00", "Content-Length: {text.size}", text.trim())
+    + gauge("03 16:00", "Content-Type: text/csv", "date,storage\n2026-03-03,11703")
+    + gauge("04 16:00", "X-Status: D", "Storage: 11,704")
+  mailbox = whole.replace("\n", each("\n", "\r\n"))
+  part = mailbox[..each(mailbox.find_or_end('\n')..mailbox.size) + 1]
+  lines = summary(part)
+  rows = lines.filter(line => line.starts_with("2026"))
+  for at, row in rows { expect row == "2026-03-0{at + 1} 11,70{at + 1}.0" }
+  if part.ends_with("\n") {
+    expect not lines.has(cut_off)
+  } else {
+    expect lines == rows + [cut_off]
+  }
+
+  // Only the last message is given up.
+  expect rows.size >= part.count("16:00:00 2026") - 1
+}
