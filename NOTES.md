@@ -2,10 +2,6 @@
 
 ## Open questions about the spec
 
-- **Should a damaged export be noticed?** If the file is cut off in the middle of "Storage: 11,710",
-  the storage is 11. Listing a last message that has no line end would catch that, and some files
-  made by hand. And a separator with neither a time nor an address, such as "From root", is taken
-  for text, so its message isn't listed. Splitting there would also split a line like "From Ann".
 - **Do operators' mail programs speak other languages?** Only English marks of a quotation are
   known. Under Outlook's "Von:" or "De :", the quoted figure is read as new, and can undo a
   correction. The report shows the conflict. Each language needs its own words.
@@ -83,6 +79,8 @@
 - A sheet's row with no storage is a missing day. A bad row is listed, and the other rows count.
   It's only listed for a storage that may be split at its comma if it would otherwise have counted.
 - A message that's marked as deleted, or whose MIME structure is damaged, is listed and not read.
+- A mailbox's last line has to end in LF. If it doesn't, and the last message's Content-Length takes
+  in another, that's listed too, so that both senders are named. A server's own record still isn't.
 - A Content-Length header is trusted if it ends exactly where a message does. But if it covers what
   could be another message, neither is read, and the listing names both senders.
 - A mail server's own record isn't a message, and is neither listed nor counted. It has both an

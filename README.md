@@ -84,6 +84,9 @@ heading that begins with rain, rainfall, precip or precipitation, such as "Rain 
 day's rain. Nor is a typed line or clause that begins so and has a digit, such as "Rain today: 0.5".
 It's listed if that sheet or text gave a reading and has no proper rain label. The storage counts.
 
+If the mailbox's last line has no line end, its last message is listed and not read, since the export
+may have been cut off.
+
 A date such as 3/4/2026 is refused unless you pass `--dates month-first` or `--dates day-first`. A
 storage with no unit is taken to be in the curve's, and one in another unit is refused.
 [NOTES.md](NOTES.md) has the finer rules.

@@ -29,12 +29,25 @@ fn read_curve(options: Options) -> CurveFile {
   curve_file.parse(text, options.dates)
 }
 
+// How much of the file has been fetched, and whether that stops in the middle of a line. The
+// library doesn't say, and a message's bytes can't show it if its separator is what was cut.
+data Fetched { bytes: Int = 0, is_mid_line: Bool = false }
+
 // `message.read` has a reader too, so the claims below name this function to mean the file's.
-fn next_mail(edit reader: mbox.Reader, edit file: io.Reader) -> mbox.Message? {
+fn next_mail(
+  edit reader: mbox.Reader,
+  edit file: io.Reader,
+  edit fetched: Fetched,
+) -> mbox.Message? {
   claim mbox.Reader.next.calls.size <= 1
   claim if succeeds { last mbox.Reader.next returned mail and mail == result }
 
-  reader.next(() => file.next())
+  reader.next(() => {
+    chunk = try file.next()
+    fetched.bytes += chunk.size
+    if chunk.last() is some(byte) { fetched.is_mid_line = byte != '\n' }
+    chunk
+  })
 }
 
 fn read_mailbox(path: Path, conventions: Conventions) -> List<Outcome> {
@@ -47,7 +60,7 @@ fn read_mailbox(path: Path, conventions: Conventions) -> List<Outcome> {
   // It reads to the end of the file, and gives an outcome for all but a server's own record.
   claim if succeeds { last next_mail returned none }
   claim after next_mail returned some(mail) {
-    message.is_folder_data(mail) returned true or message.read(mail, conventions) called
+    message.is_folder_data(mail) returned true or message.read(mail, conventions, _) called
   }
 
   // Nothing but the settling of replies comes between reading the messages and the result.
@@ -59,13 +72,17 @@ fn read_mailbox(path: Path, conventions: Conventions) -> List<Outcome> {
       and every at, call in message.read.calls { call.result == read[at] }
   }
 
-  var file = io.reader(path), reader = mbox.Reader.new(), outcomes = List<Outcome>()
+  var file = io.reader(path), reader = mbox.Reader.new(), fetched = Fetched {}
+  var outcomes = List<Outcome>()
   reader.max_message_bytes = system.no_limit
-  while next_mail(edit reader, edit file) is some(mail) {
+  while next_mail(edit reader, edit file, edit fetched) is some(mail) {
     invariant outcomes.size == message.read.calls.size
     invariant every at, call in message.read.calls { call.result == outcomes[at] }
 
-    if not message.is_folder_data(mail) { outcomes.push(message.read(mail, conventions)) }
+    is_cut_off = fetched.is_mid_line and reader.offset() == fetched.bytes
+    if not message.is_folder_data(mail) {
+      outcomes.push(message.read(mail, conventions, is_cut_off))
+    }
   }
 
   replies.settle(outcomes)

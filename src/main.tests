@@ -895,3 +895,11 @@ test "wherever a mailbox is cut, its readings are true, and half a line is liste
   // Only the last message is given up.
   expect rows.size >= part.count("16:00:00 2026") - 1
 }
+
+test "a message that's cut off still names a sender that its Content-Length hides" with scenarios {
+  text = "Storage: 11,500\n\nFrom bob@dam.example Sun Mar 01 17:00:00 2026\n\nStorage: 10"
+  expect summary(gauge("01 16:00", "Content-Length: {text.size}", text).trim()) == [
+    cut_off,
+    "its Content-Length takes in what may be a message from bob@dam.example, so neither was read",
+  ]
+}

@@ -93,9 +93,15 @@ const max_zone_offset = 14h
 // The 0800 in "March 2 0800" isn't a year.
 const earliest_year = 1900
 
-pub fn read(take message: mbox.Message, conventions: Conventions) -> Outcome {
+// `is_cut_off` means that the mailbox ends with this message, in the middle of a line.
+pub fn read(
+  take message: mbox.Message,
+  conventions: Conventions,
+  is_cut_off: Bool = false,
+) -> Outcome {
   claim has_something_to_show(result) or result.held is not none
   claim result.readings.all(is_believable)
+  claim if is_cut_off { result.readings.is_empty() and result.held is none }
 
   enclosed = enclosed_senders(message)
 
@@ -111,10 +117,15 @@ pub fn read(take message: mbox.Message, conventions: Conventions) -> Outcome {
     id: if is_deleted { none } else { message_ids(root.headers, "message-id").first() },
   }
 
-  if enclosed.size > 0 {
-    outcome.problems = enclosed.map(sender => {
+  if is_cut_off or enclosed.size > 0 {
+    if is_cut_off {
+      outcome.problems.push("the mailbox ends in the middle of a line, so it may be cut off")
+    }
+
+    // These are given even then, or those senders' messages would be dropped silently.
+    outcome.problems.append(enclosed.map(sender => {
       "its Content-Length takes in what may be a message from {sender}, so neither was read"
-    })
+    }))
   } else if is_deleted {
     outcome.problems.push("the message is marked as deleted")
   } else if flaws.first() is some(flaw) {

@@ -23,6 +23,14 @@ printf 'From ann@dam.example Mon Mar  1 08:00:00 2027\n\nDate: 2027-03-01\nStora
 expect_exit 0 "$PROGRAM" mail curve
 expect_text out 'Days below the lower band: 1 of 1'
 
+# A large file is read in pieces that end anywhere, and only its last message may be cut off.
+awk '{ text = text $0 "\n" } END { for (n = 0; n < 20000; n++) printf "%s", text }' mail > many
+expect_exit 0 "$PROGRAM" many curve
+printf 'Rain: 0.' >> many
+expect_exit 1 "$PROGRAM" many curve
+expect_text out "couldn't be read in full: 1 of 20"
+expect_text out 'so it may be cut off'
+
 if [ -c /dev/full ]; then
   expect_exit 3 sh -c '"$0" mail curve > /dev/full' "$PROGRAM"
   expect_text err 'the report is incomplete'
