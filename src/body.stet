@@ -133,9 +133,11 @@ fn fields_on(line: Str) -> List<(Kind, Field)> {
 
 // Whether the text seems to give a rainfall without a label for the day's rain.
 pub fn has_unlabeled_rain(text: Str) -> Bool {
-  text.lines().any(line => clauses_on(line).any(clause => {
-    clause is :rain_remark(remark) and remark.find_in(digits) is not none
-  }))
+  text.lines().any(
+    line => label.may_mention_rain(line) and clauses_on(line).any(clause => {
+      clause is :rain_remark(remark) and remark.find_in(digits) is not none
+    })
+  )
 }
 
 // What follows a comma or a semicolon goes with what's before it, unless it begins a new clause.
@@ -150,6 +152,7 @@ fn clauses_on(line: Str) -> List<Clause> {
       clauses.push(:rain_remark(piece))
     } else if clauses.is_empty() {
       clauses.push(:prose)
+      if not label.may_mention_rain(line) { break }
     } else {
       match edit clauses[clauses.size - 1] {
         :field(_, field) => field.value.add(", {piece.trim()}")
@@ -165,6 +168,8 @@ fn clauses_on(line: Str) -> List<Clause> {
 // Empties the parentheses in "Rain (24h)" and "Date (mmm d, yyyy)", so that nothing in them is
 // taken for the start of the figure or of another clause.
 fn without_label_notes(line: Str) -> Text {
+  if not line.has('(') { return line }
+
   pieces = line.split('(').list()
   var kept = Text(pieces[0])
   for at in 1..pieces.size {

@@ -66,6 +66,12 @@ pub fn begins_with_rain(text: Str) -> Bool {
   kind_named(word.lower_ascii()) == :rain
 }
 
+// A quick test that any text with a name for rain in it passes.
+pub fn may_mention_rain(text: Str) -> Bool {
+  lowercase = text.lower_ascii()
+  lowercase.contains("rain") or lowercase.contains("precip")
+}
+
 expect parse(" Storage  Level ") == Label { kind: :storage, unit: "" }
 expect parse("Storage (Acre-Feet)") == Label { kind: :storage, unit: "af" }
 expect parse("rain_mm") == Label { kind: :rain, unit: "mm" }

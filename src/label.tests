@@ -6,5 +6,8 @@ test "the labels that NOTES.md lists" {
     (Kind.target, "Target,Target storage"),
     (Kind.lower, "Lower,Lower band"),
   )
-  for name in names.split(',') { expect parse(name) == Label { kind, unit: "" } }
+  for name in names.split(',') {
+    expect parse(name) == Label { kind, unit: "" }
+    expect begins_with_rain(name) == (kind == :rain) and may_mention_rain(name) == (kind == :rain)
+  }
 }

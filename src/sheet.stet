@@ -75,17 +75,18 @@ pub fn Sheet.cell(self, row: Row, column: Column) -> Text {
   cell
 }
 
-// What the cell would be if the comma that ends it was meant as part of it.
+const digits = ascii_set("0123456789")
+
+// What the cell would be if the comma that ends it was meant to set off thousands.
 pub fn Sheet.joined_with_next(self, row: Row, column: Column) -> Text? {
   if @separator != ',' { return none }
 
   next = try row.cells.get(column.index + 1)
-  "{row.cells[column.index]},{next}"
+  if next.bytes.skip(0, digits) == 3 { "{row.cells[column.index]},{next}" } else { none }
 }
 
 // Semicolons come from countries where 1.500 is fifteen hundred, and 1,500 is one and a half.
 fn has_unsure_mark(cell: Str) -> Bool {
-  digits = ascii_set("0123456789")
   mark = cell.bytes.skip(0, digits)
   1 <= mark <= 3
     and cell.get(mark) is some('.' | ',')
