@@ -2,16 +2,12 @@
 
 ## Open questions about the spec
 
-- **Do operators' mail programs speak other languages?** Only English marks of a quotation are
-  known. Under Outlook's "Von:" or "De :", the quoted figure is read as new, and can undo a
-  correction. The report shows the conflict. Each language needs its own words.
-- **Should more ways to name a day be noticed?** "01MAR2026", "Gauge-3/1", "Weds" and "last night"
-  aren't, so such a reading is for the day it was sent. Each new form also refuses some good mail.
-- **Is "Re: Gauge 3/2" a subject with a date?** It's taken not to be, since a date needs a
-  four-digit year. So that reply counts only if the message that it answers bears it out.
-- **What if a reply names several Message-IDs, or several messages have the one that it names?** It
-  counts only if every one of them gave a reading for its day and no other. A copy that's marked as
-  deleted is left out. Undated replies that answer each other in a loop are all listed.
+- **Should a day that's named on a rain line refuse an undated storage?** "Rain yesterday: 0.5" and
+  "Rain: 1/2 in" do, like any mention of another day. That's taken for a doubt about the day, and
+  not about the rainfall (rule 10). Skipping such lines would put some storages on the wrong day.
+- **Should a reading that's listed keep a reply from counting?** It doesn't. If a sheet has a row
+  that's listed for its comma and one good row, an undated reply on the good row's day counts for
+  that day, as with any bad row. The alternative is to list each reply to a message with a reason.
 
 ## Rules that must always hold
 
@@ -41,10 +37,15 @@
   "2.5-3" and "10.0.0.1" aren't dates.
 - Around or in a date, an en dash counts as a dash. A curly quote, a long dash or a colon that isn't
   in a time counts as a space.
+- "01MAR2026", "Gauge-3/1", "Weds" and "last night" aren't noticed as days. "Re: Gauge 3/2" names no
+  day either, since it has no year, so that reply has to be borne out by what it answers.
+- If a reply names several Message-IDs, or several messages have the one that it names, each has to
+  have given a reading for its day and no other. A copy that's marked as deleted is left out.
+  Undated replies that answer each other in a loop are all listed.
 - An undated reply whose reading is refused for another reason is listed with that reason alone.
   Only an ID in angle brackets names a message.
 - A typed reading's age is counted in whole days, to the day of its receipt in UTC. It's only listed
-  for its age if it would otherwise have counted, as a reply to one of the same day and age would.
+  for its age if it would have counted with no limit on any reading's age.
 - The report runs from the first reading to the last. Days outside that aren't a gap.
 - Interpolated days count toward the days below the band, and days in a long gap don't. Storage
   that's exactly on the band isn't below it.
@@ -91,8 +92,9 @@
 - A typed label needs no colon before a figure, even one that begins with a point, as in "Rain .25".
 - A rain label's unit is in, in., inch, inches, " or mm, with or without parentheses, so "Rain %"
   isn't one. "Rain 24h: 0.5" is the label "Rain" with a figure that can't be read.
-- A clause follows a comma and a space, or a semicolon. One that begins with a word for rain is never
-  part of the figure before it. A line that begins with rain that isn't the day's is still read for
-  a storage, unless that rain has no figure or colon, as in "Rain is coming, storage 900 soon".
+- A clause follows a comma and a space, or a semicolon. One that begins with a word for rain is
+  never part of the figure before it. A line that begins with rain that isn't the day's is still
+  read for a storage, unless that rain has no figure or colon, as in "Rain is due, storage 9 soon".
+- A proper rain label in the middle of prose, as in "Last year, rain 30", is ignored and not listed.
 - The pattern in a typed Date label may have spaces, and doesn't settle the order of day and month.
   A sheet's date heading may have anything in parentheses.

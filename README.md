@@ -62,8 +62,7 @@ which is ignored. With anything else there, it isn't a Date line.
 
 Without a Date line, the day is the date in the subject, or else the day that the message was sent.
 Such a message is listed if it seems to mention another day, as with "yesterday", 3/1, 3-1-26 or
-3.1.26. One limit remains: a message that isn't a reply, and names no day in a form that's noticed,
-is taken for the day it was sent.
+3.1.26.
 
 A typed reading for a day more than 300 days before its receipt is listed and not used, since its
 year may be wrong. Older records have to come in a sheet.
@@ -84,12 +83,25 @@ heading that begins with rain, rainfall, precip or precipitation, such as "Rain 
 day's rain. Nor is a typed line or clause that begins so and has a digit, such as "Rain today: 0.5".
 It's listed if that sheet or text gave a reading and has no proper rain label. The storage counts.
 
-If the mailbox's last line has no line end, its last message is listed and not read, since the export
-may have been cut off.
+If the mailbox's last line has no line end, its last message is listed and not read, since the
+export may have been cut off.
 
 A date such as 3/4/2026 is refused unless you pass `--dates month-first` or `--dates day-first`. A
 storage with no unit is taken to be in the curve's, and one in another unit is refused.
 [NOTES.md](NOTES.md) has the finer rules.
+
+## Limits
+
+- A message that isn't a reply, and names no day in a form that's noticed, is taken for the day it
+  was sent.
+- Only English marks of a quotation are known. Under Outlook's "Von:" or "De :", a quoted figure is
+  read as new, and can undo a correction. The report shows the conflict.
+- "From root" isn't a separator, since it has neither a time nor an address. What follows it is
+  taken for part of the message before, and isn't listed on its own.
+- The rules about 300 days and about commas won't catch every slip. A wrong date within the 300
+  days is believed, as is a wrong year in a sheet. So is the first half of a split storage, if the
+  whole is over twice the highest target.
+- An export that's cut off exactly at the end of a line may not be noticed.
 
 ## What's proved, and what's tested
 
