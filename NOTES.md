@@ -2,12 +2,9 @@
 
 ## Open questions about the spec
 
-- **Should a day that's named on a rain line refuse an undated storage?** "Rain yesterday: 0.5" and
-  "Rain: 1/2 in" do, like any mention of another day. That's taken for a doubt about the day, and
-  not about the rainfall (rule 10). Skipping such lines would put some storages on the wrong day.
-- **Should a reading that's listed keep a reply from counting?** It doesn't. If a sheet has a row
-  that's listed for its comma and one good row, an undated reply on the good row's day counts for
-  that day, as with any bad row. The alternative is to list each reply to a message with a reason.
+- **Should a rain column that isn't the day's refuse the edits?** It doesn't. "Rain (cm)" or
+  "Rain (YTD)" gets an attached sheet's message listed, but none of its rows, and the edits' other
+  columns are to be ignored. So an entry under such a heading has no rainfall, and nothing says so.
 
 ## Rules that must always hold
 
@@ -23,7 +20,11 @@
    answers.
 8. Whether a reply counts doesn't depend on the order of the mailbox.
 9. No typed reading counts for a day more than 300 days before its receipt.
-10. A doubt about a rainfall never costs the day its storage.
+10. A doubt about a mailed rainfall never costs the day its storage.
+11. An entered reading always counts for its day, and a struck one never affects any day's value.
+12. Every edit is shown in the report, and the order of the rows changes nothing but those lines.
+13. A dismissed message is still shown, with its sender and its reasons.
+14. Edits never change how the mail is read, or whether a reply counts.
 
 ## Other rules
 
@@ -32,6 +33,10 @@
 - A typed reading with no Date line is for the date in the subject, or else the day it was sent, by
   the sender's clock. It's refused if the subject or the text seems to mention another day
   ("yesterday", "Monday", "the 3rd", "3/1", "3-1-26", "3.1.26").
+- A day that's named on a rain line, as in "Rain yesterday: 0.5", refuses an undated storage too.
+  A fraction doesn't, if it has the first slash in a clause that begins with a rain label, and in,
+  inch, inches or a double quote comes next. So "Rain (in): 1/2" and "Rain today: 1/2 in" still do.
+  "In" isn't a unit before "the", nor before any word if the fraction is 1 or more ("3/1 in town").
 - A short date is noticed at the start of a word, and only its first two numbers are compared, in
   either order. With dashes or points it takes exactly three numbers and one kind of mark, so "1-2",
   "2.5-3" and "10.0.0.1" aren't dates.
@@ -42,11 +47,12 @@
 - If a reply names several Message-IDs, or several messages have the one that it names, each has to
   have given a reading for its day and no other. A copy that's marked as deleted is left out.
   Undated replies that answer each other in a loop are all listed.
+- A reading that's listed gives nothing, so it neither bears out a reply nor keeps one from counting.
 - An undated reply whose reading is refused for another reason is listed with that reason alone.
   Only an ID in angle brackets names a message.
 - A typed reading's age is counted in whole days, to the day of its receipt in UTC. It's only listed
   for its age if it would have counted with no limit on any reading's age.
-- The report runs from the first reading to the last. Days outside that aren't a gap.
+- The report runs from the first reading that counts to the last. Days outside that aren't a gap.
 - Interpolated days count toward the days below the band, and days in a long gap don't. Storage
   that's exactly on the band isn't below it.
 - Figures run from 0 to a trillion, and are rounded to thousandths. The table shows one more place
@@ -98,3 +104,21 @@
 - A proper rain label in the middle of prose, as in "Last year, rain 30", is ignored and not listed.
 - The pattern in a typed Date label may have spaces, and doesn't settle the order of day and month.
   A sheet's date heading may have anything in parentheses.
+
+## Other rules for edits
+
+- The headings are the first row with an `action` cell. What's above them is a title, but a row
+  there that has an action in that column refuses the run, since it would be lost.
+- Another label, such as `day` or `rainfall`, stands in for `date`, `storage` or `rain` if no
+  heading has that name. Two columns with one name refuse the run. A missing column is empty cells.
+- Blank rows are skipped, but are numbered. Any other row needs an action, and may not have more
+  cells than there are headings.
+- A strike or an entry for a day before 1900 is a mistake. One for a day that's still to come isn't.
+- A strike matches a storage to the thousandth, whatever the rainfall. It matches readings that were
+  replaced or overruled too, but none that was listed and not used.
+- A mailed reading differs from an entry if its storage or its rainfall does. Mailed readings with
+  the same figures are one conflict, as they are without an entry.
+- A dismissal's sender has to be spelled as the report prints it, in the same case. Its time may be
+  in any RFC 3339 form. An empty time only matches messages that have none.
+- Dismissed messages stay in the total, which is the 6 in "1 of 6".
+- A note is shown after "matches nothing" too. Its control characters and line breaks are replaced.
