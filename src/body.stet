@@ -140,6 +140,46 @@ pub fn has_unlabeled_rain(text: Str) -> Bool {
   )
 }
 
+// Puts a word in place of the fraction in "Rain: 1/2 in", which would be taken for a short date.
+pub fn without_rain_fractions(text: Str) -> Text {
+  if not text.has('/') { return text }
+
+  text.replace("\u{a0}", " ")
+    .lines()
+    .map(line => {
+      line.split(';')
+        .map(part => part.split_text(", ").map(without_rain_fraction).join(", "))
+        .join(";")
+    })
+    .join("\n")
+}
+
+fn without_rain_fraction(clause: Str) -> Text {
+  (head, some(tail)) = clause.cut('/') else return clause
+  start = head.bytes.find_last_where(byte => not byte.is_digit()) else return clause
+  end = tail.bytes.skip(0, digits)
+  if head.bytes[start + 1..].to_int() is some(numerator)
+      and tail[..end].to_int() is some(denominator)
+      and begins_with_inches(tail[end..], numerator < denominator)
+      and clauses_on(clause)[0] is :field(:rain, _) {
+    return "{head[..start + 1]} fraction {tail[end..]}"
+  }
+
+  clause
+}
+
+// "In" is a unit in "1/2 in overnight", but not in "3/4 in the evening" or "3/1 in town".
+fn begins_with_inches(text: Str, is_proper_fraction: Bool) -> Bool {
+  lowercase = text.trim_chars(ascii_set(" \t*-")).lower_ascii()
+  (unit, rest) = unicode.split_prefix_where(lowercase, unicode.is_letter)
+  (next_word, _) = unicode.split_prefix_where(rest.trim_start(), unicode.is_letter)
+  match unit {
+    "inch" | "inches" => true
+    "in" => next_word == "" or (is_proper_fraction and next_word != "the")
+    else => lowercase.starts_with("\"") or lowercase.starts_with("”")
+  }
+}
+
 // What follows a comma or a semicolon goes with what's before it, unless it begins a new clause.
 fn clauses_on(line: Str) -> List<Clause> {
   plain = line.replace(";", ", ").replace("*", "").replace("\u{a0}", " ")

@@ -903,3 +903,28 @@ test "a message that's cut off still names a sender that its Content-Length hide
     "its Content-Length takes in what may be a message from bob@dam.example, so neither was read",
   ]
 }
+
+test "a fraction of an inch doesn't cost the day its storage, but yesterday's rain does"
+    with scenarios {
+  mailbox = gauge("02 16:00", "Subject: Gauge", "Storage: 11,710\nRain: 1/2 in")
+    + gauge("03 16:00", "Subject: Gauge", "Storage: 11,700\nRain yesterday: 0.5")
+  expected = """
+    Storage against the rule curve (af)
+    Date         Storage    Target     Lower  Vs target  Rain  Notes
+    2026-03-02  11,710.0  12,000.0  11,000.0     -290.0
+
+    Days below the lower band: 0 of 1
+
+    Gaps too long to fill: 0
+
+    Conflicting readings: 0
+
+    Messages that couldn't be read in full: 2 of 2
+      ann@dam.example  received 2026-03-02T16:00:00Z  "Gauge"
+        the rainfall "1/2 in" isn't in inches or mm (the storage was read)
+      ann@dam.example  received 2026-03-03T16:00:00Z  "Gauge"
+        it has no Date line, and mentions a day other than 2026-03-03
+
+    """
+  expect_report(mailbox, 1, expected)
+}

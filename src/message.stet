@@ -318,7 +318,7 @@ fn implied_date(headers: Headers, text: Str, order: dates.Order?) -> (Date, Bool
   date = named
     else day_sent(headers)
     else fail unreadable("it has no Date line, and doesn't say when it was sent")
-  if dates.mentions_another_day("{subject}\n{text}", date) {
+  if dates.mentions_another_day(body.without_rain_fractions("{subject}\n{text}"), date) {
     fail unreadable("it has no Date line, and mentions a day other than {date}")
   }
 

@@ -49,6 +49,50 @@ test "an undated reading isn't put on a day that's in doubt" {
   expect found(message) == ["it has no Date line, and mentions a day other than 2027-03-04"]
 }
 
+test "a fraction of an inch of rain is read as it is under a Date line" {
+  rain = each(
+    "Rain: 1/2 in",
+    "rainfall 3/8 INCHES",
+    "Rain (24h) = 5/4 in.",
+    "Rain: 1/2\"",
+    "Rain: 1/2”",
+    "Rain: 1 1/2 inch",
+    "Rain: 1-1/2\u{a0}in",
+    "*Rain:* about 1/2 in overnight",
+    "Rain: 1/2 in, gates closed",
+  )
+  text = each("Storage: 5\n#", "#\nStorage: 5", "Storage: 5, #", "Storage: 5;#").replace("#", rain)
+  undated = found(mail(text))
+  expect undated == found(mail("Date: 2027-03-04\n{text}"))
+  expect undated.size == 2 and undated[0] == "2027-03-04 5"
+  expect undated[1].ends_with("(the storage was read)")
+}
+
+test "any other fraction, and any day beside one, still mentions a day" {
+  line = each(
+    "Rain: 1/2",
+    "Rain: 1/2 mm",
+    "Rain (in): 1/2",
+    "Rain today: 1/2 in",
+    "Gate: 1/2 in",
+    "Rain:\n1/2 in",
+    "Rain: 1/2\ninches",
+    "Rain: 3/1/27 in",
+    "Rain 3/1: 0.5 in",
+    "Rain 3/1 1/2 in",
+    "Rain: 2/4 in the evening",
+    "Rain: 3/1 in town",
+    "Rain: 3/1 inspection",
+    "Rain: none, read 2/4 in person",
+    "Rain: 1/2 in on 3/1",
+    "Rain: 1/2 in yesterday",
+    "Rain: 1/2 in\nThis is for 1/2",
+    "Rain yesterday: 0.5",
+  )
+  expect found(mail("Storage: 5\n{line}"))
+    == ["it has no Date line, and mentions a day other than 2027-03-04"]
+}
+
 type Short = Int where 0 <= it <= 99
 
 test "three short numbers mean the same with dashes or points as with slashes" (
