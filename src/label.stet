@@ -61,9 +61,12 @@ fn is_in_date_pattern(c: Char) -> Bool {
 }
 
 // Whether the first word is a name for rain, whether or not the whole is a label.
-pub fn begins_with_rain(text: Str) -> Bool {
+pub fn begins_with_rain(text: Str) -> Bool { kind_named(first_word(text)) == :rain }
+
+// It's returned in lowercase.
+pub fn first_word(text: Str) -> Text {
   (word, _) = unicode.split_prefix_where(text.trim_chars(ascii_set(" \t_")), unicode.is_letter)
-  kind_named(word.lower_ascii()) == :rain
+  word.lower_ascii()
 }
 
 // A quick test that any text with a name for rain in it passes.

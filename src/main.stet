@@ -1,6 +1,6 @@
-// rulecurve MAILBOX CURVE
+// rulecurve MAILBOX CURVE [--edits FILE]
 //
-// Reads the two files and prints the report. No other module touches the outside world.
+// Reads the files and prints the report. No other module touches the outside world.
 import cli
 import io
 import system
@@ -8,6 +8,8 @@ import extra/mbox
 import extra/mime
 import ./curve_file { CurveFile }
 import ./dates
+import ./edits { Edits }
+import ./edits_file
 import ./message { Conventions, Outcome, has_something_to_show }
 import ./reading { is_believable }
 import ./replies
@@ -19,14 +21,24 @@ data Options {
   mailbox: cli.File,    // the exported mailbox, in mbox format
   curve: cli.File,      // a CSV file with the columns date, target (UNIT) and lower
   dates: dates.Order?,  // how to read a date such as 3/4/2027
+  edits: cli.File?,     // a CSV file of corrections, with a row for each
 }
 
-Options is cli.Cli { mailbox as "MAILBOX", curve as "CURVE", dates as "--dates" }
+Options is cli.Cli {
+  mailbox as "MAILBOX", curve as "CURVE", dates as "--dates", edits as "--edits"
+}
+
+// This is how an attached sheet that names no character set is decoded.
+fn read_sheet(file: cli.File) -> Text {
+  mime.decode_web_page_lossy(io.read(file.path()), "text/csv")
+}
 
 fn read_curve(options: Options) -> CurveFile {
-  // This is how an attached sheet that names no character set is decoded.
-  text = mime.decode_web_page_lossy(io.read(options.curve.path()), "text/csv")
-  curve_file.parse(text, options.dates)
+  curve_file.parse(read_sheet(options.curve), options.dates)
+}
+
+fn read_edits(options: Options, conventions: Conventions) -> Edits? {
+  edits_file.parse(read_sheet(try options.edits), conventions)
 }
 
 // How much of the file has been fetched, and whether that stops in the middle of a line. The
@@ -95,12 +107,13 @@ fn report_error(exit_code: u8, text: Str) -> u8 {
 fn main() -> u8 {
   // Apart from --help, an exit code of 0 or 1 means that the whole report was printed.
   claim if result <= 1 {
-    cli.read<Options> failed _ or any report.text(_, _) returned text { io.printed() == text }
+    cli.read<Options> failed _ or any report.text(_, _, _) returned text { io.printed() == text }
   }
 
   // Files that can be used aren't refused.
   claim cli.read<Options> failed _
     or read_curve failed _
+    or read_edits failed _
     or read_mailbox failed _
     or report.text called
 
@@ -108,16 +121,21 @@ fn main() -> u8 {
     last read_curve returned file and conventions.unit == file.unit
   }
 
-  claim before report.text(outcomes, file) {
+  claim before report.text(outcomes, file, applied) {
     last read_mailbox returned all
       and all == outcomes
       and last read_curve returned given
       and given == file
+      and last read_edits returned parsed
+      and identical(parsed, applied)
   }
 
-  claim every report.text(outcomes, _) returned _ {
+  claim every report.text(outcomes, _, given) returned _ {
     if result <= 1 {
-      (result == 0) == (outcomes.size > 0 and outcomes.all(outcome => outcome.problems.is_empty()))
+      (result == 0)
+        == (outcomes.size > 0
+          and outcomes.all(outcome => outcome.problems.is_empty())
+          and edits.or_empty(given).all_match(outcomes))
     }
   }
 
@@ -135,6 +153,16 @@ fn main() -> u8 {
     date_order: options.dates,
   }
 
+  given = read_edits(options, conventions) catch e {
+    return match e {
+      io.Error(cause) => report_error(2, "{cause}")
+      Unreadable(cause) => {
+        path = options.edits else panic("only a file that was named is read")
+        report_error(2, "\"{path.text()}\": {cause.reason}")
+      }
+    }
+  }
+
   outcomes = read_mailbox(options.mailbox.path(), conventions) catch e {
     return match e {
       io.Error(cause) => report_error(2, "{cause}")
@@ -142,9 +170,14 @@ fn main() -> u8 {
     }
   }
 
-  io.with_stdout(add => add(report.text(outcomes, file))) catch e {
+  io.with_stdout(add => add(report.text(outcomes, file, given))) catch e {
     return report_error(3, "the report is incomplete: {e}")
   }
 
-  if outcomes.is_empty() or outcomes.any(outcome => outcome.problems.size > 0) { 1 } else { 0 }
+  has_unread = outcomes.any(outcome => outcome.problems.size > 0)
+  if outcomes.is_empty() or has_unread or not edits.or_empty(given).all_match(outcomes) {
+    1
+  } else {
+    0
+  }
 }

@@ -928,3 +928,125 @@ test "a fraction of an inch doesn't cost the day its storage, but yesterday's ra
     """
   expect_report(mailbox, 1, expected)
 }
+
+fn run_with_edits(mailbox: Str, sheet: [u8], options: Str = "") -> CommandResult {
+  var result: CommandResult? = none
+  with_mailbox(mailbox, () => {
+    write_file("curve", "date,target (af),lower\n01-01,12000,11000\n")
+    write_file("edits", sheet)
+    result = run_command("mail curve --edits edits {options}")
+  })
+
+  result else panic("the command was run")
+}
+
+// `received` is as for `gauge`.
+fn note_from(name: Str, received: Str, text: Str) -> Text {
+  gauge(received, "Subject: Gauge", text).replace("ann@", "{name}@")
+}
+
+test "a struck reading leaves its day to be interpolated" with scenarios {
+  mailbox = note_from("ann", "01 16:00", "Storage: 11,710")
+    + note_from("ann", "02 16:00", "Storage: 1,170")
+    + note_from("ann", "03 16:00", "Storage: 11,690")
+  sheet = "action,date,storage,note\nstrike,2026-03-02,\"1,170\",slipped digit\n"
+  expected = """
+    Storage against the rule curve (af)
+    Date         Storage    Target     Lower  Vs target  Rain  Notes
+    2026-03-01  11,710.0  12,000.0  11,000.0     -290.0
+    2026-03-02  11,700.0  12,000.0  11,000.0     -300.0        interpolated
+    2026-03-03  11,690.0  12,000.0  11,000.0     -310.0
+
+    Days below the lower band: 0 of 3
+
+    Gaps too long to fill: 0
+
+    Conflicting readings: 0
+
+    Messages that couldn't be read in full: 0 of 3
+
+    Dismissed messages: 0
+
+    Edits: 1
+      row 2: struck 1,170 for 2026-03-02 from ann@dam.example (slipped digit)
+
+    """
+  expect run_with_edits(mailbox, sheet) == CommandResult { exit_code: 0, stdout: expected }
+}
+
+test "a strike follows --dates, may open a gap, and may match nothing" with scenarios {
+  mailbox = note_from("ann", "01 16:00", "Storage: 11,710")
+    + note_from("ann", "04 16:00", "Storage: 1,170")
+    + note_from("ann", "07 16:00", "Storage: 11,690")
+  sheet = "Date,Storage (af),Action\n4/3/2026,1170.0,Strike\n7/3/2026,11960,strike\n"
+  expected = """
+    Storage against the rule curve (af)
+    Date         Storage    Target     Lower  Vs target  Rain  Notes
+    2026-03-01  11,710.0  12,000.0  11,000.0     -290.0
+    2026-03-02                                                 no readings through 2026-03-06
+    2026-03-07  11,690.0  12,000.0  11,000.0     -310.0
+
+    Days below the lower band: 0 of 2
+
+    Gaps too long to fill: 1
+      2026-03-02 to 2026-03-06  5 days
+
+    Conflicting readings: 0
+
+    Messages that couldn't be read in full: 0 of 3
+
+    Dismissed messages: 0
+
+    Edits: 2
+      row 2: struck 1,170 for 2026-03-04 from ann@dam.example
+      row 3: matches nothing
+
+    """
+  expect run_with_edits(mailbox, sheet, "--dates day-first")
+    == CommandResult { exit_code: 1, stdout: expected }
+}
+
+test "a strike covers every sender, and lets an earlier reading come back" with scenarios {
+  rows = "2026-03-01,17110\n2026-03-02,11700"
+  mailbox = note_from("bob", "01 16:00", "Storage: 17,110")
+    + note_from("ann", "01 18:00", "Date: 2026-03-01\nStorage: 11,710\nRain: 0.4 in")
+    + gauge("02 16:00", "Subject: Gauge" + multipart, with_sheet(rows))
+  expected = """
+    Storage against the rule curve (af)
+    Date         Storage    Target     Lower  Vs target    Rain  Notes
+    2026-03-01  11,710.0  12,000.0  11,000.0     -290.0  0.4 in
+    2026-03-02  11,700.0  12,000.0  11,000.0     -300.0
+
+    Days below the lower band: 0 of 2
+
+    Gaps too long to fill: 0
+
+    Conflicting readings: 0
+
+    Messages that couldn't be read in full: 0 of 3
+
+    Dismissed messages: 0
+
+    Edits: 1
+      row 2: struck 17,110 for 2026-03-01 from ann@dam.example, bob@dam.example
+
+    """
+  expect run_with_edits(mailbox, "action,date,storage\nstrike,2026-03-01,17110\n")
+    == CommandResult { exit_code: 0, stdout: expected }
+}
+
+test "edits that can't be used refuse the run" with scenarios {
+  with_mailbox("", () => {
+    expect run_command("mail curve --edits x") == refused(`"x": no such file or folder`)
+    expect run_command("mail curve --edits curve")
+      == refused(`"curve": no row has the heading "action"`)
+  })
+}
+
+test "a note is decoded as a sheet is, and can't write to the terminal" with scenarios {
+  text = "action,date,storage,note\nstrike,2026-03-01,5,\"é\n\u{1b}c\"\n"
+  windows = text.char_list().map(c => u8(Int(c)))
+  utf16 = [u8(0xff), 0xfe] + windows.flat_map(byte => [byte, 0])
+  expect run_with_edits("", each(copy text.bytes, windows, utf16)).stdout
+    .ends_with("Edits: 1\n  row 2: matches nothing (é\u{fffd}\u{fffd}c)\n")
+}

@@ -93,6 +93,12 @@ const max_zone_offset = 14h
 // The 0800 in "March 2 0800" isn't a year.
 const earliest_year = 1900
 
+pub fn check_year(date: Date) {
+  if date.year < earliest_year {
+    fail unreadable("{date} is before {earliest_year}, so its year may be a time of day")
+  }
+}
+
 // `is_cut_off` means that the mailbox ends with this message, in the middle of a line.
 pub fn read(
   take message: mbox.Message,
@@ -300,7 +306,7 @@ fn Outcome.read_sheet(edit self, text: Str, name: Str, conventions: Conventions)
 }
 
 // Without the limit, a small reservoir's wettest days would be refused, as in 850,120.
-fn could_be_storage(text: Str, conventions: Conventions) -> Bool {
+pub fn could_be_storage(text: Str, conventions: Conventions) -> Bool {
   storage = figures.parse_storage(text, "", conventions.unit) catch _ { return false }
   storage.units <= 2 * conventions.highest_target.units
 }
@@ -342,10 +348,7 @@ fn Outcome.read_figures(
     fail unreadable("{date} hadn't begun when the message was received")
   }
 
-  if date.year < earliest_year {
-    fail unreadable("{date} is before {earliest_year}, so its year may be a time of day")
-  }
-
+  check_year(date)
   figure = record.storage else fail unreadable("there's no storage figure for {date}")
   storage = figures.parse_storage(figure.value, figure.unit, conventions.unit)
   var rain: Rain? = none, rain_problem: Text? = none

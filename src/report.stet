@@ -4,14 +4,16 @@ import unicode
 import ./amount { Amount, Thousandths }
 import ./curve { Curve, MonthDay }
 import ./curve_file { CurveFile }
+import ./edits { Action, Decision, Edits }
 import ./logbook { Duplicate }
 import ./message { Outcome, has_something_to_show }
 import ./reading { Rain, Reading }
 import ./series { Entry, is_chronological }
 import ./spells
 
-// `outcomes` has one item for each message, in the mailbox's order.
-pub fn text(outcomes: [Outcome], file: CurveFile) -> Text {
+// `outcomes` has one item for each message, in the mailbox's order. `given` is none without
+// --edits.
+pub fn text(outcomes: [Outcome], file: CurveFile, given: Edits?) -> Text {
   proved require outcomes.all(outcome => has_something_to_show(outcome) and outcome.held is none)
   claim every outcome in outcomes {
     if outcome.problems.size > 0 { result.contains(listing(outcome)) }
@@ -19,11 +21,12 @@ pub fn text(outcomes: [Outcome], file: CurveFile) -> Text {
 
   claim result.contains(unread_title(outcomes))
 
-  // The table has a row for each day and gap of the record that all the messages' readings make.
+  // The table has a row for each day and gap of the record that all the messages' readings make
+  // with the edits.
   claim any daily_table(rows, _) returned _ {
     shows_each(
       rows,
-      series.fill(logbook.settle(outcomes.flat_map(outcome => outcome.readings))),
+      series.fill(edits.or_empty(given).settle(outcomes.flat_map(outcome => outcome.readings))),
       file.curve,
     )
   }
@@ -41,15 +44,22 @@ pub fn text(outcomes: [Outcome], file: CurveFile) -> Text {
       and result.contains(gaps_title(rows.count(row => says_gap(row))))
   }
 
+  applied = edits.or_empty(given)
   readings = outcomes.flat_map(outcome => outcome.readings)
-  settled = logbook.settle(readings)
+  settled = applied.settle(readings)
   entries = series.fill(settled)
   rows = daily_rows(entries, file.curve, places_to_show(settled, file.curve))
   table = daily_table(rows, file.unit)
   below = days_below(entries, file.curve)
   long_gaps = gaps(entries)
-  conflicts = duplicates(logbook.duplicates(readings, settled))
-  printed = "{table}\n{below}\n{long_gaps}\n{conflicts}\n{problems(outcomes)}"
+  conflicts = duplicates(logbook.duplicates(applied.unstruck(readings), settled))
+  ending = if given is none {
+    ""
+  } else {
+    "\nDismissed messages: 0\n\n{decisions(applied, outcomes)}"
+  }
+
+  printed = "{table}\n{below}\n{long_gaps}\n{conflicts}\n{problems(outcomes)}{ending}"
 
   // Each title is at the start of its section.
   prove appears_at(
@@ -263,6 +273,27 @@ fn heading(outcome: Outcome) -> Text {
   received = if outcome.received is some(moment) { "  received {timestamp(moment)}" } else { "" }
   subject = if outcome.subject == "" { "" } else { "  \"{outcome.subject}\"" }
   "  {outcome.sender}{received}{subject}"
+}
+
+fn decisions(applied: Edits, outcomes: [Outcome]) -> Text {
+  matches = applied.matches(outcomes)
+  var printed = "Edits: {applied.decisions.size}\n"
+  for decision in applied.decisions { printed.add(decision_line(decision, matches)) }
+  printed
+}
+
+fn decision_line(decision: Decision, matches: Map<Action, Set<Text>>) -> Text {
+  note = if decision.note == "" { "" } else { " ({decision.note})" }
+  line("  row {decision.row}: {effect(decision.action, matches) else "matches nothing"}{note}")
+}
+
+fn effect(action: Action, matches: Map<Action, Set<Text>>) -> Text? {
+  match action {
+    :strike(day, storage) => {
+      senders = (try matches.get(action)).keys().sorted().join(", ")
+      "struck {exact(storage)} for {Date.from_day_number(day)} from {senders}"
+    }
+  }
 }
 
 // Senders' text is only printed through `format_table`, which replaces its control characters.

@@ -9,17 +9,31 @@ pub data Column { index: Size, unit: Text }
 // `number` is the one that a spreadsheet shows beside the row.
 pub data Row { number: Size, cells: List<Text> }
 
-pub type Sheet { headings: List<Text>, pub readonly rows: List<Row>, separator: csv.Separator }
+pub type Sheet {
+  pub readonly title_rows: List<Row>,
+  headings: List<Text>,
+  pub readonly rows: List<Row>,
+  separator: csv.Separator,
+}
 
 // The headings are the first row that has a date column and a `needed` column. Whatever is above
 // them is a title.
 pub fn parse(text: Str, needed: Kind) -> Sheet {
+  parse_from(text, row => has_heading(row, :date) and has_heading(row, needed))
+    else fail unreadable("no row has the headings \"date\" and \"{needed.name}\"")
+}
+
+// The headings are the first row that has `name` in a cell.
+pub fn parse_with_heading(text: Str, name: Str) -> Sheet {
+  parse_from(text, row => row.cells.any(cell => cell.equals_no_case_ascii(name)))
+    else fail unreadable("no row has the heading \"{name}\"")
+}
+
+fn parse_from(text: Str, is_headings: fn(Row) -> Bool) -> Sheet? {
   separator = csv.guess_separator(text)
   rows = read_rows(text, separator) catch e { fail unreadable("it isn't valid CSV: {e}") }
-  top = rows.find_where(row => has_heading(row, :date) and has_heading(row, needed))
-    else fail unreadable("no row has the headings \"date\" and \"{needed.name}\"")
-
-  Sheet { headings: rows[top].cells, rows: rows[top + 1..], separator }
+  top = try rows.find_where(is_headings)
+  Sheet { title_rows: rows[..top], headings: rows[top].cells, rows: rows[top + 1..], separator }
 }
 
 fn read_rows(text: Str, separator: csv.Separator) -> List<Row> {
@@ -38,16 +52,31 @@ fn has_heading(row: Row, kind: Kind) -> Bool {
   row.cells.any(cell => label.parse(cell)?.kind == kind)
 }
 
-pub fn Sheet.optional_column(self, kind: Kind) -> Column? {
+fn Sheet.column_where(self, name: Str, fits: fn(Str) -> Bool) -> Column? {
   var found: Column? = none
   for index, heading in @headings {
-    if label.parse(heading) is some(named) and named.kind == kind {
-      if found is not none { fail unreadable("it has two \"{kind.name}\" columns") }
-      found = Column { index, unit: named.unit }
+    if fits(heading) {
+      if found is not none { fail unreadable("it has two \"{name}\" columns") }
+      found = Column { index, unit: label.parse(heading)?.unit else "" }
     }
   }
 
   found
+}
+
+pub fn Sheet.named_column(self, name: Str) -> Column? {
+  @column_where(name, heading => heading.equals_no_case_ascii(name))
+}
+
+pub fn Sheet.optional_column(self, kind: Kind) -> Column? {
+  @column_where(kind.name, heading => label.parse(heading)?.kind == kind)
+}
+
+// Like `optional_column`, but it ignores another name for the kind, such as "Day" beside "Date".
+pub fn Sheet.preferred_column(self, kind: Kind) -> Column? {
+  @column_where(kind.name, heading => {
+    label.parse(heading)?.kind == kind and label.first_word(heading) == kind.name
+  }) else @optional_column(kind)
 }
 
 pub fn Sheet.column(self, kind: Kind) -> Column {
@@ -61,13 +90,18 @@ pub fn Sheet.has_only_unlabeled_rain(self) -> Bool {
 }
 
 // Returns "" for a cell that the row leaves off its end.
-pub fn Sheet.cell(self, row: Row, column: Column) -> Text {
+pub fn Sheet.words(self, row: Row, column: Column) -> Text {
   // Otherwise an unquoted 12,345 would be read as 12.
   if row.cells.size > @headings.size {
     fail unreadable("it has more cells than there are headings (is there a comma in a number?)")
   }
 
-  cell = row.cells.get(column.index) else return ""
+  row.cells.get(column.index) else ""
+}
+
+// The same, for a cell that may hold a figure.
+pub fn Sheet.cell(self, row: Row, column: Column) -> Text {
+  cell = @words(row, column)
   if @separator == ';' and has_unsure_mark(cell) {
     fail unreadable("in a sheet with semicolons, \"{cell}\" could have thousands or a fraction")
   }

@@ -1,0 +1,52 @@
+// The hydrologist's corrections, which apply once all the mail has been read.
+import time { DayNumber }
+import ./amount { Amount }
+import ./logbook
+import ./message { Outcome }
+import ./reading { Reading }
+
+pub type Action = strike(day: DayNumber, storage: Amount)
+
+// `row` is the number that a spreadsheet shows beside it.
+pub data Decision { row: Size, action: Action, note: Text = "" }
+
+pub type Edits { pub readonly decisions: List<Decision>, actions: Set<Action> }
+
+pub fn Edits.new() -> Edits { Edits { decisions: [], actions: Set() } }
+
+pub fn or_empty(given: Edits?) -> Edits { given else Edits.new() }
+
+pub fn Edits.add(edit self, decision: Decision) {
+  @actions.add(decision.action)
+  @decisions.push(decision)
+}
+
+fn Edits.strikes(self, reading: Reading) -> Bool {
+  @actions.has(:strike(reading.day, reading.storage))
+}
+
+pub fn Edits.unstruck(self, mailed: [Reading]) -> List<Reading> {
+  mailed.filter(reading => not @strikes(reading))
+}
+
+// Returns the reading that counts for each day. `mailed` is in the mailbox's order.
+pub fn Edits.settle(self, mailed: [Reading]) -> List<Reading> { logbook.settle(@unstruck(mailed)) }
+
+// Maps each action that matches any mail to the senders of that mail.
+pub fn Edits.matches(self, outcomes: [Outcome]) -> Map<Action, Set<Text>> {
+  var senders = Map<Action, Set<Text>>()
+  for outcome in outcomes {
+    for reading in outcome.readings {
+      if @strikes(reading) {
+        senders.get_or_insert(:strike(reading.day, reading.storage), Set()).add(outcome.sender)
+      }
+    }
+  }
+
+  senders
+}
+
+pub fn Edits.all_match(self, outcomes: [Outcome]) -> Bool {
+  matches = @matches(outcomes)
+  @decisions.all(decision => matches.has(decision.action))
+}

@@ -1,0 +1,87 @@
+// Reads the hydrologist's edits from a sheet.
+import time { Date }
+import ./amount { Amount }
+import ./dates
+import ./edits { Action, Decision, Edits }
+import ./figures
+import ./message { Conventions }
+import ./sheet { Column, Row, Sheet }
+import ./unreadable { unreadable }
+
+type Verb = strike
+
+data Columns { action: Column, date: Column?, storage: Column?, note: Column? }
+
+type EditsSheet { cells: Sheet, columns: Columns, conventions: Conventions }
+
+// Any mistake refuses the whole sheet, since a report without one of its edits would look right.
+pub fn parse(text: Str, conventions: Conventions) -> Edits {
+  cells = sheet.parse_with_heading(text, "action")
+  columns = Columns {
+    action: cells.named_column("action") else panic("the headings were found by this one"),
+    date: cells.preferred_column(:date),
+    storage: cells.preferred_column(:storage),
+    note: cells.named_column("note"),
+  }
+
+  // A spreadsheet may sort the headings in among the rows.
+  for row in cells.title_rows {
+    if row.cells.get(columns.action.index) is some(word) and verb_named(word) is not none {
+      fail unreadable("row {row.number}: it's above the headings")
+    }
+  }
+
+  source = EditsSheet { cells, columns, conventions }
+  var parsed = Edits.new()
+  for row in source.cells.rows {
+    {
+      action = source.action(row)
+      parsed.add(Decision { row: row.number, action, note: source.words(row, columns.note) })
+    } catch e {
+      fail unreadable("row {row.number}: {e.reason}")
+    }
+  }
+
+  parsed
+}
+
+fn verb_named(word: Str) -> Verb? { Verb.from_name(word.lower_ascii()) }
+
+fn EditsSheet.action(self, row: Row) -> Action {
+  word = @words(row, @columns.action)
+  if word == "" { fail unreadable("it has no action") }
+
+  verb = verb_named(word) else fail unreadable("the action \"{word}\" isn't strike")
+  match verb {
+    :strike => :strike(@date(row).day_number(), @storage(row))
+  }
+}
+
+// A column that the sheet leaves out is empty in every row.
+fn EditsSheet.words(self, row: Row, column: Column?) -> Text {
+  if column is some(given) { @cells.words(row, given) } else { "" }
+}
+
+fn EditsSheet.date(self, row: Row) -> Date {
+  if @columns.date is not some(column) or @words(row, column) == "" {
+    fail unreadable("it has no date")
+  }
+
+  date = dates.parse(@cells.cell(row, column), @conventions.date_order)
+  message.check_year(date)
+  date
+}
+
+fn EditsSheet.storage(self, row: Row) -> Amount {
+  if @columns.storage is not some(column) or @words(row, column) == "" {
+    fail unreadable("it has no storage")
+  }
+
+  storage = figures.parse_storage(@cells.cell(row, column), column.unit, @conventions.unit)
+  if @cells.joined_with_next(row, column) is some(joined)
+      and message.could_be_storage(joined, @conventions) {
+    fail unreadable("\"{joined}\" may be one number, so put it in quotes")
+  }
+
+  storage
+}

@@ -1,0 +1,74 @@
+const acre_feet = Conventions { unit: "af", highest_target: 12_000 }
+
+// 2026-03-04
+const day = 20_516
+
+fn actions(text: Str) -> List<Action> {
+  parse(text, acre_feet).decisions.map(decision => decision.action)
+}
+
+fn refusal(text: Str) -> Text {
+  _ = parse(text, acre_feet) catch e { return e.reason }
+  "accepted"
+}
+
+test "edits as a spreadsheet saves them" {
+  text = each(
+    "action,date,storage\nstrike,2026-03-04,1170",
+    "\u{feff}Storage (AF),Who,ACTION,Date\r\n\"1,170\",me, Strike ,4 March 2026\r\n",
+    "action\tday\tstorage\nSTRIKE\t2026-03-04\t1,170.0 af",
+    "action;date;storage;note\nstrike;2026-03-04;1170;1,170 was a slip",
+    "action,Day,date,Corrected storage,storage (af)\nstrike,Wed,2026-03-04,11700,1170",
+  )
+  expect actions(text) == [:strike(day, 1170)]
+}
+
+test "rows are numbered as a spreadsheet would" {
+  text =
+    "Pine Lake\n\naction,date,storage,Note\nstrike,2026-03-04,1,\"a\nb\"\n,,,\nstrike,2026-03-04,2"
+  expect parse(text, acre_feet).decisions == [
+    Decision { row: 4, action: :strike(day, 1), note: "a\nb" },
+    Decision { row: 6, action: :strike(day, 2) },
+  ]
+}
+
+test "only the action's heading is needed" {
+  expect actions(each("action", "note,action\n")).is_empty()
+  expect refusal(each("", "date,storage\n2026-03-04,5")) == `no row has the heading "action"`
+  expect refusal("action,storage\nstrike,5") == "row 2: it has no date"
+  expect refusal("action,date\nstrike,2026-03-04") == "row 2: it has no storage"
+}
+
+test "mistakes in the sheet as a whole" {
+  expect refusal("action,Action") == `it has two "action" columns`
+  expect refusal("action,storage,storage (af)") == `it has two "storage" columns`
+  expect refusal("action,date\nstrike,\"2026").starts_with("it isn't valid CSV")
+  expect refusal("Strike,2026-03-04,5\naction,date,storage") == "row 1: it's above the headings"
+}
+
+test "a mistake in a date or a storage names its row" {
+  (cells, reason) = each(
+    (",5", "it has no date"),
+    ("2026-03-04,", "it has no storage"),
+    ("soon,5", `"soon" isn't a date`),
+    ("3/4/2026,5", `"3/4/2026" could mean`),
+    ("Monday 2026-03-04,5", "the weekday"),
+    ("1899-12-31,5", "1899-12-31 is before 1900"),
+    ("2026-03-04,-5", `the storage "-5" isn't a number`),
+    ("2026-03-04,78%", `the storage "78%" is in "%"`),
+    ("2026-03-04,1,170", `"1,170" may be one number`),
+    ("2026-03-04,5,a,b", "it has more cells"),
+  )
+  text = "action,date,storage,note\nstrike,1900-01-01,5\nstrike,{cells}"
+  expect refusal(text).starts_with("row 3: {reason}")
+}
+
+test "a storage follows its heading's unit and the sheet's separator" {
+  expect refusal("action,date,storage (ML)\nstrike,2026-03-04,5").contains(`is in "ML"`)
+  expect refusal("action;date;storage\nstrike;2026-03-04;1.170").contains("thousands or a fraction")
+}
+
+test "each row needs an action that's known" {
+  expect refusal("action,note\n,to do") == "row 2: it has no action"
+  expect refusal("action\ndelete").starts_with(`row 2: the action "delete" isn't strike`)
+}
