@@ -3,20 +3,34 @@ import time { DayNumber }
 import ./amount { Amount }
 import ./logbook
 import ./message { Outcome }
-import ./reading { Reading }
+import ./reading { Rain, Reading }
 
-pub type Action = strike(day: DayNumber, storage: Amount)
+pub type Action =
+  | strike(day: DayNumber, storage: Amount)
+  | enter(day: DayNumber, storage: Amount, rain: Rain?)
 
 // `row` is the number that a spreadsheet shows beside it.
 pub data Decision { row: Size, action: Action, note: Text = "" }
 
-pub type Edits { pub readonly decisions: List<Decision>, actions: Set<Action> }
+pub data SecondEntry { day: DayNumber }
 
-pub fn Edits.new() -> Edits { Edits { decisions: [], actions: Set() } }
+// `actions` and `entries` index the decisions, so that a long sheet doesn't slow a large mailbox.
+pub type Edits {
+  pub readonly decisions: List<Decision>,
+  actions: Set<Action>,
+  entries: Map<DayNumber, Reading>,
+}
+
+pub fn Edits.new() -> Edits { Edits { decisions: [], actions: Set(), entries: Map() } }
 
 pub fn or_empty(given: Edits?) -> Edits { given else Edits.new() }
 
 pub fn Edits.add(edit self, decision: Decision) {
+  if decision.action is :enter(day, storage, rain) {
+    if @entries.has(day) { fail SecondEntry { day } }
+    @entries[day] = Reading { day, storage, rain, source: :entered }
+  }
+
   @actions.add(decision.action)
   @decisions.push(decision)
 }
@@ -30,7 +44,10 @@ pub fn Edits.unstruck(self, mailed: [Reading]) -> List<Reading> {
 }
 
 // Returns the reading that counts for each day. `mailed` is in the mailbox's order.
-pub fn Edits.settle(self, mailed: [Reading]) -> List<Reading> { logbook.settle(@unstruck(mailed)) }
+pub fn Edits.settle(self, mailed: [Reading]) -> List<Reading> {
+  unopposed = @unstruck(mailed).filter(reading => not @entries.has(reading.day))
+  logbook.settle(unopposed + @entries.values())
+}
 
 // Maps each action that matches any mail to the senders of that mail.
 pub fn Edits.matches(self, outcomes: [Outcome]) -> Map<Action, Set<Text>> {
@@ -46,7 +63,8 @@ pub fn Edits.matches(self, outcomes: [Outcome]) -> Map<Action, Set<Text>> {
   senders
 }
 
+// An entry needs nothing to match.
 pub fn Edits.all_match(self, outcomes: [Outcome]) -> Bool {
   matches = @matches(outcomes)
-  @decisions.all(decision => matches.has(decision.action))
+  @decisions.all(decision => decision.action is :enter(_, _, _) or matches.has(decision.action))
 }

@@ -2,15 +2,16 @@
 import time { Date }
 import ./amount { Amount }
 import ./dates
-import ./edits { Action, Decision, Edits }
+import ./edits { Action, Decision, Edits, SecondEntry }
 import ./figures
 import ./message { Conventions }
+import ./reading { Rain }
 import ./sheet { Column, Row, Sheet }
-import ./unreadable { unreadable }
+import ./unreadable { Unreadable, unreadable }
 
-type Verb = strike
+type Verb = strike | enter
 
-data Columns { action: Column, date: Column?, storage: Column?, note: Column? }
+data Columns { action: Column, date: Column?, storage: Column?, rain: Column?, note: Column? }
 
 type EditsSheet { cells: Sheet, columns: Columns, conventions: Conventions }
 
@@ -21,6 +22,7 @@ pub fn parse(text: Str, conventions: Conventions) -> Edits {
     action: cells.named_column("action") else panic("the headings were found by this one"),
     date: cells.preferred_column(:date),
     storage: cells.preferred_column(:storage),
+    rain: cells.preferred_column(:rain),
     note: cells.named_column("note"),
   }
 
@@ -38,7 +40,12 @@ pub fn parse(text: Str, conventions: Conventions) -> Edits {
       action = source.action(row)
       parsed.add(Decision { row: row.number, action, note: source.words(row, columns.note) })
     } catch e {
-      fail unreadable("row {row.number}: {e.reason}")
+      reason = match e {
+        Unreadable(cause) => cause.reason
+        SecondEntry(second) => "it's a second entry for {Date.from_day_number(second.day)}"
+      }
+
+      fail unreadable("row {row.number}: {reason}")
     }
   }
 
@@ -51,9 +58,10 @@ fn EditsSheet.action(self, row: Row) -> Action {
   word = @words(row, @columns.action)
   if word == "" { fail unreadable("it has no action") }
 
-  verb = verb_named(word) else fail unreadable("the action \"{word}\" isn't strike")
+  verb = verb_named(word) else fail unreadable("the action \"{word}\" isn't strike or enter")
   match verb {
     :strike => :strike(@date(row).day_number(), @storage(row))
+    :enter => :enter(@date(row).day_number(), @storage(row), @rain(row))
   }
 }
 
@@ -84,4 +92,9 @@ fn EditsSheet.storage(self, row: Row) -> Amount {
   }
 
   storage
+}
+
+fn EditsSheet.rain(self, row: Row) -> Rain? {
+  column = try @columns.rain
+  figures.parse_rain(@cells.cell(row, column), column.unit)
 }

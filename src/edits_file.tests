@@ -59,7 +59,7 @@ test "a mistake in a date or a storage names its row" {
     ("2026-03-04,1,170", `"1,170" may be one number`),
     ("2026-03-04,5,a,b", "it has more cells"),
   )
-  text = "action,date,storage,note\nstrike,1900-01-01,5\nstrike,{cells}"
+  text = "action,date,storage,note\nstrike,1900-01-01,5\n{each("strike", "enter")},{cells}"
   expect refusal(text).starts_with("row 3: {reason}")
 }
 
@@ -71,4 +71,23 @@ test "a storage follows its heading's unit and the sheet's separator" {
 test "each row needs an action that's known" {
   expect refusal("action,note\n,to do") == "row 2: it has no action"
   expect refusal("action\ndelete").starts_with(`row 2: the action "delete" isn't strike`)
+}
+
+test "an entry may have a rainfall, which a strike ignores" {
+  top = "action,date,storage,Rainfall (mm)\n"
+  (cell, rain) = each(
+    ("", none),
+    ("2", some(Rain.depth(2, "mm"))),
+    ("0.2 in", some(Rain.depth(0.2, "in"))),
+    ("T", some(Rain.trace)),
+  )
+  expect actions("{top}Enter,2026-03-04,5,{cell}") == [:enter(day, 5, rain)]
+  expect actions("{top}strike,2026-03-04,5,wet") == [:strike(day, 5)]
+  expect refusal("{top}enter,2026-03-04,5,wet").starts_with(`row 2: the rainfall "wet"`)
+}
+
+test "a day has one entry at most, however it's written" {
+  text =
+    "action,date,storage\nenter,2026-03-04,5\nenter,2026-03-05,5\nenter,4 Mar 2026,{each(5, 6)}"
+  expect refusal(text) == "row 4: it's a second entry for 2026-03-04"
 }

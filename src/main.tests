@@ -1050,3 +1050,65 @@ test "a note is decoded as a sheet is, and can't write to the terminal" with sce
   expect run_with_edits("", each(copy text.bytes, windows, utf16)).stdout
     .ends_with("Edits: 1\n  row 2: matches nothing (é\u{fffd}\u{fffd}c)\n")
 }
+
+test "an entry overrules the mail, counts as measured and may extend the report" with scenarios {
+  mailbox = note_from("ann", "01 16:00", "Storage: 11,300")
+    + note_from("ann", "07 16:00", "Storage: 11,100")
+    + note_from("bob", "09 16:00", "Date: 2026-03-07\nStorage: 11,150\nRain: 0.1 in")
+  sheet = """
+    action,date,storage,rain,note
+    enter,2026-03-07,10960,,staff gauge
+    enter,2026-03-03,11200,0.2 in,by phone
+    enter,2026-03-08,11000,,
+    """
+  expected = """
+    Storage against the rule curve (af)
+    Date         Storage    Target     Lower  Vs target    Rain  Notes
+    2026-03-01  11,300.0  12,000.0  11,000.0     -700.0
+    2026-03-02  11,250.0  12,000.0  11,000.0     -750.0          interpolated
+    2026-03-03  11,200.0  12,000.0  11,000.0     -800.0  0.2 in  entered
+    2026-03-04  11,140.0  12,000.0  11,000.0     -860.0          interpolated
+    2026-03-05  11,080.0  12,000.0  11,000.0     -920.0          interpolated
+    2026-03-06  11,020.0  12,000.0  11,000.0     -980.0          interpolated
+    2026-03-07  10,960.0  12,000.0  11,000.0   -1,040.0          BELOW BAND, entered
+    2026-03-08  11,000.0  12,000.0  11,000.0   -1,000.0          entered
+
+    Days below the lower band: 1 of 8
+      2026-03-07  1 day
+
+    Gaps too long to fill: 0
+
+    Conflicting readings: 2
+      2026-03-07  kept       10,960               entered
+                  overruled  11,100               ann@dam.example  received 2026-03-07T16:00:00Z
+      2026-03-07  kept       10,960               entered
+                  overruled  11,150, rain 0.1 in  bob@dam.example  received 2026-03-09T16:00:00Z
+
+    Messages that couldn't be read in full: 0 of 3
+
+    Dismissed messages: 0
+
+    Edits: 3
+      row 2: entered 10,960 for 2026-03-07 (staff gauge)
+      row 3: entered 11,200 for 2026-03-03 (by phone)
+      row 4: entered 11,000 for 2026-03-08
+
+    """
+  expect run_with_edits(mailbox, sheet) == CommandResult { exit_code: 0, stdout: expected }
+}
+
+test "an entry that's split at its comma refuses the run" with scenarios {
+  sheet = "action,date,storage,rain\nenter,2026-03-02,11700,\nenter,2026-03-03,11,690\n"
+  expect run_with_edits(note_from("ann", "01 16:00", "Storage: 11,710"), sheet)
+    == refused(`"edits": row 3: "11,690" may be one number, so put it in quotes`)
+}
+
+test "entries may be for any day from 1900 on, and don't excuse an empty mailbox" with scenarios {
+  result = run_with_edits("", "action,date,storage\nenter,9999-12-31,5.25\nenter,1900-01-01,11000")
+  expect result.exit_code == 1
+  expect result.stdout.lines()[2..5].map(row => row.words().list().join(" ")) == [
+    "1900-01-01 11,000.000 12,000.000 11,000.000 -1,000.000 entered",
+    "1900-01-02 no readings through 9999-12-30",
+    "9999-12-31 5.250 12,000.000 11,000.000 -11,994.750 BELOW BAND, entered",
+  ]
+}

@@ -293,7 +293,7 @@ fn Outcome.read_sheet(edit self, text: Str, name: Str, conventions: Conventions)
         fail unreadable("\"{joined}\" may be one number, so ask for it in quotes")
       }
 
-      found.reading.is_from_sheet = true
+      found.reading.source = :sheet
       @add(found)
     } catch e {
       @problems.push("{place}{e.reason}")

@@ -369,7 +369,7 @@ test "a whole date is read with any time after it" (hour: Hour, minute: Minute) 
   }
 
   expect readings_dated("2027-03-01").size == 2
-  expect readings_dated("1900-01-01").map(reading => reading.is_from_sheet) == [true]
+  expect readings_dated("1900-01-01").map(reading => reading.source) == [:sheet]
 }
 
 fn too_old(date: Str) -> Text {

@@ -144,6 +144,7 @@ fn daily_row(entry: Entry, rule_curve: Curve, places: Int) -> List<Text> {
   var notes = List<Text>()
   if spells.is_low(entry, rule_curve) { notes.push("BELOW BAND") }
   if entry is :interpolated(_, _) { notes.push("interpolated") }
+  if entry is :measured(reading) and reading.source == :entered { notes.push("entered") }
 
   band = rule_curve.band_on(MonthDay.of_date(date))
   difference = rounded(storage, places) - rounded(band.target, places)
@@ -211,21 +212,25 @@ fn span_row(first: DayNumber, last: DayNumber) -> List<Text> {
 fn duplicates(found: [Duplicate]) -> Text {
   var rows = List<List<Text>>()
   for duplicate in found {
-    is_tie = duplicate.dropped.received == duplicate.kept.received
     rows.push(
       ["{Date.from_day_number(duplicate.kept.day)}", "kept"] + reading_cells(duplicate.kept)
     )
-    rows.push(
-      ["", if is_tie { "not later" } else { "replaced" }] + reading_cells(duplicate.dropped)
-    )
+    rows.push(["", verdict(duplicate)] + reading_cells(duplicate.dropped))
   }
 
   section("Conflicting readings: {found.size}", rows)
 }
 
+fn verdict(duplicate: Duplicate) -> Text {
+  if duplicate.kept.source == :entered { return "overruled" }
+  if duplicate.dropped.received == duplicate.kept.received { "not later" } else { "replaced" }
+}
+
 fn reading_cells(reading: Reading) -> List<Text> {
   rain = if reading.rain is some(figure) { ", rain {rain_text(figure)}" } else { "" }
-  ["{exact(reading.storage)}{rain}", reading.sender, "received {timestamp(reading.received)}"]
+  figures = "{exact(reading.storage)}{rain}"
+  if reading.source == :entered { return [figures, "entered"] }
+  [figures, reading.sender, "received {timestamp(reading.received)}"]
 }
 
 spec fn unread_title(outcomes: [Outcome]) -> [u8] {
@@ -293,6 +298,7 @@ fn effect(action: Action, matches: Map<Action, Set<Text>>) -> Text? {
       senders = (try matches.get(action)).keys().sorted().join(", ")
       "struck {exact(storage)} for {Date.from_day_number(day)} from {senders}"
     }
+    :enter(day, storage, _) => "entered {exact(storage)} for {Date.from_day_number(day)}"
   }
 }
 
