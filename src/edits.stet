@@ -1,5 +1,6 @@
 // The hydrologist's corrections, which apply once all the mail has been read.
 import time { DayNumber }
+import unicode
 import ./amount { Amount }
 import ./logbook
 import ./message { Outcome }
@@ -8,6 +9,7 @@ import ./reading { Rain, Reading }
 pub type Action =
   | strike(day: DayNumber, storage: Amount)
   | enter(day: DayNumber, storage: Amount, rain: Rain?)
+  | dismiss(sender: Text, received: Moment?)
 
 // `row` is the number that a spreadsheet shows beside it.
 pub data Decision { row: Size, action: Action, note: Text = "" }
@@ -49,10 +51,28 @@ pub fn Edits.settle(self, mailed: [Reading]) -> List<Reading> {
   logbook.settle(unopposed + @entries.values())
 }
 
+// The sender is as the report prints it and a cell would hold it, since that's all there is to
+// copy.
+fn dismissal_of(outcome: Outcome) -> Action {
+  :dismiss(unicode.trim(unicode.format_table([[outcome.sender]], [])), outcome.received)
+}
+
+pub fn Edits.dismisses(self, outcome: Outcome) -> Bool {
+  outcome.problems.size > 0 and @actions.has(dismissal_of(outcome))
+}
+
+pub fn Edits.leaves_unread(self, outcome: Outcome) -> Bool {
+  outcome.problems.size > 0 and not @dismisses(outcome)
+}
+
 // Maps each action that matches any mail to the senders of that mail.
 pub fn Edits.matches(self, outcomes: [Outcome]) -> Map<Action, Set<Text>> {
   var senders = Map<Action, Set<Text>>()
   for outcome in outcomes {
+    if @dismisses(outcome) {
+      senders.get_or_insert(dismissal_of(outcome), Set()).add(outcome.sender)
+    }
+
     for reading in outcome.readings {
       if @strikes(reading) {
         senders.get_or_insert(:strike(reading.day, reading.storage), Set()).add(outcome.sender)

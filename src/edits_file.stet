@@ -9,9 +9,17 @@ import ./reading { Rain }
 import ./sheet { Column, Row, Sheet }
 import ./unreadable { Unreadable, unreadable }
 
-type Verb = strike | enter
+type Verb = strike | enter | dismiss
 
-data Columns { action: Column, date: Column?, storage: Column?, rain: Column?, note: Column? }
+data Columns {
+  action: Column,
+  date: Column?,
+  storage: Column?,
+  rain: Column?,
+  sender: Column?,
+  received: Column?,
+  note: Column?,
+}
 
 type EditsSheet { cells: Sheet, columns: Columns, conventions: Conventions }
 
@@ -23,6 +31,8 @@ pub fn parse(text: Str, conventions: Conventions) -> Edits {
     date: cells.preferred_column(:date),
     storage: cells.preferred_column(:storage),
     rain: cells.preferred_column(:rain),
+    sender: cells.named_column("sender"),
+    received: cells.named_column("received"),
     note: cells.named_column("note"),
   }
 
@@ -58,10 +68,12 @@ fn EditsSheet.action(self, row: Row) -> Action {
   word = @words(row, @columns.action)
   if word == "" { fail unreadable("it has no action") }
 
-  verb = verb_named(word) else fail unreadable("the action \"{word}\" isn't strike or enter")
+  verb =
+    verb_named(word) else fail unreadable("the action \"{word}\" isn't strike, enter or dismiss")
   match verb {
     :strike => :strike(@date(row).day_number(), @storage(row))
     :enter => :enter(@date(row).day_number(), @storage(row), @rain(row))
+    :dismiss => :dismiss(@sender(row), @received(row))
   }
 }
 
@@ -97,4 +109,20 @@ fn EditsSheet.storage(self, row: Row) -> Amount {
 fn EditsSheet.rain(self, row: Row) -> Rain? {
   column = try @columns.rain
   figures.parse_rain(@cells.cell(row, column), column.unit)
+}
+
+fn EditsSheet.sender(self, row: Row) -> Text {
+  sender = @words(row, @columns.sender)
+  if sender == "" { fail unreadable("it has no sender") }
+  sender
+}
+
+// Returns none for a message that has no receipt time.
+fn EditsSheet.received(self, row: Row) -> Moment? {
+  text = @words(row, @columns.received)
+  if text == "" { return none }
+
+  moment =
+    time.parse(text) else fail unreadable("\"{text}\" isn't a time such as 2027-03-01T08:00:00Z")
+  moment
 }

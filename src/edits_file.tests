@@ -91,3 +91,27 @@ test "a day has one entry at most, however it's written" {
     "action,date,storage\nenter,2026-03-04,5\nenter,2026-03-05,5\nenter,4 Mar 2026,{each(5, 6)}"
   expect refusal(text) == "row 4: it's a second entry for 2026-03-04"
 }
+
+test "a dismissal needs a sender, and a time that's empty or can be read" {
+  top = "action,Sender,RECEIVED\n"
+  expect actions("{top}Dismiss,a@b,{each("1970-01-01T00:01:00Z", "1970-01-01T01:01:00+01:00")}")
+    == [:dismiss("a@b", Moment.from_seconds(60))]
+  expect actions(each("{top}dismiss,a@b,", "action,sender\ndismiss,a@b")) == [:dismiss("a@b", none)]
+  expect refusal("{top}dismiss,,2026-03-04T08:00:00Z") == "row 2: it has no sender"
+
+  when = each("noon", "2026-03-04", "2026-03-04T08:00:00", "2026-02-30T08:00:00Z")
+  expect refusal("{top}dismiss,a@b,{when}")
+    == "row 2: \"{when}\" isn't a time such as 2027-03-01T08:00:00Z"
+}
+
+test "the cells that an action doesn't use are ignored" {
+  text = """
+    action,date,storage,rain,sender,received
+    dismiss,soon,11,710,a@b,
+    dismiss,,,wet,a@b,
+    strike,2026-03-04,5,wet,,noon
+    enter,2026-03-04,5,,,noon
+    """
+  expect actions(text)
+    == [:dismiss("a@b", none), :dismiss("a@b", none), :strike(day, 5), :enter(day, 5, none)]
+}

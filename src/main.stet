@@ -121,20 +121,22 @@ fn main() -> u8 {
     last read_curve returned file and conventions.unit == file.unit
   }
 
-  claim before report.text(outcomes, file, applied) {
+  claim before report.text(outcomes, file, corrections) {
     last read_mailbox returned all
       and all == outcomes
       and last read_curve returned given
       and given == file
       and last read_edits returned parsed
-      and identical(parsed, applied)
+      and identical(parsed, corrections)
   }
 
   claim every report.text(outcomes, _, given) returned _ {
     if result <= 1 {
       (result == 0)
         == (outcomes.size > 0
-          and outcomes.all(outcome => outcome.problems.is_empty())
+          and outcomes.all(
+            outcome => outcome.problems.is_empty() or edits.or_empty(given).dismisses(outcome)
+          )
           and edits.or_empty(given).all_match(outcomes))
     }
   }
@@ -174,10 +176,7 @@ fn main() -> u8 {
     return report_error(3, "the report is incomplete: {e}")
   }
 
-  has_unread = outcomes.any(outcome => outcome.problems.size > 0)
-  if outcomes.is_empty() or has_unread or not edits.or_empty(given).all_match(outcomes) {
-    1
-  } else {
-    0
-  }
+  applied = edits.or_empty(given)
+  has_unread = outcomes.any(outcome => applied.leaves_unread(outcome))
+  if outcomes.is_empty() or has_unread or not applied.all_match(outcomes) { 1 } else { 0 }
 }

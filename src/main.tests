@@ -1112,3 +1112,97 @@ test "entries may be for any day from 1900 on, and don't excuse an empty mailbox
     "9999-12-31 5.250 12,000.000 11,000.000 -11,994.750 BELOW BAND, entered",
   ]
 }
+
+test "dismissed messages move to their own section, and their readings count" with scenarios {
+  mailbox = note_from("ann", "01 16:00", "Storage: 11,710\nRain today: 0.5")
+    + note_from("bob", "02 17:00", "Storage is 11,650")
+  sheet = """
+    action,date,storage,sender,received,note
+    enter,2026-03-02,11650,,,from the message
+    dismiss,,,bob@dam.example,2026-03-02T17:00:00Z,entered above
+    dismiss,,,ann@dam.example,2026-03-01T16:00:00Z,
+    """
+  expected = """
+    Storage against the rule curve (af)
+    Date         Storage    Target     Lower  Vs target  Rain  Notes
+    2026-03-01  11,710.0  12,000.0  11,000.0     -290.0
+    2026-03-02  11,650.0  12,000.0  11,000.0     -350.0        entered
+
+    Days below the lower band: 0 of 2
+
+    Gaps too long to fill: 0
+
+    Conflicting readings: 0
+
+    Messages that couldn't be read in full: 0 of 2
+
+    Dismissed messages: 2
+      ann@dam.example  received 2026-03-01T16:00:00Z  "Gauge"
+        its rainfall isn't in a form that's read (the storage was read)
+      bob@dam.example  received 2026-03-02T17:00:00Z  "Gauge"
+        no storage figure was found
+
+    Edits: 3
+      row 2: entered 11,650 for 2026-03-02 (from the message)
+      row 3: dismissed bob@dam.example received 2026-03-02T17:00:00Z (entered above)
+      row 4: dismissed ann@dam.example received 2026-03-01T16:00:00Z
+
+    """
+  expect run_with_edits(mailbox, sheet) == CommandResult { exit_code: 0, stdout: expected }
+}
+
+test "edits don't change whether a reply counts, and only match what the mail gave" with scenarios {
+  mailbox = gauge("01 16:00", first("a"), "Storage: 17,110")
+    + gauge("01 18:00", reply("b", "a"), "Storage: 11,710")
+    + gauge("02 16:00", reply("c", "a"), "Storage: 11,700")
+  sheet = """
+    action,date,storage,sender,received
+    strike,2026-03-01,17110,,
+    enter,2026-03-02,11700,,
+    strike,2026-03-02,11700,,
+    dismiss,,,ann@dam.example,2026-03-01T18:00:00Z
+    """
+  expected = """
+    Storage against the rule curve (af)
+    Date         Storage    Target     Lower  Vs target  Rain  Notes
+    2026-03-01  11,710.0  12,000.0  11,000.0     -290.0
+    2026-03-02  11,700.0  12,000.0  11,000.0     -300.0        entered
+
+    Days below the lower band: 0 of 2
+
+    Gaps too long to fill: 0
+
+    Conflicting readings: 0
+
+    Messages that couldn't be read in full: 1 of 3
+      ann@dam.example  received 2026-03-02T16:00:00Z  "Re: Gauge"
+        it's a reply that names no day, so ask for it with a Date line
+
+    Dismissed messages: 0
+
+    Edits: 4
+      row 2: struck 17,110 for 2026-03-01 from ann@dam.example
+      row 3: entered 11,700 for 2026-03-02
+      row 4: matches nothing
+      row 5: matches nothing
+
+    """
+  expect run_with_edits(mailbox, sheet) == CommandResult { exit_code: 1, stdout: expected }
+}
+
+test "any listed message can be dismissed by what the report prints" with scenarios {
+  sender = each("", "Ann@Dam", "a\u{1b}\u{200e}b@dam", "\"a\tb, c\"@dam", "é".repeat(200) + "@dam")
+  mailbox = "From -{each("", " Sun Mar 01 08:00:00 2026 -0800")}\nFrom: {sender}\n\nHello\n\n"
+  listed = run_with_edits(mailbox, "action").stdout
+  [.., heading, reason, "", "Dismissed messages: 0", "", "Edits: 0"] =
+    listed.lines() else panic("the message is listed")
+  (name, received) = heading.trim().cut_text("  received ")
+  sheet = "action,sender,received\ndismiss,\"{name.replace("\"", "\"\"")}\",{received else ""}"
+
+  result = run_with_edits(mailbox + mailbox, sheet)
+  expect result.exit_code == 0
+  expect result.stdout.ends_with(
+    "0 of 2\n\nDismissed messages: 2\n{"{heading}\n{reason}\n".repeat(2)}\n"
+      + "Edits: 1\n  row 2: dismissed {heading.trim().replace("  ", " ")}\n"
+  )
+}

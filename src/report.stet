@@ -19,7 +19,7 @@ pub fn text(outcomes: [Outcome], file: CurveFile, given: Edits?) -> Text {
     if outcome.problems.size > 0 { result.contains(listing(outcome)) }
   }
 
-  claim result.contains(unread_title(outcomes))
+  claim result.contains(unread_title(outcomes, edits.or_empty(given)))
 
   // The table has a row for each day and gap of the record that all the messages' readings make
   // with the edits.
@@ -56,10 +56,10 @@ pub fn text(outcomes: [Outcome], file: CurveFile, given: Edits?) -> Text {
   ending = if given is none {
     ""
   } else {
-    "\nDismissed messages: 0\n\n{decisions(applied, outcomes)}"
+    "\n{dismissals(outcomes, applied)}\n{decisions(applied, outcomes)}"
   }
 
-  printed = "{table}\n{below}\n{long_gaps}\n{conflicts}\n{problems(outcomes)}{ending}"
+  printed = "{table}\n{below}\n{long_gaps}\n{conflicts}\n{problems(outcomes, applied)}{ending}"
 
   // Each title is at the start of its section.
   prove appears_at(
@@ -233,26 +233,36 @@ fn reading_cells(reading: Reading) -> List<Text> {
   [figures, reading.sender, "received {timestamp(reading.received)}"]
 }
 
-spec fn unread_title(outcomes: [Outcome]) -> [u8] {
-  unread = outcomes.count(outcome => outcome.problems.size > 0)
+spec fn unread_title(outcomes: [Outcome], applied: Edits) -> [u8] {
+  unread = outcomes.count(outcome => applied.leaves_unread(outcome))
   "Messages that couldn't be read in full: {unread} of {outcomes.size}\n"
 }
 
-fn problems(outcomes: [Outcome]) -> Text {
+fn problems(outcomes: [Outcome], applied: Edits) -> Text {
   claim every outcome in outcomes {
-    if outcome.problems.size > 0 { result.contains(listing(outcome)) }
+    if applied.leaves_unread(outcome) { result.contains(listing(outcome)) }
   }
 
-  claim result.starts_with(unread_title(outcomes))
+  claim result.starts_with(unread_title(outcomes, applied))
 
-  count = outcomes.count(outcome => outcome.problems.size > 0)
-  var printed = "Messages that couldn't be read in full: {count} of {outcomes.size}\n"
+  unread = outcomes.filter(outcome => applied.leaves_unread(outcome))
+  listings("Messages that couldn't be read in full: {unread.size} of {outcomes.size}\n", unread)
+}
+
+fn dismissals(outcomes: [Outcome], applied: Edits) -> Text {
+  dismissed = outcomes.filter(outcome => applied.dismisses(outcome))
+  listings("Dismissed messages: {dismissed.size}\n", dismissed)
+}
+
+fn listings(title: Str, outcomes: [Outcome]) -> Text {
+  claim result.starts_with(title)
+  claim every outcome in outcomes { result.contains(listing(outcome)) }
+
+  var printed = Text(title)
   for at, outcome in outcomes {
-    invariant every done in outcomes[..at] {
-      if done.problems.size > 0 { printed.contains(listing(done)) }
-    }
+    invariant every done in outcomes[..at] { printed.contains(listing(done)) }
 
-    if outcome.problems.size > 0 { printed.add(listing(outcome)) }
+    printed.add(listing(outcome))
   }
 
   printed
@@ -299,6 +309,9 @@ fn effect(action: Action, matches: Map<Action, Set<Text>>) -> Text? {
       "struck {exact(storage)} for {Date.from_day_number(day)} from {senders}"
     }
     :enter(day, storage, _) => "entered {exact(storage)} for {Date.from_day_number(day)}"
+    :dismiss(_, _) if not matches.has(action) => none
+    :dismiss(sender, some(received)) => "dismissed {sender} received {timestamp(received)}"
+    :dismiss(sender, none) => "dismissed {sender}"
   }
 }
 
