@@ -1,6 +1,6 @@
 #!/usr/bin/env python3
 # Sends a century of shuffled gauge mail, written by Python's mail library, through the built
-# program, and compares the report with a plain model of the spec.
+# program, and compares the report with a plain model of the spec. Then it adds 30,000 edits.
 import base64
 import math
 import os
@@ -25,6 +25,10 @@ def line(start, end, step, steps):
 
 def shown(thousandths):
     return f"{thousandths // 1000:,}.{thousandths % 1000:03}"
+
+
+def exact(thousandths):
+    return shown(thousandths).rstrip("0").rstrip(".")
 
 
 def write_curve():
@@ -80,12 +84,13 @@ def write_mailbox():
     return sent
 
 
-def model(sent, points):
+def model(sent, entered, points):
     """Returns the table's rows, the days below the band, and the days that stay empty."""
     standing = {}
     for day, storage, received in sent:
         if day not in standing or received > standing[day][1]:
             standing[day] = (storage, received)
+    standing.update((day, (storage, None)) for day, storage in entered.items())
 
     rows, low, empty = [], [], []
     for day in days_in(min(standing), max(standing)):
@@ -99,6 +104,7 @@ def model(sent, points):
         target, lower = band_on(points, day)
         sign = "+" if storage > target else "-" if storage < target else ""
         notes = ["BELOW BAND"] * (storage < lower) + ["interpolated"] * (back > 0)
+        notes += ["entered"] * (day in entered)
         figures = [shown(storage), shown(target), shown(lower), sign + shown(abs(storage - target))]
         rows.append(f"{day} {' '.join(figures)} {', '.join(notes)}".split())
         if storage < lower:
@@ -106,24 +112,29 @@ def model(sent, points):
     return rows, low, empty
 
 
-def conflicts_in(sent):
+def conflicts_in(sent, entered):
     """Returns the two rows for each figure that was overruled, by day and then by receipt."""
     by_day = {}
     for day, storage, received in sent:
         by_day.setdefault(day, []).append((storage, received))
 
     def cells(storage, received):
-        figure = shown(storage).rstrip("0").rstrip(".")
-        return f"{figure} ann@dam.example received {received.isoformat()}Z"
+        origin = f"ann@dam.example received {received.isoformat()}Z" if received else "entered"
+        return f"{exact(storage)} {origin}"
 
     rows = []
     for day, readings in sorted(by_day.items()):
         kept = max(readings, key=lambda reading: reading[1])
+        if day in entered:
+            kept = (entered[day], None)
         seen = {kept[0]}
         for storage, received in sorted(readings, key=lambda reading: reading[1]):
             if storage not in seen:
                 seen.add(storage)
-                verdict = "replaced" if received < kept[1] else "not later"
+                if day in entered:
+                    verdict = "overruled"
+                else:
+                    verdict = "replaced" if received < kept[1] else "not later"
                 rows += [f"{day} kept {cells(*kept)}", f"{verdict} {cells(storage, received)}"]
     return rows
 
@@ -142,30 +153,66 @@ def days_listed(section):
     return days
 
 
+def write_edits(sent):
+    """Returns the mail that isn't struck, the entered storages, and the report's line for each row."""
+    struck = rng.sample([(day, storage) for day, storage, _ in sent], 15_000)
+    days = rng.sample(days_in(date(1974, 12, 1), date(2075, 2, 1)), 10_000)
+    entered = {day: rng.randrange(700_000, 2_000_000) for day in days}
+    rows = [
+        (f'strike,{day},"{shown(storage)}"', f"struck {exact(storage)} for {day} from ann@dam.example")
+        for day, storage in struck
+    ]
+    rows += [
+        (f'enter,{day},"{shown(storage)}"', f"entered {exact(storage)} for {day}")
+        for day, storage in entered.items()
+    ]
+    bob, received = "bob@dam.example", "2027-03-01T08:00:00Z"
+    rows += [(f"dismiss,,,{bob},{received}", f"dismissed {bob} received {received}")] * 5_000
+    rng.shuffle(rows)
+    with open("edits.csv", "w") as file:
+        file.write("action,date,storage,sender,received\n")
+        file.writelines(f"{cells}\n" for cells, _ in rows)
+
+    gone = set(struck)
+    left = [mail for mail in sent if mail[:2] not in gone]
+    return left, entered, [f"  row {at + 2}: {effect}" for at, (_, effect) in enumerate(rows)]
+
+
+def check_record(options, exit_code, sent, entered):
+    """Returns the lines of the sections that follow the conflicts."""
+    rows, low, empty = model(sent, entered, points)
+
+    started = time.monotonic()
+    command = [os.environ["PROGRAM"], "gauges.mbox", "curve.csv", *options]
+    run = subprocess.run(command, capture_output=True, encoding="utf-8")
+    print(f"{' '.join(command[1:])} took {time.monotonic() - started:.1f} s")
+    assert (run.returncode, run.stderr) == (exit_code, ""), run.stderr
+
+    table, below, gaps, conflicts, *rest = run.stdout.split("\n\n")
+    printed = [row.split() for row in table.splitlines()[2:] if "no readings" not in row]
+    assert len(printed) == len(rows)
+    for got, expected in zip(printed, rows):
+        assert got == expected, (got, expected)
+    assert below.startswith(f"Days below the lower band: {len(low)} of {len(rows)} ")
+    assert low and days_listed(below) == low
+    assert empty and days_listed(gaps) == empty
+    overruled = conflicts_in(sent, entered)
+    title, *listed = [" ".join(row.split()) for row in conflicts.splitlines()]
+    assert title == f"Conflicting readings: {len(overruled) // 2}", title
+    assert overruled and listed == overruled
+    return [section.splitlines() for section in rest]
+
+
 points = write_curve()
 sent = write_mailbox()
-rows, low, empty = model(sent, points)
+listing = ["  bob@dam.example  received 2027-03-01T08:00:00Z", "    no storage figure was found"]
 
-started = time.monotonic()
-command = [os.environ["PROGRAM"], "gauges.mbox", "curve.csv"]
-run = subprocess.run(command, capture_output=True, encoding="utf-8")
-print(f"{len(sent) + 1} messages took {time.monotonic() - started:.1f} s")
-assert (run.returncode, run.stderr) == (1, ""), run.stderr
+rest = check_record([], 1, sent, {})
+assert rest == [[f"Messages that couldn't be read in full: 1 of {len(sent) + 1}", *listing]], rest
 
-table, below, gaps, conflicts, unread = run.stdout.split("\n\n")
-printed = [row.split() for row in table.splitlines()[2:] if "no readings" not in row]
-assert len(printed) == len(rows)
-for got, expected in zip(printed, rows):
-    assert got == expected, (got, expected)
-assert below.startswith(f"Days below the lower band: {len(low)} of {len(rows)} ")
-assert low and days_listed(below) == low
-assert empty and days_listed(gaps) == empty
-overruled = conflicts_in(sent)
-title, *listed = [" ".join(row.split()) for row in conflicts.splitlines()]
-assert title == f"Conflicting readings: {len(overruled) // 2}", title
-assert overruled and listed == overruled
-assert unread.splitlines() == [
-    f"Messages that couldn't be read in full: 1 of {len(sent) + 1}",
-    "  bob@dam.example  received 2027-03-01T08:00:00Z",
-    "    no storage figure was found",
-], unread
+left, entered, effects = write_edits(sent)
+assert check_record(["--edits", "edits.csv"], 0, left, entered) == [
+    [f"Messages that couldn't be read in full: 0 of {len(sent) + 1}"],
+    ["Dismissed messages: 1", *listing],
+    [f"Edits: {len(effects)}", *effects],
+]
