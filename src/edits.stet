@@ -5,6 +5,7 @@ import ./amount { Amount }
 import ./logbook
 import ./message { Outcome }
 import ./reading { Rain, Reading }
+import ./series { is_in_day_order }
 
 pub type Action =
   | strike(day: DayNumber, storage: Amount)
@@ -16,18 +17,50 @@ pub data Decision { row: Size, action: Action, note: Text = "" }
 
 pub data SecondEntry { day: DayNumber }
 
+pub spec fn orders(decisions: [Decision], action: Action) -> Bool {
+  decisions.any(decision => decision.action == action)
+}
+
+spec fn is_struck(reading: Reading, decisions: [Decision]) -> Bool {
+  orders(decisions, :strike(reading.day, reading.storage))
+}
+
+spec fn is_entered(reading: Reading, decisions: [Decision]) -> Bool {
+  orders(decisions, :enter(reading.day, reading.storage, reading.rain))
+    and reading == Reading {
+      day: reading.day,
+      storage: reading.storage,
+      rain: reading.rain,
+      source: :entered,
+    }
+}
+
+spec fn has_entry(day: DayNumber, decisions: [Decision]) -> Bool {
+  decisions.any(decision => decision.action is :enter(entered, _, _) and entered == day)
+}
+
 // `actions` and `entries` index the decisions, so that a long sheet doesn't slow a large mailbox.
 pub type Edits {
   pub readonly decisions: List<Decision>,
   actions: Set<Action>,
   entries: Map<DayNumber, Reading>,
 }
+  claim every action: Action { @actions.has(action) == orders(@decisions, action) }
+  claim every day, entry in @entries { entry.day == day and is_entered(entry, @decisions) }
+  claim every decision in @decisions {
+    if decision.action is :enter(day, storage, rain) {
+      @entries.get(day) == Reading { day, storage, rain, source: :entered }
+    }
+  }
 
 pub fn Edits.new() -> Edits { Edits { decisions: [], actions: Set(), entries: Map() } }
 
 pub fn or_empty(given: Edits?) -> Edits { given else Edits.new() }
 
 pub fn Edits.add(edit self, decision: Decision) {
+  claim fails == (decision.action is :enter(day, _, _) and has_entry(day, old @decisions))
+  claim @decisions == if succeeds { old @decisions + [decision] } else { old @decisions }
+
   if decision.action is :enter(day, storage, rain) {
     if @entries.has(day) { fail SecondEntry { day } }
     @entries[day] = Reading { day, storage, rain, source: :entered }
@@ -38,26 +71,55 @@ pub fn Edits.add(edit self, decision: Decision) {
 }
 
 fn Edits.strikes(self, reading: Reading) -> Bool {
+  claim result == is_struck(reading, @decisions)
+
   @actions.has(:strike(reading.day, reading.storage))
 }
 
 pub fn Edits.unstruck(self, mailed: [Reading]) -> List<Reading> {
+  claim result == mailed.filter(reading => not is_struck(reading, @decisions))
+
   mailed.filter(reading => not @strikes(reading))
 }
 
 // Returns the reading that counts for each day. `mailed` is in the mailbox's order.
 pub fn Edits.settle(self, mailed: [Reading]) -> List<Reading> {
+  claim is_in_day_order(result)
+
+  // An entry always counts.
+  claim every decision in @decisions {
+    if decision.action is :enter(day, storage, rain) {
+      result.has(Reading { day, storage, rain, source: :entered })
+    }
+  }
+
+  // A day is only missing if all its mail was struck.
+  claim every reading in mailed {
+    is_struck(reading, @decisions) or result.any(kept => kept.day == reading.day)
+  }
+
+  // Any other reading that counts is the latest of its day's that weren't struck.
+  claim every kept in result {
+    is_entered(kept, @decisions)
+      or (mailed.has(kept) and not is_struck(kept, @decisions) and every other in mailed {
+        if other.day == kept.day {
+          is_struck(other, @decisions) or other.received <= kept.received
+        }
+      })
+  }
+
   unopposed = @unstruck(mailed).filter(reading => not @entries.has(reading.day))
   logbook.settle(unopposed + @entries.values())
 }
 
-// The sender is as the report prints it and a cell would hold it, since that's all there is to
-// copy.
-fn dismissal_of(outcome: Outcome) -> Action {
-  :dismiss(unicode.trim(unicode.format_table([[outcome.sender]], [])), outcome.received)
+// The sender is trimmed, as a sheet's cells are.
+pub fn dismissal_of(outcome: Outcome) -> Action {
+  :dismiss(unicode.trim(outcome.sender), outcome.received)
 }
 
 pub fn Edits.dismisses(self, outcome: Outcome) -> Bool {
+  claim result == (outcome.problems.size > 0 and orders(@decisions, dismissal_of(outcome)))
+
   outcome.problems.size > 0 and @actions.has(dismissal_of(outcome))
 }
 
@@ -65,15 +127,38 @@ pub fn Edits.leaves_unread(self, outcome: Outcome) -> Bool {
   outcome.problems.size > 0 and not @dismisses(outcome)
 }
 
+// Whether `action` strikes one of the message's readings, or dismisses it from the list.
+pub spec fn applies_to(action: Action, outcome: Outcome) -> Bool {
+  (outcome.problems.size > 0 and action == dismissal_of(outcome))
+    or outcome.readings.any(reading => action == :strike(reading.day, reading.storage))
+}
+
 // Maps each action that matches any mail to the senders of that mail.
 pub fn Edits.matches(self, outcomes: [Outcome]) -> Map<Action, Set<Text>> {
+  claim every decision in @decisions {
+    result.has(decision.action) == outcomes.any(outcome => applies_to(decision.action, outcome))
+  }
+
   var senders = Map<Action, Set<Text>>()
-  for outcome in outcomes {
+  for at, outcome in outcomes {
+    invariant every decision in @decisions {
+      senders.has(decision.action) == outcomes[..at].any(done => applies_to(decision.action, done))
+    }
+
     if @dismisses(outcome) {
       senders.get_or_insert(dismissal_of(outcome), Set()).add(outcome.sender)
     }
 
-    for reading in outcome.readings {
+    for place, reading in outcome.readings {
+      invariant every decision in @decisions {
+        senders.has(decision.action)
+          == (outcomes[..at].any(done => applies_to(decision.action, done))
+            or (outcome.problems.size > 0 and decision.action == dismissal_of(outcome))
+            or outcome.readings[..place].any(
+              done => decision.action == :strike(done.day, done.storage)
+            ))
+      }
+
       if @strikes(reading) {
         senders.get_or_insert(:strike(reading.day, reading.storage), Set()).add(outcome.sender)
       }
@@ -85,6 +170,11 @@ pub fn Edits.matches(self, outcomes: [Outcome]) -> Map<Action, Set<Text>> {
 
 // An entry needs nothing to match.
 pub fn Edits.all_match(self, outcomes: [Outcome]) -> Bool {
+  claim result == every decision in @decisions {
+    decision.action is :enter(_, _, _)
+      or outcomes.any(outcome => applies_to(decision.action, outcome))
+  }
+
   matches = @matches(outcomes)
   @decisions.all(decision => decision.action is :enter(_, _, _) or matches.has(decision.action))
 }

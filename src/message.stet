@@ -9,7 +9,7 @@ import ./body { Field, Record }
 import ./dates
 import ./figures
 import ./html_text
-import ./names { shortened }
+import ./names { as_printed, shortened }
 import ./reading { Rain, Reading, is_believable, max_typed_age_days }
 import ./sheet
 import ./unreadable { unreadable }
@@ -24,6 +24,7 @@ pub data Found { reading: Reading, rain_problem: Text? = none }
 // `replies.settle` decides whether it counts. `answers` has the IDs in the In-Reply-To header.
 pub data UndatedReply { found: Found, answers: List<Text> }
 
+// `sender` is as the report prints it, since that's how an edit names it.
 // `too_old` has the day of each typed reading that was listed for its age.
 pub data Outcome {
   sender: Text,
@@ -115,7 +116,7 @@ pub fn read(
   is_deleted = message.take_flags().standard.has(:deleted)
   (root, flaws) = mime.parse(message.bytes, mime.Limits {})
   var outcome = Outcome {
-    sender: shortened(sender_of(root.headers, message)),
+    sender: as_printed(shortened(sender_of(root.headers, message))),
     subject: root.headers.get_text("subject") else "",
     received: receipt_time(root.headers, message),
 

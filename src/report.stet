@@ -21,6 +21,13 @@ pub fn text(outcomes: [Outcome], file: CurveFile, given: Edits?) -> Text {
 
   claim result.contains(unread_title(outcomes, edits.or_empty(given)))
 
+  // Every edit is shown.
+  claim if given is some(sheet) {
+    any Edits.matches(_, _) returned matches {
+      every decision in sheet.decisions { result.contains(decision_line(decision, matches)) }
+    }
+  }
+
   // The table has a row for each day and gap of the record that all the messages' readings make
   // with the edits.
   claim any daily_table(rows, _) returned _ {
@@ -56,7 +63,7 @@ pub fn text(outcomes: [Outcome], file: CurveFile, given: Edits?) -> Text {
   ending = if given is none {
     ""
   } else {
-    "\n{dismissals(outcomes, applied)}\n{decisions(applied, outcomes)}"
+    "\n{dismissals(outcomes, applied)}\n{decisions(applied, applied.matches(outcomes))}"
   }
 
   printed = "{table}\n{below}\n{long_gaps}\n{conflicts}\n{problems(outcomes, applied)}{ending}"
@@ -100,6 +107,8 @@ spec fn says_interpolated(row: [Text]) -> Bool {
   row.size == 7 and row[6].ends_with("interpolated")
 }
 
+spec fn says_entered(row: [Text]) -> Bool { row.size == 7 and row[6].ends_with("entered") }
+
 spec fn says_gap(row: [Text]) -> Bool { row.size == 7 and row[6].starts_with("no readings") }
 
 spec fn shows(row: [Text], entry: Entry, rule_curve: Curve) -> Bool {
@@ -109,6 +118,7 @@ spec fn shows(row: [Text], entry: Entry, rule_curve: Curve) -> Bool {
     and says_low(row) == spells.is_low(entry, rule_curve)
     and says_gap(row) == (entry is :gap(_, _))
     and says_interpolated(row) == (entry is :interpolated(_, _))
+    and says_entered(row) == (entry is :measured(reading) and reading.source == :entered)
 }
 
 spec fn shows_each(rows: [List<Text>], entries: [Entry], rule_curve: Curve) -> Bool {
@@ -250,6 +260,10 @@ fn problems(outcomes: [Outcome], applied: Edits) -> Text {
 }
 
 fn dismissals(outcomes: [Outcome], applied: Edits) -> Text {
+  claim every outcome in outcomes {
+    if applied.dismisses(outcome) { result.contains(listing(outcome)) }
+  }
+
   dismissed = outcomes.filter(outcome => applied.dismisses(outcome))
   listings("Dismissed messages: {dismissed.size}\n", dismissed)
 }
@@ -290,10 +304,18 @@ fn heading(outcome: Outcome) -> Text {
   "  {outcome.sender}{received}{subject}"
 }
 
-fn decisions(applied: Edits, outcomes: [Outcome]) -> Text {
-  matches = applied.matches(outcomes)
+fn decisions(applied: Edits, matches: Map<Action, Set<Text>>) -> Text {
+  claim every decision in applied.decisions { result.contains(decision_line(decision, matches)) }
+
   var printed = "Edits: {applied.decisions.size}\n"
-  for decision in applied.decisions { printed.add(decision_line(decision, matches)) }
+  for at, decision in applied.decisions {
+    invariant every done in applied.decisions[..at] {
+      printed.contains(decision_line(done, matches))
+    }
+
+    printed.add(decision_line(decision, matches))
+  }
+
   printed
 }
 
