@@ -82,9 +82,18 @@ pub fn Edits.unstruck(self, mailed: [Reading]) -> List<Reading> {
   mailed.filter(reading => not @strikes(reading))
 }
 
+// Whether `record` has just the entries, and what's `settled` for the other days.
+spec fn is_record(record: [Reading], settled: [Reading], decisions: [Decision]) -> Bool {
+  is_in_day_order(record) and every reading: Reading {
+    record.has(reading)
+      == (is_entered(reading, decisions)
+        or (settled.has(reading) and not has_entry(reading.day, decisions)))
+  }
+}
+
 // Returns the reading that counts for each day. `mailed` is in the mailbox's order.
 pub fn Edits.settle(self, mailed: [Reading]) -> List<Reading> {
-  claim is_in_day_order(result)
+  claim is_record(result, logbook.settle(@unstruck(mailed)), @decisions)
 
   // An entry always counts.
   claim every decision in @decisions {
@@ -108,8 +117,76 @@ pub fn Edits.settle(self, mailed: [Reading]) -> List<Reading> {
       })
   }
 
-  unopposed = @unstruck(mailed).filter(reading => not @entries.has(reading.day))
-  logbook.settle(unopposed + @entries.values())
+  settled = logbook.settle(@unstruck(mailed))
+  @with_entries(settled)
+}
+
+fn Edits.with_entries(self, settled: [Reading]) -> List<Reading> {
+  proved require is_in_day_order(settled)
+  claim is_record(result, settled, @decisions)
+  claim every reading in settled { result.any(kept => kept.day == reading.day) }
+
+  prove every day: DayNumber { has_entry(day, @decisions) == @entries.has(day) }
+  prove every reading: Reading {
+    is_entered(reading, @decisions) == (@entries.get(reading.day) == reading)
+  }
+
+  var by_day = @entries
+  for at, reading in settled {
+    invariant every day, entry in @entries { by_day.get(day) == entry }
+    invariant every done in settled[..at] { @entries.has(done.day) or by_day.get(done.day) == done }
+    invariant every day, kept in by_day {
+      kept.day == day and (@entries.has(day) or settled[..at].has(kept))
+    }
+
+    if not @entries.has(reading.day) { by_day[reading.day] = reading }
+  }
+
+  record = by_day.keys().sorted().map(day => by_day[day])
+  prove every _, kept in by_day { record.has(kept) }
+  prove every kept in record { by_day.get(kept.day) == kept }
+  record
+}
+
+// Mailboxes that differ only in struck readings give the same record.
+pub proof fn struck_mail_is_ignored(applied: Edits, a: [Reading], b: [Reading]) {
+  require a.filter(reading => not is_struck(reading, applied.decisions))
+    == b.filter(reading => not is_struck(reading, applied.decisions))
+  claim if applied.settle(a) returns from_a {
+    if applied.settle(b) returns from_b { from_a == from_b }
+  }
+
+  if applied.settle(a) returns from_a {
+    if applied.settle(b) returns from_b { same_days(from_a, from_b) }
+  }
+}
+
+// The order of the rows, and any repeats, change neither the record nor what's set aside.
+pub proof fn order_is_ignored(a: Edits, b: Edits, mailed: [Reading], outcome: Outcome) {
+  require every action: Action { orders(a.decisions, action) == orders(b.decisions, action) }
+  claim a.dismisses(outcome) == b.dismisses(outcome)
+  claim a.unstruck(mailed) == b.unstruck(mailed)
+  claim if a.settle(mailed) returns by_a {
+    if b.settle(mailed) returns by_b { by_a == by_b }
+  }
+
+  prove a.unstruck(mailed) == b.unstruck(mailed)
+  prove every day: DayNumber { has_entry(day, a.decisions) == has_entry(day, b.decisions) }
+  prove every reading: Reading {
+    is_entered(reading, a.decisions) == is_entered(reading, b.decisions)
+  }
+
+  if a.settle(mailed) returns by_a {
+    if b.settle(mailed) returns by_b { same_days(by_a, by_b) }
+  }
+}
+
+proof fn same_days(a: [Reading], b: [Reading]) {
+  require is_in_day_order(a), is_in_day_order(b)
+  require every reading: Reading { a.has(reading) == b.has(reading) }
+  claim a == b
+
+  same_members_sorted(a, b, (x, y) => x.day < y.day)
 }
 
 // The sender is trimmed, as a sheet's cells are.

@@ -325,6 +325,8 @@ fn decision_line(decision: Decision, matches: Map<Action, Set<Text>>) -> Text {
 }
 
 fn effect(action: Action, matches: Map<Action, Set<Text>>) -> Text? {
+  claim (result is none) == (action is not :enter(_, _, _) and not matches.has(action))
+
   match action {
     :strike(day, storage) => {
       senders = (try matches.get(action)).keys().sorted().join(", ")
