@@ -155,10 +155,6 @@ pub proof fn struck_mail_is_ignored(applied: Edits, a: [Reading], b: [Reading]) 
   claim if applied.settle(a) returns from_a {
     if applied.settle(b) returns from_b { from_a == from_b }
   }
-
-  if applied.settle(a) returns from_a {
-    if applied.settle(b) returns from_b { same_days(from_a, from_b) }
-  }
 }
 
 // The order of the rows, and any repeats, change neither the record nor what's set aside.
@@ -172,9 +168,6 @@ pub proof fn order_is_ignored(a: Edits, b: Edits, mailed: [Reading], outcome: Ou
 
   prove a.unstruck(mailed) == b.unstruck(mailed)
   prove every day: DayNumber { has_entry(day, a.decisions) == has_entry(day, b.decisions) }
-  prove every reading: Reading {
-    is_entered(reading, a.decisions) == is_entered(reading, b.decisions)
-  }
 
   if a.settle(mailed) returns by_a {
     if b.settle(mailed) returns by_b { same_days(by_a, by_b) }

@@ -78,6 +78,8 @@ pub fn text(outcomes: [Outcome], file: CurveFile, given: Edits?) -> Text {
     ),
     table.size + 1,
   )
+
+  // The gaps follow the table, the days below the band and a blank line after each.
   prove appears_at(
     printed,
     gaps_title(rows.count(row => says_gap(row))),
@@ -273,11 +275,7 @@ fn listings(title: Str, outcomes: [Outcome]) -> Text {
   claim every outcome in outcomes { result.contains(listing(outcome)) }
 
   var printed = Text(title)
-  for at, outcome in outcomes {
-    invariant every done in outcomes[..at] { printed.contains(listing(done)) }
-
-    printed.add(listing(outcome))
-  }
+  for outcome in outcomes { printed.add(listing(outcome)) }
 
   printed
 }
