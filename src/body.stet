@@ -142,7 +142,7 @@ pub fn has_unlabeled_rain(text: Str) -> Bool {
 
 // Puts a word in place of the fraction in "Rain: 1/2 in", which would be taken for a short date.
 pub fn without_rain_fractions(text: Str) -> Text {
-  if not text.has('/') { return text }
+  if not text.has('/') or not label.may_mention_rain(text) { return text }
 
   text.replace("\u{a0}", " ")
     .lines()

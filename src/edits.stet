@@ -131,6 +131,8 @@ fn Edits.with_entries(self, settled: [Reading]) -> List<Reading> {
     is_entered(reading, @decisions) == (@entries.get(reading.day) == reading)
   }
 
+  if @entries.is_empty() { return settled }
+
   var by_day = @entries
   for at, reading in settled {
     invariant every day, entry in @entries { by_day.get(day) == entry }

@@ -9,7 +9,10 @@ pub fn shortened(name: Str) -> Text {
 }
 
 // What the report makes of a name's control characters and invisible marks.
-pub fn as_printed(name: Str) -> Text { unicode.format_table([[name]], []).trim_suffix("\n") }
+pub fn as_printed(name: Str) -> Text {
+  if name.bytes.all(byte => byte is '!'..='~') { return name }
+  unicode.format_table([[name]], []).trim_suffix("\n")
+}
 
 expect as_printed("a\u{1b}\u{200e}b") == "a\u{fffd}b"
 expect shortened("a".repeat(255)) == "a".repeat(255)
