@@ -47,7 +47,7 @@
 - If a reply names several Message-IDs, or several messages have the one that it names, each has to
   have given a reading for its day and no other. A copy that's marked as deleted is left out.
   Undated replies that answer each other in a loop are all listed.
-- A reading that's listed gives nothing, so it neither bears out a reply nor keeps one from counting.
+- A reading that's listed gives nothing, so it neither bears out a reply nor counts against one.
 - An undated reply whose reading is refused for another reason is listed with that reason alone.
   Only an ID in angle brackets names a message.
 - A typed reading's age is counted in whole days, to the day of its receipt in UTC. It's only listed

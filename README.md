@@ -34,8 +34,9 @@ That prints:
       bob@dam.example  received 2026-03-05T17:12:55Z  "Gauge"
         the storage "78%" is in "%", but the curve is in "af"
 
-It exits with 0 if every message was read, 1 if some weren't or there were none, 2 if the options or
-a file can't be used, and 3 if the report couldn't be written. A closed pipe ends it with 141.
+It exits with 0 if every message was read or dismissed, and with 1 if some weren't, there were none,
+or an edit matches nothing. It exits with 2 if the options or a file can't be used, and 3 if the
+report couldn't be written. A closed pipe ends it with 141.
 
 ## The curve
 
@@ -62,7 +63,7 @@ which is ignored. With anything else there, it isn't a Date line.
 
 Without a Date line, the day is the date in the subject, or else the day that the message was sent.
 Such a message is listed if it seems to mention another day, as with "yesterday", 3/1, 3-1-26 or
-3.1.26.
+3.1.26. The fraction in "Rain: 1/2 in" isn't a day. That rainfall is listed, and the storage counts.
 
 A typed reading for a day more than 300 days before its receipt is listed and not used, since its
 year may be wrong. Older records have to come in a sheet.
@@ -90,6 +91,48 @@ A date such as 3/4/2026 is refused unless you pass `--dates month-first` or `--d
 storage with no unit is taken to be in the curve's, and one in another unit is refused.
 [NOTES.md](NOTES.md) has the finer rules.
 
+## Correcting the record
+
+`--edits FILE` names a sheet with a row for each decision. Its headings are `action` and any of
+`date`, `storage`, `rain`, `sender`, `received` and `note`, in any order. Case doesn't matter in
+headings or actions. Other columns, and cells that an action doesn't use, are ignored.
+
+    action,date,storage,sender,received,note
+    strike,2026-03-01,"17,110"
+    enter,2026-03-05,11650,,,by phone
+    dismiss,,,bob@dam.example,2026-03-05T17:12:55Z
+
+- **strike** needs a date and a storage. It sets aside every mailed reading of that storage for that
+  day, whoever sent it. The day's other readings are settled as usual, and if none is left, the day
+  is missing. Struck readings aren't conflicts, and a strike never touches an entry.
+- **enter** needs a date, from 1900 on, and a storage, and may have a rainfall. It's that day's
+  whole reading, whatever was mailed and whenever. It counts as measured, and its Notes say
+  `entered`. Mailed readings that differ from it are conflicts, marked `overruled`.
+- **dismiss** needs a sender and a receipt time, as the report prints them. The time is empty for a
+  message that has none. Each listed message that matches moves to "Dismissed messages", and no
+  longer makes the exit code 1. Any readings that it gave still count.
+
+Edits never change how the mail is read, or whether a reply counts. With the sheet above, the
+example's report ends:
+
+    Messages that couldn't be read in full: 0 of 6
+
+    Dismissed messages: 1
+      bob@dam.example  received 2026-03-05T17:12:55Z  "Gauge"
+        the storage "78%" is in "%", but the curve is in "af"
+
+    Edits: 3
+      row 2: struck 17,110 for 2026-03-01 from ann@dam.example
+      row 3: entered 11,650 for 2026-03-05 (by phone)
+      row 4: dismissed bob@dam.example received 2026-03-05T17:12:55Z
+
+A strike or a dismissal that finds no mail says `matches nothing`, and makes the exit code 1.
+
+Encodings, separators, dates, figures and units are as in an attached sheet, and follow `--dates`.
+Any mistake refuses the run, with exit code 2 and an error that names the row. That means an unknown
+action, a needed cell that's empty, a time that can't be read, a second entry for one day, or
+whatever would get an attached sheet's row listed.
+
 ## Limits
 
 - A message that isn't a reply, and names no day in a form that's noticed, is taken for the day it
@@ -105,14 +148,20 @@ storage with no unit is taken to be in the curve's, and one in another unit is r
 
 ## What's proved, and what's tested
 
-Proved, for any readings and any curve:
+Proved, for any readings, curve and edits:
 
 - Gaps of up to three missing days are filled. A longer one gets no values, and is marked as a gap.
 - Each interpolated value is on the straight line between the measured values on either side, to the
   nearest thousandth, and lies between them.
-- The reading that counts for a day is the one received last, or the first of those that tie.
+- An entered reading always counts for its day. On any other day, the one that counts is the one
+  received last of those that weren't struck, or the first of those that tie. Mailboxes whose
+  readings differ only in struck ones give the same record.
 - Each other storage and rainfall that was read for that day is found as a conflict, once, and is
-  paired with the reading that counts. Nothing else is. Printing the conflicts is only tested.
+  paired with the reading that counts. Nothing else is. Leaving the struck readings out of that
+  search, and printing the conflicts, are only tested.
+- The order of the edits changes neither the record, nor which readings are struck, nor which
+  messages are dismissed. That the rest of the report stays the same is only tested.
+- The report has a line for each edit. What the line says is only tested.
 - The target and the lower band for any day, including 29 February, are on the straight line between
   the curve points on either side, to the nearest thousandth, and lie between them. On a point's own
   day they equal that point.
@@ -121,19 +170,21 @@ Proved, for any readings and any curve:
   the lists of spells and gaps is only tested.
 - The table has a row for each day or long gap, with its date, and says "BELOW BAND", "interpolated"
   or "no readings" exactly where that's so. The counts of days below the band and of gaps are those
-  of the table's rows. The figures in the other columns are only tested.
+  of the table's rows. An entered day says "entered". That no mailed one does, and the figures in
+  the other columns, are only tested.
 - Each message that's found in the mailbox reaches the report with at least one reading or one
   reason. It keeps its place in the mailbox's order, and all that was read from it. Each that has a
-  reason is counted, and is listed with its sender and all its reasons. Splitting the file into
-  messages, and telling a mail server's own record from them, is only tested.
+  reason is shown with its sender and all its reasons, even if it's dismissed, and is counted as
+  unreadable unless it is. Which section shows it, splitting the file into messages, and telling a
+  mail server's own record from them, are only tested.
 - A reply that was found to name no day is listed, unless the message that it answers is in the
   mailbox and gave a reading for the reply's day and no other. One that counts keeps any complaint
   about its rainfall. Recognizing such a reply and its IDs is only tested.
 - No typed reading counts for a day more than 300 days before its receipt, even in a reply. Marking
   just a sheet's readings as exempt is only tested.
 - If the exit code is 0 or 1, the whole report was printed, and it's 0 exactly when there were
-  messages and none had a reason. That leaves out `--help` and wrong options. The report is made
-  unless reading the options or one of the files fails.
+  messages, each that had a reason was dismissed, and each strike and dismissal matched. That leaves
+  out `--help` and wrong options. The report is made unless reading the options or a file fails.
 
 The proofs about the report stop at the library that lines up its rows and replaces control
 characters. What that does with a row or a line is only tested.
@@ -145,7 +196,8 @@ if that were wrong. This leaves out undated replies that answer each other in a 
 to one. For those, both rules are only tested.
 
 Only tested: getting the right dates, figures, senders and receipt times out of the mail and the
-curve file, the other exit codes, and that no input makes the program crash. test/century.py
-compares the report for a century of shuffled mail with a plain model. Its 41,000 messages take the
-program about a second. So does the thread of 40,000 replies in test/long_thread.py.
+curve file, turning the sheet's rows into edits, the other exit codes, and that no input makes the
+program crash. test/century.py compares the report for a century of shuffled mail with a plain
+model, without edits and with 30,000. Its 41,000 messages take the program about a second either
+way. So does the thread of 40,000 replies in test/long_thread.py.
 test/long_names.py checks that very long names don't swell the report.
