@@ -2,9 +2,9 @@
 
 ## Open questions about the spec
 
-- **Should a rain column that isn't the day's refuse the edits?** It doesn't. "Rain (cm)" or
-  "Rain (YTD)" gets an attached sheet's message listed, but none of its rows, and the edits' other
-  columns are to be ignored. So an entry under such a heading has no rainfall, and nothing says so.
+- **Where do unreadable messages and edits go with `--csv`?** To standard error. Standard output is
+  to be just the sheet, but rules 6, 12 and 13 say that they're always shown. Conflicts are under no
+  such rule, so they're only in the report without `--csv`.
 
 ## Rules that must always hold
 
@@ -25,6 +25,9 @@
 12. Every edit is shown in the report, and the order of the rows changes nothing but those lines.
 13. A dismissed message is still shown, with its sender and its reasons.
 14. Edits never change how the mail is read, or whether a reply counts.
+15. The `--csv` sheet has each day once, in order, with none skipped.
+16. Wherever the table has a day's figures, the sheet agrees with them, and on whether that day is
+    below the band.
 
 ## Other rules
 
@@ -122,3 +125,10 @@
   in any RFC 3339 form. An empty time only matches messages that have none.
 - Dismissed messages stay in the total, which is the 6 in "1 of 6".
 - A note is shown after "matches nothing" too. Its control characters and line breaks are replaced.
+
+## Other rules for `--csv`
+
+- Standard error gets the report's last sections, from the unreadable messages on, if any message
+  has a reason or there's any edit. Otherwise it gets nothing. They're printed after the sheet.
+- A rainfall that the table shows as "0.2 in." has the unit `in`.
+- Control characters in the curve's unit are replaced in the heading, as in the table's title.

@@ -145,6 +145,8 @@ whatever would get an attached sheet's row listed.
   days is believed, as is a wrong year in a sheet. So is the first half of a split storage, if the
   whole is over twice the highest target.
 - An export that's cut off exactly at the end of a line may not be noticed.
+- In the edits, a column such as "Rain (cm)" or "Rain (YTD)" is ignored like any other. An entry
+  under it has no rainfall, and nothing says so.
 
 ## What's proved, and what's tested
 
