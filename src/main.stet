@@ -1,4 +1,4 @@
-// rulecurve MAILBOX CURVE [--edits FILE]
+// rulecurve MAILBOX CURVE [--edits FILE] [--csv]
 //
 // Reads the files and prints the report. No other module touches the outside world.
 import cli
@@ -22,10 +22,11 @@ data Options {
   curve: cli.File,      // a CSV file with the columns date, target (UNIT) and lower
   dates: dates.Order?,  // how to read a date such as 3/4/2027
   edits: cli.File?,     // a CSV file of corrections, with a row for each
+  csv: Bool,            // print a CSV sheet with a row for each day, in place of the report
 }
 
 Options is cli.Cli {
-  mailbox as "MAILBOX", curve as "CURVE", dates as "--dates", edits as "--edits"
+  mailbox as "MAILBOX", curve as "CURVE", dates as "--dates", edits as "--edits", csv as "--csv"
 }
 
 // This is how an attached sheet that names no character set is decoded.
@@ -172,7 +173,13 @@ fn main() -> u8 {
     }
   }
 
-  io.with_stdout(add => add(report.text(outcomes, file, given))) catch e {
+  printed = if options.csv {
+    report.csv_text(outcomes, file, given)
+  } else {
+    report.text(outcomes, file, given)
+  }
+
+  io.with_stdout(add => add(printed)) catch e {
     return report_error(3, "the report is incomplete: {e}")
   }
 

@@ -1370,3 +1370,169 @@ test "any edits, in any order, give the model's report" (seed: u64) with scenari
     expect shuffled_code == exit_code and shuffled[..6] == sections[..6]
   })
 }
+
+const flat_curve = "date,target (af),lower\n01-01,12000,11000\n"
+
+const csv_headings = "date,storage (af),target,lower,vs target,rain,rain unit,source,below band\n"
+
+fn run_csv(mailbox: Str, points: Str = flat_curve, options: Str = "") -> CommandResult {
+  var result: CommandResult? = none
+  with_mailbox(mailbox, () => {
+    write_file("curve", points)
+    result = run_command("--csv {options} mail curve")
+  })
+
+  result else panic("the command was run")
+}
+
+fn clean_sheet(rows: Str) -> CommandResult {
+  CommandResult { exit_code: 0, stdout: "{csv_headings}{rows}\n" }
+}
+
+test "--csv gives the rain and its unit a cell each" with scenarios {
+  mailbox = note_from("ann", "01 16:00", "Storage: 11,710\nRain: 0.2 in")
+    + note_from("ann", "02 16:00", "Storage: 12,000\nRain: 12 mm")
+    + note_from("ann", "03 16:00", "Storage: 12,240\nRain: trace")
+    + note_from("ann", "04 16:00", "Storage: 12,100\nRain: 0")
+    + note_from("ann", "05 16:00", "Storage: 12,050")
+  rows = """
+    2026-03-01,11710.0,12000.0,11000.0,-290.0,0.2,in,mailed,no
+    2026-03-02,12000.0,12000.0,11000.0,0.0,12,mm,mailed,no
+    2026-03-03,12240.0,12000.0,11000.0,240.0,trace,,mailed,no
+    2026-03-04,12100.0,12000.0,11000.0,100.0,0,,mailed,no
+    2026-03-05,12050.0,12000.0,11000.0,50.0,,,mailed,no
+    """
+  expect run_csv(mailbox) == clean_sheet(rows)
+}
+
+test "--csv has just in or mm for a rain unit, and no comma in a rainfall" with scenarios {
+  (rain, cells) = each(
+    ("Rain (in.): 0.2", "0.2,in"),
+    ("Rain (inches): none", "0,in"),
+    ("Rain: 0.25\"", "0.25,in"),
+    ("Rain (mm): trace", "trace,"),
+    ("Rain (24h): 3", "3,"),
+    ("Rain: 1,200.50 mm", "1200.5,mm"),
+  )
+  expect run_csv(note_from("ann", "01 16:00", "Storage: 14,000\n{rain}"))
+    == clean_sheet("2026-03-01,14000.0,12000.0,11000.0,2000.0,{cells},mailed,no")
+}
+
+test "--csv marks interpolated days, and those below the band" with scenarios {
+  mailbox = note_from("ann", "01 16:00", "Storage: 11,100\nRain: 0.5 in")
+    + note_from("ann", "05 16:00", "Storage: 10,700")
+    + note_from("ann", "08 16:00", "Storage: 11,200")
+  rows = """
+    2026-03-01,11100.0,12000.0,11000.0,-900.0,0.5,in,mailed,no
+    2026-03-02,11000.0,12000.0,11000.0,-1000.0,,,interpolated,no
+    2026-03-03,10900.0,12000.0,11000.0,-1100.0,,,interpolated,yes
+    2026-03-04,10800.0,12000.0,11000.0,-1200.0,,,interpolated,yes
+    2026-03-05,10700.0,12000.0,11000.0,-1300.0,,,mailed,yes
+    2026-03-06,10866.7,12000.0,11000.0,-1133.3,,,interpolated,yes
+    2026-03-07,11033.3,12000.0,11000.0,-966.7,,,interpolated,no
+    2026-03-08,11200.0,12000.0,11000.0,-800.0,,,mailed,no
+    """
+  expect run_csv(mailbox) == clean_sheet(rows)
+}
+
+test "--csv has a row with the curve for each day of a long gap" with scenarios {
+  mailbox = mail("03 16:00:00", "Date: 2028-02-26\nStorage: 11,900")
+    + mail("03 16:00:00", "Date: 2028-03-02\nStorage: 11,500")
+    + mail("03 16:00:00", "Date: 2028-03-03\nStorage: 11,820")
+  rows = """
+    2028-02-26,11900.0,12100.0,11100.0,-200.0,,,mailed,no
+    2028-02-27,,12200.0,11200.0,,,,missing,
+    2028-02-28,,12300.0,11300.0,,,,missing,
+    2028-02-29,,12400.0,11400.0,,,,missing,
+    2028-03-01,,12500.0,11500.0,,,,missing,
+    2028-03-02,11500.0,12600.0,11600.0,-1100.0,,,mailed,yes
+    2028-03-03,11820.0,12700.0,11700.0,-880.0,,,mailed,no
+    """
+  expect run_csv(mailbox, "date,target (af),lower\n02-25,12000,11000\n03-06,13000,12000\n")
+    == clean_sheet(rows)
+}
+
+test "--csv has the reading that counts, to the table's places" with scenarios {
+  mailbox = note_from("ann", "02 09:00", "Date: 2026-03-01\nStorage: 11,710.5")
+    + note_from("ann", "01 16:00", "Storage: 17,110\nRain: 1 in")
+    + note_from("ann", "04 16:00", "Storage: 11,650")
+  rows = """
+    2026-03-01,11710.50,12000.00,11000.00,-289.50,,,mailed,no
+    2026-03-02,11690.33,12000.00,11000.00,-309.67,,,interpolated,no
+    2026-03-03,11670.17,12000.00,11000.00,-329.83,,,interpolated,no
+    2026-03-04,11650.00,12000.00,11000.00,-350.00,,,mailed,no
+    """
+  expect run_csv(mailbox) == clean_sheet(rows)
+}
+
+test "--csv rounds as the table does, and judges a day before that" with scenarios {
+  (storage, points, cells) = each(
+    ("20", "02-29,10,0\n03-04,11,0", "20.0,10.3,0.0,9.7,,,mailed,no"),
+    ("8", "02-29,10,8\n04-09,10,9", "8.0,10.0,8.0,-2.0,,,mailed,yes"),
+    ("10", "02-29,10,0\n04-09,11,0", "10.0,10.0,0.0,0.0,,,mailed,no"),
+  )
+  mailbox = note_from("ann", "01 16:00", "Storage: {storage}")
+  expect run_csv(mailbox, "date,target (af),lower\n{points}\n") == clean_sheet("2026-03-01,{cells}")
+}
+
+test "--csv follows --dates, and quotes a unit that has a comma" with scenarios {
+  mailbox = note_from("ann", "04 16:00", "Date: 3/3/2026\nStorage: 1,204")
+    + note_from("ann", "04 17:00", "Date: 4/3/2026\nStorage: 1,099")
+  expected = """
+    date,"storage (1,000 m3)",target,lower,vs target,rain,rain unit,source,below band
+    2026-03-03,1204.0,1200.0,1100.0,4.0,,,mailed,no
+    2026-03-04,1099.0,1200.0,1100.0,-101.0,,,mailed,yes
+
+    """
+  expect run_csv(
+    mailbox,
+    "date,\"target (1,000 m3)\",lower\n1 Jan,1200,1100\n",
+    "--dates day-first",
+  ) == CommandResult { exit_code: 0, stdout: expected }
+}
+
+test "with no readings, --csv has only the headings, with the title's unit" with scenarios {
+  (unit, heading) = each(
+    ("af", "storage (af)"),
+    ("Megalitres", "storage (ML)"),
+    ("hm³; net", "storage (hm³; net)"),
+    (`6"" steps`, `"storage (6"" steps)"`),
+    ("a\u{1b}c\r\nb", "storage (a\u{fffd}c b)"),
+  )
+  expect run_csv("", "date,\"target ({unit})\",lower\n01-01,12000,11000\n")
+    == CommandResult { exit_code: 1, stdout: csv_headings.replace("storage (af)", heading) }
+}
+
+test "a run that's refused prints no sheet" with scenarios {
+  mailbox = note_from("ann", "01 16:00", "Storage: 11,710")
+  expect run_csv(mailbox, "date,target (af),lower\n01-01,11000,12000\n")
+    == refused(`"curve": row 2: the lower band is above the target`)
+  expect run_csv(mailbox, options: "--edits x") == refused(`"x": no such file or folder`)
+  expect run_csv("Hello\n").exit_code == 2 and run_csv("Hello\n").stdout == ""
+}
+
+test "a rain column that isn't the day's is ignored in the edits" with scenarios {
+  expected = """
+    Storage against the rule curve (af)
+    Date         Storage    Target     Lower  Vs target  Rain  Notes
+    2026-03-01  11,710.0  12,000.0  11,000.0     -290.0
+    2026-03-02  11,700.0  12,000.0  11,000.0     -300.0        entered
+
+    Days below the lower band: 0 of 2
+
+    Gaps too long to fill: 0
+
+    Conflicting readings: 0
+
+    Messages that couldn't be read in full: 0 of 1
+
+    Dismissed messages: 0
+
+    Edits: 1
+      row 2: entered 11,700 for 2026-03-02
+
+    """
+  sheet = "action,date,storage,Rain (cm)\nenter,2026-03-02,11700,2\n"
+  expect run_with_edits(note_from("ann", "01 16:00", "Storage: 11,710"), sheet)
+    == CommandResult { exit_code: 0, stdout: expected }
+}

@@ -1,4 +1,6 @@
 // Lays out the report.
+part report_csv
+
 import time { Date, DayNumber }
 import unicode
 import ./amount { Amount, Thousandths }
@@ -159,7 +161,7 @@ fn daily_row(entry: Entry, rule_curve: Curve, places: Int) -> List<Text> {
   if entry is :measured(reading) and reading.source == :entered { notes.push("entered") }
 
   band = rule_curve.band_on(MonthDay.of_date(date))
-  difference = rounded(storage, places) - rounded(band.target, places)
+  difference = vs_target(storage, band.target, places)
   [
     "{date}",
     fixed(storage, places),
@@ -356,12 +358,21 @@ fn rounded(figure: Thousandths, places: Int) -> Thousandths {
   figure.round(places, :half_up) else panic("amounts are far from a Decimal's limit")
 }
 
-fn fixed(figure: Thousandths, places: Int) -> Text {
-  digits = rounded(figure, places).text().with_commas()
+// This is the difference of the figures as they're shown.
+fn vs_target(storage: Amount, target: Amount, places: Int) -> Thousandths {
+  rounded(storage, places) - rounded(target, places)
+}
+
+fn fixed_digits(figure: Thousandths, places: Int) -> Text {
+  digits = rounded(figure, places).text()
   digits[..digits.size - (3 - places)]
 }
 
-fn exact(figure: Amount) -> Text { figure.text().without_trailing_zeros().with_commas() }
+fn fixed(figure: Thousandths, places: Int) -> Text { fixed_digits(figure, places).with_commas() }
+
+fn exact_digits(figure: Amount) -> Text { figure.text().without_trailing_zeros() }
+
+fn exact(figure: Amount) -> Text { exact_digits(figure).with_commas() }
 
 fn rain_text(rain: Rain) -> Text {
   match rain {
