@@ -183,6 +183,10 @@ fn main() -> u8 {
     return report_error(3, "the report is incomplete: {e}")
   }
 
+  if options.csv and report.csv_notices(outcomes, given) is some(notices) {
+    io.print_error(notices.trim_suffix("\n"))
+  }
+
   applied = edits.or_empty(given)
   has_unread = outcomes.any(outcome => applied.leaves_unread(outcome))
   if outcomes.is_empty() or has_unread or not applied.all_match(outcomes) { 1 } else { 0 }

@@ -1536,3 +1536,57 @@ test "a rain column that isn't the day's is ignored in the edits" with scenarios
   expect run_with_edits(note_from("ann", "01 16:00", "Storage: 11,710"), sheet)
     == CommandResult { exit_code: 0, stdout: expected }
 }
+
+test "with --csv, a message that couldn't be read is listed on standard error" with scenarios {
+  mailbox = note_from("ann", "01 16:00", "Storage: 11,710")
+    + note_from("b\u{1b}[31mob", "02 16:00", "The gauge is iced over.")
+  stderr = """
+    Messages that couldn't be read in full: 1 of 2
+      b\u{fffd}[31mob@dam.example  received 2026-03-02T16:00:00Z  "Gauge"
+        no storage figure was found
+
+    """
+  stdout = "{csv_headings}2026-03-01,11710.0,12000.0,11000.0,-290.0,,,mailed,no\n"
+  expect run_csv(mailbox) == CommandResult { exit_code: 1, stdout, stderr }
+}
+
+test "with --csv, edits count, and are shown on standard error" with scenarios {
+  mailbox = note_from("ann", "01 16:00", "Storage: 11,300")
+    + note_from("ann", "02 16:00", "Storage: 17,110")
+    + note_from("bob", "02 17:00", "The gauge is iced over.")
+  sheet = """
+    action,date,storage,rain,sender,received
+    strike,2026-03-02,17110
+    enter,2026-03-03,10900,4 mm
+    dismiss,,,,bob@dam.example,2026-03-02T17:00:00Z
+    """
+  rows = """
+    2026-03-01,11300.0,12000.0,11000.0,-700.0,,,mailed,no
+    2026-03-02,11100.0,12000.0,11000.0,-900.0,,,interpolated,no
+    2026-03-03,10900.0,12000.0,11000.0,-1100.0,4,mm,entered,yes
+    """
+  stderr = """
+    Messages that couldn't be read in full: 0 of 3
+
+    Dismissed messages: 1
+      bob@dam.example  received 2026-03-02T17:00:00Z  "Gauge"
+        no storage figure was found
+
+    Edits: 3
+      row 2: struck 17,110 for 2026-03-02 from ann@dam.example
+      row 3: entered 10,900 for 2026-03-03
+      row 4: dismissed bob@dam.example received 2026-03-02T17:00:00Z
+
+    """
+  expect run_with_edits(mailbox, sheet, "--csv") == CommandResult { ..clean_sheet(rows), stderr }
+}
+
+test "with --csv, an edit that matches nothing says so" with scenarios {
+  mailbox = note_from("ann", "01 16:00", "Storage: 11,710")
+  clean = clean_sheet("2026-03-01,11710.0,12000.0,11000.0,-290.0,,,mailed,no")
+  expect run_with_edits(mailbox, "action,date,storage\n", "--csv") == clean
+
+  result = run_with_edits(mailbox, "action,date,storage\nstrike,2026-03-01,5\n", "--csv")
+  expect result.exit_code == 1 and result.stdout == clean.stdout
+  expect result.stderr.ends_with("\nEdits: 1\n  row 2: matches nothing\n")
+}

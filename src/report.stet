@@ -62,13 +62,7 @@ pub fn text(outcomes: [Outcome], file: CurveFile, given: Edits?) -> Text {
   below = days_below(entries, file.curve)
   long_gaps = gaps(entries)
   conflicts = duplicates(logbook.duplicates(applied.unstruck(readings), settled))
-  ending = if given is none {
-    ""
-  } else {
-    "\n{dismissals(outcomes, applied)}\n{decisions(applied, applied.matches(outcomes))}"
-  }
-
-  printed = "{table}\n{below}\n{long_gaps}\n{conflicts}\n{problems(outcomes, applied)}{ending}"
+  printed = "{table}\n{below}\n{long_gaps}\n{conflicts}\n{ending(outcomes, given)}"
 
   // Each title is at the start of its section.
   prove appears_at(
@@ -88,6 +82,15 @@ pub fn text(outcomes: [Outcome], file: CurveFile, given: Edits?) -> Text {
     table.size + below.size + 2,
   )
   printed
+}
+
+// The report's last sections, which show the messages that have a reason, and the edits.
+fn ending(outcomes: [Outcome], given: Edits?) -> Text {
+  applied = edits.or_empty(given)
+  unread = problems(outcomes, applied)
+  if given is none { return unread }
+
+  "{unread}\n{dismissals(outcomes, applied)}\n{decisions(applied, applied.matches(outcomes))}"
 }
 
 fn daily_table(rows: [List<Text>], unit: Str) -> Text {

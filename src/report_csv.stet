@@ -18,6 +18,17 @@ pub fn csv_text(outcomes: [Outcome], file: CurveFile, given: Edits?) -> Text {
   sheet
 }
 
+// The sheet has no place for a message or an edit, but neither may be dropped in silence. Returns
+// none if there's nothing to show.
+pub fn csv_notices(outcomes: [Outcome], given: Edits?) -> Text? {
+  has_edits = given is some(sheet) and sheet.decisions.size > 0
+  if has_edits or outcomes.any(outcome => outcome.problems.size > 0) {
+    ending(outcomes, given)
+  } else {
+    none
+  }
+}
+
 fn csv_headings(unit: Str) -> List<Text> {
   storage = names.as_printed("storage ({unit})")
   ["date", storage, "target", "lower", "vs target", "rain", "rain unit", "source", "below band"]
