@@ -1,6 +1,7 @@
 #!/usr/bin/env python3
 # Sends a century of shuffled gauge mail, written by Python's mail library, through the built
-# program, and compares the report with a plain model of the spec. Then it adds 30,000 edits.
+# program, and compares the report and the --csv sheet with a plain model of the spec. Then it adds
+# 30,000 edits.
 import base64
 import math
 import os
@@ -178,14 +179,33 @@ def write_edits(sent):
     return left, entered, [f"  row {at + 2}: {effect}" for at, (_, effect) in enumerate(rows)]
 
 
-def check_record(options, exit_code, sent, entered):
-    """Returns the lines of the sections that follow the conflicts."""
-    rows, low, empty = model(sent, entered, points)
+def model_sheet(rows, empty):
+    """Takes the table's rows and the empty days from `model`."""
+    lines = []
+    for day, *words in rows:
+        figures = [word.replace(",", "").lstrip("+") for word in words[:4]]
+        source = next((word for word in words if word in ("entered", "interpolated")), "mailed")
+        lines.append([day, *figures, "", "", source, "yes" if "BELOW" in words else "no"])
+    for day in empty:
+        band = [shown(figure).replace(",", "") for figure in band_on(points, day)]
+        lines.append([str(day), "", *band, "", "", "", "missing", ""])
+    headings = "date,storage (af),target,lower,vs target,rain,rain unit,source,below band\n"
+    return headings + "".join(",".join(cells) + "\n" for cells in sorted(lines))
 
+
+def run_program(options):
     started = time.monotonic()
     command = [os.environ["PROGRAM"], "gauges.mbox", "curve.csv", *options]
     run = subprocess.run(command, capture_output=True, encoding="utf-8")
     print(f"{' '.join(command[1:])} took {time.monotonic() - started:.1f} s")
+    return run
+
+
+def check_record(options, exit_code, sent, entered):
+    """Returns the lines of the sections that follow the conflicts."""
+    rows, low, empty = model(sent, entered, points)
+
+    run = run_program(options)
     assert (run.returncode, run.stderr) == (exit_code, ""), run.stderr
 
     table, below, gaps, conflicts, *rest = run.stdout.split("\n\n")
@@ -200,6 +220,11 @@ def check_record(options, exit_code, sent, entered):
     title, *listed = [" ".join(row.split()) for row in conflicts.splitlines()]
     assert title == f"Conflicting readings: {len(overruled) // 2}", title
     assert overruled and listed == overruled
+
+    sheet = run_program([*options, "--csv"])
+    assert sheet.returncode == exit_code
+    assert sheet.stdout == model_sheet(rows, empty)
+    assert sheet.stderr == "\n\n".join(rest)
     return [section.splitlines() for section in rest]
 
 
