@@ -105,10 +105,42 @@ fn report_error(exit_code: u8, text: Str) -> u8 {
   io.report(exit_code, "rulecurve: {system.unquoted_line(text)}")
 }
 
+spec fn is_what_was_read(outcomes: [Outcome], file: CurveFile, corrections: Edits?) -> Bool {
+  last read_mailbox returned all
+    and all == outcomes
+    and last read_curve returned given
+    and given == file
+    and last read_edits returned parsed
+    and identical(parsed, corrections)
+}
+
+spec fn is_all_clear(outcomes: [Outcome], given: Edits?) -> Bool {
+  outcomes.size > 0
+    and outcomes.all(
+      outcome => outcome.problems.is_empty() or edits.or_empty(given).dismisses(outcome)
+    )
+    and edits.or_empty(given).all_match(outcomes)
+}
+
 fn main() -> u8 {
-  // Apart from --help, an exit code of 0 or 1 means that the whole report was printed.
+  // Apart from --help, an exit code of 0 or 1 means that the whole report or sheet was printed.
   claim if result <= 1 {
-    cli.read<Options> failed _ or any report.text(_, _, _) returned text { io.printed() == text }
+    cli.read<Options> failed _ or any cli.read<Options> returned chosen {
+      if chosen.csv {
+        any report.csv_text(_, _, _) returned text { io.printed() == text }
+      } else {
+        any report.text(_, _, _) returned text { io.printed() == text }
+      }
+    }
+  }
+
+  // What the sheet has no place for goes to standard error.
+  claim after report.csv_text(outcomes, _, given) returned _ {
+    result > 1 or any report.csv_notices(all, same) returned notices {
+      all == outcomes
+        and identical(same, given)
+        and if notices is some(shown) { io.print_error(shown.trim_suffix("\n")) called }
+    }
   }
 
   // Files that can be used aren't refused.
@@ -117,29 +149,21 @@ fn main() -> u8 {
     or read_edits failed _
     or read_mailbox failed _
     or report.text called
+    or report.csv_text called
 
   claim before read_mailbox(_, conventions) {
     last read_curve returned file and conventions.unit == file.unit
   }
 
-  claim before report.text(outcomes, file, corrections) {
-    last read_mailbox returned all
-      and all == outcomes
-      and last read_curve returned given
-      and given == file
-      and last read_edits returned parsed
-      and identical(parsed, corrections)
-  }
+  claim before report.text(outcomes, file, given) { is_what_was_read(outcomes, file, given) }
+  claim before report.csv_text(outcomes, file, given) { is_what_was_read(outcomes, file, given) }
 
   claim every report.text(outcomes, _, given) returned _ {
-    if result <= 1 {
-      (result == 0)
-        == (outcomes.size > 0
-          and outcomes.all(
-            outcome => outcome.problems.is_empty() or edits.or_empty(given).dismisses(outcome)
-          )
-          and edits.or_empty(given).all_match(outcomes))
-    }
+    if result <= 1 { (result == 0) == is_all_clear(outcomes, given) }
+  }
+
+  claim every report.csv_text(outcomes, _, given) returned _ {
+    if result <= 1 { (result == 0) == is_all_clear(outcomes, given) }
   }
 
   options = cli.read<Options>("rulecurve") catch e { return cli.report(e) }

@@ -40,6 +40,15 @@ pub fn text(outcomes: [Outcome], file: CurveFile, given: Edits?) -> Text {
     )
   }
 
+  // Its figures are those that `csv_row` agrees with.
+  claim any daily_table(rows, _) returned _ {
+    any series.fill(settled) returned entries {
+      settled == edits.or_empty(given).settle(outcomes.flat_map(outcome => outcome.readings))
+        and rows
+          == entries.map(entry => daily_row(entry, file.curve, places_to_show(settled, file.curve)))
+    }
+  }
+
   // The counts are those of the rows in the table that the report begins with.
   claim any daily_table(rows, _) returned table {
     result.starts_with(table)

@@ -4,23 +4,85 @@ part of report
 import csv
 import ./names
 
-// The arguments are as for `text`. A gap may last thousands of years, so rows aren't kept as cells.
+// The arguments are as for `text`.
 pub fn csv_text(outcomes: [Outcome], file: CurveFile, given: Edits?) -> Text {
-  settled = edits.or_empty(given).settle(outcomes.flat_map(outcome => outcome.readings))
-  places = places_to_show(settled, file.curve)
-  var sheet = csv_line(csv_headings(file.unit))
-  for entry in series.fill(settled) {
-    for day in entry.first_day()..entry.last_day() + 1 {
-      sheet.add(csv_line(csv_row(day, entry, file.curve, places)))
+  // The sheet is the headings, and then the days of the table's record, to the table's places.
+  claim any csv_days(entries, rule_curve, places) returned days {
+    any series.fill(settled) returned filled {
+      settled == edits.or_empty(given).settle(outcomes.flat_map(outcome => outcome.readings))
+        and entries == filled
+        and rule_curve == file.curve
+        and places == places_to_show(settled, file.curve)
+        and result == csv_line(csv_headings(file.unit)).bytes + days.bytes
     }
   }
 
-  sheet
+  settled = edits.or_empty(given).settle(outcomes.flat_map(outcome => outcome.readings))
+  days = csv_days(series.fill(settled), file.curve, places_to_show(settled, file.curve))
+  csv_line(csv_headings(file.unit)) + days
+}
+
+// A gap may last thousands of years, so each row is written as soon as it's made.
+fn csv_days(entries: [Entry], rule_curve: Curve, places: Int) -> Text {
+  proved require series.is_unbroken(entries)
+  proved require every entry in entries { entry.first_day() <= entry.last_day() }
+  claim result == lines_made()
+  claim csv_row.calls.size == days_spanned(entries) and are_consecutive_from(entries)
+  claim before csv_row(_, entry, given_curve, given_places) {
+    entries.has(entry) and given_curve == rule_curve and given_places == places
+  }
+
+  var printed = ""
+  for done, entry in entries {
+    invariant printed == lines_made() and are_consecutive_from(entries)
+    invariant csv_row.calls.size == days_spanned(entries[..done])
+
+    for day in entry.first_day()..entry.last_day() + 1 {
+      invariant printed == lines_made() and are_consecutive_from(entries)
+      invariant csv_row.calls.size == day - entries[0].first_day()
+
+      printed.add(csv_line(csv_row(day, entry, rule_curve, places)))
+    }
+  }
+
+  printed
+}
+
+spec fn lines_made() -> [u8] { csv_row.calls.flat_map(call => as_line(call.result else [])) }
+
+// Whether the rows that were made are dated a day apart, from the first entry's day on.
+spec fn are_consecutive_from(entries: [Entry]) -> Bool {
+  every at, call in csv_row.calls {
+    entries.size > 0
+      and call.result is some(cells)
+      and DayNumber.of(entries[0].first_day() + at) is some(day)
+      and cells.size == 9
+      and cells[0] == "{Date.from_day_number(day)}"
+  }
+}
+
+spec fn days_spanned(entries: [Entry]) -> Int {
+  if entries.is_empty() {
+    0
+  } else {
+    entries[entries.size - 1].last_day() - entries[0].first_day() + 1
+  }
 }
 
 // The sheet has no place for a message or an edit, but neither may be dropped in silence. Returns
 // none if there's nothing to show.
 pub fn csv_notices(outcomes: [Outcome], given: Edits?) -> Text? {
+  claim every outcome in outcomes {
+    if outcome.problems.size > 0 { result is some(shown) and shown.contains(listing(outcome)) }
+  }
+
+  claim if given is some(sheet) and sheet.decisions.size > 0 {
+    result is some(shown)
+      and any Edits.matches(_, _) returned matches {
+        every decision in sheet.decisions { shown.contains(decision_line(decision, matches)) }
+      }
+  }
+
   has_edits = given is some(sheet) and sheet.decisions.size > 0
   if has_edits or outcomes.any(outcome => outcome.problems.size > 0) {
     ending(outcomes, given)
@@ -34,8 +96,43 @@ fn csv_headings(unit: Str) -> List<Text> {
   ["date", storage, "target", "lower", "vs target", "rain", "rain unit", "source", "below band"]
 }
 
-// `day` is one of the entry's days.
+// Whether the sheet's `cells` say what the table's `row` does of a day that has figures.
+spec fn agrees(cells: [Text], row: [Text]) -> Bool {
+  cells.size == 9
+    and row.size == 7
+    and row[0] == cells[0]
+    and row[1] == cells[1].with_commas()
+    and row[2] == cells[2].with_commas()
+    and row[3] == cells[3].with_commas()
+    and (row[4] == cells[4].with_commas() or row[4] == "+{cells[4].with_commas()}")
+    and agrees_on_rain(cells[5], cells[6], row[5])
+    and cells[7]
+      == if says_interpolated(row) {
+        "interpolated"
+      } else if says_entered(row) {
+        "entered"
+      } else {
+        "mailed"
+      }
+    and cells[8] == if says_low(row) { "yes" } else { "no" }
+}
+
+spec fn agrees_on_rain(rain: Str, unit: Str, shown: Str) -> Bool {
+  (rain is "" | "trace" and unit == "" and shown == rain)
+    or shown == "{rain.with_commas()} {unit}".trim()
+    or shown == "{rain.with_commas()} {unit}.".trim()
+}
+
 fn csv_row(day: DayNumber, entry: Entry, rule_curve: Curve, places: Int) -> List<Text> {
+  proved require entry.first_day() <= day <= entry.last_day()
+  claim result.size == 9 and result[0] == "{Date.from_day_number(day)}"
+  claim if daily_row(entry, rule_curve, places) returns row { says_gap(row) or agrees(result, row) }
+
+  // Nothing is made up for a day in a long gap, and it's neither below the band nor above it.
+  claim if entry is :gap(_, _) {
+    result[7] == "missing" and every at in [1, 4, 5, 6, 8] { result[at] == "" }
+  }
+
   date = Date.from_day_number(day)
   band = rule_curve.band_on(MonthDay.of_date(date))
   (target, lower) = (fixed_digits(band.target, places), fixed_digits(band.lower, places))
@@ -75,8 +172,12 @@ fn source_name(entry: Entry) -> Text {
   }
 }
 
+spec fn as_line(cells: [Text]) -> [u8] { csv.format_row(cells, cells.size, ',') + "\n".bytes }
+
 // No cell begins with words from a file, so none can run as a formula.
 fn csv_line(cells: [Text]) -> Text {
+  claim result == as_line(cells)
+
   var printed = ""
   csv.add_exact_row(edit printed, cells, ',', :lf)
   printed

@@ -43,7 +43,7 @@ pub spec fn is_chronological(entries: [Entry]) -> Bool {
 }
 
 // Each entry begins on the day after the one before it ends.
-spec fn is_unbroken(entries: [Entry]) -> Bool {
+pub spec fn is_unbroken(entries: [Entry]) -> Bool {
   every i in 1..entries.size { entries[i].first_day() == entries[i - 1].last_day() + 1 }
 }
 
