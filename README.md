@@ -133,6 +133,30 @@ Any mistake refuses the run, with exit code 2 and an error that names the row. T
 action, a needed cell that's empty, a time that can't be read, a second entry for one day, or
 whatever would get an attached sheet's row listed.
 
+## Charting the days
+
+With `--csv`, standard output is just a sheet, with a row for every day from the table's first to
+its last. It works with the other options, and the exit codes are the same.
+
+    tmp/rulecurve example/gauges.mbox example/curve.csv --csv > days.csv
+
+That sheet begins:
+
+    date,storage (af),target,lower,vs target,rain,rain unit,source,below band
+    2026-02-26,11900.0,12400.0,11646.7,-500.0,0.2,in,mailed,no
+    2026-02-27,11836.7,12425.0,11685.0,-588.3,,,interpolated,no
+
+- Figures are the table's, to the same places, with no thousands commas and no plus sign.
+- `rain` is a figure, `trace` or empty. `rain unit` is `in` or `mm` where the table shows one.
+- `source` is `mailed`, `entered`, `interpolated` or `missing`. `below band` is `yes` or `no`.
+- Each day of a long gap is `missing`, and has only its date, target and lower band besides.
+- With no readings, there are only the headings. A run that's refused prints no sheet.
+- It's UTF-8 with no byte order mark, and lines end in LF. A cell is quoted only if it has a comma
+  or a double quote.
+
+Any unreadable or dismissed messages, and any edits, are listed on standard error, as the report
+lists them. To see the conflicting readings, run it without `--csv`.
+
 ## Limits
 
 - A message that isn't a reply, and names no day in a form that's noticed, is taken for the day it
@@ -184,9 +208,17 @@ Proved, for any readings, curve and edits:
   about its rainfall. Recognizing such a reply and its IDs is only tested.
 - No typed reading counts for a day more than 300 days before its receipt, even in a reply. Marking
   just a sheet's readings as exempt is only tested.
-- If the exit code is 0 or 1, the whole report was printed, and it's 0 exactly when there were
-  messages, each that had a reason was dismissed, and each strike and dismissal matched. That leaves
-  out `--help` and wrong options. The report is made unless reading the options or a file fails.
+- After its headings, the `--csv` sheet has each day from the table's first to its last, once and in
+  order. Where the table has a day's figures, the sheet has the same ones, apart from commas, a plus
+  sign and the point in "in.". It agrees on the source, and on whether the day is below the band. A
+  day in a long gap is `missing`, with no storage, rain or verdict. That day's target and lower
+  band, the headings, and that those marks are left out, are only tested.
+- With `--csv`, each message that has a reason, and a line for each edit, is sent to standard error
+  if the exit code is 0 or 1. A failure to write there isn't noticed.
+- If the exit code is 0 or 1, the whole report or sheet was printed, and nothing else is on standard
+  output. It's 0 exactly when there were messages, each that had a reason was dismissed, and each
+  strike and dismissal matched. That leaves out `--help` and wrong options. The report or the sheet
+  is made unless reading the options or a file fails.
 
 The proofs about the report stop at the library that lines up its rows and replaces control
 characters. What that does with a row or a line is only tested.
@@ -199,7 +231,8 @@ to one. For those, both rules are only tested.
 
 Only tested: getting the right dates, figures, senders and receipt times out of the mail and the
 curve file, turning the sheet's rows into edits, the other exit codes, and that no input makes the
-program crash. test/century.py compares the report for a century of shuffled mail with a plain
-model, without edits and with 30,000. Its 41,000 messages take the program about a second either
-way. So does the thread of 40,000 replies in test/long_thread.py.
-test/long_names.py checks that very long names don't swell the report.
+program crash. test/century.py compares the report and the `--csv` sheet for a century of shuffled
+mail with a plain model, without edits and with 30,000. Its 41,000 messages take the program about a
+second either way. So does the thread of 40,000 replies in test/long_thread.py, and the longest
+sheet, from 1900 to 9999, in test/long_gap.py. test/long_names.py checks that very long names don't
+swell the report.
