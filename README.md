@@ -174,65 +174,84 @@ lists them. To see the conflicting readings, run it without `--csv`.
 
 ## What's proved, and what's tested
 
-Proved, for any readings, curve and edits:
+The proofs begin once the files have been read. **Getting the right dates, figures, senders and
+receipt times out of the mail, the curve and the edits is only tested.** So is telling a sender's
+own text from what's quoted or struck out. A message that gives one reading may have another that's
+missed, with no warning. [REVIEWS.md](REVIEWS.md) has the known cases.
+
+The rules below are proved for any readings, curve and edits, except where they say "only tested".
+
+Each day's storage:
 
 - Gaps of up to three missing days are filled. A longer one gets no values, and is marked as a gap.
-- Each interpolated value is on the straight line between the measured values on either side, to the
-  nearest thousandth, and lies between them.
-- An entered reading always counts for its day. On any other day, the one that counts is the one
-  received last of those that weren't struck, or the first of those that tie. Mailboxes whose
-  readings differ only in struck ones give the same record.
-- Each other storage and rainfall that was read for that day is found as a conflict, once, and is
-  paired with the reading that counts. Nothing else is. Leaving the struck readings out of that
-  search, and printing the conflicts, are only tested.
-- The order of the edits changes neither the record, nor which readings are struck, nor which
-  messages are dismissed. That the rest of the report stays the same is only tested.
-- The report has a line for each edit. What the line says is only tested.
-- The target and the lower band for any day, including 29 February, are on the straight line between
-  the curve points on either side, to the nearest thousandth, and lie between them. On a point's own
-  day they equal that point.
+- An interpolated value lies between the measured values on either side, on the straight line that
+  joins them, to the nearest thousandth.
+- An entered reading always counts for its day. On any other day, the reading that was received last
+  counts, leaving out struck ones. Of two that tie, the first in the mailbox counts.
+- A struck reading has no effect on any day's value.
+- The order of the edits doesn't change any day's value, or what's struck or dismissed. That the
+  rest of the report stays the same is only tested.
+- A day's readings that differ from the one that counts are found as its conflicts, with no repeats.
+  Nothing else is. Leaving struck readings out of them is only tested.
+
+The curve:
+
+- The target and the lower band for any day, including 29 February, lie between the curve points on
+  either side. They're on the straight line that joins those points, to the nearest thousandth, with
+  every year counted as a leap year. On a point's own day they equal that point.
 - A day is below the band exactly when its measured or interpolated storage is less than that day's
-  lower band. The spells cover just those days, in order, and each is as long as it can be. Printing
-  the lists of spells and gaps is only tested.
-- The table has a row for each day or long gap, with its date, and says "BELOW BAND", "interpolated"
-  or "no readings" exactly where that's so. The counts of days below the band and of gaps are those
-  of the table's rows. An entered day says "entered". That no mailed one does, and the figures in
-  the other columns, are only tested.
-- Each message that's found in the mailbox reaches the report with at least one reading or one
-  reason. It keeps its place in the mailbox's order, and all that was read from it. Each that has a
-  reason is shown with its sender and all its reasons, even if it's dismissed, and is counted as
-  unreadable unless it is. Which section shows it, splitting the file into messages, and telling a
-  mail server's own record from them, are only tested.
-- A reply that was found to name no day is listed, unless the message that it answers is in the
-  mailbox and gave a reading for the reply's day and no other. One that counts keeps any complaint
-  about its rainfall. Recognizing such a reply and its IDs is only tested.
-- No typed reading counts for a day more than 300 days before its receipt, even in a reply. Marking
-  just a sheet's readings as exempt is only tested.
-- After its headings, the `--csv` sheet has each day from the table's first to its last, once and in
-  order. Where the table has a day's figures, the sheet has the same ones, apart from commas, a plus
-  sign and the point in "in.". It agrees on the source, and on whether the day is below the band. A
-  day in a long gap is `missing`, with no storage, rain or verdict. That day's target and lower
-  band, the headings, and that those marks are left out, are only tested.
-- With `--csv`, each message that has a reason, and a line for each edit, is sent to standard error
-  if the exit code is 0 or 1. A failure to write there isn't noticed.
-- If the exit code is 0 or 1, the whole report or sheet was printed, and nothing else is on standard
-  output. It's 0 exactly when there were messages, each that had a reason was dismissed, and each
-  strike and dismissal matched. That leaves out `--help` and wrong options. The report or the sheet
-  is made unless reading the options or a file fails.
+  lower band. That's judged before the figures are rounded for the table, where they may look equal.
+- The runs of days below the band cover just those days, in order, and no run is split in two.
 
-The proofs about the report stop at the library that lines up its rows and replaces control
-characters. What that does with a row or a line is only tested.
+The messages:
 
-Proved, but with one step that's checked on every run: an undated reply does count if what it
-answers bears it out and it isn't too old, and the mailbox's order makes no difference to that. A
-library puts the replies in order, and the program checks its answer, and would stop with an error
-if that were wrong. This leaves out undated replies that answer each other in a loop, or lead back
-to one. For those, both rules are only tested.
+- Each message gives at least one reading or one reason, and nothing that was read from it is lost
+  on the way to the report. Splitting the mailbox into messages, and skipping a mail server's own
+  record, are only tested.
+- No typed reading counts for a day more than 300 days before its receipt, even in a reply. Telling
+  a typed reading from a sheet's is only tested.
+- A reply that names no day is listed, unless the message that it answers gave a reading for the day
+  the reply was sent, and for no other. If the reply counts, any problem with its rainfall is still
+  listed. Recognizing such a reply, and reading which message it answers, are only tested.
+- Such a reply does count if that message gave such a reading and the 300 days allow it, whatever
+  the mailbox's order. One step of this, putting the replies in order, is checked on every run
+  instead, and the program would stop with an error if it were wrong. For replies that answer each
+  other in a loop, or lead back to one, this rule is only tested.
 
-Only tested: getting the right dates, figures, senders and receipt times out of the mail and the
-curve file, turning the sheet's rows into edits, the other exit codes, and that no input makes the
-program crash. test/century.py compares the report and the `--csv` sheet for a century of shuffled
-mail with a plain model, without edits and with 30,000. Its 41,000 messages take the program about a
-second either way. So does the thread of 40,000 replies in test/long_thread.py, and the longest
-sheet, from 1900 to 9999, in test/long_gap.py. test/long_names.py checks that very long names don't
-swell the report.
+The report:
+
+- The table has a dated row for each day or long gap. It says "BELOW BAND", "interpolated" or "no
+  readings" exactly where that's so. An entered day says "entered". That a mailed day never does is
+  only tested.
+- The counts of days below the band and of gaps agree with the table.
+- Each message that has a reason is shown with its sender and all its reasons, even if it's
+  dismissed. It's counted as unreadable unless it's dismissed. Matching a dismissal by sender and
+  time, and which section shows the message, are only tested.
+- There's a line for each edit.
+- The rest of the printing is only tested: **the figures in the table**, the lists of runs, gaps and
+  conflicts, what an edit's line says, lining up the columns and replacing control characters.
+
+With `--csv`:
+
+- The sheet has each day from the table's first to its last, once and in order.
+- Where the table has a day's figures, the sheet has the same ones. It agrees on the source, and on
+  whether the day is below the band. The headings, and leaving out commas, plus signs and the point
+  in "in.", are only tested.
+- A day in a long gap is `missing`, and its storage, vs target, rain and below band are empty. Its
+  target and lower band are only tested.
+- If the exit code is 0 or 1, each message that has a reason, and a line for each edit, was sent to
+  standard error. A failure to write there isn't noticed.
+
+Exit codes, apart from `--help` and wrong options:
+
+- The report or the sheet is made unless a file can't be read or is refused.
+- With 0 or 1, all of it was printed, and nothing else is on standard output.
+- Of those two, it's 0 exactly when there were messages, each that had a reason was dismissed, and
+  each strike and dismissal matched some mail.
+- The other exit codes are only tested, and so is that no input makes the program crash.
+
+test/century.py compares the report and the `--csv` sheet for a century of shuffled mail with a
+plain model, without edits and with 30,000. Its 41,000 messages take the program about a second
+either way. So does the thread of 40,000 replies in test/long_thread.py, and the longest sheet, from
+1900 to 9999, in test/long_gap.py. test/long_names.py checks that very long names don't swell the
+report.
