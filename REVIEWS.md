@@ -110,3 +110,126 @@ incomplete record with exit code 0.
 - Without `--dates`, a curve that was written day first, with 01-03 and 01-10, is read as January's.
 - An entry under "Rain (cm)" has no rainfall, which the owner has accepted. An entry for 2062 in
   place of 2026 is believed, and adds 36 years of rows to the sheet.
+
+## 2027-01-07, a second review, of d3bb343
+
+The code is the same, so the seven bugs above are still open, and the numbers go on from them.
+
+Tried on the built program: wrapped text; numbers beside a month's name; units given apart from the
+figure; sorted and mixed-up sheets; attachments' names; HTML styles; 17 forms of the "From " line;
+the years 0 and 9999; mail flags; repeated options; a full disk; and the `--csv` sheet mailed back.
+There was no panic. A logger's sheet of 350,000 rows, 400 MB of photographs, and 10,000 replies to
+10,000 messages with one ID each took under 2 s.
+
+### Bugs, worst first
+
+Each run exits with 0 and lists no message. The curve is example/curve.csv unless one is given.
+
+**8. A wrapped sentence is read as the day's storage.** This is sent on 2 March as
+`text/plain; format=flowed`, as Thunderbird sends it. The first line ends in a space, which in that
+format means that the line goes on:
+
+    The gauge is iced over, so there is no reading today. Last year's peak
+    storage: 12,400.
+
+- Right: it's one line of prose, so the message is listed. It is when it isn't wrapped.
+- Seen: 2 March has 12,400, and isn't below the band. It replaces a true 11,680 that came earlier
+  that day, and only then is there a sign, as a conflict. Wrapping also loses the rainfall, if a line
+  of figures breaks after "Rain:".
+
+**9. A named day isn't noticed if the number on the month's other side is the day it was sent.**
+This is sent on 7 March, with the subject "Gauge":
+
+    Reading for 6 March, 7 am
+    Storage: 12,100
+
+- Right: it mentions another day, so it's listed (README.md). It is with "8 am" or "7:00".
+- Seen: 12,100 is filed under 7 March, and replaces any earlier reading of that day. On 2 March, the
+  same happens with the subject "Dam 2 - March 1", and with "Rain: 0.2" on the line above "March 1
+  reading, sorry it is late".
+
+**10. A curve's points above its headings are dropped, which hides days below the band.** This curve
+was sorted along with its headings, by `sort -f`. The mailbox has 11,710 for 2026-04-01.
+
+    Apr 1,13000,12500
+    Aug 1,12000,11000
+    date,target (af),lower
+    Dec 1,11000,9500
+    Feb 1,11500,10500
+
+- Right: the curve is refused, since any mistake refuses it (NOTES.md), as edits sorted so are.
+  With the headings first, 1 April is below a band of 12,500.
+- Seen: Lower is 10,302.6, and the day isn't below the band. An attached sheet loses such rows too.
+
+**11. A sheet's row that isn't split into cells is skipped, and its day is made up.** This sheet is
+attached on 3 March:
+
+    date,storage
+    2026-03-01,11900
+    2026-03-02;9000
+    2026-03-03,11950
+
+- Right: a bad row is listed (NOTES.md), as `2026-03-02,x` is. This isn't a day left blank.
+- Seen: 2 March is interpolated as 11,925, and isn't below the band. The same happens with a tab in
+  place of the semicolon, and with `"2026-03-02,9000"`, which a spreadsheet saves when a line was
+  pasted into one cell.
+
+**12. A storage in another unit counts if the unit has its own column or line.** The sheet has the
+headings `date,storage,unit`, and the row `2026-03-01,14444,ML`. That's 11,710 af, below the band.
+
+- Right: a storage in another unit is refused (README.md), as `14444 ML` is.
+- Seen: 1 March has 14,444 af, and is 1,944 over the target. The same happens under a sheet's title
+  "Storage in ML", and with a typed "Unit: ML" under the storage.
+
+**13. A year before a short date in the subject overrides `--dates day-first`.** A message of
+2 March has the subject "Water year 2026, 2/3" and the text "Storage: 11,680". The curve's rows are
+`1 Jan,11000,9500` and `1 Mar,12500,11800`.
+
+- Right: 2/3 is 2 March, and the day is below the band, as it is under "Water year, 2/3".
+- Seen: it's filed under 3 February, and isn't below the band. Without `--dates` it's the same.
+
+**14. A footnote's digit joins the figure if it's raised by a style.** The message is text/html:
+
+    Storage: 11710<span style="vertical-align:super">1</span>
+
+- Right: a raised digit right after a figure refuses it (NOTES.md), as it does in `<sup>`.
+- Seen: the storage is 117,101. It's the same if the digit is hidden by `font-size:0` or
+  `opacity:0`. And `Storage: <sup>1</sup>9500` gives 19,500.
+
+**15. Small: a line break inside struck-out HTML is dropped, which loses the next line.** The message
+is `Storage: 11,710<br>Gate <s>open<br></s>Rain: 0.5`.
+
+- Right: the rain is 0.5, as it is with the `<br>` after the `</s>`. Both look the same to a reader.
+- Seen: the day has no rainfall.
+
+### For the owner to decide
+
+These look deliberate, or follow from a stated rule. Each was tried, and gave a wrong or incomplete
+record, with exit code 0 unless it says otherwise.
+
+- **If the `--csv` sheet is mailed into the mailbox, its interpolated days become `mailed`.** They
+  replace true readings that came in between: 12,105 replaced a measured 11,000, and three days were
+  no longer below the band. They also stay when the reading that they came from is struck.
+- **With `--edits a.csv --edits b.csv`, a.csv is ignored,** and nothing says so.
+- If an exporter puts its own time on every "From " line, the first reading in the file stands, and
+  its correction is "not later", though the Received headers have the true times. A second copy of a
+  message, with the same Message-ID and a later time, undoes a correction too.
+- A "Corrected storage" loses to the wrong figure above it in the same message, if each has its own
+  Date line.
+- A lone `"` as a ditto mark in two rows' notes loses the second row in the curve too, and in the
+  edits, where that row only shows inside the first one's note.
+- "Date March 2, 2026" with no colon isn't a Date line. Under a day that had a Date line and no
+  reading, its storage is filed under that day. The subject "Gauge 20260301" names no day.
+- Under a letter's own Date line, lines such as "Storage: 11,710, date: March 1, 2026" each take the
+  date from the line above. Only the last date is listed, with exit code 1.
+- A typed reading is lost without being listed if the message has a sheet and says "Storage - 11,680",
+  or has the storage after the time on its Date line. Beside a reading that counts, so is a second
+  day that's indented by `<blockquote>`, and a sheet that's named .txt or .xlsb.
+- A draft counts as mail. So does a message that's only deleted by Gmail's "Trash" label, or by
+  Thunderbird's X-Mozilla-Status2.
+- A curve's "Jan-26", which is how a spreadsheet shows January 2026, is read as 26 January.
+- In the edits, `storage` is entered even if there's a `corrected storage` column beside it.
+- A rainfall with a decimal comma, `0,5`, is read as 0 if the sheet has a spare last column. With no
+  spare column the row is listed, storage and all, with exit code 1.
+- A month is seen where there's none, which lists an undated message with exit code 1. It happens
+  with "Rain: 0.5, may be low", and when an operator signs "Jan" under "Rain: 0".
