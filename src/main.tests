@@ -1642,3 +1642,29 @@ test "for any mail and edits, the sheet says what the table does" (seed: u64) wi
       == (usual.stdout.contains("in full: 0 of") and usual.stdout.ends_with("Edits: 0\n"))
   })
 }
+
+test "a curve whose figure is split at its comma is refused" with scenarios {
+  with_mailbox(gauge("01 16:00", "Subject: Gauge", "Storage: 11,710"), () => {
+    write_file(
+      "curve",
+      "date,target (af),lower,note\n01-01,11000,9500,winter\n03-01,12500,11,800\n",
+    )
+    expect run_command("mail curve")
+      == refused(`"curve": row 3: "11,800" may be one number, so put it in quotes`)
+
+    write_file("curve", "date,target (af),lower,upper,notes\n01-01,12,000,11,000\n")
+    expect run_command("mail curve")
+      == refused(`"curve": row 2: "000" may be the end of a number, so put the whole in quotes`)
+  })
+}
+
+test "a small reservoir's curve may have a figure after its lower band" with scenarios {
+  with_mailbox(gauge("01 16:00", "Subject: Gauge", "Storage: 790"), () => {
+    write_file("curve", "date,target (af),lower,upper,notes\n01-01,950,800,990\n")
+    result = run_command("mail curve")
+    expect result.exit_code == 0
+    expect result.stdout.contains(
+      "\n2026-03-01    790.0   950.0  800.0     -160.0        BELOW BAND\n"
+    )
+  })
+}
