@@ -64,6 +64,8 @@
   both refused.
 - The curve lays out every year as a leap year, so a day has the same target in all years. Any
   mistake in it, such as a lower band above the target, refuses the whole curve.
+- In a curve with commas, three digits that begin with 0 are refused with a fraction or a unit after
+  them too, as in 000.5. A row is only refused for a comma if it has no other mistake.
 - The receipt time is the one on the mailbox's "From " line, read as UTC if it has no zone. Failing
   that it's the newest Received header's. A message with neither is listed as unreadable.
 - A correction replaces the whole reading, so one without a rainfall removes the earlier rainfall.

@@ -49,6 +49,11 @@ that could mean two different days refuses the curve. "1 Mar" always works.
     01-01,11000,9500
     03-01,12500,11800
 
+Among commas, a figure with a comma of its own needs quotes. The curve is refused if a lower band
+and the next cell together make a figure of no more than the row's target, as in
+`03-01,12500,11,800`. So it is if a target or a lower band is three digits that begin with 0, as in
+`01-01,12,000,11,000`.
+
 ## The mail
 
 The mailbox is an mbox file about one reservoir. A message may have lines like these, for one day or
@@ -168,6 +173,12 @@ lists them. To see the conflicting readings, run it without `--csv`.
 - The rules about 300 days and about commas won't catch every slip. A wrong date within the 300
   days is believed, as is a wrong year in a sheet. So is the first half of a split storage, if the
   whole is over twice the highest target.
+- A curve's split figure is missed if the row still looks like a small reservoir's. Under spare
+  columns, `01-01,500,100,400,000` is a target of 500 and a lower band of 100. So is a split lower
+  band that would be above its target. And a true lower band of 9 under a target of 12500 is refused
+  if the next cell is 800, so put another column between them.
+- In an attached sheet, a comma in a column before the storage can shift the storage unnoticed.
+  Under `date,elevation,storage,note`, the row `2026-03-01,1,204,11710` gives a storage of 204.
 - An export that's cut off exactly at the end of a line may not be noticed.
 - In the edits, a column such as "Rain (cm)" or "Rain (YTD)" is ignored like any other. An entry
   under it has no rainfall, and nothing says so.

@@ -119,6 +119,11 @@ pub fn Sheet.joined_with_next(self, row: Row, column: Column) -> Text? {
   if next.bytes.skip(0, digits) == 3 { "{row.cells[column.index]},{next}" } else { none }
 }
 
+// Whether the cell begins as the 050 of 12,050 does, which a figure of its own wouldn't.
+pub fn Sheet.looks_split_off(self, cell: Str) -> Bool {
+  @separator == ',' and cell.starts_with("0") and cell.bytes.skip(0, digits) == 3
+}
+
 // Semicolons come from countries where 1.500 is fifteen hundred, and 1,500 is one and a half.
 fn has_unsure_mark(cell: Str) -> Bool {
   mark = cell.bytes.skip(0, digits)
