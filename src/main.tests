@@ -1668,3 +1668,22 @@ test "a small reservoir's curve may have a figure after its lower band" with sce
     )
   })
 }
+
+test "a dam's number in the subject isn't taken for the day" with scenarios {
+  mailbox = gauge("02 16:00", "Subject: Dam 2 - March 2026", "Storage: 10,900")
+    + gauge("03 16:00", "Subject: Dam 2 - March 2026", "Storage: 11,050")
+    + gauge("04 16:00", "Subject: Dam 2 - March 2026", "Storage: 11,200")
+    + gauge("05 16:00", "Subject: Gauge #2, March 2026", "Storage: 11,300")
+    + gauge("06 16:00", "Subject: Dam 2 (March 2026)", "Storage: 11,400")
+    + gauge("09 16:00", "Subject: Gauge 7 March 2026", "Storage: 11,500")
+    + gauge("10 16:00", "Subject: Gauge 8 - Mar - 2026", "Storage: 11,600")
+  expect summary(mailbox) == [
+    "2026-03-02 10,900.0",
+    "2026-03-03 11,050.0",
+    "2026-03-04 11,200.0",
+    "2026-03-05 11,300.0",
+    "2026-03-06 11,400.0",
+    "2026-03-07 11,500.0",
+    "2026-03-08 11,600.0",
+  ]
+}
