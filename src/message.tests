@@ -625,3 +625,72 @@ test "a From line hides what's under it just in a reply, or if Sent or Subject c
       == if is_hidden { ["2027-03-01 5"] } else { ["2027-03-01 5", "2027-03-02 6"] }
   }
 }
+
+// What a message with an undated storage gives under this subject.
+fn under(subject: Str) -> (List<Text>, UndatedReply?) {
+  message = mail("Storage: 5", "Subject: {subject}\n")
+  (found(message), read(message, acre_feet).held)
+}
+
+// Each has a number for the @, and a month and a year for the %.
+const numbered_subjects: List<Text> = [
+  "Dam @ - %",
+  "Dam @\u{a0}– %",
+  "Dam @ — %",
+  "Dam @  --  %",
+  "@, %",
+  "Dam-@,%",
+  "No.@: %",
+  "Dam @:%",
+  "Dam @ (%)",
+  "Dam (@) %",
+  "Gauge #@ %",
+  "Gauge # @-%",
+  "Dams 1, @ - %",
+  "Dam @ - % (gauge #@ %)",
+]
+
+test "a subject says the same with a dam's number as without it" (number: Short, date: Date) {
+  name = time.month_names[date.month - 1]
+  for month in ["{name} 2027", "{name.first_bytes(3).upper_ascii()}.\u{a0} 2026"] {
+    for form in numbered_subjects {
+      subject = form.replace("@", "{number}").replace("%", month)
+      expect under(subject) == (["2027-03-04 5"], none)
+      for rest in ["Re: *", "2027-03-01 *", "* for 1 March 2027", "*, yesterday's", "* 3/1"] {
+        expect under(rest.replace("*", subject)) == under(rest.replace("*", "Dam - {month}"))
+      }
+    }
+  }
+}
+
+type FebruaryDay = Int where 1 <= it <= 28
+
+test "any other number before a month is still the subject's day" (day: FebruaryDay) {
+  for form in [
+    "Dam @ February 2027",
+    "Dam #2 @ Feb 2027",
+    "Dam 2 - @ Feb 2027",
+    "Dam 2 - Feb @, 2027",
+    "@ - Feb - 2027",
+    "@, February, 2027",
+    "@-Feb 2027",
+    "@—Feb 2027",
+    "@. Feb 2027",
+    "@th, February 2027",
+    "2027-02-@ (February 2027)",
+    "2027–02–@, February 2027",
+    "2/@ - February 2027",
+    "@ Feb 2027 - February 2027 log",
+    "@ Feb 2027 8:30, February 2027 log",
+  ] {
+    expect found(mail("Storage: 5", "Subject: {form.replace("@", "{day}")}\n"))
+      == ["2027-02-{day.zero_pad(2)} 5"]
+  }
+}
+
+test "only a subject has a dam's number, and only before a year" {
+  expect found(
+    each(mail("Dam 2 - March 2027\nStorage: 5"), mail("Storage: 5", "Subject: 2, March 0800\n"))
+  ) == ["it has no Date line, and mentions a day other than 2027-03-04"]
+  expect found(mail("Date: 2, March 2027\nStorage: 5")) == ["2027-03-02 5"]
+}
