@@ -45,6 +45,9 @@
   "2.5-3" and "10.0.0.1" aren't dates.
 - Around or in a date, an en dash counts as a dash. A curly quote, a long dash or a colon that isn't
   in a time counts as a space.
+- A dam's number in a subject has one or two digits. "2nd" isn't one, and nor is a number that's
+  joined to a digit by a dash, slash, point or colon, as in 2026-03-02. A space may follow the "#",
+  and a point the month. A spaced dash has a space on each side, and may be a long one.
 - "01MAR2026", "Gauge-3/1", "Weds" and "last night" aren't noticed as days. "Re: Gauge 3/2" names no
   day either, since it has no year, so that reply has to be borne out by what it answers.
 - If a reply names several Message-IDs, or several messages have the one that it names, each has to

@@ -70,6 +70,10 @@ Without a Date line, the day is the date in the subject, or else the day that th
 Such a message is listed if it seems to mention another day, as with "yesterday", 3/1, 3-1-26 or
 3.1.26. The fraction in "Rain: 1/2 in" isn't a day. That rainfall is listed, and the storage counts.
 
+In a subject, a bare number before a month's name, a space and a year isn't a day if it follows "#",
+or if a comma, a colon, a parenthesis or a spaced dash parts it from the month. So "Dam 2 - March
+2026" is read as "Dam - March 2026". "Dam 2 March 2026" and "2 - Mar - 2026" are dates.
+
 A typed reading for a day more than 300 days before its receipt is listed and not used, since its
 year may be wrong. Older records have to come in a sheet.
 
@@ -166,6 +170,9 @@ lists them. To see the conflicting readings, run it without `--csv`.
 
 - A message that isn't a reply, and names no day in a form that's noticed, is taken for the day it
   was sent.
+- A dam's number is still taken for the day in "Dam 2 March 2026", "Dam 2-March 2026" and "Dam 2 -
+  March, 2026". A true day is lost in "2, March 2026" and "March 2 (March 2026)", so that reading
+  is taken for the day it was sent.
 - Only English marks of a quotation are known. Under Outlook's "Von:" or "De :", a quoted figure is
   read as new, and can undo a correction. The report shows the conflict.
 - "From root" isn't a separator, since it has neither a time nor an address. What follows it is

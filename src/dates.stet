@@ -143,8 +143,63 @@ pub fn find(text: Str, order: Order?) -> Date? {
   var dates = List<Date>()
   for end in 3..=words.size { dates.append(meanings(words[end - 3..end], order)) }
 
-  // The 1204 in "Gauge 1204, 3/14" isn't a year.
-  only_meaning(dates.filter(date => date.year >= 1970), text)
+  only_meaning(dates.filter(date => date.year >= earliest_subject_year), text)
+}
+
+// The 1204 in "Gauge 1204, 3/14" isn't a year.
+const earliest_subject_year = 1970
+
+// Leaves out the 2 of "Dam 2 - March 2027" and of "Gauge #2 March 2027", which isn't a day.
+pub fn without_dam_numbers(subject: Str) -> Text {
+  // Words take turns with the marks that are between them.
+  var runs = subject.char_list()
+    .filter(c => not unicode.is_default_ignorable(c))
+    .chunks_by(c => c is '0'..='9' or unicode.is_letter(c))
+    .map(run => Text.from_chars(run))
+  for month_at in 2..runs.size {
+    if not begins_with_month_and_year(runs[month_at..]) { continue }
+
+    // Once the 2 of "Dams 1, 2 - March 2027" is gone, the 1 is before the month.
+    var at = month_at - 2, is_parted = false
+    while at >= 0 and ends_with_bare_number(runs[..at + 1]) {
+      is_parted = is_parted or parts_number_from_month(runs[at + 1])
+      follows_hash = at > 0 and unicode.trim(runs[at - 1]).ends_with("#")
+      if not is_parted and not follows_hash { break }
+
+      runs[at] = ""
+      at -= 2
+    }
+  }
+
+  runs.join("")
+}
+
+fn begins_with_month_and_year(runs: [Text]) -> Bool {
+  [name, marks, number, ..] = runs else return false
+  space = marks.trim_prefix(".")
+  space != ""
+    and unicode.trim(space) == ""
+    and words_of("{name} {number}") is [:month(_), :year(year)]
+    and year >= earliest_subject_year
+}
+
+// "2nd" isn't bare, and nor is the last number of 2027-03-02, 3/2 or 8:30.
+fn ends_with_bare_number(runs: [Text]) -> Bool {
+  number = runs[runs.size - 1]
+  is_joined = runs.last_items(3) is [before, mark, _]
+    and before.bytes.last() is some('0'..='9')
+    and (mark == ":" or plain(mark) is "-" | "/" | ".")
+  number.size <= 2 and number.parse_digits(10) is not none and not is_joined
+}
+
+fn parts_number_from_month(marks: Str) -> Bool {
+  pieces = unicode.split_where(marks, c => c.is_space())
+  marks.find_in(ascii_set(",:()")) is not none
+    or (pieces.size > 2 and pieces[1..pieces.size - 1].any(is_dash))
+}
+
+fn is_dash(mark: Str) -> Bool {
+  mark != "" and mark.chars.all(c => c is '-' | '\u{2010}'..='\u{2015}' | '\u{2212}')
 }
 
 // Reads a day of the year, such as 03-01 (month first), "1 Mar" or "March 1".

@@ -320,7 +320,7 @@ fn decoded_text(part: Part) -> Text {
 
 // The day of a reading that has no Date line, and whether the subject names it.
 fn implied_date(headers: Headers, text: Str, order: dates.Order?) -> (Date, Bool) {
-  subject = headers.get_text("subject") else ""
+  subject = dates.without_dam_numbers(headers.get_text("subject") else "")
   named = dates.find(subject, order)
   date = named
     else day_sent(headers)

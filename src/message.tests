@@ -655,9 +655,10 @@ test "a subject says the same with a dam's number as without it" (number: Short,
   for month in ["{name} 2027", "{name.first_bytes(3).upper_ascii()}.\u{a0} 2026"] {
     for form in numbered_subjects {
       subject = form.replace("@", "{number}").replace("%", month)
+      numberless = form.replace("@", "").replace("%", month)
       expect under(subject) == (["2027-03-04 5"], none)
       for rest in ["Re: *", "2027-03-01 *", "* for 1 March 2027", "*, yesterday's", "* 3/1"] {
-        expect under(rest.replace("*", subject)) == under(rest.replace("*", "Dam - {month}"))
+        expect under(rest.replace("*", subject)) == under(rest.replace("*", numberless))
       }
     }
   }
