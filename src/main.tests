@@ -1687,3 +1687,20 @@ test "a dam's number in the subject isn't taken for the day" with scenarios {
     "2026-03-08 11,600.0",
   ]
 }
+
+test "a quotation under dashes, a dated line or a forward's From doesn't undo a correction"
+    with scenarios {
+  wrong = "Date: March 1, 2026\nStorage: 17,110"
+  zoho = "---- On Sun, 01 Mar 2026 08:00:00 -0800 Ann <ann@dam.example> wrote ----"
+  forward = "From: Ann\nDate: March 1, 2026\nTo: Bob\n\nStorage: 17,110"
+  mailbox = gauge("01 16:00", first("a"), wrong)
+    + gauge("02 16:00", first("b"), "Date: March 1, 2026\nStorage: 11,710")
+    + gauge("03 10:00", reply("c", "a"), "Thanks\n\n---- Ann wrote ----\n\n{wrong}")
+    + gauge("03 11:00", reply("d", "a"), "Thanks\n\nAnn wrote on 03/01/2026 08:00 AM:\n\n{wrong}")
+    + gauge("03 12:00", reply("e", "a"), "Thanks\n\n{zoho}\n\n{wrong}")
+    + gauge("03 13:00", "Subject: Fwd: Gauge", forward)
+    + gauge("03 16:00", "Subject: Gauge", "Here is what I wrote on the log:\nStorage: 11,650")
+  expect summary(mailbox)
+    == ["2026-03-01 11,710.0", "2026-03-02 11,680.0", "2026-03-03 11,650.0"]
+      + List.filled(4, Text("no storage figure was found"))
+}
