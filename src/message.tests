@@ -312,6 +312,10 @@ const plain_quotations: List<(Text, Text)> = [
   ("  On Monday, March 1, 2027, Bob <bob@dam.example> wrote:  \n \n", " #\n"),
   ("In a message dated 3/1/2027, bob@dam.example\nwrites:\n\n", "#\n"),
   (">>> Bob <bob@dam.example> 3/1/2027 8:00 AM >>>\n", "#\n"),
+  ("---- Bob wrote ----\n\n", "#\n"),
+  ("---- On Mon, 01 Mar 2027 08:00:00 -0800 Bob wrote ----\n", "> #\n"),
+  ("Bob <bob@dam.example> wrote on 03/01/2027 08:00:00 AM:\n\n", "#\n"),
+  ("Bob wrote on 1 March:\n", "> #\n"),
   ("________________________________\nFrom: Bob\nSent: Monday\n\n", "#\n"),
   ("-------- Original message --------From: Bob\n", "#\n"),
   ("----- Forwarded message from Bob -----\n\n", "#\n"),
@@ -322,6 +326,9 @@ const html_quotations: List<(Text, Text)> = [
   ("<div>On Mon, Mar 1, 2027 Bob wrote:<br></div>", "<blockquote>#</blockquote>"),
   ("<div class=yahoo_quoted><div>\n On Monday, Bob wrote:\n</div><div><br></div>", "<div>#</div>"),
   ("<br>&gt;&gt;&gt; Bob 3/1/2027 8:00 AM &gt;&gt;&gt;<br>", "#<br>"),
+  ("<div>---- <b>Bob</b> wrote&nbsp;----</div>", "<div>#</div>"),
+  ("<tt>Bob wrote\n on&nbsp;03/01/2027:</tt><br>", "<blockquote>#</blockquote>"),
+  ("<tt>Bob wrote\n on&nbsp;03/01/2027:</tt><br>", "#<br>"),
   ("<div>--&nbsp;</div>", "<div>#</div>"),
 ]
 
@@ -603,9 +610,16 @@ test "talk of rain leaves the storage, and is only listed if it has a digit" {
   }
 }
 
-test "a From line hides what's under it just in a reply, or if Sent or Subject comes later" {
-  (headers, is_answer) =
-    each(("", false), ("Subject: Re: Gauge\n", true), ("In-Reply-To: <a@dam.example>\n", true))
+test "a From line hides what's under it just in a reply or a forward, or above Sent or Subject" {
+  (headers, is_answer_or_forward) = each(
+    ("", false),
+    ("Subject: Re: Gauge\n", true),
+    ("In-Reply-To: <a@dam.example>\n", true),
+    ("Subject: Fwd: Gauge\n", true),
+    ("Subject:  FW:Gauge\n", true),
+    ("Subject: Fwd gauge\n", false),
+    ("Subject: Gauge, fwd: Bob\n", false),
+  )
   (other, is_header) = each(
     ("Sent: Monday", true),
     (" *SUBJECT:* Gauge", true),
@@ -620,7 +634,7 @@ test "a From line hides what's under it just in a reply, or if Sent or Subject c
     var text = copy lines
     text.insert(other_at, other)
     text.insert(if other_at < 2 { 3 } else { 2 }, source)
-    is_hidden = is_answer or (is_header and other_at >= 2)
+    is_hidden = is_answer_or_forward or (is_header and other_at >= 2)
     expect found(mail(text.join("\n"), headers))
       == if is_hidden { ["2027-03-01 5"] } else { ["2027-03-01 5", "2027-03-02 6"] }
   }
@@ -694,4 +708,10 @@ test "only a subject has a dam's number, and only before a year" {
     each(mail("Dam 2 - March 2027\nStorage: 5"), mail("Storage: 5", "Subject: 2, March 0800\n"))
   ) == ["it has no Date line, and mentions a day other than 2027-03-04"]
   expect found(mail("Date: 2, March 2027\nStorage: 5")) == ["2027-03-02 5"]
+}
+
+test "a forward isn't a reply, so its own undated reading counts" {
+  subject = "Subject: {each("Fwd:", "fw:", "FWD: Re:")} Gauge\n"
+  expect found(mail("Storage: 5\nFrom: Bob\nDate: 2027-03-01\nStorage: 9", subject))
+    == ["2027-03-04 5"]
 }
