@@ -88,7 +88,10 @@
   or lowered digit right after a figure is shown as in "950^1", and refuses the figure.
 - The sender's own text ends at a line such as "--" or "--- Original message ---". It also ends at
   one such as "Ann wrote:" or ">>> Ann >>>", unless what follows is marked as quoted.
-- A "From:" line ends it in a reply, or if any later line begins "Sent:" or "Subject:", in any case.
+- In such a line, "wrote" is in lowercase, and the dashes are plain hyphens. "Wrote only 2:" doesn't
+  have "wrote on".
+- A "From:" line ends it in a reply or a forward, or if any later line begins "Sent:" or "Subject:",
+  in any case.
 - A workbook (.xlsx, .xls, .ods) is listed as unreadable, with a request for CSV.
 - A sender, a file's name or a label's unit is cut off after 255 bytes.
 - A sheet's row with no storage is a missing day. A bad row is listed, and the other rows count.

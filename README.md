@@ -83,6 +83,11 @@ such a reply too, and may stand anywhere in the mailbox. Otherwise the reply is 
 typed reading isn't used. A reply is a message with an In-Reply-To header, or whose subject begins
 with "Re:" in any case.
 
+Quoted text isn't read. A line that ends in "wrote:" marks a quotation. So does one that begins with
+two or more dashes and ends with "wrote" and two or more dashes, and one that has "wrote on" and a
+later digit and ends in a colon. A "From:" line ends the sender's text in a reply, and under a
+subject that begins with "Fwd:" or "Fw:" in any case. Such a subject doesn't make a message a reply.
+
 A message may also have attached .csv or .tsv sheets, with the columns `date`, `storage` and,
 optionally, `rain`. Excel workbooks aren't read. In a sheet with commas, a row such as
 `2026-03-01,11,710` is listed if the storage and the next cell together make a storage of no more
@@ -175,6 +180,11 @@ lists them. To see the conflicting readings, run it without `--csv`.
   is taken for the day it was sent.
 - Only English marks of a quotation are known. Under Outlook's "Von:" or "De :", a quoted figure is
   read as new, and can undo a correction. The report shows the conflict.
+- So is a figure under "Ann wrote on Monday:", under a line with dashes or "wrote on" that's wrapped
+  in two, or under a lone "From:" line if the subject begins "[Dam] Fwd:". A sheet that's attached
+  to a forward is read as new too.
+- An operator's own "Here is what I wrote on page 2:" hides what's under it, and so does "From:
+  staff gauge" in a forward. The message is only listed if that leaves it with no reading.
 - "From root" isn't a separator, since it has neither a time nor an address. What follows it is
   taken for part of the message before, and isn't listed on its own.
 - The rules about 300 days and about commas won't catch every slip. A wrong date within the 300

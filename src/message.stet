@@ -168,6 +168,11 @@ fn is_reply(headers: Headers, subject: Str) -> Bool {
   headers.get("in-reply-to") is not none or subject.trim().lower_ascii().starts_with("re:")
 }
 
+fn is_forward(subject: Str) -> Bool {
+  lowercase = subject.trim().lower_ascii()
+  lowercase.starts_with("fwd:") or lowercase.starts_with("fw:")
+}
+
 // The Date header is never used for this, since it's only as good as the sender's clock.
 fn receipt_time(headers: Headers, message: mbox.Message) -> Moment? {
   // Some exporters write the start of 1970 for a time that they don't know.
@@ -192,7 +197,7 @@ fn Outcome.read_body(edit self, root: Part, conventions: Conventions) {
   }
 
   is_answer = is_reply(root.headers, @subject)
-  own = body.own_text(text, is_answer)
+  own = body.own_text(text, is_answer or is_forward(@subject))
   records = body.records(own)
   earlier_readings = @readings.size
   for record in records {
