@@ -1704,3 +1704,36 @@ test "a quotation under dashes, a dated line or a forward's From doesn't undo a 
     == ["2026-03-01 11,710.0", "2026-03-02 11,680.0", "2026-03-03 11,650.0"]
       + List.filled(4, Text("no storage figure was found"))
 }
+
+const two_versions = "Subject: Gauge\nContent-Type: multipart/alternative; boundary=a"
+
+fn versions(plain: Str, page: Str) -> Text {
+  "--a\nContent-Type: text/plain\n\n{plain}\n--a\nContent-Type: text/html\n\n{page}\n--a--"
+}
+
+test "a figure that's struck out in the HTML doesn't count from the plain version" with scenarios {
+  retyped = versions(
+    "Date: March 1, 2026\nStorage: 17,110\nDate: March 1, 2026\nStorage: 11,710",
+    "<s>Date: March 1, 2026<br>Storage: 17,110</s><br>Date: March 1, 2026<br>Storage: 11,710",
+  )
+  misread = versions(
+    "Date: March 2, 2026\nStorage: 16,180\nMisread, it is 11,680",
+    "Date: March 2, 2026<br><s>Storage: 16,180</s><br>Misread, it is 11,680",
+  )
+  styled = versions(
+    "Storage: 16,150 11,650",
+    `Storage: <span style="text-decoration:line-through">16,150</span> 11,650`,
+  )
+  unstruck = versions("Storage: 11,600", "<p>See the plain version.</p>")
+  mailbox = gauge("01 16:00", two_versions, retyped)
+    + gauge("02 16:00", two_versions, misread)
+    + gauge("03 16:00", two_versions, styled)
+    + gauge("04 16:00", two_versions, unstruck)
+  expect summary(mailbox) == [
+    "2026-03-01 11,710.0",
+    "2026-03-02 11,680.0",
+    "2026-03-03 11,650.0",
+    "2026-03-04 11,600.0",
+    "no storage figure was found",
+  ]
+}
