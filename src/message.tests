@@ -715,3 +715,87 @@ test "a forward isn't a reply, so its own undated reading counts" {
   expect found(mail("Storage: 5\nFrom: Bob\nDate: 2027-03-01\nStorage: 9", subject))
     == ["2027-03-04 5"]
 }
+
+// These make a part's headers and body.
+fn plain_part(text: Str) -> Text { "Content-Type: text/plain\n\n{text}" }
+
+fn html_part(page: Str) -> Text {
+  "Content-Type: text/html\nContent-Transfer-Encoding: base64\n\n{codec.base64(page)}"
+}
+
+fn multipart(kind: Str, parts: [Text]) -> Text {
+  boundary = "{kind}{parts.sum(part => part.size)}"
+  "Content-Type: multipart/{kind}; boundary={boundary}\n\n"
+    + parts.map(part => "--{boundary}\n{part}\n").join("")
+    + "--{boundary}--"
+}
+
+fn found_in_part(part: Str) -> List<Text> {
+  (headers, some(text)) = part.cut_text("\n\n") else panic("a part has headers")
+  found(mail("{text}\n", "{headers}\n"))
+}
+
+// The ways that mail programs pack the two versions of a text.
+fn packings(text: Str, page: Str) -> List<Text> {
+  (plain, rich) = (plain_part(text), html_part(page))
+  picture: Text = "Content-Type: image/png\n\nx"
+  both = multipart("alternative", [plain, rich])
+  [
+    both,
+    multipart("alternative", [rich, plain]),
+    multipart("alternative", [plain, multipart("related", [rich, picture])]),
+    multipart("alternative", [plain, multipart("mixed", [html_part("Hello"), picture, rich])]),
+    multipart("related", [both, picture]),
+    multipart("mixed", [both, picture]),
+  ]
+}
+
+test "a struck-out figure is never read, however the versions are packed" (wrong: u16, right: u16) {
+  tag = each("s", "STRIKE", "del", "font style='text-decoration: Line-Through'")
+  for (page, expected) in [
+    ("Storage: [{wrong}] {right}", "2027-03-04 {right}"),
+    ("[<b>Storage:</b> {wrong}]<br>Storage: {right}", "2027-03-04 {right}"),
+    ("[Storage: {wrong}]<br>It is {right}", "no storage figure was found"),
+    ("Storage: {right}<blockquote>[Storage: {wrong}]</blockquote>", "2027-03-04 {right}"),
+  ] {
+    struck = page.replace("[", "<{tag}>").replace("]", "</{tag.cut(' ').0}>")
+    for part in packings("Storage: {wrong}", struck) { expect found_in_part(part) == [expected] }
+  }
+}
+
+test "the plain version is read if no text is struck out" {
+  other = each(
+    "",
+    "<s></s>Hello",
+    "<del><s> &nbsp;</s><br></del>Hello",
+    "<img style='text-decoration:line-through'>Hello",
+    "<span hidden>Hello</span><blockquote>Hello</blockquote>",
+    "<style>.old \{ text-decoration: line-through }</style><!-- <s>Hello</s> -->",
+  )
+  for part in packings("Storage: 5", "Storage: 6<br>{other}") {
+    expect found_in_part(part) == ["2027-03-04 5"]
+  }
+}
+
+test "struck-out text elsewhere in a message doesn't displace a plain version" {
+  struck = html_part("<s>Hello</s>")
+  other = each(
+    struck,
+    multipart("alternative", [plain_part("Hello"), struck]),
+    "Content-Type: message/rfc822\n\n{multipart("alternative", [plain_part("Storage: 7"), struck])}",
+    "Content-Disposition: attachment\n{html_part("<s>Hello</s><br>Storage: 7")}",
+  )
+  own = multipart("alternative", [plain_part("Storage: 5"), html_part("Storage: 6")])
+  expect found_in_part(multipart("mixed", each([own, other], [other, own]))) == ["2027-03-04 5"]
+}
+
+test "a damaged HTML version only matters if it's the one that's read" {
+  damaged = "Content-Type: text/html\nContent-Transfer-Encoding: base64\n\n#N"
+  [struck, unstruck] = ["<s>9</s> ", "<b>9</b> "].map(page => {
+    rich = damaged.replace("#", codec.base64(page))
+    found_in_part(multipart("alternative", [plain_part("Storage: 9"), rich]))
+  }) else panic("there are two pages")
+
+  expect struck == ["a part's Base64, quoted-printable or uuencode is damaged"]
+  expect unstruck == ["2027-03-04 9"]
+}
