@@ -28,6 +28,7 @@
 15. The `--csv` sheet has each day once, in order, with none skipped.
 16. Wherever the table has a day's figures, the sheet agrees with them, and on whether that day is
     below the band.
+17. Text that's recognized as quoted or struck out never gives a reading.
 
 ## Other rules
 
@@ -84,6 +85,8 @@
   be from 1970 on. Whatever follows a time on a Date line is ignored, unless it has another date.
 - Quoted, forwarded, struck-out and hidden text is ignored, and so is a signature. So are attached
   messages, and attachments that aren't sheets or workbooks.
+- Struck-out text in a quotation or a hidden element also has the HTML version read in place of the
+  plain one. Struck-out spaces don't, and nor does anything in an attachment or in another text.
 - HTML is hidden or struck out by its own tag or attributes. Style sheets aren't applied. A raised
   or lowered digit right after a figure is shown as in "950^1", and refuses the figure.
 - The sender's own text ends at a line such as "--" or "--- Original message ---". It also ends at

@@ -88,6 +88,9 @@ two or more dashes and ends with "wrote" and two or more dashes, and one that ha
 later digit and ends in a colon. A "From:" line ends the sender's text in a reply, and under a
 subject that begins with "Fwd:" or "Fw:" in any case. Such a subject doesn't make a message a reply.
 
+Struck-out text isn't read either. If a message has both a plain and an HTML version, the HTML is
+read if it has any struck-out text, and otherwise the plain one is.
+
 A message may also have attached .csv or .tsv sheets, with the columns `date`, `storage` and,
 optionally, `rain`. Excel workbooks aren't read. In a sheet with commas, a row such as
 `2026-03-01,11,710` is listed if the storage and the next cell together make a storage of no more
@@ -185,6 +188,9 @@ lists them. To see the conflicting readings, run it without `--csv`.
   to a forward is read as new too.
 - An operator's own "Here is what I wrote on page 2:" hides what's under it, and so does "From:
   staff gauge" in a forward. The message is only listed if that leaves it with no reading.
+- Text is only seen to be struck out by an HTML tag or its own style, so not by a style sheet's
+  class, nor by ~~ in plain text. Once the HTML version is chosen, nothing in the plain one is read,
+  and only the HTML's own marks of a quotation count.
 - "From root" isn't a separator, since it has neither a time nor an address. What follows it is
   taken for part of the message before, and isn't listed on its own.
 - The rules about 300 days and about commas won't catch every slip. A wrong date within the 300

@@ -1,5 +1,6 @@
-// Gets the lines of text out of a message that was only sent as HTML.
+// Gets the lines of text out of a message's HTML.
 import html { Tag }
+import unicode
 
 // Leaves out whatever is struck out or hidden, and puts a line with just ">" for each quotation.
 pub fn lines(source: Str) -> Text {
@@ -42,13 +43,39 @@ pub fn lines(source: Str) -> Text {
   text
 }
 
+// Whether anything but spaces is struck out, even in what's quoted or hidden.
+pub fn has_struck_text(source: Str) -> Bool {
+  // While `depth` is above 0, we're inside that many elements with the name `struck`.
+  var struck = "", depth = 0
+  for token in html.tokenizer(source) {
+    match token {
+      :start(tag) if depth > 0 => if tag.name == struck { depth += 1 }
+      :end(name) if depth > 0 => if name == struck { depth -= 1 }
+      :text(run) if depth > 0 => if unicode.trim(run) != "" { return true }
+      :start(tag) if strikes_out(tag) => {
+        struck = tag.name
+        depth = 1
+      }
+      else => {}
+    }
+  }
+
+  false
+}
+
+fn strikes_out(tag: Tag) -> Bool {
+  tag.name is "s" | "strike" | "del"
+    or ((tag.get("style") else "").lower_ascii().contains("line-through")
+      and not html.is_void(tag.name))
+}
+
 fn is_left_out(tag: Tag) -> Bool {
   if html.is_void(tag.name) { return false }
 
   style = (tag.get("style") else "").lower_ascii().words().list().join("")
-  tag.name is "blockquote" | "s" | "strike" | "del" | "style" | "script" | "title" | "template"
+  strikes_out(tag)
+    or tag.name is "blockquote" | "style" | "script" | "title" | "template"
     or tag.get("hidden") is not none
-    or style.contains("line-through")
     or style.contains("display:none")
     or style.contains("visibility:hidden")
 }

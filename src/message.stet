@@ -186,13 +186,11 @@ fn Outcome.read_body(edit self, root: Part, conventions: Conventions) {
   claim if (old @readings).all(is_believable) { @readings.all(is_believable) }
 
   var text = ""
-  for part in root.body_parts("text/plain") {
+  for part in text_parts(root) {
     if file_kind(part.headers) is not :other { continue }
 
     content = decoded_text(part)
-    text.add(
-      if part.headers.content_type() == "text/html" { html_text.lines(content) } else { content }
-    )
+    text.add(if is_html(part) { html_text.lines(content) } else { content })
     text.push('\n')
   }
 
@@ -232,6 +230,29 @@ fn Outcome.read_body(edit self, root: Part, conventions: Conventions) {
     }
   }
 }
+
+// A plain version has whatever is struck out in the HTML version, with nothing to mark it.
+fn text_parts(root: Part) -> List<Part> {
+  (plain, rich) = (root.body_parts("text/plain"), root.body_parts("text/html"))
+  struck = rich.filter(part => is_html(part) and html_text.has_struck_text(part.text_lossy()))
+  if struck.is_empty() { return plain }
+
+  // A message may have several texts, each with versions of its own.
+  texts = alternatives(root).filter(text => struck.any(part => is_inside(part, text)))
+  from_plain = plain.filter(part => not texts.any(text => is_inside(part, text)))
+  from_rich = rich.filter(part => texts.any(text => is_inside(part, text)))
+  (from_plain + from_rich).sorted_by(part => part.start)
+}
+
+fn alternatives(whole: Part) -> List<Part> {
+  if whole.headers.content_type() == "multipart/alternative" { return [whole] }
+
+  whole.parts.flat_map(alternatives)
+}
+
+fn is_inside(part: Part, whole: Part) -> Bool { whole.start <= part.start < whole.end }
+
+fn is_html(part: Part) -> Bool { part.headers.content_type() == "text/html" }
 
 type FileKind = sheet | workbook | other
 

@@ -789,6 +789,15 @@ test "struck-out text elsewhere in a message doesn't displace a plain version" {
   expect found_in_part(multipart("mixed", each([own, other], [other, own]))) == ["2027-03-04 5"]
 }
 
+test "a text file beside the versions isn't read, whichever of them is" {
+  own = multipart("alternative", [
+    plain_part("Storage: 5"),
+    html_part(each("Storage: <s>4</s>5", "Storage: 5")),
+  ])
+  file: Text = "Content-Type: text/plain; name=log.txt\n\nStorage: 7"
+  expect found_in_part(multipart("mixed", [own, file])) == ["2027-03-04 5"]
+}
+
 test "a damaged HTML version only matters if it's the one that's read" {
   damaged = "Content-Type: text/html\nContent-Transfer-Encoding: base64\n\n#N"
   [struck, unstruck] = ["<s>9</s> ", "<b>9</b> "].map(page => {
