@@ -1737,3 +1737,35 @@ test "a figure that's struck out in the HTML doesn't count from the plain versio
     "no storage figure was found",
   ]
 }
+
+fn unsplit(row: Int) -> Text {
+  "g.csv, row {row}: it isn't split into cells as the headings are"
+}
+
+test "a measured day in a row that isn't split into cells is listed" with scenarios {
+  rows =
+    "2026-03-01,11900\n2026-03-02;9000\n2026-03-03\t9100\n\"2026-03-04,9200\"\n2026-03-05,11940"
+  expect summary(gauge("05 16:00", "Subject: Gauge" + multipart, with_sheet(rows))) == [
+    "2026-03-01 11,900.0",
+    "2026-03-02 11,910.0",
+    "2026-03-03 11,920.0",
+    "2026-03-04 11,930.0",
+    "2026-03-05 11,940.0",
+    unsplit(3),
+    unsplit(4),
+    unsplit(5),
+  ]
+}
+
+test "a sheet's blank days and footers aren't listed" with scenarios {
+  rows = """
+    2026-03-01,11900
+    "March 2, 2026"
+    2026-03-03,
+    2026-03-04,11930
+    2026-03-06
+    Printed 2026-03-05 08:00; page 1
+    """
+  expect summary(gauge("05 16:00", "Subject: Gauge" + multipart, with_sheet(rows)))
+    == ["2026-03-01 11,900.0", "2026-03-02 11,910.0", "2026-03-03 11,920.0", "2026-03-04 11,930.0"]
+}
