@@ -808,3 +808,47 @@ test "a damaged HTML version only matters if it's the one that's read" {
   expect struck == ["a part's Base64, quoted-printable or uuencode is damaged"]
   expect unstruck == ["2027-03-04 9"]
 }
+
+const unsplit = "it isn't split into cells as the headings are"
+
+// The ways to get a row into the first cell of a sheet that has this separator.
+fn unsplit_rows(cells: [Text], separator: Str) -> List<Text> {
+  [",", ";", "\t", "; "].flat_map(mark => {
+    row = cells.join(mark)
+    ["\"{row}\"", "\"{row}\"{separator}", if row.contains(separator) { "\"{row}\"" } else { row }]
+  })
+}
+
+test "a row that isn't split is listed just if it would have given a reading" (storage: u16) {
+  separator = each(",", ";", "\t")
+  rows: List<(List<Text>, List<Text>)> = [
+    (["date", "storage"], ["2027-03-02", "{storage}"]),
+    (["date", "storage (af)", "rain"], ["2 March 2027", "{storage}.5 af", "wet"]),
+    (["site", "date", "rain", "storage", "note"], ["Pine Lake", "2027-03-02", "", "{storage}"]),
+    (["date", "storage"], ["2027-03-02", ""]),
+    (["date", "storage"], ["2027-03-02", "{storage}%"]),
+    (["date", "storage"], ["2027-03-02", "{storage}", "checked"]),
+    (["date", "storage"], ["2027-03-31", "{storage}"]),
+    (["date", "storage"], ["Total", "{storage}"]),
+    (["date", "rain", "storage"], ["2027-03-02", "{storage}"]),
+  ]
+  for (headings, cells) in rows {
+    good = headings.map(name => match name {
+      "date" => "2027-03-01"
+      "storage" | "storage (af)" => "5"
+      else => ""
+    })
+
+    top = "{headings.join(separator)}\n{good.join(separator)}\n"
+    gives_reading =
+      read(with_file("a.csv", top + cells.join(separator)), acre_feet).readings.size == 2
+    for row in unsplit_rows(cells, separator) {
+      expect found(with_file("a.csv", top + row))
+        == if gives_reading {
+          ["2027-03-01 5", "a.csv, row 3: {unsplit}"]
+        } else {
+          ["2027-03-01 5"]
+        }
+    }
+  }
+}
