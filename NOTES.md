@@ -97,8 +97,10 @@
   in any case.
 - A workbook (.xlsx, .xls, .ods) is listed as unreadable, with a request for CSV.
 - A sender, a file's name or a label's unit is cut off after 255 bytes.
-- A sheet's row with no storage is a missing day. A bad row is listed, and the other rows count.
-  It's only listed for a storage that may be split at its comma if it would otherwise have counted.
+- A sheet's row with no storage is a missing day, unless its first cell holds a row with a reading.
+  That cell is trimmed, and then split with no regard to any quotes in it.
+- A bad row is listed, and the other rows count. It's only listed for a storage that may be split at
+  its comma if it would otherwise have counted.
 - A message that's marked as deleted, or whose MIME structure is damaged, is listed and not read.
 - A mailbox's last line has to end in LF. If it doesn't, and the last message's Content-Length takes
   in another, that's listed too, so that both senders are named. A server's own record still isn't.

@@ -96,6 +96,10 @@ optionally, `rain`. Excel workbooks aren't read. In a sheet with commas, a row s
 `2026-03-01,11,710` is listed if the storage and the next cell together make a storage of no more
 than twice the curve's highest target.
 
+A row with no storage is skipped, as a blank day or a footer. But it's listed if its first cell,
+split at its commas, its semicolons or its tabs, makes a row that would have given a reading, as
+`2026-03-02;9000` does among commas. It isn't used, and the other rows count.
+
 A rain label may have inches or mm in parentheses, or else `24h`, `24 hr` or `24 hours`. Any other
 heading that begins with rain, rainfall, precip or precipitation, such as "Rain (YTD)", isn't the
 day's rain. Nor is a typed line or clause that begins so and has a digit, such as "Rain today: 0.5".
@@ -202,6 +206,9 @@ lists them. To see the conflicting readings, run it without `--csv`.
   if the next cell is 800, so put another column between them.
 - In an attached sheet, a comma in a column before the storage can shift the storage unnoticed.
   Under `date,elevation,storage,note`, the row `2026-03-01,1,204,11710` gives a storage of 204.
+- A row that isn't split into cells is skipped in silence if it wouldn't have given a reading, as
+  with `2026-03-02;78%` or `"2026-03-02,9,000"`. So is one with another mark, as in
+  `2026-03-02 9000`, or one that's in a cell other than the first.
 - An export that's cut off exactly at the end of a line may not be noticed.
 - In the edits, a column such as "Rain (cm)" or "Rain (YTD)" is ignored like any other. An entry
   under it has no rainfall, and nothing says so.

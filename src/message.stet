@@ -11,7 +11,7 @@ import ./figures
 import ./html_text
 import ./names { as_printed, shortened }
 import ./reading { Rain, Reading, is_believable, max_typed_age_days }
-import ./sheet
+import ./sheet { Column, Row, Sheet }
 import ./unreadable { unreadable }
 
 // `unit` and `highest_target` are the curve's.
@@ -285,43 +285,29 @@ fn Outcome.read_attachments(edit self, root: Part, conventions: Conventions) {
   }
 }
 
+data Columns { date: Column, storage: Column, rain: Column? }
+
 // A bad row doesn't spoil the others, since it may be resent in every later sheet of the month.
 fn Outcome.read_sheet(edit self, text: Str, name: Str, conventions: Conventions) {
   claim if (old @readings).all(is_believable) { @readings.all(is_believable) }
 
   gauges = sheet.parse(text, :storage)
-  (date_column, storage_column) = (gauges.column(:date), gauges.column(:storage))
-  rain_column = gauges.optional_column(:rain) catch e {
+  (date, storage) = (gauges.column(:date), gauges.column(:storage))
+  rain = gauges.optional_column(:rain) catch e {
     @problems.push(rain_complaint("{name}: ", e.reason))
     none
   }
 
+  columns = Columns { date, storage, rain }
   earlier_readings = @readings.size
   for row in gauges.rows {
     place = "{name}, row {row.number}: "
     {
-      storage = Field { value: gauges.cell(row, storage_column), unit: storage_column.unit }
-
-      // A form for the month has rows for days that were missed, or are still to come.
-      if storage.value == "" { continue }
-
-      var record = Record { storage }
-      if rain_column is some(column) {
-        record.rain = Field { value: gauges.cell(row, column), unit: column.unit } catch e {
-          record.rain_doubt = e.reason
-          none
-        }
+      if @read_row(gauges, columns, row, place, conventions) is some(found) {
+        @add(found)
+      } else if @hides_reading(gauges, columns, row, conventions) {
+        fail unreadable("it isn't split into cells as the headings are")
       }
-
-      date = dates.parse(gauges.cell(row, date_column), conventions.date_order)
-      var found = @read_figures(date, record, place, conventions)
-      if gauges.joined_with_next(row, storage_column) is some(joined)
-          and could_be_storage(joined, conventions) {
-        fail unreadable("\"{joined}\" may be one number, so ask for it in quotes")
-      }
-
-      found.reading.source = :sheet
-      @add(found)
     } catch e {
       @problems.push("{place}{e.reason}")
     }
@@ -330,6 +316,52 @@ fn Outcome.read_sheet(edit self, text: Str, name: Str, conventions: Conventions)
   if @readings.size > earlier_readings and gauges.has_only_unlabeled_rain() {
     @problems.push(rain_complaint("{name}: ", unlabeled_rain))
   }
+}
+
+// Returns none if the row has no storage. A form for the month has such rows, for days that were
+// missed or are still to come.
+fn Outcome.read_row(
+  self,
+  gauges: Sheet,
+  columns: Columns,
+  row: Row,
+  place: Str,
+  conventions: Conventions,
+) -> Found? {
+  storage = Field { value: gauges.cell(row, columns.storage), unit: columns.storage.unit }
+  if storage.value == "" { return none }
+
+  var record = Record { storage }
+  if columns.rain is some(column) {
+    record.rain = Field { value: gauges.cell(row, column), unit: column.unit } catch e {
+      record.rain_doubt = e.reason
+      none
+    }
+  }
+
+  date = dates.parse(gauges.cell(row, columns.date), conventions.date_order)
+  var found = @read_figures(date, record, place, conventions)
+  if gauges.joined_with_next(row, columns.storage) is some(joined)
+      and could_be_storage(joined, conventions) {
+    fail unreadable("\"{joined}\" may be one number, so ask for it in quotes")
+  }
+
+  found.reading.source = :sheet
+  found
+}
+
+// Whether the first cell holds a whole row with a reading, as 2027-03-02;9000 does among commas.
+fn Outcome.hides_reading(
+  self,
+  gauges: Sheet,
+  columns: Columns,
+  row: Row,
+  conventions: Conventions,
+) -> Bool {
+  row.splits_of_first_cell().any(split => {
+    found = @read_row(gauges, columns, split, "", conventions) catch _ { none }
+    found is not none
+  })
 }
 
 // Without the limit, a small reservoir's wettest days would be refused, as in 850,120.

@@ -16,6 +16,8 @@ pub type Sheet {
   separator: csv.Separator,
 }
 
+const separators: [csv.Separator; 3] = [',', ';', '\t']
+
 // The headings are the first row that has a date column and a `needed` column. Whatever is above
 // them is a title.
 pub fn parse(text: Str, needed: Kind) -> Sheet {
@@ -46,6 +48,14 @@ fn read_rows(text: Str, separator: csv.Separator) -> List<Row> {
   }
 
   rows
+}
+
+// The rows that the first cell makes, if it's split at its commas, its semicolons or its tabs.
+pub fn Row.splits_of_first_cell(self) -> List<Row> {
+  first = @cells[0]
+  separators.filter(mark => first.has(mark)).map(mark => {
+    Row { number: @number, cells: first.split(mark).map(cell => Text(unicode.trim(cell))) }
+  })
 }
 
 fn has_heading(row: Row, kind: Kind) -> Bool {
