@@ -1769,3 +1769,9 @@ test "a sheet's blank days and footers aren't listed" with scenarios {
   expect summary(gauge("05 16:00", "Subject: Gauge" + multipart, with_sheet(rows)))
     == ["2026-03-01 11,900.0", "2026-03-02 11,910.0", "2026-03-03 11,920.0", "2026-03-04 11,930.0"]
 }
+
+test "a sheet's other rows count, even if most of them aren't split" with scenarios {
+  rows = "2026-03-01;9000\n2026-03-02;9100\n2026-03-03,10950"
+  expect summary(gauge("05 16:00", "Subject: Gauge" + multipart, with_sheet(rows)))
+    == ["2026-03-03 10,950.0", unsplit(2), unsplit(3)]
+}
