@@ -852,3 +852,31 @@ test "a row that isn't split is listed just if it would have given a reading" (s
     }
   }
 }
+
+type Mark = comma | semicolon | tab
+
+fn Mark.text(self) -> Str { [",", ";", "\t"][Int(self)] }
+
+// The separator is guessed from 20 rows, and February has a day for each of these.
+type Marks = List<Mark> where 1 <= it.size <= 28
+
+test "each row counts or is listed by its own marks, whatever the others have" (
+  heading_mark: Mark,
+  marks: Marks,
+  is_quoted: Bool,
+) {
+  quote = if is_quoted { "\"" } else { "" }
+  var csv = "{quote}date{quote}{heading_mark.text()}storage\n"
+  var readings = List<Text>(), problems = List<Text>()
+  for at, mark in marks {
+    date = "2027-02-{(at + 1).zero_pad(2)}"
+    csv.add("{date}{mark.text()}9000\n")
+    if mark == heading_mark {
+      readings.push("{date} 9000")
+    } else {
+      problems.push("a.csv, row {at + 2}: {unsplit}")
+    }
+  }
+
+  expect found(with_file("a.csv", csv)) == readings + problems
+}
