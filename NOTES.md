@@ -97,6 +97,7 @@
   in any case.
 - A workbook (.xlsx, .xls, .ods) is listed as unreadable, with a request for CSV.
 - A sender, a file's name or a label's unit is cut off after 255 bytes.
+- A sheet's separator is one that splits its headings, even if most of its rows have another.
 - A sheet's row with no storage is a missing day, unless its first cell holds a row with a reading.
   That cell is trimmed, and then split with no regard to any quotes in it.
 - A bad row is listed, and the other rows count. It's only listed for a storage that may be split at

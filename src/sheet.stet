@@ -32,7 +32,19 @@ pub fn parse_with_heading(text: Str, name: Str) -> Sheet {
 }
 
 fn parse_from(text: Str, is_headings: fn(Row) -> Bool) -> Sheet? {
-  separator = csv.guess_separator(text)
+  guess = csv.guess_separator(text)
+
+  // The guess goes by most of the rows, which may not be split as the headings are.
+  for separator in [guess] + separators.filter(other => other != guess) {
+    found = split_by(separator, text, is_headings) catch _ { none }
+    if found is not none { return found }
+  }
+
+  // If none fits, what's wrong is told in terms of the guess.
+  split_by(guess, text, is_headings)
+}
+
+fn split_by(separator: csv.Separator, text: Str, is_headings: fn(Row) -> Bool) -> Sheet? {
   rows = read_rows(text, separator) catch e { fail unreadable("it isn't valid CSV: {e}") }
   top = try rows.find_where(is_headings)
   Sheet { title_rows: rows[..top], headings: rows[top].cells, rows: rows[top + 1..], separator }
