@@ -151,6 +151,8 @@ const earliest_subject_year = 1970
 
 // Leaves out the 2 of "Dam 2 - March 2027" and of "Gauge #2 March 2027", which isn't a day.
 pub fn without_dam_numbers(subject: Str) -> Text {
+  if not subject.bytes.any(byte => byte.is_digit()) { return subject }
+
   // Words take turns with the marks that are between them.
   var runs = subject.char_list()
     .filter(c => not unicode.is_default_ignorable(c))
@@ -177,7 +179,8 @@ pub fn without_dam_numbers(subject: Str) -> Text {
 fn begins_with_month_and_year(runs: [Text]) -> Bool {
   [name, marks, number, ..] = runs else return false
   space = marks.trim_prefix(".")
-  space != ""
+  number.size == 4
+    and space != ""
     and unicode.trim(space) == ""
     and words_of("{name} {number}") is [:month(_), :year(year)]
     and year >= earliest_subject_year
