@@ -2,9 +2,9 @@
 
 ## Open questions about the spec
 
-- **Where do unreadable messages and edits go with `--csv`?** To standard error. Standard output is
-  to be just the sheet, but rules 6, 12 and 13 say that they're always shown. Conflicts are under no
-  such rule, so they're only in the report without `--csv`.
+- **Is the 2 in the subject "March 2 (March 2026)" a day?** It isn't, since it's a bare number that
+  a parenthesis parts from a month and a year. So that reading is for the day it was sent, and isn't
+  listed. A number that comes right after a month's name could be made an exception.
 
 ## Rules that must always hold
 
@@ -91,8 +91,8 @@
   or lowered digit right after a figure is shown as in "950^1", and refuses the figure.
 - The sender's own text ends at a line such as "--" or "--- Original message ---". It also ends at
   one such as "Ann wrote:" or ">>> Ann >>>", unless what follows is marked as quoted.
-- In such a line, "wrote" is in lowercase, and the dashes are plain hyphens. "Wrote only 2:" doesn't
-  have "wrote on".
+- In such a line, "wrote" is in lowercase, and the dashes are plain hyphens. "Ann wrote only 2:"
+  isn't one.
 - A "From:" line ends it in a reply or a forward, or if any later line begins "Sent:" or "Subject:",
   in any case.
 - A workbook (.xlsx, .xls, .ods) is listed as unreadable, with a request for CSV.

@@ -194,21 +194,23 @@ lists them. To see the conflicting readings, run it without `--csv`.
   staff gauge" in a forward. The message is only listed if that leaves it with no reading.
 - Text is only seen to be struck out by an HTML tag or its own style, so not by a style sheet's
   class, nor by ~~ in plain text. Once the HTML version is chosen, nothing in the plain one is read,
-  and only the HTML's own marks of a quotation count.
+  and only the HTML's own marks of a quotation count. A struck-out paragraph with no end tag hides
+  all that follows it, and a struck-out line break joins two lines.
 - "From root" isn't a separator, since it has neither a time nor an address. What follows it is
   taken for part of the message before, and isn't listed on its own.
 - The rules about 300 days and about commas won't catch every slip. A wrong date within the 300
   days is believed, as is a wrong year in a sheet. So is the first half of a split storage, if the
   whole is over twice the highest target.
 - A curve's split figure is missed if the row still looks like a small reservoir's. Under spare
-  columns, `01-01,500,100,400,000` is a target of 500 and a lower band of 100. So is a split lower
-  band that would be above its target. And a true lower band of 9 under a target of 12500 is refused
-  if the next cell is 800, so put another column between them.
+  columns, `01-01,500,100,400,000` is a target of 500 and a lower band of 100. A split lower band is
+  also missed if the whole is above its target, as in `01-01,12500,13,800`.
+- A curve that's right may be refused. A lower band of 9 is, under a target of 12500 and before a
+  cell of 800. Putting another column between them settles it.
 - In an attached sheet, a comma in a column before the storage can shift the storage unnoticed.
   Under `date,elevation,storage,note`, the row `2026-03-01,1,204,11710` gives a storage of 204.
 - A row that isn't split into cells is skipped in silence if it wouldn't have given a reading, as
   with `2026-03-02;78%` or `"2026-03-02,9,000"`. So is one with another mark, as in
-  `2026-03-02 9000`, or one that's in a cell other than the first.
+  `2026-03-02 9000`. Only a row's first cell is tried.
 - An export that's cut off exactly at the end of a line may not be noticed.
 - In the edits, a column such as "Rain (cm)" or "Rain (YTD)" is ignored like any other. An entry
   under it has no rainfall, and nothing says so.
@@ -217,8 +219,9 @@ lists them. To see the conflicting readings, run it without `--csv`.
 
 The proofs begin once the files have been read. **Getting the right dates, figures, senders and
 receipt times out of the mail, the curve and the edits is only tested.** So is telling a sender's
-own text from what's quoted or struck out. A message that gives one reading may have another that's
-missed, with no warning. [REVIEWS.md](REVIEWS.md) has the known cases.
+own text from what's quoted or struck out, and choosing between the plain and HTML versions. A
+message that gives one reading may have another that's missed, with no warning.
+[REVIEWS.md](REVIEWS.md) has the known cases.
 
 The rules below are proved for any readings, curve and edits, except where they say "only tested".
 

@@ -1,5 +1,7 @@
 # Reviews
 
+Bugs 1 to 4 and 11 have been fixed since, within the limits that README.md gives. The rest are open.
+
 ## 2027-01-07, of a83e779
 
 Tried on the built program: the given cases; sheets in many MIME layouts, encodings and separators;
