@@ -1,11 +1,5 @@
 # Notes
 
-## Open questions about the spec
-
-- **Is the 2 in the subject "March 2 (March 2026)" a day?** It isn't, since it's a bare number that
-  a parenthesis parts from a month and a year. So that reading is for the day it was sent, and isn't
-  listed. A number that comes right after a month's name could be made an exception.
-
 ## Rules that must always hold
 
 1. No value is made up for a gap of more than three missing days in a row. Such a gap stays empty
