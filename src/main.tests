@@ -5,9 +5,23 @@ import server/scenarios { CommandResult, run_command, start_command, write_file 
 
 const curve_csv = "date,target (af),lower\n02-27,1000,900\n8 Mar,1100,1000\n"
 
-// `received` is a day and a time in March 2028.
-fn mail(received: Str, text: Str, sender: Str = "ann@dam.example") -> Text {
-  "From {sender} Wed Mar {received} 2028\nFrom: {sender}\nSubject: Gauge\n\n{text}\n\n"
+// One message of a mailbox. `received` is a day and a time in March, in UTC, and it was sent then
+// too unless `sent` is given. `sheet` is attached as g.csv.
+fn mail(
+  received: Str,
+  text: Str = "See attached.",
+  headers: Str = "Subject: Gauge",
+  sender: Str = "ann",
+  sent: Str? = none,
+  sheet: Str? = none,
+  year: Int = 2026,
+) -> Text {
+  date = sent else "{received[..2]} Mar {year} {received[3..]} +0000"
+  top = "From {sender}@dam.example Sun Mar {received}:00 {year}\n"
+    + "From: {sender}@dam.example\nDate: {date}\n{headers}\n"
+  attached = sheet else return "{top}\n{text}\n\n"
+  "{top}Content-Type: multipart/mixed; boundary=p\n\n--p\n\n{text}\n"
+    + "--p\nContent-Type: text/csv; name=g.csv\n\n{attached}\n--p--\n\n"
 }
 
 fn with_mailbox(mailbox: Str, scene: fn()) {
@@ -18,12 +32,12 @@ fn with_mailbox(mailbox: Str, scene: fn()) {
 }
 
 test "a whole report" with scenarios {
-  mailbox = mail("02 12:00:00", "Date: 2028-03-02\nStorage: 900", "bob@dam.example")
-    + mail("01 08:00:00", "Date: 2028-02-27\nStorage: 1,020 af\nRain: 0.25 in")
-    + mail("02 08:00:00", "Date: 2028-03-02\nStorage: 9000\nRain: trace")
-    + mail("03 08:00:00", "The gauge is iced over.")
-    + mail("07 08:00:00", "Date: 2028-03-07\nStorage: 950")
-    + mail("07 08:00:00", "Date: 2028-03-07\nStorage: 951")
+  mailbox = mail("02 12:00", "Date: 2028-03-02\nStorage: 900", sender: "bob", year: 2028)
+    + mail("01 08:00", "Date: 2028-02-27\nStorage: 1,020 af\nRain: 0.25 in", year: 2028)
+    + mail("02 08:00", "Date: 2028-03-02\nStorage: 9000\nRain: trace", year: 2028)
+    + mail("03 08:00", "The gauge is iced over.", year: 2028)
+    + mail("07 08:00", "Date: 2028-03-07\nStorage: 950", year: 2028)
+    + mail("07 08:00", "Date: 2028-03-07\nStorage: 951", year: 2028)
   expected = """
     Storage against the rule curve (af)
     Date        Storage   Target  Lower  Vs target     Rain  Notes
@@ -59,7 +73,7 @@ test "a whole report" with scenarios {
 }
 
 test "--dates settles the order of day and month" with scenarios {
-  with_mailbox(mail("07 08:00:00", "Date: 2/3/2028\nStorage: 1040.25"), () => {
+  with_mailbox(mail("07 08:00", "Date: 2/3/2028\nStorage: 1040.25", year: 2028), () => {
     expect run_command("mail curve").stdout.contains("could mean 2028-02-03 or 2028-03-02")
     result = run_command("mail curve --dates day-first")
     expect result.exit_code == 0
@@ -69,7 +83,7 @@ test "--dates settles the order of day and month" with scenarios {
 
 test "a sender can't write to the terminal" with scenarios {
   text = "Date: 2028-03-01\nStorage: 1\nRain (\u{1b}c): 1\nDate: \u{1b}[2J\nStorage: 2"
-  with_mailbox(mail("07 08:00:00", text, "a\u{1b}c@dam.example"), () => {
+  with_mailbox(mail("07 08:00", text, sender: "a\u{1b}c", year: 2028), () => {
     expect not run_command("mail curve").stdout.contains("\u{1b}")
   })
 }
@@ -118,24 +132,10 @@ test "the README's example" with scenarios {
   })
 }
 
-// `received` is a day and a time in March 2026, in UTC. It was sent then too, unless `sent` is
-// given.
-fn gauge(received: Str, headers: Str, text: Str, sent: Str? = none) -> Text {
-  date = sent else "{received[..2]} Mar 2026 {received[3..]} +0000"
-  "From ann@dam.example Sun Mar {received}:00 2026\nFrom: ann@dam.example\nDate: {date}\n"
-    + "{headers}\n\n{text}\n\n"
-}
-
 fn first(id: Str) -> Text { "Subject: Gauge\nMessage-ID: <{id}@dam.example>" }
 
 fn reply(id: Str, answers: Str, subject: Str = "Re: Gauge") -> Text {
   "Subject: {subject}\nMessage-ID: <{id}@dam.example>\nIn-Reply-To: <{answers}@dam.example>"
-}
-
-const multipart = "\nContent-Type: multipart/mixed; boundary=p"
-
-fn with_sheet(rows: Str, text: Str = "See attached.", headings: Str = "date,storage") -> Text {
-  "--p\n\n{text}\n--p\nContent-Type: text/csv; name=g.csv\n\n{headings}\n{rows}\n--p--"
 }
 
 fn expect_report(mailbox: Str, exit_code: u8, stdout: Str) {
@@ -146,12 +146,12 @@ fn expect_report(mailbox: Str, exit_code: u8, stdout: Str) {
 }
 
 test "an operator's message isn't taken for a mail server's folder data" with scenarios {
-  folder_data = gauge(
+  folder_data = mail(
     "01 00:00",
-    "Subject: DON'T DELETE THIS MESSAGE -- FOLDER INTERNAL DATA\nX-IMAP: 1772323200 0000000002",
     "This text is part of the internal format of your mail folder.",
+    "Subject: DON'T DELETE THIS MESSAGE -- FOLDER INTERNAL DATA\nX-IMAP: 1772323200 0000000002",
   )
-  mail = gauge("01 16:00", "Subject: Gauge\nX-IMAP: synced", "Storage: 10,900")
+  synced = mail("01 16:00", "Storage: 10,900", "Subject: Gauge\nX-IMAP: synced")
   expected = """
     Storage against the rule curve (af)
     Date         Storage    Target     Lower  Vs target  Rain  Notes
@@ -167,13 +167,13 @@ test "an operator's message isn't taken for a mail server's folder data" with sc
     Messages that couldn't be read in full: 0 of 1
 
     """
-  expect_report(each(mail, folder_data + mail, mail + folder_data), 0, expected)
+  expect_report(each(synced, folder_data + synced, synced + folder_data), 0, expected)
 }
 
 test "a correction that's sent the next day doesn't replace that day's reading" with scenarios {
-  mailbox = gauge("01 16:00", first("a"), "Storage: 17,110")
-    + gauge("02 08:00", first("b"), "Storage: 10,900")
-    + gauge("02 16:00", reply("c", "a"), "Sorry, typo.\nStorage: 11,710\n\n> Storage: 17,110")
+  mailbox = mail("01 16:00", "Storage: 17,110", first("a"))
+    + mail("02 08:00", "Storage: 10,900", first("b"))
+    + mail("02 16:00", "Sorry, typo.\nStorage: 11,710\n\n> Storage: 17,110", reply("c", "a"))
   expected = """
     Storage against the rule curve (af)
     Date         Storage    Target     Lower  Vs target  Rain  Notes
@@ -196,14 +196,14 @@ test "a correction that's sent the next day doesn't replace that day's reading" 
 }
 
 test "replies on the same day by the sender's clock count, even from last to first" with scenarios {
-  mailbox = gauge(
+  mailbox = mail(
     "02 07:00",
-    reply("c", "b", "Re: Re: Gauge"),
     "Storage: 10,710",
-    "1 Mar 2026 23:00 -0800",
+    reply("c", "b", "Re: Re: Gauge"),
+    sent: "1 Mar 2026 23:00 -0800",
   )
-    + gauge("01 18:00", reply("b", "a"), "Storage: 11,710", "1 Mar 2026 10:00 -0800")
-    + gauge("01 16:00", first("a"), "Storage: 17,110", "1 Mar 2026 08:00 -0800")
+    + mail("01 18:00", "Storage: 11,710", reply("b", "a"), sent: "1 Mar 2026 10:00 -0800")
+    + mail("01 16:00", "Storage: 17,110", first("a"), sent: "1 Mar 2026 08:00 -0800")
   expected = """
     Storage against the rule curve (af)
     Date         Storage    Target     Lower  Vs target  Rain  Notes
@@ -227,10 +227,14 @@ test "replies on the same day by the sender's clock count, even from last to fir
 }
 
 test "a reply may name its day on a Date line, in its subject or in a sheet" with scenarios {
-  mailbox = gauge("01 16:00", first("a"), "Storage: 17,110")
-    + gauge("02 16:00", reply("b", "a"), "Date: 2026-03-01\nStorage: 11,710")
-    + gauge("03 16:00", reply("c", "gone", "Re: Gauge 2026-03-02"), "Storage: 11,600")
-    + gauge("04 16:00", reply("d", "a", "RE: Gauge") + multipart, with_sheet("2026-03-04,11400"))
+  mailbox = mail("01 16:00", "Storage: 17,110", first("a"))
+    + mail("02 16:00", "Date: 2026-03-01\nStorage: 11,710", reply("b", "a"))
+    + mail("03 16:00", "Storage: 11,600", reply("c", "gone", "Re: Gauge 2026-03-02"))
+    + mail(
+      "04 16:00",
+      headers: reply("d", "a", "RE: Gauge"),
+      sheet: "date,storage\n2026-03-04,11400",
+    )
   expected = """
     Storage against the rule curve (af)
     Date         Storage    Target     Lower  Vs target  Rain  Notes
@@ -254,11 +258,11 @@ test "a reply may name its day on a Date line, in its subject or in a sheet" wit
 }
 
 test "an undated reply that doesn't lead back to a reading is listed" with scenarios {
-  mailbox = gauge("01 08:00", "Subject: Reservoir\nMessage-ID: <a@dam.example>", "Storage: 11,700")
-    + gauge("01 09:00", "Subject: RE: Reservoir\nMessage-ID: <b@dam.example>", "Storage: 11,710")
-    + gauge("01 10:00", reply("c", "gone", "Gauge"), "Storage: 11,720")
-    + gauge("01 11:00", reply("d", "c"), "Storage: 11,730")
-    + gauge("01 12:00", reply("e", "e"), "Storage: 11,740")
+  mailbox = mail("01 08:00", "Storage: 11,700", "Subject: Reservoir\nMessage-ID: <a@dam.example>")
+    + mail("01 09:00", "Storage: 11,710", "Subject: RE: Reservoir\nMessage-ID: <b@dam.example>")
+    + mail("01 10:00", "Storage: 11,720", reply("c", "gone", "Gauge"))
+    + mail("01 11:00", "Storage: 11,730", reply("d", "c"))
+    + mail("01 12:00", "Storage: 11,740", reply("e", "e"))
   expected = """
     Storage against the rule curve (af)
     Date         Storage    Target     Lower  Vs target  Rain  Notes
@@ -285,11 +289,15 @@ test "an undated reply that doesn't lead back to a reading is listed" with scena
 }
 
 test "an undated reply to a reading for another day, or for several, is listed" with scenarios {
-  mailbox = gauge("02 08:00", first("a"), "Date: 2026-03-01\nStorage: 11,700")
-    + gauge("02 09:00", reply("b", "a"), "Storage: 11,770")
-    + gauge("04 08:00", first("c") + multipart, with_sheet("2026-03-03,11500\n2026-03-04,11400"))
-    + gauge("04 09:00", reply("d", "c"), "Storage: 11,550")
-    + gauge("05 09:00", reply("e", "c"), "That was wrong yesterday.\nStorage: 11,440")
+  mailbox = mail("02 08:00", "Date: 2026-03-01\nStorage: 11,700", first("a"))
+    + mail("02 09:00", "Storage: 11,770", reply("b", "a"))
+    + mail(
+      "04 08:00",
+      headers: first("c"),
+      sheet: "date,storage\n2026-03-03,11500\n2026-03-04,11400",
+    )
+    + mail("04 09:00", "Storage: 11,550", reply("d", "c"))
+    + mail("05 09:00", "That was wrong yesterday.\nStorage: 11,440", reply("e", "c"))
   expected = """
     Storage against the rule curve (af)
     Date         Storage    Target     Lower  Vs target  Rain  Notes
@@ -352,7 +360,7 @@ fn draw(edit rng: random.Rng, number: Int) -> Drawn {
 fn draw_day(edit rng: random.Rng) -> Int { [1, 1, 2][rng.below(3)] }
 
 fn Drawn.text(self) -> Text {
-  var headers = "From: {@number}@dam.example\nDate: {@sent} Mar 2026 08:00 +0000\n"
+  var headers = ""
   if @id is some(id) { headers.add("Message-ID: <{id}@id>\n") }
   if @answers.size > 0 {
     headers.add("In-Reply-To:{@answers.map(id => " <{id}@id>").join("\n")}\n")
@@ -368,7 +376,15 @@ fn Drawn.text(self) -> Text {
   }
 
   rows = @sheet_days.map(day => "2026-03-0{day},520{@number}").join("\n")
-  "From - Tue Mar 03 08:00:0{@number} 2026\n{headers}{multipart}\n\n{with_sheet(rows, typed)}\n\n"
+  sent = "{@sent} Mar 2026 08:00 +0000"
+  mail(
+    "03 08:0{@number}",
+    typed,
+    headers,
+    sender: "{@number}",
+    sent: sent,
+    sheet: "date,storage\n{rows}",
+  )
 }
 
 // From here to the next test is a slow model of the rule for replies.
@@ -445,19 +461,11 @@ test "any threads, in any order, put each reading on the model's day" (seed: u64
 }
 
 test "a short date with dashes or points is noticed, and other numbers aren't" with scenarios {
-  mailbox = gauge("02 16:00", "Subject: Gauge 3-1-26", "Storage: 11,710")
-    + gauge("03 16:00", "Subject: Gauge", "2.3.26\nStorage: 11,700")
-    + gauge("04 16:00", "Subject: Gauge 03-04-26", "Storage: 11,690")
-    + gauge(
-      "05 16:00",
-      "Subject: Gauge",
-      "Storage: 11,680\nGate 2.5 turns, pumps 1-2. Call 555-123-4567.",
-    )
-    + gauge(
-      "07 16:00",
-      "Subject: Gauge",
-      "Date: 2026-03-06\nStorage: 11,670\nThe gauge was cleaned 3-1-26.",
-    )
+  mailbox = mail("02 16:00", "Storage: 11,710", "Subject: Gauge 3-1-26")
+    + mail("03 16:00", "2.3.26\nStorage: 11,700")
+    + mail("04 16:00", "Storage: 11,690", "Subject: Gauge 03-04-26")
+    + mail("05 16:00", "Storage: 11,680\nGate 2.5 turns, pumps 1-2. Call 555-123-4567.")
+    + mail("07 16:00", "Date: 2026-03-06\nStorage: 11,670\nThe gauge was cleaned 3-1-26.")
   expected = """
     Storage against the rule curve (af)
     Date         Storage    Target     Lower  Vs target  Rain  Notes
@@ -482,10 +490,10 @@ test "a short date with dashes or points is noticed, and other numbers aren't" w
 }
 
 test "a figure may begin with a point" with scenarios {
-  mailbox = gauge("01 16:00", "Subject: Gauge", "Storage 11,710\nRain .25")
-    + gauge("02 16:00", "Subject: Gauge", "Storage 11,700; rain .5 in")
-    + gauge("03 16:00", "Subject: Gauge", "Storage 11,690\nRain: .25")
-    + gauge("04 16:00", "Subject: Gauge", "Storage 11,680\nRainfall (mm) .8")
+  mailbox = mail("01 16:00", "Storage 11,710\nRain .25")
+    + mail("02 16:00", "Storage 11,700; rain .5 in")
+    + mail("03 16:00", "Storage 11,690\nRain: .25")
+    + mail("04 16:00", "Storage 11,680\nRainfall (mm) .8")
   expected = """
     Storage against the rule curve (af)
     Date         Storage    Target     Lower  Vs target    Rain  Notes
@@ -509,7 +517,7 @@ test "a figure may begin with a point" with scenarios {
 // The words in the table's row for a reading on 1 March 2026.
 fn row_for(storage: Str, points: Str) -> Text {
   var row = ""
-  with_mailbox(gauge("01 16:00", "Subject: Gauge", "Storage: {storage}"), () => {
+  with_mailbox(mail("01 16:00", "Storage: {storage}"), () => {
     write_file("curve", "date,target (af),lower\n{points}\n")
     row = run_command("mail curve").stdout.lines()[2].words().list()[1..].join(" ")
   })
@@ -537,7 +545,7 @@ test "a day is judged before its figures are rounded" with scenarios {
 
 test "a message is listed with all its reasons, and without what it lacks" with scenarios {
   mailbox = "From bob@dam.example\n\nStorage: 5\n\n"
-    + gauge("02 16:00", "Subject: Gauge" + multipart, with_sheet("soon,5", "Storage: 5%"))
+    + mail("02 16:00", "Storage: 5%", sheet: "date,storage\nsoon,5")
   expected = """
     No readings were found.
 
@@ -581,26 +589,26 @@ test "thanks for a reading doesn't undo its correction" with scenarios {
     "    On Sunday, March 1, 2026 at 08:00:00 AM PST, Ann <ann@dam.example> wrote:\n",
     ">>> Ann <ann@dam.example> 3/1/2026 8:00 AM >>>",
   )
-  mailbox = gauge("01 16:00", first("a"), wrong)
-    + gauge("01 17:00", first("b"), "Date: 2026-03-01\nStorage: 10,900")
-    + gauge("02 08:00", reply("c", "a"), "Thanks\n{introduction}\n{wrong}")
+  mailbox = mail("01 16:00", wrong, first("a"))
+    + mail("01 17:00", "Date: 2026-03-01\nStorage: 10,900", first("b"))
+    + mail("02 08:00", "Thanks\n{introduction}\n{wrong}", reply("c", "a"))
   expect summary(mailbox) == ["2026-03-01 10,900.0", "no storage figure was found"]
 }
 
 test "a forwarded message's Date header isn't the reading's date" with scenarios {
   forward = "----- Forwarded message from Bob -----\n\nDate: Sun, 1 Mar 2026 08:00 -0800\nFrom: Bob"
-  expect summary(gauge("02 16:00", first("a"), "Storage: 10,900\n\n{forward}"))
+  expect summary(mail("02 16:00", "Storage: 10,900\n\n{forward}", first("a")))
     == ["2026-03-02 10,900.0"]
 }
 
 test "a phone's punctuation doesn't hide the day that's meant" with scenarios {
-  today = gauge("02 08:00", first("a"), "Storage: 10,900")
+  today = mail("02 08:00", "Storage: 10,900", first("a"))
   text = each("Yesterday’s was wrong.", "yesterdays was wrong", "Sunday’s", "Fixed:March 1")
-  expect summary(today + gauge("02 16:00", first("b"), "{text}\nStorage: 11,710"))
+  expect summary(today + mail("02 16:00", "{text}\nStorage: 11,710", first("b")))
     == ["2026-03-02 10,900.0", "it has no Date line, and mentions a day other than 2026-03-02"]
 
   subject = each("Gauge 2026-03-01—corrected", "Gauge:2026-03-01")
-  expect summary(today + gauge("02 16:00", "Subject: {subject}", "Storage: 11,710"))
+  expect summary(today + mail("02 16:00", "Storage: 11,710", "Subject: {subject}"))
     == ["2026-03-01 11,710.0", "2026-03-02 10,900.0"]
 }
 
@@ -608,7 +616,7 @@ test "a Content-Length header can't make the next message vanish" with scenarios
   bobs = "From bob@dam.example Sun Mar 01 17:00:00 2026\nFrom: bob@dam.example\n\n"
     + "Date: 2026-03-01\nStorage: 10,900\n"
   text = "Date: 2026-03-01\nStorage: 11,500"
-  mailbox = gauge("01 16:00", "Content-Length: {text.size + 2 + bobs.size}", text) + bobs + "\n"
+  mailbox = mail("01 16:00", text, "Content-Length: {text.size + 2 + bobs.size}") + bobs + "\n"
   expect summary(mailbox) == [
     "its Content-Length takes in what may be a message from bob@dam.example, so neither was read",
   ]
@@ -635,7 +643,7 @@ test "whatever the Content-Length headers say, the report names each sender" (se
   }
 
   // This overrules the others, so that each one that's read is listed as a conflict.
-  last = gauge("02 08:00", "Subject: Gauge", "Date: 2026-03-01\nStorage: 9")
+  last = mail("02 08:00", "Date: 2026-03-01\nStorage: 9")
   with_mailbox(mails.join("") + last, () => {
     printed = run_command("mail curve").stdout
     for sender in senders { expect printed.contains(sender) }
@@ -644,7 +652,7 @@ test "whatever the Content-Length headers say, the report names each sender" (se
 
 test "a message with an honest Content-Length is read" with scenarios {
   text = "From Ann at the dam\nDate: 2026-03-01\nStorage: 10,900"
-  expect summary(gauge("01 16:00", "Content-Length: {text.size + 1}", text))
+  expect summary(mail("01 16:00", text, "Content-Length: {text.size + 1}"))
     == ["2026-03-01 10,900.0"]
 }
 
@@ -656,17 +664,17 @@ test "a time on the Date line doesn't put the reading on the wrong day" with sce
       `"2026-03-01 08:00 to 2026-03-02 08:00" isn't a date such as 2027-03-01`,
     ),
   )
-  expect summary(gauge("02 16:00", first("a"), "Date: {date}\nStorage: 10,900")) == [reason]
+  expect summary(mail("02 16:00", "Date: {date}\nStorage: 10,900", first("a"))) == [reason]
 }
 
 test "a rainfall that can't be read doesn't hide a low day" with scenarios {
-  expect summary(gauge("01 16:00", first("a"), "Storage: 10,900\nRain: 0.2\nRain (mm): 3")) == [
+  expect summary(mail("01 16:00", "Storage: 10,900\nRain: 0.2\nRain (mm): 3", first("a"))) == [
     "2026-03-01 10,900.0",
     `the text has two "rain" lines for one reading (the storage was read)`,
   ]
 
-  sheet = "date;storage;rain\n2026-03-01;10900;0.250"
-  expect summary(gauge("01 16:00", "Content-Type: text/csv; name=g.csv", sheet)) == [
+  csv = "date;storage;rain\n2026-03-01;10900;0.250"
+  expect summary(mail("01 16:00", csv, "Content-Type: text/csv; name=g.csv")) == [
     "2026-03-01 10,900.0",
     `g.csv, row 2: in a sheet with semicolons, "0.250" could have thousands or a fraction (the storage was read)`,
   ]
@@ -678,14 +686,14 @@ test "digits that a reader doesn't see in a figure aren't added to it" with scen
     "Storage: <span style='display:\n none'>9</span>10900",
     "<section>Storage: 10900</section><section>2 gates open</section>",
   )
-  expect summary(gauge("01 16:00", "Content-Type: text/html", page)) == ["2026-03-01 10,900.0"]
-  expect summary(gauge("01 16:00", "Content-Type: text/html", "Storage: 10900<sup>1</sup>"))
+  expect summary(mail("01 16:00", page, "Content-Type: text/html")) == ["2026-03-01 10,900.0"]
+  expect summary(mail("01 16:00", "Storage: 10900<sup>1</sup>", "Content-Type: text/html"))
     == [`the storage "10900^1" is in "^1", but the curve is in "af"`]
 }
 
 test "a label in cubic meters needs no colon" with scenarios {
   curve = "date,target (m3),lower\n01-01,12000,11000\n"
-  expect summary(gauge("01 16:00", first("a"), "Storage (m3) 10,900"), curve)
+  expect summary(mail("01 16:00", "Storage (m3) 10,900", first("a")), curve)
     == ["2026-03-01 10,900.0"]
 }
 
@@ -694,13 +702,13 @@ test "a curve is read in the character sets that Excel saves" with scenarios {
   windows = text.char_list().map(c => u8(Int(c)))
   utf16 = concat([[0xff, 0xfe], windows.flat_map(byte => [byte, 0])])
   for curve in [copy text.bytes, windows, utf16] {
-    expect summary(gauge("01 16:00", first("a"), "Storage: 10,900 m3"), curve)
+    expect summary(mail("01 16:00", "Storage: 10,900 m3", first("a")), curve)
       == ["2026-03-01 10,900.0"]
   }
 }
 
 test "with --dates day-first, a curve's day that could be two days is refused" with scenarios {
-  with_mailbox(gauge("02 16:00", "Subject: Gauge", "Date: 01-03-2026\nStorage: 11,710"), () => {
+  with_mailbox(mail("02 16:00", "Date: 01-03-2026\nStorage: 11,710"), () => {
     curve = "date,target (af),lower\n01-01,10000,9000\n#,13000,12000\n10-15,9000,8000\n"
     write_file("curve", curve.replace("#", "01-03"))
     expect run_command("mail curve --dates day-first")
@@ -720,24 +728,24 @@ fn too_old(date: Str) -> Text {
 }
 
 test "a typed reading from over 300 days ago is listed, and one in a sheet is read" with scenarios {
-  mailbox = gauge("02 12:00", "Subject: Gauge", "Date: March 2 2000\nStorage: 11,710")
-    + gauge("02 13:00", "Subject: Gauge", "Date: 2025-05-06\nStorage: 11,500")
-    + gauge("02 14:00", "Subject: Gauge" + multipart, with_sheet("2025-05-05,11600"))
-    + gauge("02 15:00", "Subject: Gauge", "Date: 2025-05-05\nStorage: 10,400")
+  mailbox = mail("02 12:00", "Date: March 2 2000\nStorage: 11,710")
+    + mail("02 13:00", "Date: 2025-05-06\nStorage: 11,500")
+    + mail("02 14:00", sheet: "date,storage\n2025-05-05,11600")
+    + mail("02 15:00", "Date: 2025-05-05\nStorage: 10,400")
   expect summary(mailbox)
     == ["2025-05-05 11,600.0", "2025-05-06 11,500.0", too_old("2000-03-02"), too_old("2025-05-05")]
 }
 
 test "a reply from a wrong clock is listed for its age, if it would have counted" with scenarios {
   sent = "2 Mar 2000 08:00 +0000"
-  mailbox = gauge("02 08:00", first("a"), "Storage: 11,700", sent)
-    + gauge("02 09:00", reply("b", "a"), "Storage: 11,710", sent)
-    + gauge("02 10:00", reply("c", "b"), "Storage: 11,720\nRain: wet", sent)
-    + gauge("02 11:00", first("d") + multipart, with_sheet("2000-03-02,11730"))
-    + gauge("02 12:00", reply("e", "d"), "Storage: 11,740", sent)
-    + gauge("02 13:00", reply("f", "gone"), "Storage: 11,750", sent)
-    + gauge("02 14:00", reply("g", "a"), "Storage: 11,760", "3 Mar 2000 08:00 +0000")
-    + gauge("02 15:00", reply("h", "a"), "Storage: 11,770")
+  mailbox = mail("02 08:00", "Storage: 11,700", first("a"), sent: sent)
+    + mail("02 09:00", "Storage: 11,710", reply("b", "a"), sent: sent)
+    + mail("02 10:00", "Storage: 11,720\nRain: wet", reply("c", "b"), sent: sent)
+    + mail("02 11:00", headers: first("d"), sheet: "date,storage\n2000-03-02,11730")
+    + mail("02 12:00", "Storage: 11,740", reply("e", "d"), sent: sent)
+    + mail("02 13:00", "Storage: 11,750", reply("f", "gone"), sent: sent)
+    + mail("02 14:00", "Storage: 11,760", reply("g", "a"), sent: "3 Mar 2000 08:00 +0000")
+    + mail("02 15:00", "Storage: 11,770", reply("h", "a"))
   expect summary(mailbox)
     == ["2000-03-02 11,730.0"]
       + List.filled(4, too_old("2000-03-02"))
@@ -752,8 +760,7 @@ test "a row whose storage may have been split at its comma is listed" with scena
     2026-03-04,24,000
     2026-03-05,850,120
     """
-  text = with_sheet(rows, headings: "date,storage,rain (mm),notes")
-  expect summary(gauge("05 16:00", "Subject: Gauge" + multipart, text)) == [
+  expect summary(mail("05 16:00", sheet: "date,storage,rain (mm),notes\n{rows}")) == [
     "2026-03-01 11,720.0",
     "2026-03-02 11,710.0",
     "2026-03-03 11,700.0",
@@ -778,8 +785,8 @@ test "a storage is read whole or listed, with or without its quotes" (storage: G
   )
   figure = storage.with_commas()
   as_sheet = "Content-Type: text/csv; name=g.csv"
-  split = gauge("01 16:00", as_sheet, "{headings}\n{row.replace("#", figure)}")
-  quoted = gauge("02 16:00", as_sheet, "date,storage,rain\n2026-03-02,\"{figure}\",100")
+  split = mail("01 16:00", "{headings}\n{row.replace("#", figure)}", as_sheet)
+  quoted = mail("02 16:00", "date,storage,rain\n2026-03-02,\"{figure}\",100", as_sheet)
   expect summary(split + quoted, curve) == [
     "2026-03-02 {figure}.0",
     "g.csv, row 2: \"{figure}\" may be one number, so ask for it in quotes",
@@ -787,27 +794,14 @@ test "a storage is read whole or listed, with or without its quotes" (storage: G
 }
 
 test "only the day's rain is shown as rain, and any other isn't lost in silence" with scenarios {
-  sheet = "Subject: Gauge" + multipart
   headings = "date,storage,rain (YTD)"
-  mailbox = gauge("01 16:00", "Subject: Gauge", "Storage: 11,710\nRain (24h) 0.5")
-    + gauge(
-      "02 16:00",
-      "Subject: Gauge",
-      "Storage: 11,720\nRain (24 hr): 0.2 in\nRain (YTD): 12 in",
-    )
-    + gauge("03 16:00", "Subject: Gauge", "Storage: 11,730, Rain (YTD): 12 in")
-    + gauge("04 16:00", "Subject: Gauge", "Storage: 11,740\nRain today: 0.5\nPrecip. 25")
-    + gauge(
-      "05 16:00",
-      "Subject: Gauge",
-      "Storage: 11,750\nRain is on its way.\nRainbow trout: 200 stocked",
-    )
-    + gauge(
-      "06 16:00",
-      sheet,
-      with_sheet("2026-03-06,11760,12.7,0.1", headings: "{headings},rain (24h)"),
-    )
-    + gauge("07 16:00", sheet, with_sheet("2026-03-07,11770,12.7", headings: headings))
+  mailbox = mail("01 16:00", "Storage: 11,710\nRain (24h) 0.5")
+    + mail("02 16:00", "Storage: 11,720\nRain (24 hr): 0.2 in\nRain (YTD): 12 in")
+    + mail("03 16:00", "Storage: 11,730, Rain (YTD): 12 in")
+    + mail("04 16:00", "Storage: 11,740\nRain today: 0.5\nPrecip. 25")
+    + mail("05 16:00", "Storage: 11,750\nRain is on its way.\nRainbow trout: 200 stocked")
+    + mail("06 16:00", sheet: "{headings},rain (24h)\n2026-03-06,11760,12.7,0.1")
+    + mail("07 16:00", sheet: "{headings}\n2026-03-07,11770,12.7")
   expected = """
     Storage against the rule curve (af)
     Date         Storage    Target     Lower  Vs target    Rain  Notes
@@ -839,9 +833,9 @@ test "only the day's rain is shown as rain, and any other isn't lost in silence"
 
 test "a Date line about something else doesn't date the reading" with scenarios {
   inspected = "Date (last inspection): 2026-02-01"
-  mailbox = gauge("02 14:00", "Subject: Gauge", "Date (yyyy-mm-dd): 2026-03-01\nStorage: 11,700")
-    + gauge("02 16:00", "Subject: Gauge", "Storage: 11,710\n{inspected}")
-    + gauge("03 16:00", "Subject: Gauge", "Date: 2026-03-03\nStorage: 11,720\n{inspected}")
+  mailbox = mail("02 14:00", "Date (yyyy-mm-dd): 2026-03-01\nStorage: 11,700")
+    + mail("02 16:00", "Storage: 11,710\n{inspected}")
+    + mail("03 16:00", "Date: 2026-03-03\nStorage: 11,720\n{inspected}")
   expect summary(mailbox) == [
     "2026-03-01 11,700.0",
     "2026-03-02 11,710.0",
@@ -852,14 +846,14 @@ test "a Date line about something else doesn't date the reading" with scenarios 
 
 test "a From line only ends the text of a reply, or above a forward's headers" with scenarios {
   wrong = "Date: 2026-03-01\nStorage: 17,110"
-  mailbox = gauge("02 14:00", "Subject: Gauge", "Storage: 10,900")
-    + gauge("02 16:00", "Subject: Gauge", "Storage: 11,710\nFrom: staff gauge\nDate: 2026-03-01")
-    + gauge(
+  mailbox = mail("02 14:00", "Storage: 10,900")
+    + mail("02 16:00", "Storage: 11,710\nFrom: staff gauge\nDate: 2026-03-01")
+    + mail(
       "02 17:00",
-      "Subject: FW: Gauge",
       "For your files.\n\nFrom: Bob\nTo: Ann\nSubject: Gauge\n\n{wrong}",
+      "Subject: FW: Gauge",
     )
-    + gauge("02 18:00", "Subject: Re: Gauge", "Thanks.\n\nFrom: Bob\n{wrong}")
+    + mail("02 18:00", "Thanks.\n\nFrom: Bob\n{wrong}", "Subject: Re: Gauge")
   expect summary(mailbox) == [
     "2026-03-01 11,710.0",
     "2026-03-02 10,900.0",
@@ -871,17 +865,17 @@ test "a From line only ends the text of a reply, or above a forward's headers" w
 const cut_off = "the mailbox ends in the middle of a line, so it may be cut off"
 
 test "a mailbox that stops in the middle of a figure doesn't give its first digits" with scenarios {
-  mailbox = gauge("01 16:00", "Subject: Gauge", "Storage: 11,700")
-    + gauge("02 16:00", "Subject: Gauge", "Storage: 11,710").trim_suffix(",710\n\n")
+  mailbox = mail("01 16:00", "Storage: 11,700")
+    + mail("02 16:00", "Storage: 11,710").trim_suffix(",710\n\n")
   expect summary(mailbox) == ["2026-03-01 11,700.0", cut_off]
 }
 
 test "wherever a mailbox is cut, its readings are true, and half a line is listed" with scenarios {
   text = "Storage: 11,702\n"
-  whole = gauge("01 16:00", "Subject: Gauge", "Storage: 11,701")
-    + gauge("02 16:00", "Content-Length: {text.size}", text.trim())
-    + gauge("03 16:00", "Content-Type: text/csv", "date,storage\n2026-03-03,11703")
-    + gauge("04 16:00", "X-Status: D", "Storage: 11,704")
+  whole = mail("01 16:00", "Storage: 11,701")
+    + mail("02 16:00", text.trim(), "Content-Length: {text.size}")
+    + mail("03 16:00", "date,storage\n2026-03-03,11703", "Content-Type: text/csv")
+    + mail("04 16:00", "Storage: 11,704", "X-Status: D")
   mailbox = whole.replace("\n", each("\n", "\r\n"))
   part = mailbox[..each(mailbox.find_or_end('\n')..mailbox.size) + 1]
   lines = summary(part)
@@ -899,7 +893,7 @@ test "wherever a mailbox is cut, its readings are true, and half a line is liste
 
 test "a message that's cut off still names a sender that its Content-Length hides" with scenarios {
   text = "Storage: 11,500\n\nFrom bob@dam.example Sun Mar 01 17:00:00 2026\n\nStorage: 10"
-  expect summary(gauge("01 16:00", "Content-Length: {text.size}", text).trim()) == [
+  expect summary(mail("01 16:00", text, "Content-Length: {text.size}").trim()) == [
     cut_off,
     "its Content-Length takes in what may be a message from bob@dam.example, so neither was read",
   ]
@@ -907,8 +901,8 @@ test "a message that's cut off still names a sender that its Content-Length hide
 
 test "a fraction of an inch doesn't cost the day its storage, but yesterday's rain does"
     with scenarios {
-  mailbox = gauge("02 16:00", "Subject: Gauge", "Storage: 11,710\nRain: 1/2 in")
-    + gauge("03 16:00", "Subject: Gauge", "Storage: 11,700\nRain yesterday: 0.5")
+  mailbox = mail("02 16:00", "Storage: 11,710\nRain: 1/2 in")
+    + mail("03 16:00", "Storage: 11,700\nRain yesterday: 0.5")
   expected = """
     Storage against the rule curve (af)
     Date         Storage    Target     Lower  Vs target  Rain  Notes
@@ -941,15 +935,10 @@ fn run_with_edits(mailbox: Str, sheet: [u8], options: Str = "") -> CommandResult
   result else panic("the command was run")
 }
 
-// `received` is as for `gauge`.
-fn note_from(name: Str, received: Str, text: Str) -> Text {
-  gauge(received, "Subject: Gauge", text).replace("ann@", "{name}@")
-}
-
 test "a struck reading leaves its day to be interpolated" with scenarios {
-  mailbox = note_from("ann", "01 16:00", "Storage: 11,710")
-    + note_from("ann", "02 16:00", "Storage: 1,170")
-    + note_from("ann", "03 16:00", "Storage: 11,690")
+  mailbox = mail("01 16:00", "Storage: 11,710")
+    + mail("02 16:00", "Storage: 1,170")
+    + mail("03 16:00", "Storage: 11,690")
   sheet = "action,date,storage,note\nstrike,2026-03-02,\"1,170\",slipped digit\n"
   expected = """
     Storage against the rule curve (af)
@@ -976,9 +965,9 @@ test "a struck reading leaves its day to be interpolated" with scenarios {
 }
 
 test "a strike follows --dates, may open a gap, and may match nothing" with scenarios {
-  mailbox = note_from("ann", "01 16:00", "Storage: 11,710")
-    + note_from("ann", "04 16:00", "Storage: 1,170")
-    + note_from("ann", "07 16:00", "Storage: 11,690")
+  mailbox = mail("01 16:00", "Storage: 11,710")
+    + mail("04 16:00", "Storage: 1,170")
+    + mail("07 16:00", "Storage: 11,690")
   sheet = "Date,Storage (af),Action\n4/3/2026,1170.0,Strike\n7/3/2026,11960,strike\n"
   expected = """
     Storage against the rule curve (af)
@@ -1009,9 +998,9 @@ test "a strike follows --dates, may open a gap, and may match nothing" with scen
 
 test "a strike covers every sender, and lets an earlier reading come back" with scenarios {
   rows = "2026-03-01,17110\n2026-03-02,11700"
-  mailbox = note_from("bob", "01 16:00", "Storage: 17,110")
-    + note_from("ann", "01 18:00", "Date: 2026-03-01\nStorage: 11,710\nRain: 0.4 in")
-    + gauge("02 16:00", "Subject: Gauge" + multipart, with_sheet(rows))
+  mailbox = mail("01 16:00", "Storage: 17,110", sender: "bob")
+    + mail("01 18:00", "Date: 2026-03-01\nStorage: 11,710\nRain: 0.4 in")
+    + mail("02 16:00", sheet: "date,storage\n{rows}")
   expected = """
     Storage against the rule curve (af)
     Date         Storage    Target     Lower  Vs target    Rain  Notes
@@ -1053,9 +1042,9 @@ test "a note is decoded as a sheet is, and can't write to the terminal" with sce
 }
 
 test "an entry overrules the mail, counts as measured and may extend the report" with scenarios {
-  mailbox = note_from("ann", "01 16:00", "Storage: 11,300")
-    + note_from("ann", "07 16:00", "Storage: 11,100")
-    + note_from("bob", "09 16:00", "Date: 2026-03-07\nStorage: 11,150\nRain: 0.1 in")
+  mailbox = mail("01 16:00", "Storage: 11,300")
+    + mail("07 16:00", "Storage: 11,100")
+    + mail("09 16:00", "Date: 2026-03-07\nStorage: 11,150\nRain: 0.1 in", sender: "bob")
   sheet = """
     action,date,storage,rain,note
     enter,2026-03-07,10960,,staff gauge
@@ -1100,7 +1089,7 @@ test "an entry overrules the mail, counts as measured and may extend the report"
 
 test "an entry that's split at its comma refuses the run" with scenarios {
   sheet = "action,date,storage,rain\nenter,2026-03-02,11700,\nenter,2026-03-03,11,690\n"
-  expect run_with_edits(note_from("ann", "01 16:00", "Storage: 11,710"), sheet)
+  expect run_with_edits(mail("01 16:00", "Storage: 11,710"), sheet)
     == refused(`"edits": row 3: "11,690" may be one number, so put it in quotes`)
 }
 
@@ -1115,8 +1104,8 @@ test "entries may be for any day from 1900 on, and don't excuse an empty mailbox
 }
 
 test "dismissed messages move to their own section, and their readings count" with scenarios {
-  mailbox = note_from("ann", "01 16:00", "Storage: 11,710\nRain today: 0.5")
-    + note_from("bob", "02 17:00", "Storage is 11,650")
+  mailbox = mail("01 16:00", "Storage: 11,710\nRain today: 0.5")
+    + mail("02 17:00", "Storage is 11,650", sender: "bob")
   sheet = """
     action,date,storage,sender,received,note
     enter,2026-03-02,11650,,,from the message
@@ -1153,9 +1142,9 @@ test "dismissed messages move to their own section, and their readings count" wi
 }
 
 test "edits don't change whether a reply counts, and only match what the mail gave" with scenarios {
-  mailbox = gauge("01 16:00", first("a"), "Storage: 17,110")
-    + gauge("01 18:00", reply("b", "a"), "Storage: 11,710")
-    + gauge("02 16:00", reply("c", "a"), "Storage: 11,700")
+  mailbox = mail("01 16:00", "Storage: 17,110", first("a"))
+    + mail("01 18:00", "Storage: 11,710", reply("b", "a"))
+    + mail("02 16:00", "Storage: 11,700", reply("c", "a"))
   sheet = """
     action,date,storage,sender,received
     strike,2026-03-01,17110,,
@@ -1234,7 +1223,7 @@ fn Mailed.text(self) -> Text {
     "Date: 2026-03-0{@day}\nStorage: {@storage}\nRain: {@rain}"
   }
 
-  note_from(@sender, "09 0{@hour}:00", text)
+  mail("09 0{@hour}:00", text, sender: @sender)
 }
 
 fn Mailed.time(self) -> Text { "2026-03-09T0{@hour}:00:00Z" }
@@ -1391,11 +1380,11 @@ fn clean_sheet(rows: Str) -> CommandResult {
 }
 
 test "--csv gives the rain and its unit a cell each" with scenarios {
-  mailbox = note_from("ann", "01 16:00", "Storage: 11,710\nRain: 0.2 in")
-    + note_from("ann", "02 16:00", "Storage: 12,000\nRain: 12 mm")
-    + note_from("ann", "03 16:00", "Storage: 12,240\nRain: trace")
-    + note_from("ann", "04 16:00", "Storage: 12,100\nRain: 0")
-    + note_from("ann", "05 16:00", "Storage: 12,050")
+  mailbox = mail("01 16:00", "Storage: 11,710\nRain: 0.2 in")
+    + mail("02 16:00", "Storage: 12,000\nRain: 12 mm")
+    + mail("03 16:00", "Storage: 12,240\nRain: trace")
+    + mail("04 16:00", "Storage: 12,100\nRain: 0")
+    + mail("05 16:00", "Storage: 12,050")
   rows = """
     2026-03-01,11710.0,12000.0,11000.0,-290.0,0.2,in,mailed,no
     2026-03-02,12000.0,12000.0,11000.0,0.0,12,mm,mailed,no
@@ -1415,14 +1404,14 @@ test "--csv has just in or mm for a rain unit, and no comma in a rainfall" with 
     ("Rain (24h): 3", "3,"),
     ("Rain: 1,200.50 mm", "1200.5,mm"),
   )
-  expect run_csv(note_from("ann", "01 16:00", "Storage: 14,000\n{rain}"))
+  expect run_csv(mail("01 16:00", "Storage: 14,000\n{rain}"))
     == clean_sheet("2026-03-01,14000.0,12000.0,11000.0,2000.0,{cells},mailed,no")
 }
 
 test "--csv marks interpolated days, and those below the band" with scenarios {
-  mailbox = note_from("ann", "01 16:00", "Storage: 11,100\nRain: 0.5 in")
-    + note_from("ann", "05 16:00", "Storage: 10,700")
-    + note_from("ann", "08 16:00", "Storage: 11,200")
+  mailbox = mail("01 16:00", "Storage: 11,100\nRain: 0.5 in")
+    + mail("05 16:00", "Storage: 10,700")
+    + mail("08 16:00", "Storage: 11,200")
   rows = """
     2026-03-01,11100.0,12000.0,11000.0,-900.0,0.5,in,mailed,no
     2026-03-02,11000.0,12000.0,11000.0,-1000.0,,,interpolated,no
@@ -1437,9 +1426,9 @@ test "--csv marks interpolated days, and those below the band" with scenarios {
 }
 
 test "--csv has a row with the curve for each day of a long gap" with scenarios {
-  mailbox = mail("03 16:00:00", "Date: 2028-02-26\nStorage: 11,900")
-    + mail("03 16:00:00", "Date: 2028-03-02\nStorage: 11,500")
-    + mail("03 16:00:00", "Date: 2028-03-03\nStorage: 11,820")
+  mailbox = mail("03 16:00", "Date: 2028-02-26\nStorage: 11,900", year: 2028)
+    + mail("03 16:00", "Date: 2028-03-02\nStorage: 11,500", year: 2028)
+    + mail("03 16:00", "Date: 2028-03-03\nStorage: 11,820", year: 2028)
   rows = """
     2028-02-26,11900.0,12100.0,11100.0,-200.0,,,mailed,no
     2028-02-27,,12200.0,11200.0,,,,missing,
@@ -1454,9 +1443,9 @@ test "--csv has a row with the curve for each day of a long gap" with scenarios 
 }
 
 test "--csv has the reading that counts, to the table's places" with scenarios {
-  mailbox = note_from("ann", "02 09:00", "Date: 2026-03-01\nStorage: 11,710.5")
-    + note_from("ann", "01 16:00", "Storage: 17,110\nRain: 1 in")
-    + note_from("ann", "04 16:00", "Storage: 11,650")
+  mailbox = mail("02 09:00", "Date: 2026-03-01\nStorage: 11,710.5")
+    + mail("01 16:00", "Storage: 17,110\nRain: 1 in")
+    + mail("04 16:00", "Storage: 11,650")
   rows = """
     2026-03-01,11710.50,12000.00,11000.00,-289.50,,,mailed,no
     2026-03-02,11690.33,12000.00,11000.00,-309.67,,,interpolated,no
@@ -1472,13 +1461,13 @@ test "--csv rounds as the table does, and judges a day before that" with scenari
     ("8", "02-29,10,8\n04-09,10,9", "8.0,10.0,8.0,-2.0,,,mailed,yes"),
     ("10", "02-29,10,0\n04-09,11,0", "10.0,10.0,0.0,0.0,,,mailed,no"),
   )
-  mailbox = note_from("ann", "01 16:00", "Storage: {storage}")
+  mailbox = mail("01 16:00", "Storage: {storage}")
   expect run_csv(mailbox, "date,target (af),lower\n{points}\n") == clean_sheet("2026-03-01,{cells}")
 }
 
 test "--csv follows --dates, and quotes a unit that has a comma" with scenarios {
-  mailbox = note_from("ann", "04 16:00", "Date: 3/3/2026\nStorage: 1,204")
-    + note_from("ann", "04 17:00", "Date: 4/3/2026\nStorage: 1,099")
+  mailbox = mail("04 16:00", "Date: 3/3/2026\nStorage: 1,204")
+    + mail("04 17:00", "Date: 4/3/2026\nStorage: 1,099")
   expected = """
     date,"storage (1,000 m3)",target,lower,vs target,rain,rain unit,source,below band
     2026-03-03,1204.0,1200.0,1100.0,4.0,,,mailed,no
@@ -1505,7 +1494,7 @@ test "with no readings, --csv has only the headings, with the title's unit" with
 }
 
 test "a run that's refused prints no sheet" with scenarios {
-  mailbox = note_from("ann", "01 16:00", "Storage: 11,710")
+  mailbox = mail("01 16:00", "Storage: 11,710")
   expect run_csv(mailbox, "date,target (af),lower\n01-01,11000,12000\n")
     == refused(`"curve": row 2: the lower band is above the target`)
   expect run_csv(mailbox, options: "--edits x") == refused(`"x": no such file or folder`)
@@ -1534,13 +1523,13 @@ test "a rain column that isn't the day's is ignored in the edits" with scenarios
 
     """
   sheet = "action,date,storage,Rain (cm)\nenter,2026-03-02,11700,2\n"
-  expect run_with_edits(note_from("ann", "01 16:00", "Storage: 11,710"), sheet)
+  expect run_with_edits(mail("01 16:00", "Storage: 11,710"), sheet)
     == CommandResult { exit_code: 0, stdout: expected }
 }
 
 test "with --csv, a message that couldn't be read is listed on standard error" with scenarios {
-  mailbox = note_from("ann", "01 16:00", "Storage: 11,710")
-    + note_from("b\u{1b}[31mob", "02 16:00", "The gauge is iced over.")
+  mailbox = mail("01 16:00", "Storage: 11,710")
+    + mail("02 16:00", "The gauge is iced over.", sender: "b\u{1b}[31mob")
   stderr = """
     Messages that couldn't be read in full: 1 of 2
       b\u{fffd}[31mob@dam.example  received 2026-03-02T16:00:00Z  "Gauge"
@@ -1552,9 +1541,9 @@ test "with --csv, a message that couldn't be read is listed on standard error" w
 }
 
 test "with --csv, edits count, and are shown on standard error" with scenarios {
-  mailbox = note_from("ann", "01 16:00", "Storage: 11,300")
-    + note_from("ann", "02 16:00", "Storage: 17,110")
-    + note_from("bob", "02 17:00", "The gauge is iced over.")
+  mailbox = mail("01 16:00", "Storage: 11,300")
+    + mail("02 16:00", "Storage: 17,110")
+    + mail("02 17:00", "The gauge is iced over.", sender: "bob")
   sheet = """
     action,date,storage,rain,sender,received
     strike,2026-03-02,17110
@@ -1583,7 +1572,7 @@ test "with --csv, edits count, and are shown on standard error" with scenarios {
 }
 
 test "with --csv, an edit that matches nothing says so" with scenarios {
-  mailbox = note_from("ann", "01 16:00", "Storage: 11,710")
+  mailbox = mail("01 16:00", "Storage: 11,710")
   clean = clean_sheet("2026-03-01,11710.0,12000.0,11000.0,-290.0,,,mailed,no")
   expect run_with_edits(mailbox, "action,date,storage\n", "--csv") == clean
 
@@ -1622,7 +1611,9 @@ test "for any mail and edits, the sheet says what the table does" (seed: u64) wi
     (storage, rain) = (storages[rng.below(storages.size)], rains[rng.below(rains.size)])
     if rng.below(2) == 0 {
       label = ["Rain", "Rain (in.)", "Rain (YTD)"][rng.below(3)]
-      mailbox.add(mail("11 08:00:00", "Date: 2028-{date}\nStorage: {storage}\n{label}: {rain}"))
+      mailbox.add(
+        mail("11 08:00", "Date: 2028-{date}\nStorage: {storage}\n{label}: {rain}", year: 2028)
+      )
     }
 
     if rng.below(6) == 0 { sheet.add("enter,2028-{date},\"{storage}\",\"{rain}\"\n") }
@@ -1644,7 +1635,7 @@ test "for any mail and edits, the sheet says what the table does" (seed: u64) wi
 }
 
 test "a curve whose figure is split at its comma is refused" with scenarios {
-  with_mailbox(gauge("01 16:00", "Subject: Gauge", "Storage: 11,710"), () => {
+  with_mailbox(mail("01 16:00", "Storage: 11,710"), () => {
     write_file(
       "curve",
       "date,target (af),lower,note\n01-01,11000,9500,winter\n03-01,12500,11,800\n",
@@ -1659,7 +1650,7 @@ test "a curve whose figure is split at its comma is refused" with scenarios {
 }
 
 test "a small reservoir's curve may have a figure after its lower band" with scenarios {
-  with_mailbox(gauge("01 16:00", "Subject: Gauge", "Storage: 790"), () => {
+  with_mailbox(mail("01 16:00", "Storage: 790"), () => {
     write_file("curve", "date,target (af),lower,upper,notes\n01-01,950,800,990\n")
     result = run_command("mail curve")
     expect result.exit_code == 0
@@ -1670,13 +1661,13 @@ test "a small reservoir's curve may have a figure after its lower band" with sce
 }
 
 test "a dam's number in the subject isn't taken for the day" with scenarios {
-  mailbox = gauge("02 16:00", "Subject: Dam 2 - March 2026", "Storage: 10,900")
-    + gauge("03 16:00", "Subject: Dam 2 - March 2026", "Storage: 11,050")
-    + gauge("04 16:00", "Subject: Dam 2 - March 2026", "Storage: 11,200")
-    + gauge("05 16:00", "Subject: Gauge #2, March 2026", "Storage: 11,300")
-    + gauge("06 16:00", "Subject: Dam 2 (March 2026)", "Storage: 11,400")
-    + gauge("09 16:00", "Subject: Gauge 7 March 2026", "Storage: 11,500")
-    + gauge("10 16:00", "Subject: Gauge 8 - Mar - 2026", "Storage: 11,600")
+  mailbox = mail("02 16:00", "Storage: 10,900", "Subject: Dam 2 - March 2026")
+    + mail("03 16:00", "Storage: 11,050", "Subject: Dam 2 - March 2026")
+    + mail("04 16:00", "Storage: 11,200", "Subject: Dam 2 - March 2026")
+    + mail("05 16:00", "Storage: 11,300", "Subject: Gauge #2, March 2026")
+    + mail("06 16:00", "Storage: 11,400", "Subject: Dam 2 (March 2026)")
+    + mail("09 16:00", "Storage: 11,500", "Subject: Gauge 7 March 2026")
+    + mail("10 16:00", "Storage: 11,600", "Subject: Gauge 8 - Mar - 2026")
   expect summary(mailbox) == [
     "2026-03-02 10,900.0",
     "2026-03-03 11,050.0",
@@ -1693,13 +1684,13 @@ test "a quotation under dashes, a dated line or a forward's From doesn't undo a 
   wrong = "Date: March 1, 2026\nStorage: 17,110"
   zoho = "---- On Sun, 01 Mar 2026 08:00:00 -0800 Ann <ann@dam.example> wrote ----"
   forward = "From: Ann\nDate: March 1, 2026\nTo: Bob\n\nStorage: 17,110"
-  mailbox = gauge("01 16:00", first("a"), wrong)
-    + gauge("02 16:00", first("b"), "Date: March 1, 2026\nStorage: 11,710")
-    + gauge("03 10:00", reply("c", "a"), "Thanks\n\n---- Ann wrote ----\n\n{wrong}")
-    + gauge("03 11:00", reply("d", "a"), "Thanks\n\nAnn wrote on 03/01/2026 08:00 AM:\n\n{wrong}")
-    + gauge("03 12:00", reply("e", "a"), "Thanks\n\n{zoho}\n\n{wrong}")
-    + gauge("03 13:00", "Subject: Fwd: Gauge", forward)
-    + gauge("03 16:00", "Subject: Gauge", "Here is what I wrote on the log:\nStorage: 11,650")
+  mailbox = mail("01 16:00", wrong, first("a"))
+    + mail("02 16:00", "Date: March 1, 2026\nStorage: 11,710", first("b"))
+    + mail("03 10:00", "Thanks\n\n---- Ann wrote ----\n\n{wrong}", reply("c", "a"))
+    + mail("03 11:00", "Thanks\n\nAnn wrote on 03/01/2026 08:00 AM:\n\n{wrong}", reply("d", "a"))
+    + mail("03 12:00", "Thanks\n\n{zoho}\n\n{wrong}", reply("e", "a"))
+    + mail("03 13:00", forward, "Subject: Fwd: Gauge")
+    + mail("03 16:00", "Here is what I wrote on the log:\nStorage: 11,650")
   expect summary(mailbox)
     == ["2026-03-01 11,710.0", "2026-03-02 11,680.0", "2026-03-03 11,650.0"]
       + List.filled(4, Text("no storage figure was found"))
@@ -1725,10 +1716,10 @@ test "a figure that's struck out in the HTML doesn't count from the plain versio
     `Storage: <span style="text-decoration:line-through">16,150</span> 11,650`,
   )
   unstruck = versions("Storage: 11,600", "<p>See the plain version.</p>")
-  mailbox = gauge("01 16:00", two_versions, retyped)
-    + gauge("02 16:00", two_versions, misread)
-    + gauge("03 16:00", two_versions, styled)
-    + gauge("04 16:00", two_versions, unstruck)
+  mailbox = mail("01 16:00", retyped, two_versions)
+    + mail("02 16:00", misread, two_versions)
+    + mail("03 16:00", styled, two_versions)
+    + mail("04 16:00", unstruck, two_versions)
   expect summary(mailbox) == [
     "2026-03-01 11,710.0",
     "2026-03-02 11,680.0",
@@ -1745,7 +1736,7 @@ fn unsplit(row: Int) -> Text {
 test "a measured day in a row that isn't split into cells is listed" with scenarios {
   rows =
     "2026-03-01,11900\n2026-03-02;9000\n2026-03-03\t9100\n\"2026-03-04,9200\"\n2026-03-05,11940"
-  expect summary(gauge("05 16:00", "Subject: Gauge" + multipart, with_sheet(rows))) == [
+  expect summary(mail("05 16:00", sheet: "date,storage\n{rows}")) == [
     "2026-03-01 11,900.0",
     "2026-03-02 11,910.0",
     "2026-03-03 11,920.0",
@@ -1766,12 +1757,12 @@ test "a sheet's blank days and footers aren't listed" with scenarios {
     2026-03-06
     Printed 2026-03-05 08:00; page 1
     """
-  expect summary(gauge("05 16:00", "Subject: Gauge" + multipart, with_sheet(rows)))
+  expect summary(mail("05 16:00", sheet: "date,storage\n{rows}"))
     == ["2026-03-01 11,900.0", "2026-03-02 11,910.0", "2026-03-03 11,920.0", "2026-03-04 11,930.0"]
 }
 
 test "a sheet's other rows count, even if most of them aren't split" with scenarios {
   rows = "2026-03-01;9000\n2026-03-02;9100\n2026-03-03,10950"
-  expect summary(gauge("05 16:00", "Subject: Gauge" + multipart, with_sheet(rows)))
+  expect summary(mail("05 16:00", sheet: "date,storage\n{rows}"))
     == ["2026-03-03 10,950.0", unsplit(2), unsplit(3)]
 }
