@@ -3,8 +3,6 @@ import random
 import time
 import server/scenarios { CommandResult, run_command, start_command, write_file }
 
-const curve_csv = "date,target (af),lower\n02-27,1000,900\n8 Mar,1100,1000\n"
-
 // One message of a mailbox. `received` is a day and a time in March, in UTC, and it was sent then
 // too unless `sent` is given. `sheet` is attached as g.csv.
 fn mail(
@@ -24,11 +22,30 @@ fn mail(
     + "--p\nContent-Type: text/csv; name=g.csv\n\n{attached}\n--p--\n\n"
 }
 
-fn with_mailbox(mailbox: Str, scene: fn()) {
-  scenarios.run(main, autostart: false, files: [("curve", curve_csv)], () => {
+const flat_curve = "date,target (af),lower\n01-01,12000,11000\n"
+const rising_curve = "date,target (af),lower\n02-27,1000,900\n8 Mar,1100,1000\n"
+
+// Runs `scene` on a machine that has the program, and the files mail, curve and edits.
+fn with_files(mailbox: Str, curve: [u8] = flat_curve, edits: [u8] = "", scene: fn()) {
+  scenarios.run(main, autostart: false, files: [("curve", curve), ("edits", edits)], () => {
     write_file("mail", mailbox)
     scene()
   })
+}
+
+// Runs the program once. It's only given --edits if there are `edits`.
+fn run(
+  mailbox: Str,
+  curve: [u8] = flat_curve,
+  edits: [u8]? = none,
+  options: Str = "",
+) -> CommandResult {
+  var result: CommandResult? = none
+  with_files(mailbox, curve, edits else "", () => {
+    result = run_command("mail curve {if edits is none { "" } else { "--edits edits" }} {options}")
+  })
+
+  result else panic("the command was run")
 }
 
 test "a whole report" with scenarios {
@@ -67,32 +84,26 @@ test "a whole report" with scenarios {
         no storage figure was found
 
     """
-  with_mailbox(mailbox, () => {
-    expect run_command("mail curve") == CommandResult { exit_code: 1, stdout: expected }
-  })
+  expect run(mailbox, rising_curve) == CommandResult { exit_code: 1, stdout: expected }
 }
 
 test "--dates settles the order of day and month" with scenarios {
-  with_mailbox(mail("07 08:00", "Date: 2/3/2028\nStorage: 1040.25", year: 2028), () => {
-    expect run_command("mail curve").stdout.contains("could mean 2028-02-03 or 2028-03-02")
-    result = run_command("mail curve --dates day-first")
-    expect result.exit_code == 0
-    expect result.stdout.contains("2028-03-02  1,040.250  1,040.000  940.000     +0.250\n")
-  })
+  mailbox = mail("07 08:00", "Date: 2/3/2028\nStorage: 1040.25", year: 2028)
+  expect run(mailbox, rising_curve).stdout.contains("could mean 2028-02-03 or 2028-03-02")
+  result = run(mailbox, rising_curve, options: "--dates day-first")
+  expect result.exit_code == 0
+  expect result.stdout.contains("2028-03-02  1,040.250  1,040.000  940.000     +0.250\n")
 }
 
 test "a sender can't write to the terminal" with scenarios {
   text = "Date: 2028-03-01\nStorage: 1\nRain (\u{1b}c): 1\nDate: \u{1b}[2J\nStorage: 2"
-  with_mailbox(mail("07 08:00", text, sender: "a\u{1b}c", year: 2028), () => {
-    expect not run_command("mail curve").stdout.contains("\u{1b}")
-  })
+  mailbox = mail("07 08:00", text, sender: "a\u{1b}c", year: 2028)
+  expect not run(mailbox).stdout.contains("\u{1b}")
 }
 
 test "an empty mailbox" with scenarios {
-  with_mailbox("", () => {
-    result = run_command("mail curve")
-    expect result.exit_code == 1 and result.stdout.starts_with("No readings were found.\n")
-  })
+  result = run("")
+  expect result.exit_code == 1 and result.stdout.starts_with("No readings were found.\n")
 }
 
 fn refused(reason: Str) -> CommandResult {
@@ -100,7 +111,7 @@ fn refused(reason: Str) -> CommandResult {
 }
 
 test "files that can't be used" with scenarios {
-  with_mailbox("", () => {
+  with_files("", () => {
     expect run_command("x curve") == refused(`"x": no such file or folder`)
     expect run_command("mail x") == refused(`"x": no such file or folder`)
     expect run_command("mail mail")
@@ -112,37 +123,34 @@ test "files that can't be used" with scenarios {
   })
 }
 
+test "options may come before the files" with scenarios {
+  with_files(mail("04 16:00", "Date: 4/3/2026\nStorage: 11,710"), () => {
+    expect run_command("--csv --dates day-first mail curve")
+      == clean_sheet("2026-03-04,11710.0,12000.0,11000.0,-290.0,,,mailed,no")
+  })
+}
+
 test "a reader that goes away ends the tool with 141" with scenarios {
-  with_mailbox("", () => {
+  with_files("", () => {
     process = start_command("mail curve")
     process.close_output()
     expect process.wait_for_exit(1m) == 141
   })
 }
 
-const example_mailbox: [u8] = embed "../example/gauges.mbox"
+const example_mailbox: Str = embed "../example/gauges.mbox"
 const example_curve: [u8] = embed "../example/curve.csv"
 const example_report: Str = embed "../example/report.txt"
 
 test "the README's example" with scenarios {
-  with_mailbox("", () => {
-    write_file("mail", example_mailbox)
-    write_file("curve", example_curve)
-    expect run_command("mail curve") == CommandResult { exit_code: 1, stdout: example_report }
-  })
+  expect run(example_mailbox, example_curve)
+    == CommandResult { exit_code: 1, stdout: example_report }
 }
 
 fn first(id: Str) -> Text { "Subject: Gauge\nMessage-ID: <{id}@dam.example>" }
 
 fn reply(id: Str, answers: Str, subject: Str = "Re: Gauge") -> Text {
   "Subject: {subject}\nMessage-ID: <{id}@dam.example>\nIn-Reply-To: <{answers}@dam.example>"
-}
-
-fn expect_report(mailbox: Str, exit_code: u8, stdout: Str) {
-  with_mailbox(mailbox, () => {
-    write_file("curve", "date,target (af),lower\n01-01,12000,11000\n")
-    expect run_command("mail curve") == CommandResult { exit_code, stdout }
-  })
 }
 
 test "an operator's message isn't taken for a mail server's folder data" with scenarios {
@@ -167,7 +175,8 @@ test "an operator's message isn't taken for a mail server's folder data" with sc
     Messages that couldn't be read in full: 0 of 1
 
     """
-  expect_report(each(synced, folder_data + synced, synced + folder_data), 0, expected)
+  expect run(each(synced, folder_data + synced, synced + folder_data))
+    == CommandResult { exit_code: 0, stdout: expected }
 }
 
 test "a correction that's sent the next day doesn't replace that day's reading" with scenarios {
@@ -192,7 +201,7 @@ test "a correction that's sent the next day doesn't replace that day's reading" 
         it's a reply that names no day, so ask for it with a Date line
 
     """
-  expect_report(mailbox, 1, expected)
+  expect run(mailbox) == CommandResult { exit_code: 1, stdout: expected }
 }
 
 test "replies on the same day by the sender's clock count, even from last to first" with scenarios {
@@ -223,7 +232,7 @@ test "replies on the same day by the sender's clock count, even from last to fir
     Messages that couldn't be read in full: 0 of 3
 
     """
-  expect_report(mailbox, 0, expected)
+  expect run(mailbox) == CommandResult { exit_code: 0, stdout: expected }
 }
 
 test "a reply may name its day on a Date line, in its subject or in a sheet" with scenarios {
@@ -254,7 +263,7 @@ test "a reply may name its day on a Date line, in its subject or in a sheet" wit
     Messages that couldn't be read in full: 0 of 4
 
     """
-  expect_report(mailbox, 0, expected)
+  expect run(mailbox) == CommandResult { exit_code: 0, stdout: expected }
 }
 
 test "an undated reply that doesn't lead back to a reading is listed" with scenarios {
@@ -285,7 +294,7 @@ test "an undated reply that doesn't lead back to a reading is listed" with scena
         it's a reply that names no day, so ask for it with a Date line
 
     """
-  expect_report(mailbox, 1, expected)
+  expect run(mailbox) == CommandResult { exit_code: 1, stdout: expected }
 }
 
 test "an undated reply to a reading for another day, or for several, is listed" with scenarios {
@@ -321,7 +330,7 @@ test "an undated reply to a reading for another day, or for several, is listed" 
         it has no Date line, and mentions a day other than 2026-03-05
 
     """
-  expect_report(mailbox, 1, expected)
+  expect run(mailbox) == CommandResult { exit_code: 1, stdout: expected }
 }
 
 // Where a drawn message gives the day of its typed reading, if it has one.
@@ -425,39 +434,36 @@ fn Drawn.days(self, all: [Drawn]) -> Set<Int> {
 
 test "any threads, in any order, put each reading on the model's day" (seed: u64) with scenarios {
   var rng = random.new(seed), drawn = List.filled_by(6, number => draw(edit rng, number))
-  with_mailbox("", () => {
-    write_file("mail", drawn.map(mail => mail.text()).join(""))
-    printed = run_command("mail curve").stdout
-    for day in [1, 2] {
-      row = printed.lines().first_where(line => line.starts_with("2026-03-0{day}"))
-      storage = drawn.last_where(mail => mail.days(drawn).has(day)).map(mail => {
-        "{if mail.sheet_days.has(day) { "5,20" } else { "5,10" }}{mail.number}.0"
-      })
+  printed = run(drawn.map(mail => mail.text()).join("")).stdout
+  for day in [1, 2] {
+    row = printed.lines().first_where(line => line.starts_with("2026-03-0{day}"))
+    storage = drawn.last_where(mail => mail.days(drawn).has(day)).map(mail => {
+      "{if mail.sheet_days.has(day) { "5,20" } else { "5,10" }}{mail.number}.0"
+    })
 
-      expect row.map(line => Text(line.words().list()[1])) == storage
-    }
+    expect row.map(line => Text(line.words().list()[1])) == storage
+  }
 
-    for mail in drawn {
-      is_used = mail.typed_day(drawn) is not none
-      expect printed.contains("5,10{mail.number}") == is_used
+  for mail in drawn {
+    is_used = mail.typed_day(drawn) is not none
+    expect printed.contains("5,10{mail.number}") == is_used
 
-      listing = printed.cut_text("\n  {mail.number}@dam.example").1
-      reason = listing.map(text => Text(text.lines()[1].trim()))
-      expect reason
-        == if mail.is_undated_reply() and not is_used {
-          some("it's a reply that names no day, so ask for it with a Date line")
-        } else if mail.days(drawn).is_empty() {
-          some("no storage figure was found")
-        } else {
-          none
-        }
-    }
+    listing = printed.cut_text("\n  {mail.number}@dam.example").1
+    reason = listing.map(text => Text(text.lines()[1].trim()))
+    expect reason
+      == if mail.is_undated_reply() and not is_used {
+        some("it's a reply that names no day, so ask for it with a Date line")
+      } else if mail.days(drawn).is_empty() {
+        some("no storage figure was found")
+      } else {
+        none
+      }
+  }
 
-    // Only the listing at the end follows the mailbox's order.
-    rng.shuffle(edit drawn)
-    write_file("mail", drawn.map(mail => mail.text()).join(""))
-    expect run_command("mail curve").stdout.lines().sorted() == printed.lines().sorted()
-  })
+  // Only the listing at the end follows the mailbox's order.
+  rng.shuffle(edit drawn)
+  shuffled = run(drawn.map(mail => mail.text()).join("")).stdout
+  expect shuffled.lines().sorted() == printed.lines().sorted()
 }
 
 test "a short date with dashes or points is noticed, and other numbers aren't" with scenarios {
@@ -486,7 +492,7 @@ test "a short date with dashes or points is noticed, and other numbers aren't" w
         it has no Date line, and mentions a day other than 2026-03-03
 
     """
-  expect_report(mailbox, 1, expected)
+  expect run(mailbox) == CommandResult { exit_code: 1, stdout: expected }
 }
 
 test "a figure may begin with a point" with scenarios {
@@ -511,18 +517,13 @@ test "a figure may begin with a point" with scenarios {
     Messages that couldn't be read in full: 0 of 4
 
     """
-  expect_report(mailbox, 0, expected)
+  expect run(mailbox) == CommandResult { exit_code: 0, stdout: expected }
 }
 
 // The words in the table's row for a reading on 1 March 2026.
 fn row_for(storage: Str, points: Str) -> Text {
-  var row = ""
-  with_mailbox(mail("01 16:00", "Storage: {storage}"), () => {
-    write_file("curve", "date,target (af),lower\n{points}\n")
-    row = run_command("mail curve").stdout.lines()[2].words().list()[1..].join(" ")
-  })
-
-  row
+  result = run(mail("01 16:00", "Storage: {storage}"), "date,target (af),lower\n{points}\n")
+  result.stdout.lines()[2].words().list()[1..].join(" ")
 }
 
 test "the table has one more place than any storage or curve figure" with scenarios {
@@ -563,20 +564,12 @@ test "a message is listed with all its reasons, and without what it lacks" with 
         the storage "5%" is in "%", but the curve is in "af"
 
     """
-  expect_report(mailbox, 1, expected)
+  expect run(mailbox) == CommandResult { exit_code: 1, stdout: expected }
 }
 
 // The day and the storage in each row of the table, and then each reason in the listing.
-fn summary(
-  mailbox: Str,
-  curve: [u8] = "date,target (af),lower\n01-01,12000,11000\n",
-) -> List<Text> {
-  var printed = ""
-  with_mailbox(mailbox, () => {
-    write_file("curve", curve)
-    printed = run_command("mail curve").stdout
-  })
-
+fn summary(mailbox: Str, curve: [u8] = flat_curve) -> List<Text> {
+  printed = run(mailbox, curve).stdout
   rows = printed.lines().filter(line => line.get(0) is some('0'..='9'))
   listing = printed.cut_text("couldn't be read in full").1 else panic("a report was printed")
   rows.map(row => row.words().list()[..2].join(" "))
@@ -644,10 +637,8 @@ test "whatever the Content-Length headers say, the report names each sender" (se
 
   // This overrules the others, so that each one that's read is listed as a conflict.
   last = mail("02 08:00", "Date: 2026-03-01\nStorage: 9")
-  with_mailbox(mails.join("") + last, () => {
-    printed = run_command("mail curve").stdout
-    for sender in senders { expect printed.contains(sender) }
-  })
+  printed = run(mails.join("") + last).stdout
+  for sender in senders { expect printed.contains(sender) }
 }
 
 test "a message with an honest Content-Length is read" with scenarios {
@@ -708,19 +699,16 @@ test "a curve is read in the character sets that Excel saves" with scenarios {
 }
 
 test "with --dates day-first, a curve's day that could be two days is refused" with scenarios {
-  with_mailbox(mail("02 16:00", "Date: 01-03-2026\nStorage: 11,710"), () => {
-    curve = "date,target (af),lower\n01-01,10000,9000\n#,13000,12000\n10-15,9000,8000\n"
-    write_file("curve", curve.replace("#", "01-03"))
-    expect run_command("mail curve --dates day-first")
-      == refused(`"curve": row 3: "01-03" could mean 3 Jan or 1 Mar, so use the month's name`)
+  mailbox = mail("02 16:00", "Date: 01-03-2026\nStorage: 11,710")
+  curve = "date,target (af),lower\n01-01,10000,9000\n#,13000,12000\n10-15,9000,8000\n"
+  expect run(mailbox, curve.replace("#", "01-03"), options: "--dates day-first")
+    == refused(`"curve": row 3: "01-03" could mean 3 Jan or 1 Mar, so use the month's name`)
 
-    write_file("curve", curve.replace("#", "1 Mar"))
-    result = run_command("mail curve --dates day-first")
-    expect result.exit_code == 0
-    expect result.stdout.contains(
-      "\n2026-03-01  11,710.0  13,000.0  12,000.0   -1,290.0        BELOW BAND\n"
-    )
-  })
+  result = run(mailbox, curve.replace("#", "1 Mar"), options: "--dates day-first")
+  expect result.exit_code == 0
+  expect result.stdout.contains(
+    "\n2026-03-01  11,710.0  13,000.0  12,000.0   -1,290.0        BELOW BAND\n"
+  )
 }
 
 fn too_old(date: Str) -> Text {
@@ -828,7 +816,7 @@ test "only the day's rain is shown as rain, and any other isn't lost in silence"
         g.csv: its rainfall isn't in a form that's read (the storage was read)
 
     """
-  expect_report(mailbox, 1, expected)
+  expect run(mailbox) == CommandResult { exit_code: 1, stdout: expected }
 }
 
 test "a Date line about something else doesn't date the reading" with scenarios {
@@ -921,18 +909,7 @@ test "a fraction of an inch doesn't cost the day its storage, but yesterday's ra
         it has no Date line, and mentions a day other than 2026-03-03
 
     """
-  expect_report(mailbox, 1, expected)
-}
-
-fn run_with_edits(mailbox: Str, sheet: [u8], options: Str = "") -> CommandResult {
-  var result: CommandResult? = none
-  with_mailbox(mailbox, () => {
-    write_file("curve", "date,target (af),lower\n01-01,12000,11000\n")
-    write_file("edits", sheet)
-    result = run_command("mail curve --edits edits {options}")
-  })
-
-  result else panic("the command was run")
+  expect run(mailbox) == CommandResult { exit_code: 1, stdout: expected }
 }
 
 test "a struck reading leaves its day to be interpolated" with scenarios {
@@ -961,7 +938,7 @@ test "a struck reading leaves its day to be interpolated" with scenarios {
       row 2: struck 1,170 for 2026-03-02 from ann@dam.example (slipped digit)
 
     """
-  expect run_with_edits(mailbox, sheet) == CommandResult { exit_code: 0, stdout: expected }
+  expect run(mailbox, edits: sheet) == CommandResult { exit_code: 0, stdout: expected }
 }
 
 test "a strike follows --dates, may open a gap, and may match nothing" with scenarios {
@@ -992,7 +969,7 @@ test "a strike follows --dates, may open a gap, and may match nothing" with scen
       row 3: matches nothing
 
     """
-  expect run_with_edits(mailbox, sheet, "--dates day-first")
+  expect run(mailbox, edits: sheet, options: "--dates day-first")
     == CommandResult { exit_code: 1, stdout: expected }
 }
 
@@ -1021,12 +998,12 @@ test "a strike covers every sender, and lets an earlier reading come back" with 
       row 2: struck 17,110 for 2026-03-01 from ann@dam.example, bob@dam.example
 
     """
-  expect run_with_edits(mailbox, "action,date,storage\nstrike,2026-03-01,17110\n")
+  expect run(mailbox, edits: "action,date,storage\nstrike,2026-03-01,17110\n")
     == CommandResult { exit_code: 0, stdout: expected }
 }
 
 test "edits that can't be used refuse the run" with scenarios {
-  with_mailbox("", () => {
+  with_files("", () => {
     expect run_command("mail curve --edits x") == refused(`"x": no such file or folder`)
     expect run_command("mail curve --edits curve")
       == refused(`"curve": no row has the heading "action"`)
@@ -1037,7 +1014,7 @@ test "a note is decoded as a sheet is, and can't write to the terminal" with sce
   text = "action,date,storage,note\nstrike,2026-03-01,5,\"é\n\u{1b}c\"\n"
   windows = text.char_list().map(c => u8(Int(c)))
   utf16 = [u8(0xff), 0xfe] + windows.flat_map(byte => [byte, 0])
-  expect run_with_edits("", each(copy text.bytes, windows, utf16)).stdout
+  expect run("", edits: each(copy text.bytes, windows, utf16)).stdout
     .ends_with("Edits: 1\n  row 2: matches nothing (é\u{fffd}\u{fffd}c)\n")
 }
 
@@ -1084,17 +1061,17 @@ test "an entry overrules the mail, counts as measured and may extend the report"
       row 4: entered 11,000 for 2026-03-08
 
     """
-  expect run_with_edits(mailbox, sheet) == CommandResult { exit_code: 0, stdout: expected }
+  expect run(mailbox, edits: sheet) == CommandResult { exit_code: 0, stdout: expected }
 }
 
 test "an entry that's split at its comma refuses the run" with scenarios {
   sheet = "action,date,storage,rain\nenter,2026-03-02,11700,\nenter,2026-03-03,11,690\n"
-  expect run_with_edits(mail("01 16:00", "Storage: 11,710"), sheet)
+  expect run(mail("01 16:00", "Storage: 11,710"), edits: sheet)
     == refused(`"edits": row 3: "11,690" may be one number, so put it in quotes`)
 }
 
 test "entries may be for any day from 1900 on, and don't excuse an empty mailbox" with scenarios {
-  result = run_with_edits("", "action,date,storage\nenter,9999-12-31,5.25\nenter,1900-01-01,11000")
+  result = run("", edits: "action,date,storage\nenter,9999-12-31,5.25\nenter,1900-01-01,11000")
   expect result.exit_code == 1
   expect result.stdout.lines()[2..5].map(row => row.words().list().join(" ")) == [
     "1900-01-01 11,000.000 12,000.000 11,000.000 -1,000.000 entered",
@@ -1138,7 +1115,7 @@ test "dismissed messages move to their own section, and their readings count" wi
       row 4: dismissed ann@dam.example received 2026-03-01T16:00:00Z
 
     """
-  expect run_with_edits(mailbox, sheet) == CommandResult { exit_code: 0, stdout: expected }
+  expect run(mailbox, edits: sheet) == CommandResult { exit_code: 0, stdout: expected }
 }
 
 test "edits don't change whether a reply counts, and only match what the mail gave" with scenarios {
@@ -1177,19 +1154,19 @@ test "edits don't change whether a reply counts, and only match what the mail ga
       row 5: matches nothing
 
     """
-  expect run_with_edits(mailbox, sheet) == CommandResult { exit_code: 1, stdout: expected }
+  expect run(mailbox, edits: sheet) == CommandResult { exit_code: 1, stdout: expected }
 }
 
 test "any listed message can be dismissed by what the report prints" with scenarios {
   sender = each("", "Ann@Dam", "a\u{1b}\u{200e}b@dam", "\"a\tb, c\"@dam", "é".repeat(200) + "@dam")
   mailbox = "From -{each("", " Sun Mar 01 08:00:00 2026 -0800")}\nFrom: {sender}\n\nHello\n\n"
-  listed = run_with_edits(mailbox, "action").stdout
+  listed = run(mailbox, edits: "action").stdout
   [.., heading, reason, "", "Dismissed messages: 0", "", "Edits: 0"] =
     listed.lines() else panic("the message is listed")
   (name, received) = heading.trim().cut_text("  received ")
   sheet = "action,sender,received\ndismiss,\"{name.replace("\"", "\"\"")}\",{received else ""}"
 
-  result = run_with_edits(mailbox + mailbox, sheet)
+  result = run(mailbox + mailbox, edits: sheet)
   expect result.exit_code == 0
   expect result.stdout.ends_with(
     "0 of 2\n\nDismissed messages: 2\n{"{heading}\n{reason}\n".repeat(2)}\n"
@@ -1313,9 +1290,7 @@ fn run_drawn(mails: [Mailed], rows: [EditRow]) -> (Int, List<List<Text>>) {
     )
   }
 
-  write_file("mail", mails.map(mail => mail.text()).join(""))
-  write_file("edits", sheet)
-  result = run_command("mail curve --edits edits")
+  result = run(mails.map(mail => mail.text()).join(""), edits: sheet)
   sections = result.stdout.split_text("\n\n")
     .map(section => { section.lines().map(line => line.words().list().join(" ")) })
 
@@ -1337,43 +1312,28 @@ test "any edits, in any order, give the model's report" (seed: u64) with scenari
   effects = List.filled_by(rows.size, at => "row {at + 2}: {rows[at].effect(mails)}")
   is_clean =
     mails.size > 0 and unread.is_empty() and not effects.any(line => line.ends_with("nothing"))
-  with_mailbox("", () => {
-    write_file("curve", "date,target (af),lower\n01-01,12000,11000\n")
-    (exit_code, sections) = run_drawn(mails, rows)
-    expect exit_code == if is_clean { 0 } else { 1 }
-    expect sections[0].filter(row => row.contains("BELOW") and not row.ends_with("interpolated"))
-      == measured
-    expect sections[3..] == [
-      ["Conflicting readings: {conflicts.size / 2}"] + conflicts,
-      ["Messages that couldn't be read in full: {unread.size} of {mails.size}"]
-        + model_listings(unread),
-      ["Dismissed messages: {dismissed.size}"] + model_listings(dismissed),
-      ["Edits: {rows.size}"] + effects,
-    ]
+  (exit_code, sections) = run_drawn(mails, rows)
+  expect exit_code == if is_clean { 0 } else { 1 }
+  expect sections[0].filter(row => row.contains("BELOW") and not row.ends_with("interpolated"))
+    == measured
+  expect sections[3..] == [
+    ["Conflicting readings: {conflicts.size / 2}"] + conflicts,
+    ["Messages that couldn't be read in full: {unread.size} of {mails.size}"]
+      + model_listings(unread),
+    ["Dismissed messages: {dismissed.size}"] + model_listings(dismissed),
+    ["Edits: {rows.size}"] + effects,
+  ]
 
-    // The record is as if the struck readings had never been sent.
-    unstruck = mails.filter(mail => not is_hit(mail, :strike, rows))
-    expect run_drawn(unstruck, rows).1[..4] == sections[..4]
+  // The record is as if the struck readings had never been sent.
+  unstruck = mails.filter(mail => not is_hit(mail, :strike, rows))
+  expect run_drawn(unstruck, rows).1[..4] == sections[..4]
 
-    rng.shuffle(edit rows)
-    (shuffled_code, shuffled) = run_drawn(mails, rows)
-    expect shuffled_code == exit_code and shuffled[..6] == sections[..6]
-  })
+  rng.shuffle(edit rows)
+  (shuffled_code, shuffled) = run_drawn(mails, rows)
+  expect shuffled_code == exit_code and shuffled[..6] == sections[..6]
 }
-
-const flat_curve = "date,target (af),lower\n01-01,12000,11000\n"
 
 const csv_headings = "date,storage (af),target,lower,vs target,rain,rain unit,source,below band\n"
-
-fn run_csv(mailbox: Str, points: Str = flat_curve, options: Str = "") -> CommandResult {
-  var result: CommandResult? = none
-  with_mailbox(mailbox, () => {
-    write_file("curve", points)
-    result = run_command("--csv {options} mail curve")
-  })
-
-  result else panic("the command was run")
-}
 
 fn clean_sheet(rows: Str) -> CommandResult {
   CommandResult { exit_code: 0, stdout: "{csv_headings}{rows}\n" }
@@ -1392,7 +1352,7 @@ test "--csv gives the rain and its unit a cell each" with scenarios {
     2026-03-04,12100.0,12000.0,11000.0,100.0,0,,mailed,no
     2026-03-05,12050.0,12000.0,11000.0,50.0,,,mailed,no
     """
-  expect run_csv(mailbox) == clean_sheet(rows)
+  expect run(mailbox, options: "--csv") == clean_sheet(rows)
 }
 
 test "--csv has just in or mm for a rain unit, and no comma in a rainfall" with scenarios {
@@ -1404,7 +1364,7 @@ test "--csv has just in or mm for a rain unit, and no comma in a rainfall" with 
     ("Rain (24h): 3", "3,"),
     ("Rain: 1,200.50 mm", "1200.5,mm"),
   )
-  expect run_csv(mail("01 16:00", "Storage: 14,000\n{rain}"))
+  expect run(mail("01 16:00", "Storage: 14,000\n{rain}"), options: "--csv")
     == clean_sheet("2026-03-01,14000.0,12000.0,11000.0,2000.0,{cells},mailed,no")
 }
 
@@ -1422,7 +1382,7 @@ test "--csv marks interpolated days, and those below the band" with scenarios {
     2026-03-07,11033.3,12000.0,11000.0,-966.7,,,interpolated,no
     2026-03-08,11200.0,12000.0,11000.0,-800.0,,,mailed,no
     """
-  expect run_csv(mailbox) == clean_sheet(rows)
+  expect run(mailbox, options: "--csv") == clean_sheet(rows)
 }
 
 test "--csv has a row with the curve for each day of a long gap" with scenarios {
@@ -1438,8 +1398,11 @@ test "--csv has a row with the curve for each day of a long gap" with scenarios 
     2028-03-02,11500.0,12600.0,11600.0,-1100.0,,,mailed,yes
     2028-03-03,11820.0,12700.0,11700.0,-880.0,,,mailed,no
     """
-  expect run_csv(mailbox, "date,target (af),lower\n02-25,12000,11000\n03-06,13000,12000\n")
-    == clean_sheet(rows)
+  expect run(
+    mailbox,
+    "date,target (af),lower\n02-25,12000,11000\n03-06,13000,12000\n",
+    options: "--csv",
+  ) == clean_sheet(rows)
 }
 
 test "--csv has the reading that counts, to the table's places" with scenarios {
@@ -1452,7 +1415,7 @@ test "--csv has the reading that counts, to the table's places" with scenarios {
     2026-03-03,11670.17,12000.00,11000.00,-329.83,,,interpolated,no
     2026-03-04,11650.00,12000.00,11000.00,-350.00,,,mailed,no
     """
-  expect run_csv(mailbox) == clean_sheet(rows)
+  expect run(mailbox, options: "--csv") == clean_sheet(rows)
 }
 
 test "--csv rounds as the table does, and judges a day before that" with scenarios {
@@ -1462,7 +1425,8 @@ test "--csv rounds as the table does, and judges a day before that" with scenari
     ("10", "02-29,10,0\n04-09,11,0", "10.0,10.0,0.0,0.0,,,mailed,no"),
   )
   mailbox = mail("01 16:00", "Storage: {storage}")
-  expect run_csv(mailbox, "date,target (af),lower\n{points}\n") == clean_sheet("2026-03-01,{cells}")
+  expect run(mailbox, "date,target (af),lower\n{points}\n", options: "--csv")
+    == clean_sheet("2026-03-01,{cells}")
 }
 
 test "--csv follows --dates, and quotes a unit that has a comma" with scenarios {
@@ -1474,10 +1438,10 @@ test "--csv follows --dates, and quotes a unit that has a comma" with scenarios 
     2026-03-04,1099.0,1200.0,1100.0,-101.0,,,mailed,yes
 
     """
-  expect run_csv(
+  expect run(
     mailbox,
     "date,\"target (1,000 m3)\",lower\n1 Jan,1200,1100\n",
-    "--dates day-first",
+    options: "--csv --dates day-first",
   ) == CommandResult { exit_code: 0, stdout: expected }
 }
 
@@ -1489,16 +1453,17 @@ test "with no readings, --csv has only the headings, with the title's unit" with
     (`6"" steps`, `"storage (6"" steps)"`),
     ("a\u{1b}c\r\nb", "storage (a\u{fffd}c b)"),
   )
-  expect run_csv("", "date,\"target ({unit})\",lower\n01-01,12000,11000\n")
+  expect run("", "date,\"target ({unit})\",lower\n01-01,12000,11000\n", options: "--csv")
     == CommandResult { exit_code: 1, stdout: csv_headings.replace("storage (af)", heading) }
 }
 
 test "a run that's refused prints no sheet" with scenarios {
   mailbox = mail("01 16:00", "Storage: 11,710")
-  expect run_csv(mailbox, "date,target (af),lower\n01-01,11000,12000\n")
+  expect run(mailbox, "date,target (af),lower\n01-01,11000,12000\n", options: "--csv")
     == refused(`"curve": row 2: the lower band is above the target`)
-  expect run_csv(mailbox, options: "--edits x") == refused(`"x": no such file or folder`)
-  expect run_csv("Hello\n").exit_code == 2 and run_csv("Hello\n").stdout == ""
+  expect run(mailbox, options: "--csv --edits x") == refused(`"x": no such file or folder`)
+  not_mail = run("Hello\n", options: "--csv")
+  expect not_mail.exit_code == 2 and not_mail.stdout == ""
 }
 
 test "a rain column that isn't the day's is ignored in the edits" with scenarios {
@@ -1523,7 +1488,7 @@ test "a rain column that isn't the day's is ignored in the edits" with scenarios
 
     """
   sheet = "action,date,storage,Rain (cm)\nenter,2026-03-02,11700,2\n"
-  expect run_with_edits(mail("01 16:00", "Storage: 11,710"), sheet)
+  expect run(mail("01 16:00", "Storage: 11,710"), edits: sheet)
     == CommandResult { exit_code: 0, stdout: expected }
 }
 
@@ -1537,7 +1502,7 @@ test "with --csv, a message that couldn't be read is listed on standard error" w
 
     """
   stdout = "{csv_headings}2026-03-01,11710.0,12000.0,11000.0,-290.0,,,mailed,no\n"
-  expect run_csv(mailbox) == CommandResult { exit_code: 1, stdout, stderr }
+  expect run(mailbox, options: "--csv") == CommandResult { exit_code: 1, stdout, stderr }
 }
 
 test "with --csv, edits count, and are shown on standard error" with scenarios {
@@ -1568,15 +1533,16 @@ test "with --csv, edits count, and are shown on standard error" with scenarios {
       row 4: dismissed bob@dam.example received 2026-03-02T17:00:00Z
 
     """
-  expect run_with_edits(mailbox, sheet, "--csv") == CommandResult { ..clean_sheet(rows), stderr }
+  expect run(mailbox, edits: sheet, options: "--csv")
+    == CommandResult { ..clean_sheet(rows), stderr }
 }
 
 test "with --csv, an edit that matches nothing says so" with scenarios {
   mailbox = mail("01 16:00", "Storage: 11,710")
   clean = clean_sheet("2026-03-01,11710.0,12000.0,11000.0,-290.0,,,mailed,no")
-  expect run_with_edits(mailbox, "action,date,storage\n", "--csv") == clean
+  expect run(mailbox, edits: "action,date,storage\n", options: "--csv") == clean
 
-  result = run_with_edits(mailbox, "action,date,storage\nstrike,2026-03-01,5\n", "--csv")
+  result = run(mailbox, edits: "action,date,storage\nstrike,2026-03-01,5\n", options: "--csv")
   expect result.exit_code == 1 and result.stdout == clean.stdout
   expect result.stderr.ends_with("\nEdits: 1\n  row 2: matches nothing\n")
 }
@@ -1620,44 +1586,32 @@ test "for any mail and edits, the sheet says what the table does" (seed: u64) wi
     if rng.below(12) == 0 { sheet.add("strike,2028-{date},\"{storage}\"\n") }
   }
 
-  with_mailbox(mailbox, () => {
-    write_file("edits", sheet)
-    usual = run_command("mail curve --edits edits")
-    charted = run_command("mail curve --edits edits --csv")
-    table = usual.stdout.cut_text("\n\n").0.lines().filter(row => row.starts_with("2028"))
-    expect charted.stdout.lines().map(row => without_missing_figures(row))
-      == [Text(csv_headings.trim())] + table.flat_map(row => model_sheet_rows(row))
-    expect usual.exit_code <= 1 and charted.exit_code == usual.exit_code
-    expect usual.stdout.ends_with(charted.stderr)
-    expect (charted.stderr == "")
-      == (usual.stdout.contains("in full: 0 of") and usual.stdout.ends_with("Edits: 0\n"))
-  })
+  usual = run(mailbox, rising_curve, edits: sheet)
+  charted = run(mailbox, rising_curve, edits: sheet, options: "--csv")
+  table = usual.stdout.cut_text("\n\n").0.lines().filter(row => row.starts_with("2028"))
+  expect charted.stdout.lines().map(row => without_missing_figures(row))
+    == [Text(csv_headings.trim())] + table.flat_map(row => model_sheet_rows(row))
+  expect usual.exit_code <= 1 and charted.exit_code == usual.exit_code
+  expect usual.stdout.ends_with(charted.stderr)
+  expect (charted.stderr == "")
+    == (usual.stdout.contains("in full: 0 of") and usual.stdout.ends_with("Edits: 0\n"))
 }
 
 test "a curve whose figure is split at its comma is refused" with scenarios {
-  with_mailbox(mail("01 16:00", "Storage: 11,710"), () => {
-    write_file(
-      "curve",
-      "date,target (af),lower,note\n01-01,11000,9500,winter\n03-01,12500,11,800\n",
-    )
-    expect run_command("mail curve")
-      == refused(`"curve": row 3: "11,800" may be one number, so put it in quotes`)
-
-    write_file("curve", "date,target (af),lower,upper,notes\n01-01,12,000,11,000\n")
-    expect run_command("mail curve")
-      == refused(`"curve": row 2: "000" may be the end of a number, so put the whole in quotes`)
-  })
+  mailbox = mail("01 16:00", "Storage: 11,710")
+  expect run(mailbox, "date,target (af),lower,note\n01-01,11000,9500,winter\n03-01,12500,11,800\n")
+    == refused(`"curve": row 3: "11,800" may be one number, so put it in quotes`)
+  expect run(mailbox, "date,target (af),lower,upper,notes\n01-01,12,000,11,000\n")
+    == refused(`"curve": row 2: "000" may be the end of a number, so put the whole in quotes`)
 }
 
 test "a small reservoir's curve may have a figure after its lower band" with scenarios {
-  with_mailbox(mail("01 16:00", "Storage: 790"), () => {
-    write_file("curve", "date,target (af),lower,upper,notes\n01-01,950,800,990\n")
-    result = run_command("mail curve")
-    expect result.exit_code == 0
-    expect result.stdout.contains(
-      "\n2026-03-01    790.0   950.0  800.0     -160.0        BELOW BAND\n"
-    )
-  })
+  curve = "date,target (af),lower,upper,notes\n01-01,950,800,990\n"
+  result = run(mail("01 16:00", "Storage: 790"), curve)
+  expect result.exit_code == 0
+  expect result.stdout.contains(
+    "\n2026-03-01    790.0   950.0  800.0     -160.0        BELOW BAND\n"
+  )
 }
 
 test "a dam's number in the subject isn't taken for the day" with scenarios {
