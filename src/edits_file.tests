@@ -1,4 +1,4 @@
-const acre_feet = Conventions { unit: "af", highest_target: 12_000 }
+import ./helpers { acre_feet }
 
 // 2026-03-04
 const day = 20_516

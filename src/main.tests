@@ -1,51 +1,15 @@
 // These tests run the real main on a simulated machine.
 import random
 import time
-import server/scenarios { CommandResult, run_command, start_command, write_file }
-
-// One message of a mailbox. `received` is a day and a time in March, in UTC, and it was sent then
-// too unless `sent` is given. `sheet` is attached as g.csv.
-fn mail(
-  received: Str,
-  text: Str = "See attached.",
-  headers: Str = "Subject: Gauge",
-  sender: Str = "ann",
-  sent: Str? = none,
-  sheet: Str? = none,
-  year: Int = 2026,
-) -> Text {
-  date = sent else "{received[..2]} Mar {year} {received[3..]} +0000"
-  top = "From {sender}@dam.example Sun Mar {received}:00 {year}\n"
-    + "From: {sender}@dam.example\nDate: {date}\n{headers}\n"
-  attached = sheet else return "{top}\n{text}\n\n"
-  "{top}Content-Type: multipart/mixed; boundary=p\n\n--p\n\n{text}\n"
-    + "--p\nContent-Type: text/csv; name=g.csv\n\n{attached}\n--p--\n\n"
+import server/scenarios { CommandResult, run_command, start_command }
+import ./helpers {
+  clean_sheet, csv_headings, first, mail, refused, reply, rising_curve, run, summary, too_old,
+  with_files,
 }
 
-const flat_curve = "date,target (af),lower\n01-01,12000,11000\n"
-const rising_curve = "date,target (af),lower\n02-27,1000,900\n8 Mar,1100,1000\n"
-
-// Runs `scene` on a machine that has the program, and the files mail, curve and edits.
-fn with_files(mailbox: Str, curve: [u8] = flat_curve, edits: [u8] = "", scene: fn()) {
-  scenarios.run(main, autostart: false, files: [("curve", curve), ("edits", edits)], () => {
-    write_file("mail", mailbox)
-    scene()
-  })
-}
-
-// Runs the program once. It's only given --edits if there are `edits`.
-fn run(
-  mailbox: Str,
-  curve: [u8] = flat_curve,
-  edits: [u8]? = none,
-  options: Str = "",
-) -> CommandResult {
-  var result: CommandResult? = none
-  with_files(mailbox, curve, edits else "", () => {
-    result = run_command("mail curve {if edits is none { "" } else { "--edits edits" }} {options}")
-  })
-
-  result else panic("the command was run")
+// Only this file can name `main`, so the other tests reach it through this.
+pub fn with_program(files: [(Str, [u8])], scene: fn()) {
+  scenarios.run(main, autostart: false, files: files, scene)
 }
 
 test "a whole report" with scenarios {
@@ -106,10 +70,6 @@ test "an empty mailbox" with scenarios {
   expect result.exit_code == 1 and result.stdout.starts_with("No readings were found.\n")
 }
 
-fn refused(reason: Str) -> CommandResult {
-  CommandResult { exit_code: 2, stderr: "rulecurve: {reason}\n" }
-}
-
 test "files that can't be used" with scenarios {
   with_files("", () => {
     expect run_command("x curve") == refused(`"x": no such file or folder`)
@@ -145,12 +105,6 @@ const example_report: Str = embed "../example/report.txt"
 test "the README's example" with scenarios {
   expect run(example_mailbox, example_curve)
     == CommandResult { exit_code: 1, stdout: example_report }
-}
-
-fn first(id: Str) -> Text { "Subject: Gauge\nMessage-ID: <{id}@dam.example>" }
-
-fn reply(id: Str, answers: Str, subject: Str = "Re: Gauge") -> Text {
-  "Subject: {subject}\nMessage-ID: <{id}@dam.example>\nIn-Reply-To: <{answers}@dam.example>"
 }
 
 test "an operator's message isn't taken for a mail server's folder data" with scenarios {
@@ -567,15 +521,6 @@ test "a message is listed with all its reasons, and without what it lacks" with 
   expect run(mailbox) == CommandResult { exit_code: 1, stdout: expected }
 }
 
-// The day and the storage in each row of the table, and then each reason in the listing.
-fn summary(mailbox: Str, curve: [u8] = flat_curve) -> List<Text> {
-  printed = run(mailbox, curve).stdout
-  rows = printed.lines().filter(line => line.get(0) is some('0'..='9'))
-  listing = printed.cut_text("couldn't be read in full").1 else panic("a report was printed")
-  rows.map(row => row.words().list()[..2].join(" "))
-    + listing.lines().filter_map(line => line.strip_prefix("    ").map(reason => Text(reason)))
-}
-
 test "thanks for a reading doesn't undo its correction" with scenarios {
   wrong = "Date: 2026-03-01\nStorage: 17,110"
   introduction = each(
@@ -709,10 +654,6 @@ test "with --dates day-first, a curve's day that could be two days is refused" w
   expect result.stdout.contains(
     "\n2026-03-01  11,710.0  13,000.0  12,000.0   -1,290.0        BELOW BAND\n"
   )
-}
-
-fn too_old(date: Str) -> Text {
-  "{date} is over 300 days before the message was received, so ask for it in a sheet"
 }
 
 test "a typed reading from over 300 days ago is listed, and one in a sheet is read" with scenarios {
@@ -1331,12 +1272,6 @@ test "any edits, in any order, give the model's report" (seed: u64) with scenari
   rng.shuffle(edit rows)
   (shuffled_code, shuffled) = run_drawn(mails, rows)
   expect shuffled_code == exit_code and shuffled[..6] == sections[..6]
-}
-
-const csv_headings = "date,storage (af),target,lower,vs target,rain,rain unit,source,below band\n"
-
-fn clean_sheet(rows: Str) -> CommandResult {
-  CommandResult { exit_code: 0, stdout: "{csv_headings}{rows}\n" }
 }
 
 test "--csv gives the rain and its unit a cell each" with scenarios {

@@ -1,50 +1,30 @@
 import codec
-
-const acre_feet = Conventions { unit: "af", highest_target: 12_000 }
-
-fn at(timestamp: Str) -> Moment { time.parse(timestamp) else panic("that's a timestamp") }
-
-// It was sent on the evening of 4 March, when it was already 5 March in UTC.
-fn mail(text: Str, headers: Str = "") -> mbox.Message {
-  mbox.Message {
-    bytes: concat([
-      "From: Ann <ann@dam.example>\nDate: Thu, 4 Mar 2027 18:00:00 -0800\n{headers}\n{text}",
-    ]),
-    received_at: at("2027-03-05T02:00:30Z"),
-  }
-}
-
-// Each reading as its day and storage, and then each problem.
-fn found(message: mbox.Message) -> List<Text> {
-  outcome = read(message, acre_feet)
-  outcome.readings.map(reading => {
-    "{Date.from_day_number(reading.day)} {reading.storage.text().without_trailing_zeros()}"
-  }) + outcome.problems
-}
+import ./helpers { acre_feet, found, message_of, moment, too_old, with_file }
 
 test "a typed reading" {
-  expect read(mail("Date: 2027-01-03\nStorage: 1,200\nRain: 2 mm"), acre_feet).readings == [
+  expect read(message_of("Date: 2027-01-03\nStorage: 1,200\nRain: 2 mm"), acre_feet).readings == [
     Reading {
       day: 20_821,
       storage: 1200,
       rain: :depth(2, "mm"),
       sender: "ann@dam.example",
-      received: at("2027-03-05T02:00:30Z"),
+      received: moment("2027-03-05T02:00:30Z"),
     },
   ]
 }
 
 test "the day comes from the text, or else the subject, or else the sender's clock" {
-  expect found(mail("Date: 2027-03-01\nStorage: 5", "Subject: 2027-03-02\n")) == ["2027-03-01 5"]
-  expect found(mail("Storage: 5", "Subject: Re: Gauge 2027-03-02\n")) == ["2027-03-02 5"]
-  expect found(mail("Storage: 5")) == ["2027-03-04 5"]
+  expect found(message_of("Date: 2027-03-01\nStorage: 5", "Subject: 2027-03-02\n"))
+    == ["2027-03-01 5"]
+  expect found(message_of("Storage: 5", "Subject: Re: Gauge 2027-03-02\n")) == ["2027-03-02 5"]
+  expect found(message_of("Storage: 5")) == ["2027-03-04 5"]
 }
 
 test "an undated reading isn't put on a day that's in doubt" {
   message = each(
-    mail("Sorry, yesterday's was wrong.\nStorage: 5"),
-    mail("Storage: 5", "Subject: Gauge for March 3\n"),
-    mail("Storage: 5\nOn Wed, Mar 3, 2027 Ann wrote:\n> Storage: 4"),
+    message_of("Sorry, yesterday's was wrong.\nStorage: 5"),
+    message_of("Storage: 5", "Subject: Gauge for March 3\n"),
+    message_of("Storage: 5\nOn Wed, Mar 3, 2027 Ann wrote:\n> Storage: 4"),
   )
   expect found(message) == ["it has no Date line, and mentions a day other than 2027-03-04"]
 }
@@ -62,8 +42,8 @@ test "a fraction of an inch of rain is read as it is under a Date line" {
     "Rain: 1/2 in, gates closed",
   )
   text = each("Storage: 5\n#", "#\nStorage: 5", "Storage: 5, #", "Storage: 5;#").replace("#", rain)
-  undated = found(mail(text))
-  expect undated == found(mail("Date: 2027-03-04\n{text}"))
+  undated = found(message_of(text))
+  expect undated == found(message_of("Date: 2027-03-04\n{text}"))
   expect undated.size == 2 and undated[0] == "2027-03-04 5"
   expect undated[1].ends_with("(the storage was read)")
 }
@@ -89,7 +69,7 @@ test "any other fraction, and any day beside one, still mentions a day" {
     "Rain: 1/2 in\nThis is for 1/2",
     "Rain yesterday: 0.5",
   )
-  expect found(mail("Storage: 5\n{line}"))
+  expect found(message_of("Storage: 5\n{line}"))
     == ["it has no Date line, and mentions a day other than 2027-03-04"]
 }
 
@@ -105,7 +85,10 @@ test "three short numbers mean the same with dashes or points as with slashes" (
   for place in ["#", "Gauge #.", "(#)", "#, am", "#am", "#...", "#-am", "for #_0800", "no.#"] {
     [slashes, dashes, points] = ["/", "-", "."].map(mark => {
       words = place.replace("#", numbers.join(mark))
-      (found(mail("Storage: 5", "Subject: {words}\n")), found(mail("{words}\nStorage: 5")))
+      (
+        found(message_of("Storage: 5", "Subject: {words}\n")),
+        found(message_of("{words}\nStorage: 5")),
+      )
     }) else panic("there are three marks")
 
     expect dashes == slashes
@@ -117,7 +100,7 @@ test "a short date only lets a reading through on the day that it could mean" (d
   could_be_today = (date.month, date.day) is (3, 4) | (4, 3)
   numbers = each([date.month, date.day, 27], [date.day, date.month, 27])
   subject = "Subject: Gauge {numbers.map(number => "{number}").join(each("/", "-", "."))}\n"
-  expect found(mail("Storage: 5", subject))
+  expect found(message_of("Storage: 5", subject))
     == if could_be_today {
       ["2027-03-04 5"]
     } else {
@@ -126,7 +109,9 @@ test "a short date only lets a reading through on the day that it could mean" (d
 }
 
 test "a day in the future is refused, and the others are read" {
-  expect found(mail("Date: 2027-03-06\nStorage: 6\nDate: 2027-03-05\nStorage: 5\nDate: 2027-03-04"))
+  expect found(
+    message_of("Date: 2027-03-06\nStorage: 6\nDate: 2027-03-05\nStorage: 5\nDate: 2027-03-04")
+  )
     == [
       "2027-03-05 5",
       "2027-03-06 hadn't begun when the message was received",
@@ -135,26 +120,27 @@ test "a day in the future is refused, and the others are read" {
 }
 
 test "a bad rainfall leaves the storage" {
-  expect found(mail("Storage: 5\nRain: 2 days"))
+  expect found(message_of("Storage: 5\nRain: 2 days"))
     == ["2027-03-04 5", `the rainfall "2 days" isn't in inches or mm (the storage was read)`]
 }
 
 test "a reply that only quotes a reading has none" {
-  expect found(mail("Thanks\n> Date: 2027-03-01\n> Storage: 5")) == ["no storage figure was found"]
+  expect found(message_of("Thanks\n> Date: 2027-03-01\n> Storage: 5"))
+    == ["no storage figure was found"]
 }
 
 test "transfer encodings" {
   base64 = "Content-Transfer-Encoding: base64\n"
   printable =
     "Content-Type: text/plain; charset=iso-8859-1\nContent-Transfer-Encoding: quoted-printable\n"
-  expect found(mail("U3RvcmFnZTogMTIzNA==\n", base64)) == ["2027-03-04 1234"]
-  expect found(mail("Storage=3A=A012=\n34\n", printable)) == ["2027-03-04 1234"]
-  expect found(mail("U3RvcmFnZTogMTIzN\n", base64))
+  expect found(message_of("U3RvcmFnZTogMTIzNA==\n", base64)) == ["2027-03-04 1234"]
+  expect found(message_of("Storage=3A=A012=\n34\n", printable)) == ["2027-03-04 1234"]
+  expect found(message_of("U3RvcmFnZTogMTIzN\n", base64))
     == ["a part's Base64, quoted-printable or uuencode is damaged"]
 }
 
 test "a message that was cut short isn't read" {
-  [problem] = found(mail("--b\n\nStorage: 12", "Content-Type: multipart/mixed; boundary=b\n"))
+  [problem] = found(message_of("--b\n\nStorage: 12", "Content-Type: multipart/mixed; boundary=b\n"))
     else panic("one line")
   expect problem.starts_with("the message is damaged")
 }
@@ -162,21 +148,15 @@ test "a message that was cut short isn't read" {
 test "without a time from the mailbox, the last server's is used" {
   unknown = each(none, some(Moment.epoch()))
   hops = "Received: by b; Fri, 5 Mar 2027 04:00:00 +0100\nReceived: by a; Fri, 5 Mar 2027 02:00:00 +0000\n"
-  relayed = mbox.Message { ..mail("Storage: 5", hops), received_at: unknown }
-  expect read(relayed, acre_feet).received == at("2027-03-05T03:00:00Z")
-  expect found(mbox.Message { ..mail("Storage: 5"), received_at: unknown })
+  relayed = mbox.Message { ..message_of("Storage: 5", hops), received_at: unknown }
+  expect read(relayed, acre_feet).received == moment("2027-03-05T03:00:00Z")
+  expect found(mbox.Message { ..message_of("Storage: 5"), received_at: unknown })
     == ["the mailbox doesn't say when it was received"]
 }
 
 test "without a From header, the sender comes from the mailbox" {
   message = mbox.Message { bytes: concat(["\nHello"]), sender: "bob@dam.example" }
   expect read(message, acre_feet).sender == "bob@dam.example"
-}
-
-fn with_file(name: Str, contents: [u8], text: Str = "See attached.") -> mbox.Message {
-  headers = "Content-Type: application/vnd.ms-excel; name={name}\nContent-Transfer-Encoding: base64"
-  parts = "--b\n\n{text}\n--b\n{headers}\n\n{codec.base64(contents)}\n--b--\n"
-  mail(parts, "Content-Type: multipart/mixed; boundary=b\n")
 }
 
 test "an attached sheet" {
@@ -193,7 +173,8 @@ test "a sheet in UTF-16, as Excel saves tab-separated text" {
 }
 
 test "a sheet that's the whole message, and has no name" {
-  expect found(mail("date,storage\n2027-03-01,5\n", "Content-Type: text/csv\n")) == ["2027-03-01 5"]
+  expect found(message_of("date,storage\n2027-03-01,5\n", "Content-Type: text/csv\n"))
+    == ["2027-03-01 5"]
 }
 
 test "bad rows are listed, and the rest are read" {
@@ -228,37 +209,38 @@ test "a message that's only HTML" {
     "<blockquote><blockquote>Hi</blockquote>Storage: 9</blockquote>Storage: 1200<br>Date: 2027-03-01",
     "Date: 2027-03-01<br>Storage: 1200<hr><b>From:</b> Ann<br><b>Sent:</b> Monday<br>Storage: 9",
   )
-  expect found(mail(page, "Content-Type: text/html\n")) == ["2027-03-01 1200"]
+  expect found(message_of(page, "Content-Type: text/html\n")) == ["2027-03-01 1200"]
 }
 
 test "a message in both plain text and HTML is read once" {
   parts = "--b\n\nStorage: 5\n--b\nContent-Type: text/html\n\n<p>Storage: 5</p>\n--b--\n"
-  expect found(mail(parts, "Content-Type: multipart/alternative; boundary=b\n")) == ["2027-03-04 5"]
+  expect found(message_of(parts, "Content-Type: multipart/alternative; boundary=b\n"))
+    == ["2027-03-04 5"]
 }
 
 test "a deleted message doesn't count" {
-  expect found(mail("Storage: 5", each("X-Status: D\n", "X-Mozilla-Status: 0009\n")))
+  expect found(message_of("Storage: 5", each("X-Status: D\n", "X-Mozilla-Status: 0009\n")))
     == ["the message is marked as deleted"]
-  expect found(mail("Storage: 5", "X-Mozilla-Status: 0001\n")) == ["2027-03-04 5"]
+  expect found(message_of("Storage: 5", "X-Mozilla-Status: 0001\n")) == ["2027-03-04 5"]
 }
 
 test "a unit in a label or a heading has to be the curve's too" {
   refusal = `the storage "5" is in "ML", but the curve is in "af"`
-  expect found(mail("Storage (megalitres): 5")) == [refusal]
+  expect found(message_of("Storage (megalitres): 5")) == [refusal]
   expect found(with_file("a.csv", "date,storage ML\n2027-03-01,5\n")) == ["a.csv, row 2: {refusal}"]
 }
 
 test "a day begins when it does in the furthest time zone" {
-  early = mail("Date: 2027-03-06\nStorage: 5")
-  expect found(mbox.Message { ..early, received_at: at("2027-03-05T10:00:00Z") })
+  early = message_of("Date: 2027-03-06\nStorage: 5")
+  expect found(mbox.Message { ..early, received_at: moment("2027-03-05T10:00:00Z") })
     == ["2027-03-06 5"]
-  expect found(mbox.Message { ..early, received_at: at("2027-03-05T09:59:59Z") })
+  expect found(mbox.Message { ..early, received_at: moment("2027-03-05T09:59:59Z") })
     == ["2027-03-06 hadn't begun when the message was received"]
 }
 
 test "the receipt time doesn't stand in for the day that a message was sent" {
   bytes = concat(["{each("", "Date: soon\n")}\nStorage: 5"])
-  expect found(mbox.Message { ..mail(""), bytes })
+  expect found(mbox.Message { ..message_of(""), bytes })
     == ["it has no Date line, and doesn't say when it was sent"]
 }
 
@@ -285,7 +267,8 @@ test "a sheet with semicolons doesn't guess what a mark means" {
 test "a sheet isn't also read as typed text" {
   headers =
     each("Content-Type: text/tab-separated-values\n", "Content-Type: text/plain; name=a.tsv\n")
-  expect found(mail("Storage 2027\t\ndate\tstorage\n2027-03-01\t5\n", headers)) == ["2027-03-01 5"]
+  expect found(message_of("Storage 2027\t\ndate\tstorage\n2027-03-01\t5\n", headers))
+    == ["2027-03-01 5"]
 }
 
 test "each kind of workbook is listed, even beside a typed reading" {
@@ -297,12 +280,12 @@ test "each kind of workbook is listed, even beside a typed reading" {
 test "a figure that's struck out or hidden isn't read" {
   tag = each("s", "strike", "del", "style", "script", "span style='Display: none'")
   page = "<p>Storage: <{tag}>9</{tag.cut(' ').0}>1200</p>"
-  expect found(mail(page, "Content-Type: text/html\n")) == ["2027-03-04 1200"]
+  expect found(message_of(page, "Content-Type: text/html\n")) == ["2027-03-04 1200"]
 }
 
 test "the figures in two HTML blocks don't run together" {
   tag = each("p", "div", "li", "tr", "pre", "table", "h1", "h2", "h3", "h4", "h5", "h6")
-  expect found(mail("<{tag}>Storage: 12</{tag}>34", "Content-Type: text/html\n"))
+  expect found(message_of("<{tag}>Storage: 12</{tag}>34", "Content-Type: text/html\n"))
     == ["2027-03-04 12"]
 }
 
@@ -339,21 +322,22 @@ test "only the sender's own figure is read, however the rest is set off" (own: u
   for (introduction, line) in quotations {
     quotation = introduction
       + ["Date: 2027-03-01", "Storage: {quoted}"].map(text => line.replace("#", text)).join("")
-    expect found(mail(quotation, headers)) == ["no storage figure was found"]
-    expect found(mail(reading + quotation, headers)) == ["2027-03-02 {own}"]
+    expect found(message_of(quotation, headers)) == ["no storage figure was found"]
+    expect found(message_of(reading + quotation, headers)) == ["2027-03-02 {own}"]
 
     // Where each line is marked, it's clear where the sender takes over again.
     if line.starts_with(">") or line.starts_with("<blockquote>") {
-      expect found(mail(quotation + reading, headers)) == ["2027-03-02 {own}"]
+      expect found(message_of(quotation + reading, headers)) == ["2027-03-02 {own}"]
     }
   }
 }
 
 // The readings from a date that's typed, and from the same one in a sheet.
 fn readings_dated(date: Str) -> List<Reading> {
-  [mail("Date: {date}\nStorage: 5"), with_file("a.csv", "date,storage\n\"{date}\",5")].flat_map(
-    message => read(message, acre_feet).readings
-  )
+  [
+    message_of("Date: {date}\nStorage: 5"),
+    with_file("a.csv", "date,storage\n\"{date}\",5"),
+  ].flat_map(message => read(message, acre_feet).readings)
 }
 
 // From 19:00 on, four digits could really be a year, and a sheet may be that old.
@@ -379,12 +363,8 @@ test "a whole date is read with any time after it" (hour: Hour, minute: Minute) 
   expect readings_dated("1900-01-01").map(reading => reading.source) == [:sheet]
 }
 
-fn too_old(date: Str) -> Text {
-  "{date} is over 300 days before the message was received, so ask for it in a sheet"
-}
-
 test "a typed reading's age runs to the day of its receipt in UTC, however it's dated" {
-  received_at = at(each("2027-03-05T00:00:00Z", "2027-03-05T23:59:59Z"))
+  received_at = moment(each("2027-03-05T00:00:00Z", "2027-03-05T23:59:59Z"))
   form = each(
     "\nDate: # May 2026\nStorage: 5",
     "Subject: Gauge # May 2026\n\nStorage: 5",
@@ -397,9 +377,9 @@ test "a typed reading's age runs to the day of its receipt in UTC, however it's 
 }
 
 test "a reading is only listed for its age if nothing else refuses it" {
-  expect found(mail("Date: 2000-03-02\nStorage: 5%"))
+  expect found(message_of("Date: 2000-03-02\nStorage: 5%"))
     == [`the storage "5%" is in "%", but the curve is in "af"`]
-  expect found(mail("Date: 2000-03-02\nDate: 2000-03-03\nStorage: 5\nRain: wet"))
+  expect found(message_of("Date: 2000-03-02\nDate: 2000-03-03\nStorage: 5\nRain: wet"))
     == ["there's no storage figure for 2000-03-02", too_old("2000-03-03")]
 }
 
@@ -424,7 +404,7 @@ test "the storage counts whatever rainfalls are beside it" (
     + after.map(rain => rain.field())
   typed = fields.map(((name, value)) => "{name}: {value}").join("\n")
   csv = "{fields.map(field => field.0).join(";")}\n{fields.map(field => field.1).join(";")}"
-  outcome = read(each(mail(typed), with_file("a.csv", csv)), acre_feet)
+  outcome = read(each(message_of(typed), with_file("a.csv", csv)), acre_feet)
   expect outcome.readings.map(reading => reading.storage) == [5]
 
   // A rainfall is only shown if there's no doubt about it, and it's never lost without a word.
@@ -434,7 +414,7 @@ test "the storage counts whatever rainfalls are beside it" (
   expect outcome.problems.size == if is_shown or rainfalls.is_empty() { 0 } else { 1 }
 }
 
-fn found_in_html(page: Str) -> List<Text> { found(mail(page, "Content-Type: text/html\n")) }
+fn found_in_html(page: Str) -> List<Text> { found(message_of(page, "Content-Type: text/html\n")) }
 
 // The elements that the HTML standard shows as blocks, or as parts of a table or a list.
 const html_blocks = """
@@ -467,7 +447,8 @@ test "a figure in HTML has just the digits that a reader sees in it" (figure: u1
 
 test "raised letters, and the 3 of m3, stay with their word" {
   page = "Date: March 1<sup>st</sup>, 2027<br>Storage: 5 m<sup>3</sup>"
-  outcome = read(mail(page, "Content-Type: text/html\n"), Conventions { ..acre_feet, unit: "m3" })
+  outcome =
+    read(message_of(page, "Content-Type: text/html\n"), Conventions { ..acre_feet, unit: "m3" })
   expect outcome.problems.is_empty() and outcome.readings.size == 1
 }
 
@@ -498,7 +479,7 @@ test "a row is only listed for its comma if nothing else refuses it" {
 }
 
 test "a rainfall above the first of several days doesn't cost them their storages" {
-  expect found(mail("Rain: 0.2\nDate: 2027-03-01\nStorage: 5\nDate: 2027-03-02\nStorage: 6"))
+  expect found(message_of("Rain: 0.2\nDate: 2027-03-01\nStorage: 5\nDate: 2027-03-02\nStorage: 6"))
     == ["2027-03-01 5", "2027-03-02 6"]
 }
 
@@ -516,7 +497,7 @@ test "several days' storages count wherever rainfalls stand among them" (
     text.add(if at < 3 { "{line}{end}" } else { "{line}\n" })
   }
 
-  expect found(mail(text)).first_items(2) == ["2027-03-01 5", "2027-03-02 6"]
+  expect found(message_of(text)).first_items(2) == ["2027-03-01 5", "2027-03-02 6"]
 }
 
 // Each label of the day's rain, and the unit that it gives.
@@ -549,7 +530,7 @@ fn layouts(fields: [(Text, Text)]) -> List<mbox.Message> {
   var messages = List<mbox.Message>()
   for all in [fields + reading, reading + fields] {
     for (mark, end) in [(": ", "\n"), (" ", "\n"), (" = ", ", "), (" ", "; ")] {
-      messages.push(mail(all.map(((name, value)) => "{name}{mark}{value}").join(end)))
+      messages.push(message_of(all.map(((name, value)) => "{name}{mark}{value}").join(end)))
     }
 
     rows = [all.map(field => field.0).join("\t"), all.map(field => field.1).join("\t")]
@@ -590,7 +571,7 @@ test "other rain is listed once for each sheet or text that gave a reading" {
     == readings[..2] + ["a.csv: {unread_rain}"]
   expect found(with_file("a.csv", "date,storage,rain (YTD)\n2027-03-01,,12\n", "Storage: 8"))
     == ["2027-03-04 8"]
-  expect found(mail("Date: 2000-03-02\nStorage: 5\nRain today: 1")) == [too_old("2000-03-02")]
+  expect found(message_of("Date: 2000-03-02\nStorage: 5\nRain today: 1")) == [too_old("2000-03-02")]
 }
 
 test "talk of rain leaves the storage, and is only listed if it has a digit" {
@@ -602,11 +583,11 @@ test "talk of rain leaves the storage, and is only listed if it has a digit" {
     "Storage: 5\nRainbow trout: 200\nNo rain for 20 days\nRain (24h)",
     "Storage: 5\n> Rain today: 1",
   ] {
-    expect found(mail(text)) == ["2027-03-04 5"]
+    expect found(message_of(text)) == ["2027-03-04 5"]
   }
 
   for text in ["Rain overnight, about 0.5", "All well, rain today 0.5", "• Rain - 0.5"] {
-    expect found(mail("Storage: 5\n{text}")) == ["2027-03-04 5", unread_rain]
+    expect found(message_of("Storage: 5\n{text}")) == ["2027-03-04 5", unread_rain]
   }
 }
 
@@ -635,14 +616,14 @@ test "a From line hides what's under it just in a reply or a forward, or above S
     text.insert(other_at, other)
     text.insert(if other_at < 2 { 3 } else { 2 }, source)
     is_hidden = is_answer_or_forward or (is_header and other_at >= 2)
-    expect found(mail(text.join("\n"), headers))
+    expect found(message_of(text.join("\n"), headers))
       == if is_hidden { ["2027-03-01 5"] } else { ["2027-03-01 5", "2027-03-02 6"] }
   }
 }
 
 // What a message with an undated storage gives under this subject.
 fn under(subject: Str) -> (List<Text>, UndatedReply?) {
-  message = mail("Storage: 5", "Subject: {subject}\n")
+  message = message_of("Storage: 5", "Subject: {subject}\n")
   (found(message), read(message, acre_feet).held)
 }
 
@@ -698,21 +679,24 @@ test "any other number before a month is still the subject's day" (day: February
     "@ Feb 2027 - February 2027 log",
     "@ Feb 2027 8:30, February 2027 log",
   ] {
-    expect found(mail("Storage: 5", "Subject: {form.replace("@", "{day}")}\n"))
+    expect found(message_of("Storage: 5", "Subject: {form.replace("@", "{day}")}\n"))
       == ["2027-02-{day.zero_pad(2)} 5"]
   }
 }
 
 test "only a subject has a dam's number, and only before a year" {
   expect found(
-    each(mail("Dam 2 - March 2027\nStorage: 5"), mail("Storage: 5", "Subject: 2, March 0800\n"))
+    each(
+      message_of("Dam 2 - March 2027\nStorage: 5"),
+      message_of("Storage: 5", "Subject: 2, March 0800\n"),
+    )
   ) == ["it has no Date line, and mentions a day other than 2027-03-04"]
-  expect found(mail("Date: 2, March 2027\nStorage: 5")) == ["2027-03-02 5"]
+  expect found(message_of("Date: 2, March 2027\nStorage: 5")) == ["2027-03-02 5"]
 }
 
 test "a forward isn't a reply, so its own undated reading counts" {
   subject = "Subject: {each("Fwd:", "fw:", "FWD: Re:")} Gauge\n"
-  expect found(mail("Storage: 5\nFrom: Bob\nDate: 2027-03-01\nStorage: 9", subject))
+  expect found(message_of("Storage: 5\nFrom: Bob\nDate: 2027-03-01\nStorage: 9", subject))
     == ["2027-03-04 5"]
 }
 
@@ -732,7 +716,7 @@ fn multipart(kind: Str, parts: [Text]) -> Text {
 
 fn found_in_part(part: Str) -> List<Text> {
   (headers, some(text)) = part.cut_text("\n\n") else panic("a part has headers")
-  found(mail("{text}\n", "{headers}\n"))
+  found(message_of("{text}\n", "{headers}\n"))
 }
 
 // The ways that mail programs pack the two versions of a text.
