@@ -1655,3 +1655,208 @@ test "a sheet's other rows count, even if most of them aren't split" with scenar
   expect summary(mail("05 16:00", sheet: "date,storage\n{rows}"))
     == ["2026-03-03 10,950.0", unsplit(2), unsplit(3)]
 }
+
+test "with --csv, the day of a message that couldn't be read is interpolated" with scenarios {
+  mailbox = mail("01 16:00", "Storage: 11,100")
+    + mail("02 16:00", "The gauge is iced over.", sender: "bob")
+    + mail("03 16:00", "Storage: 10,800")
+  rows = """
+    2026-03-01,11100.0,12000.0,11000.0,-900.0,,,mailed,no
+    2026-03-02,10950.0,12000.0,11000.0,-1050.0,,,interpolated,yes
+    2026-03-03,10800.0,12000.0,11000.0,-1200.0,,,mailed,yes
+    """
+  result = run(mailbox, options: "--csv")
+  expect result.exit_code == 1 and result.stdout == clean_sheet(rows).stdout
+  expect result.stderr.contains("bob@dam.example")
+}
+
+test "with --csv, an entry may stand in for a message that's dismissed" with scenarios {
+  mailbox = mail("01 16:00", "Storage: 11,300")
+    + mail("02 16:00", "Storage: 1,120")
+    + mail("04 17:00", "Down to 10,850, with 4 mm of rain.", sender: "bob")
+  sheet = """
+    action,date,storage,rain,sender,received
+    strike,2026-03-02,1120
+    enter,2026-03-04,10850,4 mm
+    dismiss,,,,bob@dam.example,2026-03-04T17:00:00Z
+    """
+  rows = """
+    2026-03-01,11300.0,12000.0,11000.0,-700.0,,,mailed,no
+    2026-03-02,11150.0,12000.0,11000.0,-850.0,,,interpolated,no
+    2026-03-03,11000.0,12000.0,11000.0,-1000.0,,,interpolated,no
+    2026-03-04,10850.0,12000.0,11000.0,-1150.0,4,mm,entered,yes
+    """
+  result = run(mailbox, edits: sheet, options: "--csv")
+  expect result.exit_code == 0 and result.stdout == clean_sheet(rows).stdout
+  expect result.stderr.contains("dismissed")
+}
+
+test "a report may run across the new year" with scenarios {
+  december = "From ann@dam.example Tue Dec 30 16:00:00 2025\nDate: 30 Dec 2025 16:00 +0000\n\n"
+  mailbox = "{december}Storage: 11,300\n\n"
+    + mail("02 16:00", "Date: 1/2/2026\nStorage: 11,210").replace("Mar", "Jan")
+    + mail("02 16:00", "Storage: 11,410", sender: "bob").replace("Mar", "Jan")
+  curve = "date,target (af),lower\n12-27,12000,11000\n01-06,13000,11500\n"
+  expected = """
+    Storage against the rule curve (af)
+    Date         Storage    Target     Lower  Vs target  Rain  Notes
+    2025-12-30  11,300.0  12,300.0  11,150.0   -1,000.0
+    2025-12-31  11,270.0  12,400.0  11,200.0   -1,130.0        interpolated
+    2026-01-01  11,240.0  12,500.0  11,250.0   -1,260.0        BELOW BAND, interpolated
+    2026-01-02  11,210.0  12,600.0  11,300.0   -1,390.0        BELOW BAND
+
+    Days below the lower band: 2 of 4 (1 interpolated)
+      2026-01-01 to 2026-01-02  2 days
+
+    Gaps too long to fill: 0
+
+    Conflicting readings: 1
+      2026-01-02  kept       11,210  ann@dam.example  received 2026-01-02T16:00:00Z
+                  not later  11,410  bob@dam.example  received 2026-01-02T16:00:00Z
+
+    Messages that couldn't be read in full: 0 of 3
+
+    """
+  expect run(mailbox, curve, options: "--dates month-first")
+    == CommandResult { exit_code: 0, stdout: expected }
+}
+
+test "a mailbox may mix encodings, HTML and a time from a Received header" with scenarios {
+  printable =
+    "Content-Type: text/plain; charset=iso-8859-1\nContent-Transfer-Encoding: quoted-printable"
+  page =
+    "<p><b>Storage:</b> <span hidden>9</span>10,950</p><blockquote>Storage: 11,680</blockquote>"
+  relayed = "Received: by mail.dam.example; Tue, 03 Mar 2026 10:00:05 -0800"
+  mailbox = mail(
+    "01 16:00",
+    "U3RvcmFnZTogMTEsNzEwClJhaW46IHRyYWNlCg==",
+    "Content-Transfer-Encoding: base64",
+  )
+    + mail("02 16:00", "Storage:=A011,=\n680", printable)
+    + mail("03 16:00", page, "Content-Type: text/html")
+    + "From ann@dam.example\n{relayed}\n\nDate: 2026-03-02\nStorage: 11,670\n\n"
+  expected = """
+    Storage against the rule curve (af)
+    Date         Storage    Target     Lower  Vs target   Rain  Notes
+    2026-03-01  11,710.0  12,000.0  11,000.0     -290.0  trace
+    2026-03-02  11,670.0  12,000.0  11,000.0     -330.0
+    2026-03-03  10,950.0  12,000.0  11,000.0   -1,050.0         BELOW BAND
+
+    Days below the lower band: 1 of 3
+      2026-03-03  1 day
+
+    Gaps too long to fill: 0
+
+    Conflicting readings: 1
+      2026-03-02  kept      11,670  ann@dam.example  received 2026-03-03T18:00:05Z
+                  replaced  11,680  ann@dam.example  received 2026-03-02T16:00:00Z
+
+    Messages that couldn't be read in full: 0 of 4
+
+    """
+  expect run(mailbox) == CommandResult { exit_code: 0, stdout: expected }
+}
+
+test "each message is listed with its own reason" with scenarios {
+  workbook =
+    "Content-Type: application/octet-stream\nContent-Disposition: attachment; filename=g.xlsx"
+  mixed = "Subject: Gauge\nContent-Type: multipart/mixed; boundary=p"
+  mailbox = mail("01 16:00", "--p\n\nStorage: 11,710\n--p\n{workbook}\n\nPK\n--p--", mixed)
+    + mail("02 16:00", "Storage: 14,444 ML")
+    + mail("03 08:00", "Date: 2026-03-04\nStorage: 11,650")
+    + mail("04 16:00", "Date: 3/4/2026\nStorage: 11,640")
+    + mail("05 16:00", "Storage: 11,630", "Subject: Gauge\nX-Status: D")
+  expected = """
+    Storage against the rule curve (af)
+    Date         Storage    Target     Lower  Vs target  Rain  Notes
+    2026-03-01  11,710.0  12,000.0  11,000.0     -290.0
+
+    Days below the lower band: 0 of 1
+
+    Gaps too long to fill: 0
+
+    Conflicting readings: 0
+
+    Messages that couldn't be read in full: 5 of 5
+      ann@dam.example  received 2026-03-01T16:00:00Z  "Gauge"
+        g.xlsx: a workbook can't be read, so ask for it as CSV
+      ann@dam.example  received 2026-03-02T16:00:00Z  "Gauge"
+        the storage "14,444 ML" is in "ML", but the curve is in "af"
+      ann@dam.example  received 2026-03-03T08:00:00Z  "Gauge"
+        2026-03-04 hadn't begun when the message was received
+      ann@dam.example  received 2026-03-04T16:00:00Z  "Gauge"
+        "3/4/2026" could mean 2026-03-04 or 2026-04-03 (see --dates)
+      ann@dam.example  received 2026-03-05T16:00:00Z  "Gauge"
+        the message is marked as deleted
+
+    """
+  expect run(mailbox) == CommandResult { exit_code: 1, stdout: expected }
+}
+
+test "each sheet's rows are judged by its own separator" with scenarios {
+  mailbox = mail(
+    "03 16:00",
+    sheet: "date,storage\n2026-03-01;9000\n2026-03-02;9100\n2026-03-03,10950",
+  ) + mail("05 16:00", sheet: "date;storage\n2026-03-04;11.020\n2026-03-05;11090")
+  expected = """
+    Storage against the rule curve (af)
+    Date         Storage    Target     Lower  Vs target  Rain  Notes
+    2026-03-03  10,950.0  12,000.0  11,000.0   -1,050.0        BELOW BAND
+    2026-03-04  11,020.0  12,000.0  11,000.0     -980.0        interpolated
+    2026-03-05  11,090.0  12,000.0  11,000.0     -910.0
+
+    Days below the lower band: 1 of 3
+      2026-03-03  1 day
+
+    Gaps too long to fill: 0
+
+    Conflicting readings: 0
+
+    Messages that couldn't be read in full: 2 of 2
+      ann@dam.example  received 2026-03-03T16:00:00Z  "Gauge"
+        g.csv, row 2: it isn't split into cells as the headings are
+        g.csv, row 3: it isn't split into cells as the headings are
+      ann@dam.example  received 2026-03-05T16:00:00Z  "Gauge"
+        g.csv, row 2: in a sheet with semicolons, "11.020" could have thousands or a fraction
+
+    """
+  expect run(mailbox) == CommandResult { exit_code: 1, stdout: expected }
+}
+
+test "in a small reservoir's files, only a comma that makes a likely figure is doubted"
+    with scenarios {
+  mailbox = mail("02 16:00", sheet: "date,storage,rain (mm)\n2026-03-01,850,120\n2026-03-02,1,100")
+  curve = "date,target (af),lower,upper\n01-01,950,800,990\n"
+  sheet = "action,date,storage,rain (mm)\nenter,2026-03-03,790,105\n"
+  expected = """
+    Storage against the rule curve (af)
+    Date        Storage  Target  Lower  Vs target    Rain  Notes
+    2026-03-01    850.0   950.0  800.0     -100.0  120 mm
+    2026-03-02    820.0   950.0  800.0     -130.0          interpolated
+    2026-03-03    790.0   950.0  800.0     -160.0  105 mm  BELOW BAND, entered
+
+    Days below the lower band: 1 of 3
+      2026-03-03  1 day
+
+    Gaps too long to fill: 0
+
+    Conflicting readings: 0
+
+    Messages that couldn't be read in full: 1 of 1
+      ann@dam.example  received 2026-03-02T16:00:00Z  "Gauge"
+        g.csv, row 3: "1,100" may be one number, so ask for it in quotes
+
+    Dismissed messages: 0
+
+    Edits: 1
+      row 2: entered 790 for 2026-03-03
+
+    """
+  expect run(mailbox, curve, edits: sheet) == CommandResult { exit_code: 1, stdout: expected }
+}
+
+test "an edit above the headings refuses the run" with scenarios {
+  sheet = "strike,2026-03-01,17110\naction,date,storage\n"
+  expect run(mail("01 16:00", "Storage: 17,110"), edits: sheet)
+    == refused(`"edits": row 1: it's above the headings`)
+}
