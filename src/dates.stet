@@ -127,6 +127,15 @@ pub fn parse(text: Str, order: Order?) -> Date {
   date
 }
 
+// The 0800 in "March 2 0800" isn't a year.
+const earliest_year = 1900
+
+pub fn check_year(date: Date) {
+  if date.year < earliest_year {
+    fail unreadable("{date} is before {earliest_year}, so its year may be a time of day")
+  }
+}
+
 // Whether any three words in a row are a whole date that can't be `date`.
 fn has_another_date(words: [Word], date: Date) -> Bool {
   for end in 3..=words.size {

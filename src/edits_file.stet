@@ -1,10 +1,11 @@
 // Reads the hydrologist's edits from a sheet.
 import time { Date }
 import ./amount { Amount }
+import ./conventions { Conventions }
 import ./dates
 import ./edits { Action, Decision, Edits, SecondEntry }
 import ./figures
-import ./message { Conventions }
+import ./message
 import ./reading { Rain }
 import ./sheet { Column, Row, Sheet }
 import ./unreadable { Unreadable, unreadable }
@@ -48,7 +49,7 @@ pub fn parse(text: Str, conventions: Conventions) -> Edits {
   for row in source.cells.rows {
     {
       action = source.action(row)
-      parsed.add(Decision { row: row.number, action, note: source.words(row, columns.note) })
+      parsed.add(Decision { row: row.number, action, note: source.text_cell(row, columns.note) })
     } catch e {
       reason = match e {
         Unreadable(cause) => cause.reason
@@ -65,7 +66,7 @@ pub fn parse(text: Str, conventions: Conventions) -> Edits {
 fn verb_named(word: Str) -> Verb? { Verb.from_name(word.lower_ascii()) }
 
 fn EditsSheet.action(self, row: Row) -> Action {
-  word = @words(row, @columns.action)
+  word = @text_cell(row, @columns.action)
   if word == "" { fail unreadable("it has no action") }
 
   verb =
@@ -78,26 +79,26 @@ fn EditsSheet.action(self, row: Row) -> Action {
 }
 
 // A column that the sheet leaves out is empty in every row.
-fn EditsSheet.words(self, row: Row, column: Column?) -> Text {
-  if column is some(given) { @cells.words(row, given) } else { "" }
+fn EditsSheet.text_cell(self, row: Row, column: Column?) -> Text {
+  if column is some(given) { @cells.text_cell(row, given) } else { "" }
 }
 
 fn EditsSheet.date(self, row: Row) -> Date {
-  if @columns.date is not some(column) or @words(row, column) == "" {
+  if @columns.date is not some(column) or @text_cell(row, column) == "" {
     fail unreadable("it has no date")
   }
 
-  date = dates.parse(@cells.cell(row, column), @conventions.date_order)
-  message.check_year(date)
+  date = dates.parse(@cells.numeric_cell(row, column), @conventions.date_order)
+  dates.check_year(date)
   date
 }
 
 fn EditsSheet.storage(self, row: Row) -> Amount {
-  if @columns.storage is not some(column) or @words(row, column) == "" {
+  if @columns.storage is not some(column) or @text_cell(row, column) == "" {
     fail unreadable("it has no storage")
   }
 
-  storage = figures.parse_storage(@cells.cell(row, column), column.unit, @conventions.unit)
+  storage = figures.parse_storage(@cells.numeric_cell(row, column), column.unit, @conventions.unit)
   if @cells.joined_with_next(row, column) is some(joined)
       and message.could_be_storage(joined, @conventions) {
     fail unreadable("\"{joined}\" may be one number, so put it in quotes")
@@ -108,18 +109,18 @@ fn EditsSheet.storage(self, row: Row) -> Amount {
 
 fn EditsSheet.rain(self, row: Row) -> Rain? {
   column = try @columns.rain
-  figures.parse_rain(@cells.cell(row, column), column.unit)
+  figures.parse_rain(@cells.numeric_cell(row, column), column.unit)
 }
 
 fn EditsSheet.sender(self, row: Row) -> Text {
-  sender = @words(row, @columns.sender)
+  sender = @text_cell(row, @columns.sender)
   if sender == "" { fail unreadable("it has no sender") }
   sender
 }
 
 // Returns none for a message that has no receipt time.
 fn EditsSheet.received(self, row: Row) -> Moment? {
-  text = @words(row, @columns.received)
+  text = @text_cell(row, @columns.received)
   if text == "" { return none }
 
   moment =

@@ -4,8 +4,9 @@ import codec
 import time { Date }
 import extra/mbox
 import server/scenarios { CommandResult, run_command, write_file }
+import ./conventions { Conventions }
 import ./main { with_program }
-import ./message { Conventions }
+import ./message
 
 // One message of a mailbox. `received` is a day and a time in March, in UTC, and it was sent then
 // too unless `sent` is given. `sheet` is attached as g.csv.

@@ -6,11 +6,12 @@ import io
 import system
 import extra/mbox
 import extra/mime
+import ./conventions { Conventions }
 import ./curve_file { CurveFile }
 import ./dates
 import ./edits { Edits }
 import ./edits_file
-import ./message { Conventions, Outcome, has_something_to_show }
+import ./message { Outcome, has_something_to_show }
 import ./reading { is_believable }
 import ./replies
 import ./report

@@ -4,8 +4,8 @@ import time { Date, DayNumber }
 import zone
 import extra/mbox
 import extra/mime { Headers, Part }
-import ./amount { Amount }
 import ./body { Field, Record }
+import ./conventions { Conventions }
 import ./dates
 import ./figures
 import ./html_text
@@ -13,9 +13,6 @@ import ./names { as_printed, shortened }
 import ./reading { Rain, Reading, is_believable, max_typed_age_days }
 import ./sheet { Column, Row, Sheet }
 import ./unreadable { unreadable }
-
-// `unit` and `highest_target` are the curve's.
-pub data Conventions { unit: Text, highest_target: Amount, date_order: dates.Order? = none }
 
 // A problem with the rainfall doesn't cost the day its storage.
 pub data Found { reading: Reading, rain_problem: Text? = none }
@@ -90,15 +87,6 @@ fn enclosed_senders(message: mbox.Message) -> List<Text> {
 
 // No time zone is further ahead of UTC than this.
 const max_zone_offset = 14h
-
-// The 0800 in "March 2 0800" isn't a year.
-const earliest_year = 1900
-
-pub fn check_year(date: Date) {
-  if date.year < earliest_year {
-    fail unreadable("{date} is before {earliest_year}, so its year may be a time of day")
-  }
-}
 
 // `is_cut_off` means that the mailbox ends with this message, in the middle of a line.
 pub fn read(
@@ -328,18 +316,18 @@ fn Outcome.read_row(
   place: Str,
   conventions: Conventions,
 ) -> Found? {
-  storage = Field { value: gauges.cell(row, columns.storage), unit: columns.storage.unit }
+  storage = Field { value: gauges.numeric_cell(row, columns.storage), unit: columns.storage.unit }
   if storage.value == "" { return none }
 
   var record = Record { storage }
   if columns.rain is some(column) {
-    record.rain = Field { value: gauges.cell(row, column), unit: column.unit } catch e {
+    record.rain = Field { value: gauges.numeric_cell(row, column), unit: column.unit } catch e {
       record.rain_doubt = e.reason
       none
     }
   }
 
-  date = dates.parse(gauges.cell(row, columns.date), conventions.date_order)
+  date = dates.parse(gauges.numeric_cell(row, columns.date), conventions.date_order)
   var found = @read_figures(date, record, place, conventions)
   if gauges.joined_with_next(row, columns.storage) is some(joined)
       and could_be_storage(joined, conventions) {
@@ -407,7 +395,7 @@ fn Outcome.read_figures(
     fail unreadable("{date} hadn't begun when the message was received")
   }
 
-  check_year(date)
+  dates.check_year(date)
   figure = record.storage else fail unreadable("there's no storage figure for {date}")
   storage = figures.parse_storage(figure.value, figure.unit, conventions.unit)
   var rain: Rain? = none, rain_problem: Text? = none

@@ -449,6 +449,7 @@ test "raised letters, and the 3 of m3, stay with their word" {
   page = "Date: March 1<sup>st</sup>, 2027<br>Storage: 5 m<sup>3</sup>"
   outcome =
     read(message_of(page, "Content-Type: text/html\n"), Conventions { ..acre_feet, unit: "m3" })
+
   expect outcome.problems.is_empty() and outcome.readings.size == 1
 }
 

@@ -1,5 +1,6 @@
 import time { DayNumber }
 import extra/mbox
+import ./conventions { Conventions }
 import ./reading { Reading }
 
 const original = "Message-ID: <a@dam.example>\n\nStorage: 4"
@@ -13,7 +14,7 @@ fn found(reply: Str, others: [Str]) -> List<Text> {
       received_at: time.parse("2027-03-04T08:00:30Z"),
     }
 
-    message.read(mail, message.Conventions { unit: "af", highest_target: 10 })
+    message.read(mail, Conventions { unit: "af", highest_target: 10 })
   })
 
   outcome = settle(outcomes)[0]

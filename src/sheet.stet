@@ -112,7 +112,7 @@ pub fn Sheet.has_only_unlabeled_rain(self) -> Bool {
 }
 
 // Returns "" for a cell that the row leaves off its end.
-pub fn Sheet.words(self, row: Row, column: Column) -> Text {
+pub fn Sheet.text_cell(self, row: Row, column: Column) -> Text {
   // Otherwise an unquoted 12,345 would be read as 12.
   if row.cells.size > @headings.size {
     fail unreadable("it has more cells than there are headings (is there a comma in a number?)")
@@ -121,9 +121,10 @@ pub fn Sheet.words(self, row: Row, column: Column) -> Text {
   row.cells.get(column.index) else ""
 }
 
-// The same, for a cell that may hold a figure.
-pub fn Sheet.cell(self, row: Row, column: Column) -> Text {
-  cell = @words(row, column)
+// Like `text_cell`, for a figure or a date. It refuses one whose point or comma could mean two
+// things.
+pub fn Sheet.numeric_cell(self, row: Row, column: Column) -> Text {
+  cell = @text_cell(row, column)
   if @separator == ';' and has_unsure_mark(cell) {
     fail unreadable("in a sheet with semicolons, \"{cell}\" could have thousands or a fraction")
   }
