@@ -1,5 +1,5 @@
 // Reads the hydrologist's rule curve from a sheet.
-import ./amount { Amount }
+import ./commas
 import ./curve { Band, Curve, Point }
 import ./dates
 import ./figures
@@ -46,26 +46,8 @@ fn parse_point(cells: Sheet, row: Row, columns: Columns, order: dates.Order?) ->
   lower = figures.parse_storage(cells.numeric_cell(row, columns.lower), columns.lower.unit, unit)
   if lower > target { fail unreadable("the lower band is above the target") }
 
-  check_commas(cells, row, columns, target)
+  commas.check_lower_band(cells, row, columns.lower, unit, target)
+  commas.check_not_split_off(cells, row, columns.target)
+  commas.check_not_split_off(cells, row, columns.lower)
   Point { on, band: Band { target, lower } }
-}
-
-// Under a spare column, a figure that's split at its comma doesn't give its row too many cells.
-fn check_commas(cells: Sheet, row: Row, columns: Columns, target: Amount) {
-  if cells.joined_with_next(row, columns.lower) is some(joined)
-      and could_be_lower(joined, target, columns.target.unit) {
-    fail unreadable("\"{joined}\" may be one number, so put it in quotes")
-  }
-
-  for cell in [cells.numeric_cell(row, columns.target), cells.numeric_cell(row, columns.lower)] {
-    if cells.looks_split_off(cell) {
-      fail unreadable("\"{cell}\" may be the end of a number, so put the whole in quotes")
-    }
-  }
-}
-
-// Without the limit, a small reservoir's lower and upper bands would be refused, as in 800,990.
-fn could_be_lower(text: Str, target: Amount, unit: Str) -> Bool {
-  lower = figures.parse_storage(text, "", unit) catch _ { return false }
-  lower <= target
 }

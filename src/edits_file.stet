@@ -1,11 +1,11 @@
 // Reads the hydrologist's edits from a sheet.
 import time { Date }
 import ./amount { Amount }
+import ./commas
 import ./conventions { Conventions }
 import ./dates
 import ./edits { Action, Decision, Edits, SecondEntry }
 import ./figures
-import ./message
 import ./reading { Rain }
 import ./sheet { Column, Row, Sheet }
 import ./unreadable { Unreadable, unreadable }
@@ -99,11 +99,7 @@ fn EditsSheet.storage(self, row: Row) -> Amount {
   }
 
   storage = figures.parse_storage(@cells.numeric_cell(row, column), column.unit, @conventions.unit)
-  if @cells.joined_with_next(row, column) is some(joined)
-      and message.could_be_storage(joined, @conventions) {
-    fail unreadable("\"{joined}\" may be one number, so put it in quotes")
-  }
-
+  commas.check_storage(@cells, row, column, @conventions, :hydrologist)
   storage
 }
 

@@ -5,6 +5,7 @@ import zone
 import extra/mbox
 import extra/mime { Headers, Part }
 import ./body { Field, Record }
+import ./commas
 import ./conventions { Conventions }
 import ./dates
 import ./figures
@@ -329,11 +330,7 @@ fn Outcome.read_row(
 
   date = dates.parse(gauges.numeric_cell(row, columns.date), conventions.date_order)
   var found = @read_figures(date, record, place, conventions)
-  if gauges.joined_with_next(row, columns.storage) is some(joined)
-      and could_be_storage(joined, conventions) {
-    fail unreadable("\"{joined}\" may be one number, so ask for it in quotes")
-  }
-
+  commas.check_storage(gauges, row, columns.storage, conventions, :operator)
   found.reading.source = :sheet
   found
 }
@@ -350,12 +347,6 @@ fn Outcome.hides_reading(
     found = @read_row(gauges, columns, split, "", conventions) catch _ { none }
     found is not none
   })
-}
-
-// Without the limit, a small reservoir's wettest days would be refused, as in 850,120.
-pub fn could_be_storage(text: Str, conventions: Conventions) -> Bool {
-  storage = figures.parse_storage(text, "", conventions.unit) catch _ { return false }
-  storage.units <= 2 * conventions.highest_target.units
 }
 
 // A wrong character set can't change a digit, but a damaged transfer encoding can.
