@@ -1,18 +1,8 @@
 // Finds the figures that an operator typed into a message, on lines such as "Storage: 1,200 af".
 import unicode
 import ./label { Kind }
+import ./record { Field, Record }
 import ./unreadable { unreadable }
-
-// `unit` comes from the label, and is "" if that has none.
-pub data Field { value: Text, unit: Text = "" }
-
-// The fields for one day, as they were written. `rain_doubt` is a reason not to use `rain`.
-pub data Record {
-  date: Field? = none,
-  storage: Field? = none,
-  rain: Field? = none,
-  rain_doubt: Text? = none,
-}
 
 // Leaves out quoted and forwarded mail, and the signature. A reply is received later than what it
 // quotes, so reading the quotation would bring back a figure that had been corrected.

@@ -3,7 +3,7 @@ import time { DayNumber }
 import unicode
 import ./amount { Amount }
 import ./logbook
-import ./message { Outcome }
+import ./outcome { Outcome }
 import ./reading { Rain, Reading }
 import ./series { is_in_day_order }
 

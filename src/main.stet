@@ -11,7 +11,9 @@ import ./curve_file { CurveFile }
 import ./dates
 import ./edits { Edits }
 import ./edits_file
-import ./message { Outcome, has_something_to_show }
+import ./envelope
+import ./message
+import ./outcome { Outcome, has_something_to_show }
 import ./reading { is_believable }
 import ./replies
 import ./report
@@ -47,7 +49,7 @@ fn read_edits(options: Options, conventions: Conventions) -> Edits? {
 // library doesn't say, and a message's bytes can't show it if its separator is what was cut.
 data Fetched { bytes: Int = 0, is_mid_line: Bool = false }
 
-// `message.read` has a reader too, so the claims below name this function to mean the file's.
+// `envelope` has a reader too, so the claims below name this function to mean the file's.
 fn next_mail(
   edit reader: mbox.Reader,
   edit file: io.Reader,
@@ -74,7 +76,7 @@ fn read_mailbox(path: Path, conventions: Conventions) -> List<Outcome> {
   // It reads to the end of the file, and gives an outcome for all but a server's own record.
   claim if succeeds { last next_mail returned none }
   claim after next_mail returned some(mail) {
-    message.is_folder_data(mail) returned true or message.read(mail, conventions, _) called
+    envelope.is_folder_data(mail) returned true or message.read(mail, conventions, _) called
   }
 
   // Nothing but the settling of replies comes between reading the messages and the result.
@@ -94,7 +96,7 @@ fn read_mailbox(path: Path, conventions: Conventions) -> List<Outcome> {
     invariant every at, call in message.read.calls { call.result == outcomes[at] }
 
     is_cut_off = fetched.is_mid_line and reader.offset() == fetched.bytes
-    if not message.is_folder_data(mail) {
+    if not envelope.is_folder_data(mail) {
       outcomes.push(message.read(mail, conventions, is_cut_off))
     }
   }

@@ -1,5 +1,9 @@
 import codec
+import time { Date }
+import ./figures
 import ./helpers { acre_feet, found, message_of, moment, too_old, with_file }
+import ./outcome { UndatedReply }
+import ./reading { Reading }
 
 test "a typed reading" {
   expect read(message_of("Date: 2027-01-03\nStorage: 1,200\nRain: 2 mm"), acre_feet).readings == [

@@ -1,7 +1,7 @@
 // Settles whether a reply that names no day counts for the day that it was sent.
 part proofs/replies
 
-import ./message { Outcome, UndatedReply, age_complaint, has_something_to_show }
+import ./outcome { Outcome, UndatedReply, age_complaint, has_something_to_show }
 import ./reading { is_believable }
 import ./threads { answered_first, answers, ends_within, thread_ends }
 

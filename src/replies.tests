@@ -1,7 +1,9 @@
 import time { DayNumber }
 import extra/mbox
 import ./conventions { Conventions }
+import ./message
 import ./reading { Reading }
+import ./record { Found }
 
 const original = "Message-ID: <a@dam.example>\n\nStorage: 4"
 const answering = "In-Reply-To: <a@dam.example>\n"
@@ -68,7 +70,7 @@ fn held_reply(id: Str, answered: Str, sheet_days: [DayNumber]) -> Outcome {
     id,
     readings: sheet_days.map(day => Reading { day, storage: 4 }),
     held: UndatedReply {
-      found: message.Found { reading: Reading { day: 1, storage: 5 } },
+      found: Found { reading: Reading { day: 1, storage: 5 } },
       answers: [answered],
     },
   }

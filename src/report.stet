@@ -8,7 +8,7 @@ import ./curve { Curve, MonthDay }
 import ./curve_file { CurveFile }
 import ./edits { Action, Decision, Edits }
 import ./logbook { Duplicate }
-import ./message { Outcome, has_something_to_show }
+import ./outcome { Outcome, has_something_to_show }
 import ./reading { Rain, Reading }
 import ./series { Entry, is_chronological }
 import ./spells

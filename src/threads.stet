@@ -1,6 +1,6 @@
 // Orders the replies that name no day, so that each can be judged after those that it answers.
 import graph
-import ./message { Outcome, UndatedReply }
+import ./outcome { Outcome, UndatedReply }
 
 pub spec fn answers(reply: UndatedReply, other: Outcome) -> Bool {
   other.id is some(id) and reply.answers.has(id)

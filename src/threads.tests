@@ -1,5 +1,5 @@
-import ./message { Found }
 import ./reading { Reading }
+import ./record { Found }
 
 fn reply(id: Str, answered: [Text]) -> Outcome {
   held = UndatedReply {
