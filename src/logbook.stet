@@ -56,21 +56,21 @@ fn find_standing(readings: [Reading]) -> Map<DayNumber, Size> {
   standing
 }
 
-// A reading that doesn't count, beside the one that does.
-pub data Duplicate { dropped: Reading, kept: Reading }
+// A reading that doesn't count, beside the one that does and that it differs from.
+pub data Conflict { dropped: Reading, kept: Reading }
 
 spec fn says_the_same(a: Reading, b: Reading) -> Bool {
   a.day == b.day and a.storage == b.storage and a.rain == b.rain
 }
 
-spec fn is_conflict(listed: Duplicate, readings: [Reading], settled: [Reading]) -> Bool {
+spec fn is_conflict(listed: Conflict, readings: [Reading], settled: [Reading]) -> Bool {
   readings.has(listed.dropped)
     and settled.has(listed.kept)
     and listed.dropped.day == listed.kept.day
     and not says_the_same(listed.dropped, listed.kept)
 }
 
-spec fn has_no_repeats(found: [Duplicate]) -> Bool {
+spec fn has_no_repeats(found: [Conflict]) -> Bool {
   every j in 0..found.size {
     every i in 0..j { not says_the_same(found[i].dropped, found[j].dropped) }
   }
@@ -78,7 +78,7 @@ spec fn has_no_repeats(found: [Duplicate]) -> Bool {
 
 // Lists the readings that `settle` dropped, by day and then by receipt. It leaves out plain
 // repeats, since a sheet for the month so far repeats every earlier day.
-pub fn duplicates(readings: [Reading], settled: [Reading]) -> List<Duplicate> {
+pub fn conflicts(readings: [Reading], settled: [Reading]) -> List<Conflict> {
   proved require every reading in readings { settled.any(kept => kept.day == reading.day) }
   claim every reading in readings {
     settled.any(kept => says_the_same(kept, reading))
@@ -96,7 +96,7 @@ pub fn duplicates(readings: [Reading], settled: [Reading]) -> List<Duplicate> {
   sorted = readings.sorted_by(reading => (reading.day, reading.received))
   prove every reading in sorted { readings.has(reading) }
   prove every reading in readings { sorted.has(reading) }
-  var seen = Set.of(settled.map(kept => figures(kept))), found = List<Duplicate>()
+  var seen = Set.of(settled.map(kept => figures(kept))), found = List<Conflict>()
   for at, reading in sorted {
     invariant every kept in settled { seen.has(figures(kept)) }
     invariant every done in sorted[..at] { seen.has(figures(done)) }
@@ -109,7 +109,7 @@ pub fn duplicates(readings: [Reading], settled: [Reading]) -> List<Duplicate> {
     }
 
     if seen.add(figures(reading)) {
-      found.push(Duplicate { dropped: reading, kept: by_day[reading.day] })
+      found.push(Conflict { dropped: reading, kept: by_day[reading.day] })
     }
   }
 

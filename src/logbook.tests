@@ -19,12 +19,12 @@ test "days come out in order" {
 
 test "each figure that was overruled is listed once" {
   readings = [sent(1, 110, 40), sent(1, 100, 20), sent(1, 100, 10), sent(1, 110, 30), sent(2, 5, 1)]
-  expect duplicates(readings, settle(readings))
-    == [Duplicate { dropped: sent(1, 100, 10), kept: sent(1, 110, 40) }]
+  expect conflicts(readings, settle(readings))
+    == [Conflict { dropped: sent(1, 100, 10), kept: sent(1, 110, 40) }]
 }
 
 test "a correction of just the rainfall is listed too" {
   readings = [sent(1, 100, 10), Reading { ..sent(1, 100, 20), rain: :trace }]
-  expect duplicates(readings, settle(readings))
-    == [Duplicate { dropped: readings[0], kept: readings[1] }]
+  expect conflicts(readings, settle(readings))
+    == [Conflict { dropped: readings[0], kept: readings[1] }]
 }

@@ -1,4 +1,4 @@
-// rulecurve MAILBOX CURVE [--edits FILE] [--csv]
+// rulecurve MAILBOX CURVE [--dates month-first|day-first] [--edits FILE] [--csv]
 //
 // Reads the files and prints the report. No other module touches the outside world.
 import cli
@@ -33,16 +33,16 @@ Options is cli.Cli {
 }
 
 // This is how an attached sheet that names no character set is decoded.
-fn read_sheet(file: cli.File) -> Text {
+fn decoded_text(file: cli.File) -> Text {
   mime.decode_web_page_lossy(io.read(file.path()), "text/csv")
 }
 
 fn read_curve(options: Options) -> CurveFile {
-  curve_file.parse(read_sheet(options.curve), options.dates)
+  curve_file.parse(decoded_text(options.curve), options.dates)
 }
 
 fn read_edits(options: Options, conventions: Conventions) -> Edits? {
-  edits_file.parse(read_sheet(try options.edits), conventions)
+  edits_file.parse(decoded_text(try options.edits), conventions)
 }
 
 // How much of the file has been fetched, and whether that stops in the middle of a line. The

@@ -7,10 +7,10 @@ import ./amount { Amount, Thousandths }
 import ./curve { Curve, MonthDay }
 import ./curve_file { CurveFile }
 import ./edits { Action, Decision, Edits }
-import ./logbook { Duplicate }
+import ./logbook { Conflict }
 import ./outcome { Outcome, has_something_to_show }
 import ./reading { Rain, Reading }
-import ./series { Entry, is_chronological }
+import ./series { Period, is_chronological }
 import ./spells
 
 // `outcomes` has one item for each message, in the mailbox's order. `given` is none without
@@ -42,10 +42,11 @@ pub fn text(outcomes: [Outcome], file: CurveFile, given: Edits?) -> Text {
 
   // Its figures are those that `csv_row` agrees with.
   claim any daily_table(rows, _) returned _ {
-    any series.fill(settled) returned entries {
+    any series.fill(settled) returned periods {
       settled == edits.or_empty(given).settle(outcomes.flat_map(outcome => outcome.readings))
-        and rows
-          == entries.map(entry => daily_row(entry, file.curve, places_to_show(settled, file.curve)))
+        and rows == periods.map(
+          period => daily_row(period, file.curve, places_to_show(settled, file.curve))
+        )
     }
   }
 
@@ -65,13 +66,13 @@ pub fn text(outcomes: [Outcome], file: CurveFile, given: Edits?) -> Text {
   applied = edits.or_empty(given)
   readings = outcomes.flat_map(outcome => outcome.readings)
   settled = applied.settle(readings)
-  entries = series.fill(settled)
-  rows = daily_rows(entries, file.curve, places_to_show(settled, file.curve))
+  periods = series.fill(settled)
+  rows = daily_rows(periods, file.curve, places_to_show(settled, file.curve))
   table = daily_table(rows, file.unit)
-  below = days_below(entries, file.curve)
-  long_gaps = gaps(entries)
-  conflicts = duplicates(logbook.duplicates(applied.unstruck(readings), settled))
-  printed = "{table}\n{below}\n{long_gaps}\n{conflicts}\n{ending(outcomes, given)}"
+  below = days_below(periods, file.curve)
+  long_gaps = gaps(periods)
+  conflicting = conflicts(logbook.conflicts(applied.unstruck(readings), settled))
+  printed = "{table}\n{below}\n{long_gaps}\n{conflicting}\n{ending(outcomes, given)}"
 
   // Each title is at the start of its section.
   prove appears_at(
@@ -127,50 +128,50 @@ spec fn says_entered(row: [Text]) -> Bool { row.size == 7 and row[6].ends_with("
 
 spec fn says_gap(row: [Text]) -> Bool { row.size == 7 and row[6].starts_with("no readings") }
 
-spec fn shows(row: [Text], entry: Entry, rule_curve: Curve) -> Bool {
+spec fn shows(row: [Text], period: Period, rule_curve: Curve) -> Bool {
   row.size == 7
-    and row[0] == "{Date.from_day_number(entry.first_day())}"
+    and row[0] == "{Date.from_day_number(period.first_day())}"
     and (not says_gap(row) or row[1] == "")
-    and says_low(row) == spells.is_low(entry, rule_curve)
-    and says_gap(row) == (entry is :gap(_, _))
-    and says_interpolated(row) == (entry is :interpolated(_, _))
-    and says_entered(row) == (entry is :measured(reading) and reading.source == :entered)
+    and says_low(row) == spells.is_low(period, rule_curve)
+    and says_gap(row) == (period is :gap(_, _))
+    and says_interpolated(row) == (period is :interpolated(_, _))
+    and says_entered(row) == (period is :measured(reading) and reading.source == :entered)
 }
 
-spec fn shows_each(rows: [List<Text>], entries: [Entry], rule_curve: Curve) -> Bool {
-  rows.size == entries.size and every i, entry in entries { shows(rows[i], entry, rule_curve) }
+spec fn shows_each(rows: [List<Text>], periods: [Period], rule_curve: Curve) -> Bool {
+  rows.size == periods.size and every i, period in periods { shows(rows[i], period, rule_curve) }
 }
 
-fn daily_rows(entries: [Entry], rule_curve: Curve, places: Int) -> List<List<Text>> {
-  claim shows_each(result, entries, rule_curve)
+fn daily_rows(periods: [Period], rule_curve: Curve, places: Int) -> List<List<Text>> {
+  claim shows_each(result, periods, rule_curve)
   claim result.count(row => says_low(row))
-    == entries.count(entry => spells.is_low(entry, rule_curve))
-  claim result.count(row => says_gap(row)) == entries.count(entry => entry is :gap(_, _))
-  claim result.count(row => not says_gap(row)) == entries.count(entry => entry is not :gap(_, _))
+    == periods.count(period => spells.is_low(period, rule_curve))
+  claim result.count(row => says_gap(row)) == periods.count(period => period is :gap(_, _))
+  claim result.count(row => not says_gap(row)) == periods.count(period => period is not :gap(_, _))
   claim result.count(row => says_low(row) and says_interpolated(row))
-    == entries.count(entry => spells.is_low(entry, rule_curve) and entry is :interpolated(_, _))
+    == periods.count(period => spells.is_low(period, rule_curve) and period is :interpolated(_, _))
 
-  entries.map(entry => daily_row(entry, rule_curve, places))
+  periods.map(period => daily_row(period, rule_curve, places))
 }
 
-fn daily_row(entry: Entry, rule_curve: Curve, places: Int) -> List<Text> {
-  claim shows(result, entry, rule_curve)
+fn daily_row(period: Period, rule_curve: Curve, places: Int) -> List<Text> {
+  claim shows(result, period, rule_curve)
 
-  date = Date.from_day_number(entry.first_day())
-  storage = entry.storage() else return [
+  date = Date.from_day_number(period.first_day())
+  storage = period.storage() else return [
     "{date}",
     "",
     "",
     "",
     "",
     "",
-    "no readings through {Date.from_day_number(entry.last_day())}",
+    "no readings through {Date.from_day_number(period.last_day())}",
   ]
 
   var notes = List<Text>()
-  if spells.is_low(entry, rule_curve) { notes.push("BELOW BAND") }
-  if entry is :interpolated(_, _) { notes.push("interpolated") }
-  if entry is :measured(reading) and reading.source == :entered { notes.push("entered") }
+  if spells.is_low(period, rule_curve) { notes.push("BELOW BAND") }
+  if period is :interpolated(_, _) { notes.push("interpolated") }
+  if period is :measured(reading) and reading.source == :entered { notes.push("entered") }
 
   band = rule_curve.band_on(MonthDay.of_date(date))
   difference = vs_target(storage, band.target, places)
@@ -180,7 +181,7 @@ fn daily_row(entry: Entry, rule_curve: Curve, places: Int) -> List<Text> {
     fixed(band.target, places),
     fixed(band.lower, places),
     "{if difference > 0 { "+" } else { "" }}{fixed(difference, places)}",
-    if entry is :measured(reading) and reading.rain is some(rain) { rain_text(rain) } else { "" },
+    if period is :measured(reading) and reading.rain is some(rain) { rain_text(rain) } else { "" },
     notes.join(", "),
   ]
 }
@@ -194,31 +195,31 @@ spec fn below_title(low: Int, known: Int, interpolated: Int) -> [u8] {
   }
 }
 
-fn days_below(entries: [Entry], rule_curve: Curve) -> Text {
-  proved require is_chronological(entries)
+fn days_below(periods: [Period], rule_curve: Curve) -> Text {
+  proved require is_chronological(periods)
   claim result.starts_with(
     below_title(
-      entries.count(entry => spells.is_low(entry, rule_curve)),
-      entries.count(entry => entry is not :gap(_, _)),
-      entries.count(entry => spells.is_low(entry, rule_curve) and entry is :interpolated(_, _)),
+      periods.count(period => spells.is_low(period, rule_curve)),
+      periods.count(period => period is not :gap(_, _)),
+      periods.count(period => spells.is_low(period, rule_curve) and period is :interpolated(_, _)),
     )
   )
 
-  low = entries.filter(entry => spells.is_low(entry, rule_curve))
-  known = entries.count(entry => entry.storage() is not none)
-  interpolated = low.count(entry => entry is :interpolated(_, _))
+  low = periods.filter(period => spells.is_low(period, rule_curve))
+  known = periods.count(period => period.storage() is not none)
+  interpolated = low.count(period => period is :interpolated(_, _))
   section(
     "Days below the lower band: {low.size} of {known}{if interpolated > 0 { " ({interpolated} interpolated)" } else { "" }}",
-    spells.low_spells(entries, rule_curve).map(spell => span_row(spell.first, spell.last)),
+    spells.low_spells(periods, rule_curve).map(spell => span_row(spell.first, spell.last)),
   )
 }
 
 spec fn gaps_title(count: Int) -> [u8] { "Gaps too long to fill: {count}\n" }
 
-fn gaps(entries: [Entry]) -> Text {
-  claim result.starts_with(gaps_title(entries.count(entry => entry is :gap(_, _))))
+fn gaps(periods: [Period]) -> Text {
+  claim result.starts_with(gaps_title(periods.count(period => period is :gap(_, _))))
 
-  rows = entries.filter_map(entry => if entry is :gap(first, last) {
+  rows = periods.filter_map(period => if period is :gap(first, last) {
     span_row(first, last)
   } else {
     none
@@ -235,21 +236,19 @@ fn span_row(first: DayNumber, last: DayNumber) -> List<Text> {
   ]
 }
 
-fn duplicates(found: [Duplicate]) -> Text {
+fn conflicts(found: [Conflict]) -> Text {
   var rows = List<List<Text>>()
-  for duplicate in found {
-    rows.push(
-      ["{Date.from_day_number(duplicate.kept.day)}", "kept"] + reading_cells(duplicate.kept)
-    )
-    rows.push(["", verdict(duplicate)] + reading_cells(duplicate.dropped))
+  for conflict in found {
+    rows.push(["{Date.from_day_number(conflict.kept.day)}", "kept"] + reading_cells(conflict.kept))
+    rows.push(["", verdict(conflict)] + reading_cells(conflict.dropped))
   }
 
   section("Conflicting readings: {found.size}", rows)
 }
 
-fn verdict(duplicate: Duplicate) -> Text {
-  if duplicate.kept.source == :entered { return "overruled" }
-  if duplicate.dropped.received == duplicate.kept.received { "not later" } else { "replaced" }
+fn verdict(conflict: Conflict) -> Text {
+  if conflict.kept.source == :entered { return "overruled" }
+  if conflict.dropped.received == conflict.kept.received { "not later" } else { "replaced" }
 }
 
 fn reading_cells(reading: Reading) -> List<Text> {

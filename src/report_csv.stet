@@ -7,10 +7,10 @@ import ./names
 // The arguments are as for `text`.
 pub fn csv_text(outcomes: [Outcome], file: CurveFile, given: Edits?) -> Text {
   // The sheet is the headings, and then the days of the table's record, to the table's places.
-  claim any csv_days(entries, rule_curve, places) returned days {
+  claim any csv_days(periods, rule_curve, places) returned days {
     any series.fill(settled) returned filled {
       settled == edits.or_empty(given).settle(outcomes.flat_map(outcome => outcome.readings))
-        and entries == filled
+        and periods == filled
         and rule_curve == file.curve
         and places == places_to_show(settled, file.curve)
         and result == csv_line(csv_headings(file.unit)).bytes + days.bytes
@@ -23,25 +23,25 @@ pub fn csv_text(outcomes: [Outcome], file: CurveFile, given: Edits?) -> Text {
 }
 
 // A gap may last thousands of years, so each row is written as soon as it's made.
-fn csv_days(entries: [Entry], rule_curve: Curve, places: Int) -> Text {
-  proved require series.is_unbroken(entries)
-  proved require every entry in entries { entry.first_day() <= entry.last_day() }
+fn csv_days(periods: [Period], rule_curve: Curve, places: Int) -> Text {
+  proved require series.is_unbroken(periods)
+  proved require every period in periods { period.first_day() <= period.last_day() }
   claim result == lines_made()
-  claim csv_row.calls.size == days_spanned(entries) and are_consecutive_from(entries)
-  claim before csv_row(_, entry, given_curve, given_places) {
-    entries.has(entry) and given_curve == rule_curve and given_places == places
+  claim csv_row.calls.size == days_spanned(periods) and are_consecutive_from(periods)
+  claim before csv_row(_, period, given_curve, given_places) {
+    periods.has(period) and given_curve == rule_curve and given_places == places
   }
 
   var printed = ""
-  for done, entry in entries {
-    invariant printed == lines_made() and are_consecutive_from(entries)
-    invariant csv_row.calls.size == days_spanned(entries[..done])
+  for done, period in periods {
+    invariant printed == lines_made() and are_consecutive_from(periods)
+    invariant csv_row.calls.size == days_spanned(periods[..done])
 
-    for day in entry.first_day()..entry.last_day() + 1 {
-      invariant printed == lines_made() and are_consecutive_from(entries)
-      invariant csv_row.calls.size == day - entries[0].first_day()
+    for day in period.first_day()..period.last_day() + 1 {
+      invariant printed == lines_made() and are_consecutive_from(periods)
+      invariant csv_row.calls.size == day - periods[0].first_day()
 
-      printed.add(csv_line(csv_row(day, entry, rule_curve, places)))
+      printed.add(csv_line(csv_row(day, period, rule_curve, places)))
     }
   }
 
@@ -50,22 +50,22 @@ fn csv_days(entries: [Entry], rule_curve: Curve, places: Int) -> Text {
 
 spec fn lines_made() -> [u8] { csv_row.calls.flat_map(call => as_line(call.result else [])) }
 
-// Whether the rows that were made are dated a day apart, from the first entry's day on.
-spec fn are_consecutive_from(entries: [Entry]) -> Bool {
+// Whether the rows that were made are dated a day apart, from the first period's day on.
+spec fn are_consecutive_from(periods: [Period]) -> Bool {
   every at, call in csv_row.calls {
-    entries.size > 0
+    periods.size > 0
       and call.result is some(cells)
-      and DayNumber.of(entries[0].first_day() + at) is some(day)
+      and DayNumber.of(periods[0].first_day() + at) is some(day)
       and cells.size == 9
       and cells[0] == "{Date.from_day_number(day)}"
   }
 }
 
-spec fn days_spanned(entries: [Entry]) -> Int {
-  if entries.is_empty() {
+spec fn days_spanned(periods: [Period]) -> Int {
+  if periods.is_empty() {
     0
   } else {
-    entries[entries.size - 1].last_day() - entries[0].first_day() + 1
+    periods[periods.size - 1].last_day() - periods[0].first_day() + 1
   }
 }
 
@@ -123,13 +123,15 @@ spec fn agrees_on_rain(rain: Str, unit: Str, shown: Str) -> Bool {
     or shown == "{rain.with_commas()} {unit}.".trim()
 }
 
-fn csv_row(day: DayNumber, entry: Entry, rule_curve: Curve, places: Int) -> List<Text> {
-  proved require entry.first_day() <= day <= entry.last_day()
+fn csv_row(day: DayNumber, period: Period, rule_curve: Curve, places: Int) -> List<Text> {
+  proved require period.first_day() <= day <= period.last_day()
   claim result.size == 9 and result[0] == "{Date.from_day_number(day)}"
-  claim if daily_row(entry, rule_curve, places) returns row { says_gap(row) or agrees(result, row) }
+  claim if daily_row(period, rule_curve, places) returns row {
+    says_gap(row) or agrees(result, row)
+  }
 
   // Nothing is made up for a day in a long gap, and it's neither below the band nor above it.
-  claim if entry is :gap(_, _) {
+  claim if period is :gap(_, _) {
     result[7] == "missing" and every at in [1, 4, 5, 6, 8] { result[at] == "" }
   }
 
@@ -137,9 +139,9 @@ fn csv_row(day: DayNumber, entry: Entry, rule_curve: Curve, places: Int) -> List
   band = rule_curve.band_on(MonthDay.of_date(date))
   (target, lower) = (fixed_digits(band.target, places), fixed_digits(band.lower, places))
   storage =
-    entry.storage() else return ["{date}", "", target, lower, "", "", "", source_name(entry), ""]
+    period.storage() else return ["{date}", "", target, lower, "", "", "", source_name(period), ""]
 
-  (rain, rain_unit) = rain_cells(entry)
+  (rain, rain_unit) = rain_cells(period)
   [
     "{date}",
     fixed_digits(storage, places),
@@ -148,13 +150,13 @@ fn csv_row(day: DayNumber, entry: Entry, rule_curve: Curve, places: Int) -> List
     fixed_digits(vs_target(storage, band.target, places), places),
     rain,
     rain_unit,
-    source_name(entry),
-    if spells.is_low(entry, rule_curve) { "yes" } else { "no" },
+    source_name(period),
+    if spells.is_low(period, rule_curve) { "yes" } else { "no" },
   ]
 }
 
-fn rain_cells(entry: Entry) -> (Text, Text) {
-  :measured(reading) = entry else return ("", "")
+fn rain_cells(period: Period) -> (Text, Text) {
+  :measured(reading) = period else return ("", "")
   match reading.rain {
     none => ("", "")
     some(:trace) => ("trace", "")
@@ -164,8 +166,8 @@ fn rain_cells(entry: Entry) -> (Text, Text) {
   }
 }
 
-fn source_name(entry: Entry) -> Text {
-  match entry {
+fn source_name(period: Period) -> Text {
+  match period {
     :measured(reading) => if reading.source == :entered { "entered" } else { "mailed" }
     :interpolated(_, _) => "interpolated"
     :gap(_, _) => "missing"

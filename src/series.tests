@@ -15,7 +15,7 @@ test "four missing days stay empty" {
     == [:measured(on(10, 100)), :gap(11, 14), :measured(on(15, 80))]
 }
 
-test "a gap of thousands of years is one entry" {
+test "a gap of thousands of years is one period" {
   expect fill([on(-719_528, 1), on(2_932_896, 2)])[1] == :gap(-719_527, 2_932_895)
 }
 

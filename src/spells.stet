@@ -2,7 +2,7 @@
 import time { Date, DayNumber }
 import ./amount { Amount }
 import ./curve { Curve, MonthDay }
-import ./series { Entry, is_chronological }
+import ./series { Period, is_chronological }
 
 // A run of days, which includes both ends.
 pub data Spell { first: DayNumber, last: DayNumber }
@@ -13,8 +13,8 @@ spec fn is_under_lower_band(day: DayNumber, storage: Amount, curve: Curve) -> Bo
 }
 
 // Storage that's exactly on the band isn't below it, and nothing is known about a gap.
-pub fn is_low(entry: Entry, curve: Curve) -> Bool {
-  claim result == match entry {
+pub fn is_low(period: Period, curve: Curve) -> Bool {
+  claim result == match period {
     :measured(reading) => is_under_lower_band(reading.day, reading.storage, curve)
     :interpolated(day, storage) => is_under_lower_band(day, storage, curve)
     :gap(_, _) => false
@@ -22,12 +22,12 @@ pub fn is_low(entry: Entry, curve: Curve) -> Bool {
 
   // Whatever the date, there's no alarm if the storage reaches the band's highest point, and there
   // always is one if it's under the band's lowest.
-  claim if entry.storage() is some(level) {
+  claim if period.storage() is some(level) {
     curve.points.any(point => (level < point.band.lower) == result)
   }
 
-  storage = entry.storage() else return false
-  storage < curve.band_on(MonthDay.of_date(Date.from_day_number(entry.first_day()))).lower
+  storage = period.storage() else return false
+  storage < curve.band_on(MonthDay.of_date(Date.from_day_number(period.first_day()))).lower
 }
 
 spec fn covers(spells: [Spell], day: Int) -> Bool {
@@ -43,44 +43,44 @@ spec fn are_apart(spells: [Spell]) -> Bool {
 
 pub spec fn total_days(spells: [Spell]) -> Int { spells.sum(spell => spell.last - spell.first + 1) }
 
-pub fn low_spells(entries: [Entry], curve: Curve) -> List<Spell> {
-  proved require is_chronological(entries)
-  claim every entry in entries {
-    if is_low(entry, curve) { covers(result, entry.first_day()) }
+pub fn low_spells(periods: [Period], curve: Curve) -> List<Spell> {
+  proved require is_chronological(periods)
+  claim every period in periods {
+    if is_low(period, curve) { covers(result, period.first_day()) }
   }
 
   claim every day: Int {
     if covers(result, day) {
-      entries.any(entry => entry.first_day() == day and is_low(entry, curve))
+      periods.any(period => period.first_day() == day and is_low(period, curve))
     }
   }
 
   claim are_apart(result)
-  claim total_days(result) == entries.count(entry => is_low(entry, curve))
+  claim total_days(result) == periods.count(period => is_low(period, curve))
 
-  runs(low_days(entries, curve))
+  runs(low_days(periods, curve))
 }
 
 spec fn is_rising(days: [DayNumber]) -> Bool {
   every i in 1..days.size { days[i - 1] < days[i] }
 }
 
-fn low_days(entries: [Entry], curve: Curve) -> List<DayNumber> {
-  proved require is_chronological(entries)
+fn low_days(periods: [Period], curve: Curve) -> List<DayNumber> {
+  proved require is_chronological(periods)
   claim is_rising(result)
-  claim result.size == entries.count(entry => is_low(entry, curve))
-  claim every entry in entries {
-    if is_low(entry, curve) { result.has(entry.first_day()) }
+  claim result.size == periods.count(period => is_low(period, curve))
+  claim every period in periods {
+    if is_low(period, curve) { result.has(period.first_day()) }
   }
 
   claim every day in result {
-    entries.any(entry => entry.first_day() == day and is_low(entry, curve))
+    periods.any(period => period.first_day() == day and is_low(period, curve))
   }
 
-  low = entries.filter(entry => is_low(entry, curve))
-  days = low.map(entry => entry.first_day())
+  low = periods.filter(period => is_low(period, curve))
+  days = low.map(period => period.first_day())
   prove every i, day in days {
-    entries.has(low[i]) and is_low(low[i], curve) and low[i].first_day() == day
+    periods.has(low[i]) and is_low(low[i], curve) and low[i].first_day() == day
   }
 
   days

@@ -6,8 +6,8 @@ import ./series { fill }
 // The lower band is 80 all year.
 fn spells_of(storages: [(DayNumber, Amount)]) -> List<(DayNumber, DayNumber)> {
   flat = Curve([Point { on: MonthDay { month: 1, day: 1 }, band: Band { target: 100, lower: 80 } }])
-  entries = fill(storages.map(((day, storage)) => Reading { day, storage }))
-  low_spells(entries, flat).map(spell => (spell.first, spell.last))
+  periods = fill(storages.map(((day, storage)) => Reading { day, storage }))
+  low_spells(periods, flat).map(spell => (spell.first, spell.last))
 }
 
 expect spells_of([]).is_empty()
