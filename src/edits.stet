@@ -40,11 +40,14 @@ spec fn has_entry(day: DayNumber, decisions: [Decision]) -> Bool {
 }
 
 // `actions` and `entries` index the decisions, so that a long sheet doesn't slow a large mailbox.
+// `is_given` is false without --edits. The report then has no sections for them.
 pub type Edits {
+  pub readonly is_given: Bool,
   pub readonly decisions: List<Decision>,
   actions: Set<Action>,
   entries: Map<DayNumber, Reading>,
 }
+  claim @is_given or @decisions.is_empty()
   claim every action: Action { @actions.has(action) == orders(@decisions, action) }
   claim every day, entry in @entries { entry.day == day and is_entered(entry, @decisions) }
   claim every decision in @decisions {
@@ -53,11 +56,12 @@ pub type Edits {
     }
   }
 
-pub fn Edits.new() -> Edits { Edits { decisions: [], actions: Set(), entries: Map() } }
-
-pub fn or_empty(given: Edits?) -> Edits { given else Edits.new() }
+pub fn Edits.new(is_given: Bool) -> Edits {
+  Edits { is_given, decisions: [], actions: Set(), entries: Map() }
+}
 
 pub fn Edits.add(edit self, decision: Decision) {
+  require @is_given
   claim fails == (decision.action is :enter(day, _, _) and has_entry(day, old @decisions))
   claim @decisions == if succeeds { old @decisions + [decision] } else { old @decisions }
 
@@ -151,11 +155,11 @@ fn Edits.with_entries(self, settled: [Reading]) -> List<Reading> {
 }
 
 // Mailboxes that differ only in struck readings give the same record.
-pub proof fn struck_mail_is_ignored(applied: Edits, a: [Reading], b: [Reading]) {
-  require a.filter(reading => not is_struck(reading, applied.decisions))
-    == b.filter(reading => not is_struck(reading, applied.decisions))
-  claim if applied.settle(a) returns from_a {
-    if applied.settle(b) returns from_b { from_a == from_b }
+pub proof fn struck_mail_is_ignored(edits: Edits, a: [Reading], b: [Reading]) {
+  require a.filter(reading => not is_struck(reading, edits.decisions))
+    == b.filter(reading => not is_struck(reading, edits.decisions))
+  claim if edits.settle(a) returns from_a {
+    if edits.settle(b) returns from_b { from_a == from_b }
   }
 }
 

@@ -45,7 +45,7 @@ pub fn parse(text: Str, conventions: Conventions) -> Edits {
   }
 
   source = EditsSheet { cells, columns, conventions }
-  var parsed = Edits.new()
+  var parsed = Edits.new(is_given: true)
   for row in source.cells.rows {
     {
       action = source.action(row)

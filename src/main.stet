@@ -41,8 +41,9 @@ fn read_curve(options: Options) -> CurveFile {
   curve_file.parse(decoded_text(options.curve), options.dates)
 }
 
-fn read_edits(options: Options, conventions: Conventions) -> Edits? {
-  edits_file.parse(decoded_text(try options.edits), conventions)
+fn read_edits(options: Options, conventions: Conventions) -> Edits {
+  file = options.edits else return Edits.new(is_given: false)
+  edits_file.parse(decoded_text(file), conventions)
 }
 
 // How much of the file has been fetched, and whether that stops in the middle of a line. The
@@ -108,21 +109,19 @@ fn report_error(exit_code: u8, text: Str) -> u8 {
   io.report(exit_code, "rulecurve: {system.unquoted_line(text)}")
 }
 
-spec fn is_what_was_read(outcomes: [Outcome], file: CurveFile, corrections: Edits?) -> Bool {
+spec fn is_what_was_read(outcomes: [Outcome], file: CurveFile, edits: Edits) -> Bool {
   last read_mailbox returned all
     and all == outcomes
-    and last read_curve returned given
-    and given == file
+    and last read_curve returned curve
+    and curve == file
     and last read_edits returned parsed
-    and identical(parsed, corrections)
+    and identical(parsed, edits)
 }
 
-spec fn is_all_clear(outcomes: [Outcome], given: Edits?) -> Bool {
+spec fn is_all_clear(outcomes: [Outcome], edits: Edits) -> Bool {
   outcomes.size > 0
-    and outcomes.all(
-      outcome => outcome.problems.is_empty() or edits.or_empty(given).dismisses(outcome)
-    )
-    and edits.or_empty(given).all_match(outcomes)
+    and outcomes.all(outcome => outcome.problems.is_empty() or edits.dismisses(outcome))
+    and edits.all_match(outcomes)
 }
 
 fn main() -> u8 {
@@ -138,10 +137,10 @@ fn main() -> u8 {
   }
 
   // What the sheet has no place for goes to standard error.
-  claim after report.csv_text(outcomes, _, given) returned _ {
+  claim after report.csv_text(outcomes, _, edits) returned _ {
     result > 1 or any report.csv_notices(all, same) returned notices {
       all == outcomes
-        and identical(same, given)
+        and identical(same, edits)
         and if notices is some(shown) { io.print_error(shown.trim_suffix("\n")) called }
     }
   }
@@ -158,15 +157,15 @@ fn main() -> u8 {
     last read_curve returned file and conventions.unit == file.unit
   }
 
-  claim before report.text(outcomes, file, given) { is_what_was_read(outcomes, file, given) }
-  claim before report.csv_text(outcomes, file, given) { is_what_was_read(outcomes, file, given) }
+  claim before report.text(outcomes, file, edits) { is_what_was_read(outcomes, file, edits) }
+  claim before report.csv_text(outcomes, file, edits) { is_what_was_read(outcomes, file, edits) }
 
-  claim every report.text(outcomes, _, given) returned _ {
-    if result <= 1 { (result == 0) == is_all_clear(outcomes, given) }
+  claim every report.text(outcomes, _, edits) returned _ {
+    if result <= 1 { (result == 0) == is_all_clear(outcomes, edits) }
   }
 
-  claim every report.csv_text(outcomes, _, given) returned _ {
-    if result <= 1 { (result == 0) == is_all_clear(outcomes, given) }
+  claim every report.csv_text(outcomes, _, edits) returned _ {
+    if result <= 1 { (result == 0) == is_all_clear(outcomes, edits) }
   }
 
   options = cli.read<Options>("rulecurve") catch e { return cli.report(e) }
@@ -183,7 +182,7 @@ fn main() -> u8 {
     date_order: options.dates,
   }
 
-  given = read_edits(options, conventions) catch e {
+  edits = read_edits(options, conventions) catch e {
     return match e {
       io.Error(cause) => report_error(2, "{cause}")
       Unreadable(cause) => {
@@ -201,20 +200,19 @@ fn main() -> u8 {
   }
 
   printed = if options.csv {
-    report.csv_text(outcomes, file, given)
+    report.csv_text(outcomes, file, edits)
   } else {
-    report.text(outcomes, file, given)
+    report.text(outcomes, file, edits)
   }
 
   io.with_stdout(add => add(printed)) catch e {
     return report_error(3, "the report is incomplete: {e}")
   }
 
-  if options.csv and report.csv_notices(outcomes, given) is some(notices) {
+  if options.csv and report.csv_notices(outcomes, edits) is some(notices) {
     io.print_error(notices.trim_suffix("\n"))
   }
 
-  applied = edits.or_empty(given)
-  has_unread = outcomes.any(outcome => applied.leaves_unread(outcome))
-  if outcomes.is_empty() or has_unread or not applied.all_match(outcomes) { 1 } else { 0 }
+  has_unread = outcomes.any(outcome => edits.leaves_unread(outcome))
+  if outcomes.is_empty() or has_unread or not edits.all_match(outcomes) { 1 } else { 0 }
 }

@@ -13,20 +13,19 @@ import ./reading { Rain, Reading }
 import ./series { Period, is_chronological }
 import ./spells
 
-// `outcomes` has one item for each message, in the mailbox's order. `given` is none without
-// --edits.
-pub fn text(outcomes: [Outcome], file: CurveFile, given: Edits?) -> Text {
+// `outcomes` has one item for each message, in the mailbox's order.
+pub fn text(outcomes: [Outcome], file: CurveFile, edits: Edits) -> Text {
   proved require outcomes.all(outcome => has_something_to_show(outcome) and outcome.held is none)
   claim every outcome in outcomes {
     if outcome.problems.size > 0 { result.contains(listing(outcome)) }
   }
 
-  claim result.contains(unread_title(outcomes, edits.or_empty(given)))
+  claim result.contains(unread_title(outcomes, edits))
 
   // Every edit is shown.
-  claim if given is some(sheet) {
+  claim if edits.is_given {
     any Edits.matches(_, _) returned matches {
-      every decision in sheet.decisions { result.contains(decision_line(decision, matches)) }
+      every decision in edits.decisions { result.contains(decision_line(decision, matches)) }
     }
   }
 
@@ -35,7 +34,7 @@ pub fn text(outcomes: [Outcome], file: CurveFile, given: Edits?) -> Text {
   claim any daily_table(rows, _) returned _ {
     shows_each(
       rows,
-      series.fill(edits.or_empty(given).settle(outcomes.flat_map(outcome => outcome.readings))),
+      series.fill(edits.settle(outcomes.flat_map(outcome => outcome.readings))),
       file.curve,
     )
   }
@@ -43,7 +42,7 @@ pub fn text(outcomes: [Outcome], file: CurveFile, given: Edits?) -> Text {
   // Its figures are those that `csv_row` agrees with.
   claim any daily_table(rows, _) returned _ {
     any series.fill(settled) returned periods {
-      settled == edits.or_empty(given).settle(outcomes.flat_map(outcome => outcome.readings))
+      settled == edits.settle(outcomes.flat_map(outcome => outcome.readings))
         and rows == periods.map(
           period => daily_row(period, file.curve, places_to_show(settled, file.curve))
         )
@@ -63,16 +62,15 @@ pub fn text(outcomes: [Outcome], file: CurveFile, given: Edits?) -> Text {
       and result.contains(gaps_title(rows.count(row => says_gap(row))))
   }
 
-  applied = edits.or_empty(given)
   readings = outcomes.flat_map(outcome => outcome.readings)
-  settled = applied.settle(readings)
+  settled = edits.settle(readings)
   periods = series.fill(settled)
   rows = daily_rows(periods, file.curve, places_to_show(settled, file.curve))
   table = daily_table(rows, file.unit)
   below = days_below(periods, file.curve)
   long_gaps = gaps(periods)
-  conflicting = conflicts(logbook.conflicts(applied.unstruck(readings), settled))
-  printed = "{table}\n{below}\n{long_gaps}\n{conflicting}\n{ending(outcomes, given)}"
+  conflicting = conflicts(logbook.conflicts(edits.unstruck(readings), settled))
+  printed = "{table}\n{below}\n{long_gaps}\n{conflicting}\n{ending(outcomes, edits)}"
 
   // Each title is at the start of its section.
   prove appears_at(
@@ -95,12 +93,11 @@ pub fn text(outcomes: [Outcome], file: CurveFile, given: Edits?) -> Text {
 }
 
 // The report's last sections, which show the messages that have a reason, and the edits.
-fn ending(outcomes: [Outcome], given: Edits?) -> Text {
-  applied = edits.or_empty(given)
-  unread = problems(outcomes, applied)
-  if given is none { return unread }
+fn ending(outcomes: [Outcome], edits: Edits) -> Text {
+  unread = problems(outcomes, edits)
+  if not edits.is_given { return unread }
 
-  "{unread}\n{dismissals(outcomes, applied)}\n{decisions(applied, applied.matches(outcomes))}"
+  "{unread}\n{dismissals(outcomes, edits)}\n{decisions(edits, edits.matches(outcomes))}"
 }
 
 fn daily_table(rows: [List<Text>], unit: Str) -> Text {
@@ -258,28 +255,28 @@ fn reading_cells(reading: Reading) -> List<Text> {
   [figures, reading.sender, "received {timestamp(reading.received)}"]
 }
 
-spec fn unread_title(outcomes: [Outcome], applied: Edits) -> [u8] {
-  unread = outcomes.count(outcome => applied.leaves_unread(outcome))
+spec fn unread_title(outcomes: [Outcome], edits: Edits) -> [u8] {
+  unread = outcomes.count(outcome => edits.leaves_unread(outcome))
   "Messages that couldn't be read in full: {unread} of {outcomes.size}\n"
 }
 
-fn problems(outcomes: [Outcome], applied: Edits) -> Text {
+fn problems(outcomes: [Outcome], edits: Edits) -> Text {
   claim every outcome in outcomes {
-    if applied.leaves_unread(outcome) { result.contains(listing(outcome)) }
+    if edits.leaves_unread(outcome) { result.contains(listing(outcome)) }
   }
 
-  claim result.starts_with(unread_title(outcomes, applied))
+  claim result.starts_with(unread_title(outcomes, edits))
 
-  unread = outcomes.filter(outcome => applied.leaves_unread(outcome))
+  unread = outcomes.filter(outcome => edits.leaves_unread(outcome))
   listings("Messages that couldn't be read in full: {unread.size} of {outcomes.size}\n", unread)
 }
 
-fn dismissals(outcomes: [Outcome], applied: Edits) -> Text {
+fn dismissals(outcomes: [Outcome], edits: Edits) -> Text {
   claim every outcome in outcomes {
-    if applied.dismisses(outcome) { result.contains(listing(outcome)) }
+    if edits.dismisses(outcome) { result.contains(listing(outcome)) }
   }
 
-  dismissed = outcomes.filter(outcome => applied.dismisses(outcome))
+  dismissed = outcomes.filter(outcome => edits.dismisses(outcome))
   listings("Dismissed messages: {dismissed.size}\n", dismissed)
 }
 
@@ -315,14 +312,12 @@ fn heading(outcome: Outcome) -> Text {
   "  {outcome.sender}{received}{subject}"
 }
 
-fn decisions(applied: Edits, matches: Map<Action, Set<Text>>) -> Text {
-  claim every decision in applied.decisions { result.contains(decision_line(decision, matches)) }
+fn decisions(edits: Edits, matches: Map<Action, Set<Text>>) -> Text {
+  claim every decision in edits.decisions { result.contains(decision_line(decision, matches)) }
 
-  var printed = "Edits: {applied.decisions.size}\n"
-  for at, decision in applied.decisions {
-    invariant every done in applied.decisions[..at] {
-      printed.contains(decision_line(done, matches))
-    }
+  var printed = "Edits: {edits.decisions.size}\n"
+  for at, decision in edits.decisions {
+    invariant every done in edits.decisions[..at] { printed.contains(decision_line(done, matches)) }
 
     printed.add(decision_line(decision, matches))
   }

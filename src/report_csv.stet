@@ -5,11 +5,11 @@ import csv
 import ./names
 
 // The arguments are as for `text`.
-pub fn csv_text(outcomes: [Outcome], file: CurveFile, given: Edits?) -> Text {
+pub fn csv_text(outcomes: [Outcome], file: CurveFile, edits: Edits) -> Text {
   // The sheet is the headings, and then the days of the table's record, to the table's places.
   claim any csv_days(periods, rule_curve, places) returned days {
     any series.fill(settled) returned filled {
-      settled == edits.or_empty(given).settle(outcomes.flat_map(outcome => outcome.readings))
+      settled == edits.settle(outcomes.flat_map(outcome => outcome.readings))
         and periods == filled
         and rule_curve == file.curve
         and places == places_to_show(settled, file.curve)
@@ -17,7 +17,7 @@ pub fn csv_text(outcomes: [Outcome], file: CurveFile, given: Edits?) -> Text {
     }
   }
 
-  settled = edits.or_empty(given).settle(outcomes.flat_map(outcome => outcome.readings))
+  settled = edits.settle(outcomes.flat_map(outcome => outcome.readings))
   days = csv_days(series.fill(settled), file.curve, places_to_show(settled, file.curve))
   csv_line(csv_headings(file.unit)) + days
 }
@@ -71,21 +71,20 @@ spec fn days_spanned(periods: [Period]) -> Int {
 
 // The sheet has no place for a message or an edit, but neither may be dropped in silence. Returns
 // none if there's nothing to show.
-pub fn csv_notices(outcomes: [Outcome], given: Edits?) -> Text? {
+pub fn csv_notices(outcomes: [Outcome], edits: Edits) -> Text? {
   claim every outcome in outcomes {
     if outcome.problems.size > 0 { result is some(shown) and shown.contains(listing(outcome)) }
   }
 
-  claim if given is some(sheet) and sheet.decisions.size > 0 {
+  claim if edits.decisions.size > 0 {
     result is some(shown)
       and any Edits.matches(_, _) returned matches {
-        every decision in sheet.decisions { shown.contains(decision_line(decision, matches)) }
+        every decision in edits.decisions { shown.contains(decision_line(decision, matches)) }
       }
   }
 
-  has_edits = given is some(sheet) and sheet.decisions.size > 0
-  if has_edits or outcomes.any(outcome => outcome.problems.size > 0) {
-    ending(outcomes, given)
+  if edits.decisions.size > 0 or outcomes.any(outcome => outcome.problems.size > 0) {
+    ending(outcomes, edits)
   } else {
     none
   }
