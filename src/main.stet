@@ -17,7 +17,7 @@ import ./outcome { Outcome, has_something_to_show }
 import ./reading { is_believable }
 import ./replies
 import ./report
-import ./unreadable { Unreadable }
+import ./unreadable { Unreadable, unreadable }
 
 // Compares the storage in operators' gauge emails with a seasonal rule curve.
 data Options {
@@ -37,13 +37,20 @@ fn decoded_text(file: cli.File) -> Text {
   mime.decode_web_page_lossy(io.read(file.path()), "text/csv")
 }
 
+// An `io.Error` names its file. This does the same for a mistake in one.
+fn mistake_in(file: cli.File, reason: Str) -> Unreadable {
+  unreadable("\"{file.text()}\": {reason}")
+}
+
 fn read_curve(options: Options) -> CurveFile {
-  curve_file.parse(decoded_text(options.curve), options.dates)
+  text = decoded_text(options.curve)
+  curve_file.parse(text, options.dates) catch e { fail mistake_in(options.curve, e.reason) }
 }
 
 fn read_edits(options: Options, conventions: Conventions) -> Edits {
   file = options.edits else return Edits.new(is_given: false)
-  edits_file.parse(decoded_text(file), conventions)
+  text = decoded_text(file)
+  edits_file.parse(text, conventions) catch e { fail mistake_in(file, e.reason) }
 }
 
 // How much of the file has been fetched, and whether that stops in the middle of a line. The
@@ -103,6 +110,27 @@ fn read_mailbox(path: Path, conventions: Conventions) -> List<Outcome> {
   }
 
   replies.settle(outcomes)
+}
+
+fn read_files(options: Options) -> (List<Outcome>, CurveFile, Edits) {
+  claim if succeeds {
+    result.0.all(outcome => has_something_to_show(outcome) and outcome.held is none)
+  }
+
+  file = read_curve(options)
+  conventions = Conventions {
+    unit: file.unit,
+    highest_target: file.curve.highest_target(),
+    date_order: options.dates,
+  }
+
+  edits = read_edits(options, conventions)
+  outcomes = read_mailbox(options.mailbox.path(), conventions) catch e {
+    if e is io.Error(cause) { fail cause }
+    fail mistake_in(options.mailbox, "{e}")
+  }
+
+  (outcomes, file, edits)
 }
 
 fn report_error(exit_code: u8, text: Str) -> u8 {
@@ -169,33 +197,10 @@ fn main() -> u8 {
   }
 
   options = cli.read<Options>("rulecurve") catch e { return cli.report(e) }
-  file = read_curve(options) catch e {
+  (outcomes, file, edits) = read_files(options) catch e {
     return match e {
       io.Error(cause) => report_error(2, "{cause}")
-      Unreadable(cause) => report_error(2, "\"{options.curve.text()}\": {cause.reason}")
-    }
-  }
-
-  conventions = Conventions {
-    unit: file.unit,
-    highest_target: file.curve.highest_target(),
-    date_order: options.dates,
-  }
-
-  edits = read_edits(options, conventions) catch e {
-    return match e {
-      io.Error(cause) => report_error(2, "{cause}")
-      Unreadable(cause) => {
-        path = options.edits else panic("only a file that was named is read")
-        report_error(2, "\"{path.text()}\": {cause.reason}")
-      }
-    }
-  }
-
-  outcomes = read_mailbox(options.mailbox.path(), conventions) catch e {
-    return match e {
-      io.Error(cause) => report_error(2, "{cause}")
-      else => report_error(2, "\"{options.mailbox.text()}\": {e}")
+      Unreadable(cause) => report_error(2, cause.reason)
     }
   }
 
