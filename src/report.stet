@@ -13,6 +13,32 @@ import ./reading { Rain, Reading }
 import ./series { Period, is_chronological }
 import ./spells
 
+// The record that both the table and the --csv sheet lay out. `mailed` has all the messages'
+// readings, and `settled` the one that counts for each day. Figures are shown to `places`.
+data Timeline { mailed: List<Reading>, settled: List<Reading>, periods: List<Period>, places: Int }
+
+// Whether `timeline` is the record that all the messages' readings make with the edits.
+spec fn is_made_from(
+  timeline: Timeline,
+  outcomes: [Outcome],
+  rule_curve: Curve,
+  edits: Edits,
+) -> Bool {
+  timeline.mailed == outcomes.flat_map(outcome => outcome.readings)
+    and timeline.settled == edits.settle(timeline.mailed)
+    and timeline.periods == series.fill(timeline.settled)
+    and timeline.places == places_to_show(timeline.settled, rule_curve)
+}
+
+fn timeline_of(outcomes: [Outcome], rule_curve: Curve, edits: Edits) -> Timeline {
+  claim is_made_from(result, outcomes, rule_curve, edits)
+
+  mailed = outcomes.flat_map(outcome => outcome.readings)
+  settled = edits.settle(mailed)
+  (periods, places) = (series.fill(settled), places_to_show(settled, rule_curve))
+  Timeline { mailed, settled, periods, places }
+}
+
 // `outcomes` has one item for each message, in the mailbox's order.
 pub fn text(outcomes: [Outcome], file: CurveFile, edits: Edits) -> Text {
   proved require outcomes.all(outcome => has_something_to_show(outcome) and outcome.held is none)
@@ -29,23 +55,13 @@ pub fn text(outcomes: [Outcome], file: CurveFile, edits: Edits) -> Text {
     }
   }
 
-  // The table has a row for each day and gap of the record that all the messages' readings make
-  // with the edits.
+  // The table has a row for each day and gap of the record, with the figures that `csv_row` agrees
+  // with.
   claim any daily_table(rows, _) returned _ {
-    shows_each(
-      rows,
-      series.fill(edits.settle(outcomes.flat_map(outcome => outcome.readings))),
-      file.curve,
-    )
-  }
-
-  // Its figures are those that `csv_row` agrees with.
-  claim any daily_table(rows, _) returned _ {
-    any series.fill(settled) returned periods {
-      settled == edits.settle(outcomes.flat_map(outcome => outcome.readings))
-        and rows == periods.map(
-          period => daily_row(period, file.curve, places_to_show(settled, file.curve))
-        )
+    any timeline_of(_, _, _) returned timeline {
+      is_made_from(timeline, outcomes, file.curve, edits)
+        and shows_each(rows, timeline.periods, file.curve)
+        and rows == timeline.periods.map(period => daily_row(period, file.curve, timeline.places))
     }
   }
 
@@ -62,14 +78,12 @@ pub fn text(outcomes: [Outcome], file: CurveFile, edits: Edits) -> Text {
       and result.contains(gaps_title(rows.count(row => says_gap(row))))
   }
 
-  readings = outcomes.flat_map(outcome => outcome.readings)
-  settled = edits.settle(readings)
-  periods = series.fill(settled)
-  rows = daily_rows(periods, file.curve, places_to_show(settled, file.curve))
+  Timeline { mailed, settled, periods, places } = timeline_of(outcomes, file.curve, edits)
+  rows = daily_rows(periods, file.curve, places)
   table = daily_table(rows, file.unit)
   below = days_below(periods, file.curve)
   long_gaps = gaps(periods)
-  conflicting = conflicts(logbook.conflicts(edits.unstruck(readings), settled))
+  conflicting = conflicts(logbook.conflicts(edits.unstruck(mailed), settled))
   printed = "{table}\n{below}\n{long_gaps}\n{conflicting}\n{ending(outcomes, edits)}"
 
   // Each title is at the start of its section.

@@ -8,17 +8,17 @@ import ./names
 pub fn csv_text(outcomes: [Outcome], file: CurveFile, edits: Edits) -> Text {
   // The sheet is the headings, and then the days of the table's record, to the table's places.
   claim any csv_days(periods, rule_curve, places) returned days {
-    any series.fill(settled) returned filled {
-      settled == edits.settle(outcomes.flat_map(outcome => outcome.readings))
-        and periods == filled
+    any timeline_of(_, _, _) returned timeline {
+      is_made_from(timeline, outcomes, file.curve, edits)
+        and periods == timeline.periods
         and rule_curve == file.curve
-        and places == places_to_show(settled, file.curve)
+        and places == timeline.places
         and result == csv_line(csv_headings(file.unit)).bytes + days.bytes
     }
   }
 
-  settled = edits.settle(outcomes.flat_map(outcome => outcome.readings))
-  days = csv_days(series.fill(settled), file.curve, places_to_show(settled, file.curve))
+  timeline = timeline_of(outcomes, file.curve, edits)
+  days = csv_days(timeline.periods, file.curve, timeline.places)
   csv_line(csv_headings(file.unit)) + days
 }
 
