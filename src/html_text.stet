@@ -1,33 +1,46 @@
 // Gets the lines of text out of a message's HTML.
-import html { Tag }
+import html { Tag, Token }
 import unicode
+
+// Follows an element to its own end tag. `depth` counts it and those of its name that are open in
+// it.
+type Element { name: Text = "", depth: Int = 0 }
+
+fn Element.opened_by(tag: Tag) -> Element { Element { name: tag.name, depth: 1 } }
+
+fn Element.is_open(self) -> Bool { @depth > 0 }
+
+fn Element.follow(edit self, token: Token) {
+  match token {
+    :start(tag) => if tag.name == @name { @depth += 1 }
+    :end(name) => if name == @name { @depth -= 1 }
+    :text(_) | :comment(_) => {}
+  }
+}
 
 // Leaves out whatever is struck out or hidden, and puts a line with just ">" for each quotation.
 pub fn lines(source: Str) -> Text {
-  var text = "", is_preformatted = false, is_off_the_line = false
-
-  // While `depth` is above 0, we're inside that many elements with the name `skipped`.
-  var skipped = "", depth = 0
+  var text = "", is_preformatted = false, is_off_the_line = false, skipped = Element {}
   for token in html.tokenizer(source) {
+    if skipped.is_open() {
+      skipped.follow(token)
+      continue
+    }
+
     match token {
-      :start(tag) if depth > 0 => if tag.name == skipped { depth += 1 }
-      :end(name) if depth > 0 => if name == skipped { depth -= 1 }
       :start(tag) => {
         text.add(separator_for(tag.name))
         if tag.name == "blockquote" { text.add(">\n") }
         if tag.name == "pre" { is_preformatted = true }
         if tag.name is "sup" | "sub" { is_off_the_line = true }
-        if is_left_out(tag) {
-          skipped = tag.name
-          depth = 1
-        }
+        if is_left_out(tag) { skipped = Element.opened_by(tag) }
       }
       :end(name) => {
         text.add(separator_for(name))
         if name == "pre" { is_preformatted = false }
         if name is "sup" | "sub" { is_off_the_line = false }
       }
-      :text(run) if depth == 0 => {
+      :text(run) => {
         // A footnote's number or a power isn't one more digit of the figure before it.
         if is_off_the_line
             and (text.bytes.last(), run.get(0)) is (some('0'..='9'), some('0'..='9')) {
@@ -36,7 +49,7 @@ pub fn lines(source: Str) -> Text {
 
         text.add(if is_preformatted { run } else { run.replace("\r", "").replace("\n", " ") })
       }
-      :text(_) | :comment(_) => {}
+      :comment(_) => {}
     }
   }
 
@@ -45,18 +58,13 @@ pub fn lines(source: Str) -> Text {
 
 // Whether anything but spaces is struck out, even in what's quoted or hidden.
 pub fn has_struck_text(source: Str) -> Bool {
-  // While `depth` is above 0, we're inside that many elements with the name `struck`.
-  var struck = "", depth = 0
+  var struck = Element {}
   for token in html.tokenizer(source) {
-    match token {
-      :start(tag) if depth > 0 => if tag.name == struck { depth += 1 }
-      :end(name) if depth > 0 => if name == struck { depth -= 1 }
-      :text(run) if depth > 0 => if unicode.trim(run) != "" { return true }
-      :start(tag) if strikes_out(tag) => {
-        struck = tag.name
-        depth = 1
-      }
-      else => {}
+    if struck.is_open() {
+      if token is :text(run) and unicode.trim(run) != "" { return true }
+      struck.follow(token)
+    } else if token is :start(tag) and strikes_out(tag) {
+      struck = Element.opened_by(tag)
     }
   }
 
