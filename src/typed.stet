@@ -7,6 +7,7 @@ import ./dates
 import ./envelope
 import ./outcome { Outcome, UndatedReply }
 import ./parts
+import ./quotations
 import ./reading { is_believable }
 import ./record { Origin, rain_complaint, unlabeled_rain }
 import ./unreadable { unreadable }
@@ -17,7 +18,8 @@ pub fn read(edit outcome: Outcome, root: Part, origin: Origin, conventions: Conv
   claim if (old outcome.readings).all(is_believable) { outcome.readings.all(is_believable) }
 
   is_reply = envelope.is_reply(root.headers, outcome.subject)
-  own = body.own_text(parts.typed_text(root), is_reply or envelope.is_forward(outcome.subject))
+  is_forward = envelope.is_forward(outcome.subject)
+  own = quotations.own_text(parts.typed_text(root), is_reply or is_forward)
   records = body.records(own)
   earlier_readings = outcome.readings.size
   for record in records {
