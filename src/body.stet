@@ -87,11 +87,9 @@ pub fn without_rain_fractions(text: Str) -> Text {
 
   text.replace("\u{a0}", " ")
     .lines()
-    .map(line => {
-      line.split(';')
-        .map(part => part.split_text(", ").map(without_rain_fraction).join(", "))
-        .join(";")
-    })
+    .map(
+      line => pieces_of(line).map(piece => without_rain_fraction(piece.text) + piece.mark).join("")
+    )
     .join("\n")
 }
 
@@ -121,12 +119,32 @@ fn begins_with_inches(text: Str, is_proper_fraction: Bool) -> Bool {
   }
 }
 
-// What follows a comma or a semicolon goes with what's before it, unless it begins a new clause.
+// `mark` is what ends the piece, so that the line can be put back as it was. The last has none.
+data Piece { text: Str, mark: Str }
+
+// Splits the line wherever a clause may begin, which is after a semicolon, or a comma and a space.
+fn pieces_of(line: Str) -> List<Piece> {
+  var pieces = List<Piece>(), start = 0
+  for at, byte in line.bytes {
+    if byte == ';' or (byte == ',' and line.get(at + 1) == ' ') {
+      end = if byte == ';' { at + 1 } else { at + 2 }
+      pieces.push(Piece { text: line[start..at], mark: line[at..end] })
+      start = end
+    }
+  }
+
+  pieces.push(Piece { text: line[start..], mark: "" })
+  pieces
+}
+
+// A piece goes with what's before it, unless it begins a new clause.
 fn clauses_on(line: Str) -> List<Clause> {
+  // `without_label_notes` only knows commas, and a complaint quotes a line's last semicolon as one.
   plain = line.replace(";", ", ").replace("*", "").replace("\u{a0}", " ")
   unbulleted = plain.trim().trim_prefix("- ").trim_prefix("•")
+  tidied = without_label_notes(unbulleted)
   var clauses = List<Clause>()
-  for piece in without_label_notes(unbulleted).split_text(", ") {
+  for Piece { text: piece, .. } in pieces_of(tidied) {
     if parse_field(piece) is some((kind, field)) {
       clauses.push(:field(kind, field))
     } else if label.begins_with_rain(piece) {
