@@ -15,6 +15,10 @@ const separators = ascii_set_where(c => c is not '0'..='9' | 'a'..='z' | ':')
 
 type Word = year(Int) | small(Int) | month(Int) | weekday(Int) | clock_time | other(Text)
 
+// A short dash may join a date's numbers, as in 2027–03–01. A long one only comes between words.
+fn is_short_dash(c: Char) -> Bool { c is '-' | '\u{2010}'..='\u{2013}' | '\u{2212}' }
+fn is_long_dash(c: Char) -> Bool { c is '\u{2014}' | '\u{2015}' }
+
 // Returns the text in lowercase, with "-" for any short dash and a space for the other marks that
 // ASCII lacks. A colon is only kept between digits, where it's part of a time.
 fn plain(text: Str) -> Text {
@@ -22,7 +26,7 @@ fn plain(text: Str) -> Text {
   var simplified = ""
   for at, c in chars {
     simplified.push_char(match c {
-      '\u{2010}'..='\u{2013}' | '\u{2212}' => '-'
+      _ if is_short_dash(c) => '-'
       ':' if not [at - 1, at + 1].all(i => chars.get(i) is some('0'..='9')) => ' '
       else => if c.utf8_size() == 1 or unicode.is_letter(c) { c } else { ' ' }
     })
@@ -160,9 +164,12 @@ const earliest_subject_year = 1970
 
 // Leaves out the 2 of "Dam 2 - March 2027" and of "Gauge #2 March 2027", which isn't a day.
 pub fn without_dam_numbers(subject: Str) -> Text {
+  // This test is only for speed.
   if not subject.bytes.any(byte => byte.is_digit()) { return subject }
 
-  // Words take turns with the marks that are between them.
+  // Words take turns with the marks that are between them. `words_of` won't do, since it drops the
+  // marks that decide here, and a complaint about the subject has to quote the rest as it was
+  // typed.
   var runs = subject.char_list()
     .filter(c => not unicode.is_default_ignorable(c))
     .chunks_by(c => c is '0'..='9' or unicode.is_letter(c))
@@ -210,8 +217,9 @@ fn parts_number_from_month(marks: Str) -> Bool {
     or (pieces.size > 2 and pieces[1..pieces.size - 1].any(is_dash))
 }
 
+// With a space on each side, a dash of any length parts them. `plain` would lose a long one.
 fn is_dash(mark: Str) -> Bool {
-  mark != "" and mark.chars.all(c => c is '-' | '\u{2010}'..='\u{2015}' | '\u{2212}')
+  mark != "" and mark.chars.all(c => is_short_dash(c) or is_long_dash(c))
 }
 
 // Reads a day of the year, such as 03-01 (month first), "1 Mar" or "March 1".
