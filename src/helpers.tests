@@ -75,12 +75,12 @@ pub fn refused(reason: Str) -> CommandResult {
   CommandResult { exit_code: 2, stderr: "rulecurve: {reason}\n" }
 }
 
-pub const csv_headings =
+pub const sheet_headings =
   "date,storage (af),target,lower,vs target,rain,rain unit,source,below band\n"
 
 // What --csv gives for these rows, if nothing is listed.
 pub fn clean_sheet(rows: Str) -> CommandResult {
-  CommandResult { exit_code: 0, stdout: "{csv_headings}{rows}\n" }
+  CommandResult { exit_code: 0, stdout: "{sheet_headings}{rows}\n" }
 }
 
 pub const acre_feet = Conventions { unit: "af", highest_target: 12_000 }

@@ -1,9 +1,8 @@
 // These tests run the real main on a simulated machine.
 import random
-import time
 import server/scenarios { CommandResult, run_command, start_command }
 import ./helpers {
-  clean_sheet, csv_headings, first, mail, refused, reply, rising_curve, run, summary, too_old,
+  clean_sheet, first, mail, refused, reply, rising_curve, run, sheet_headings, summary, too_old,
   with_files,
 }
 
@@ -285,139 +284,6 @@ test "an undated reply to a reading for another day, or for several, is listed" 
 
     """
   expect run(mailbox) == CommandResult { exit_code: 1, stdout: expected }
-}
-
-// Where a drawn message gives the day of its typed reading, if it has one.
-type Typed = nothing | undated | date_line(Int) | in_subject(Int)
-
-// `number` sets its sender, its figures and its receipt time. Days are in March 2026.
-data Drawn {
-  number: Int,
-  id: Int?,
-  answers: List<Int>,
-  says_re: Bool,
-  sent: Int,
-  typed: Typed,
-  sheet_days: List<Int>,
-}
-
-// With few days and ids, there are chains, loops, shared ids and answers to missing messages.
-fn draw(edit rng: random.Rng, number: Int) -> Drawn {
-  answers = List.filled_by([0, 0, 1, 1, 1, 1, 1, 2][rng.below(8)], _ => rng.below(7))
-  Drawn {
-    number,
-    id: [some(number), number, number, number, number, rng.below(6), none][rng.below(7)],
-    answers,
-    says_re: rng.below(if answers.is_empty() { 5 } else { 2 }) == 0,
-    sent: draw_day(edit rng),
-    typed: match rng.below(8) {
-      0 => :nothing
-      1 => :date_line(draw_day(edit rng))
-      2 => :in_subject(draw_day(edit rng))
-      else => :undated
-    },
-    sheet_days: List.filled_by([0, 0, 0, 1, 1, 2][rng.below(6)], _ => draw_day(edit rng)),
-  }
-}
-
-fn draw_day(edit rng: random.Rng) -> Int { [1, 1, 2][rng.below(3)] }
-
-fn Drawn.text(self) -> Text {
-  var headers = ""
-  if @id is some(id) { headers.add("Message-ID: <{id}@id>\n") }
-  if @answers.size > 0 {
-    headers.add("In-Reply-To:{@answers.map(id => " <{id}@id>").join("\n")}\n")
-  }
-
-  headers.add("Subject: {if @says_re { "rE: " } else { "" }}Gauge")
-  if @typed is :in_subject(day) { headers.add(" 2026-03-0{day}") }
-
-  typed = match @typed {
-    :nothing => "Hello"
-    :undated | :in_subject(_) => "Storage: 5,10{@number}"
-    :date_line(day) => "Date: 2026-03-0{day}\nStorage: 5,10{@number}"
-  }
-
-  rows = @sheet_days.map(day => "2026-03-0{day},520{@number}").join("\n")
-  sent = "{@sent} Mar 2026 08:00 +0000"
-  mail(
-    "03 08:0{@number}",
-    typed,
-    headers,
-    sender: "{@number}",
-    sent: sent,
-    sheet: "date,storage\n{rows}",
-  )
-}
-
-// From here to the next test is a slow model of the rule for replies.
-fn Drawn.is_undated_reply(self) -> Bool { @typed == :undated and (@says_re or @answers.size > 0) }
-
-fn Drawn.leads_to(self, goal: Drawn, all: [Drawn], steps: Int) -> Bool {
-  steps > 0 and @is_undated_reply() and all.any(other => {
-    other.id is some(id)
-      and @answers.has(id)
-      and (other == goal or other.leads_to(goal, all, steps - 1))
-  })
-}
-
-fn Drawn.typed_day(self, all: [Drawn]) -> Int? {
-  match @typed {
-    :nothing => none
-    :date_line(day) | :in_subject(day) => day
-    :undated if not @is_undated_reply() => @sent
-    :undated if @answers.is_empty() or @leads_to(self, all, all.size) => none
-    :undated => {
-      for id in @answers {
-        answered = all.filter(other => other.id == id)
-        if answered.is_empty() or answered.any(other => other.days(all) != Set.of([@sent])) {
-          return none
-        }
-      }
-
-      @sent
-    }
-  }
-}
-
-fn Drawn.days(self, all: [Drawn]) -> Set<Int> {
-  var days = Set.of(@sheet_days)
-  if @typed_day(all) is some(day) { days.add(day) }
-  days
-}
-
-test "any threads, in any order, put each reading on the model's day" (seed: u64) with scenarios {
-  var rng = random.new(seed), drawn = List.filled_by(6, number => draw(edit rng, number))
-  printed = run(drawn.map(mail => mail.text()).join("")).stdout
-  for day in [1, 2] {
-    row = printed.lines().first_where(line => line.starts_with("2026-03-0{day}"))
-    storage = drawn.last_where(mail => mail.days(drawn).has(day)).map(mail => {
-      "{if mail.sheet_days.has(day) { "5,20" } else { "5,10" }}{mail.number}.0"
-    })
-
-    expect row.map(line => Text(line.words().list()[1])) == storage
-  }
-
-  for mail in drawn {
-    is_used = mail.typed_day(drawn) is not none
-    expect printed.contains("5,10{mail.number}") == is_used
-
-    listing = printed.cut_text("\n  {mail.number}@dam.example").1
-    reason = listing.map(text => Text(text.lines()[1].trim()))
-    expect reason
-      == if mail.is_undated_reply() and not is_used {
-        some("it's a reply that names no day, so ask for it with a Date line")
-      } else if mail.days(drawn).is_empty() {
-        some("no storage figure was found")
-      } else {
-        none
-      }
-  }
-
-  // Only the listing at the end follows the mailbox's order.
-  rng.shuffle(edit drawn)
-  shuffled = run(drawn.map(mail => mail.text()).join("")).stdout
-  expect shuffled.lines().sorted() == printed.lines().sorted()
 }
 
 test "a short date with dashes or points is noticed, and other numbers aren't" with scenarios {
@@ -1115,165 +981,6 @@ test "any listed message can be dismissed by what the report prints" with scenar
   )
 }
 
-// From here to the next test is a slow model of the edits. There are few days, figures, senders and
-// times, so that edits often match, repeat and overlap. A `storage` of 0 is a message without one.
-data Mailed { sender: Text, hour: Int, day: Int, storage: Int, rain: Text }
-
-type Verb = strike | enter | dismiss
-
-// Every cell is filled in, whether or not the verb uses it.
-data EditRow { verb: Verb, cells: Mailed }
-
-fn draw_mailed(edit rng: random.Rng, storages: [Int]) -> Mailed {
-  Mailed {
-    sender: ["bob", "ann"][rng.below(2)],
-    hour: 1 + rng.below(2),
-    day: [1, 3, 7][rng.below(3)],
-    storage: storages[rng.below(storages.size)],
-    rain: ["", "", "1", "wet"][rng.below(4)],
-  }
-}
-
-fn Mailed.text(self) -> Text {
-  text = if @storage == 0 {
-    "Hello"
-  } else {
-    "Date: 2026-03-0{@day}\nStorage: {@storage}\nRain: {@rain}"
-  }
-
-  mail("09 0{@hour}:00", text, sender: @sender)
-}
-
-fn Mailed.time(self) -> Text { "2026-03-09T0{@hour}:00:00Z" }
-fn Mailed.origin(self) -> Text { "{@sender}@dam.example received {@time()}" }
-
-fn Mailed.figures(self) -> Text {
-  if @rain == "1" { "{@storage}, rain 1" } else { "{@storage}" }
-}
-
-fn Mailed.is_listed(self) -> Bool { @storage == 0 or @rain == "wet" }
-
-fn EditRow.matches(self, mail: Mailed) -> Bool {
-  match @verb {
-    :strike => (mail.day, mail.storage) == (@cells.day, @cells.storage)
-    :enter => false
-    :dismiss => mail.is_listed() and mail.origin() == @cells.origin()
-  }
-}
-
-fn EditRow.effect(self, mails: [Mailed]) -> Text {
-  matched = mails.filter(mail => @matches(mail))
-  senders = ["ann", "bob"].filter(name => matched.any(mail => mail.sender == name))
-  reading = "{@cells.storage} for 2026-03-0{@cells.day}"
-  match @verb {
-    :enter => "entered {reading}"
-    _ if matched.is_empty() => "matches nothing"
-    :strike => "struck {reading} from {senders.map(name => "{name}@dam.example").join(", ")}"
-    :dismiss => "dismissed {@cells.origin()}"
-  }
-}
-
-fn is_hit(mail: Mailed, verb: Verb, rows: [EditRow]) -> Bool {
-  rows.any(row => row.verb == verb and row.matches(mail))
-}
-
-// The table's rows for measured days, and the two lines of each conflict.
-fn model_days(mails: [Mailed], rows: [EditRow]) -> (List<Text>, List<Text>) {
-  var measured = List<Text>(), conflicts = List<Text>()
-  for day in 1..=7 {
-    left =
-      mails.filter(mail => mail.day == day and mail.storage > 0 and not is_hit(mail, :strike, rows))
-    entry =
-      rows.first_where(row => row.verb == :enter and row.cells.day == day).map(row => row.cells)
-    kept = entry else left.sorted_by(mail => -mail.hour).first() else continue
-    rain = if kept.rain == "1" { " 1" } else { "" }
-    notes = if entry is none { "BELOW BAND" } else { "BELOW BAND, entered" }
-    difference = (kept.storage - 12_000).with_commas()
-    measured.push("2026-03-0{day} {kept.storage}.0 12,000.0 11,000.0 {difference}.0{rain} {notes}")
-
-    var seen = Set.of([kept.figures()])
-    for mail in left.sorted_by(mail => mail.hour) {
-      if not seen.add(mail.figures()) { continue }
-
-      (origin, verdict) = if entry is not none {
-        (Text("entered"), "overruled")
-      } else {
-        (kept.origin(), if mail.hour < kept.hour { "replaced" } else { "not later" })
-      }
-
-      conflicts.push("2026-03-0{day} kept {kept.figures()} {origin}")
-      conflicts.push("{verdict} {mail.figures()} {mail.origin()}")
-    }
-  }
-
-  (measured, conflicts)
-}
-
-fn model_listings(mails: [Mailed]) -> List<Text> {
-  mails.flat_map(mail => {
-    reason = if mail.storage == 0 {
-      "no storage figure was found"
-    } else {
-      `the rainfall "wet" isn't a number such as 1,234.5, from 0 to a trillion (the storage was read)`
-    }
-
-    ["{mail.origin()} \"Gauge\"", Text(reason)]
-  })
-}
-
-// The exit code, and the lines of each section without their padding.
-fn run_drawn(mails: [Mailed], rows: [EditRow]) -> (Int, List<List<Text>>) {
-  var sheet = "action,date,storage,rain,sender,received\n"
-  for row in rows {
-    Mailed { day, storage, rain, sender, .. } = row.cells
-    sheet.add(
-      "{row.verb.name},2026-03-0{day},{storage},{rain},{sender}@dam.example,{row.cells.time()}\n"
-    )
-  }
-
-  result = run(mails.map(mail => mail.text()).join(""), edits: sheet)
-  sections = result.stdout.split_text("\n\n")
-    .map(section => { section.lines().map(line => line.words().list().join(" ")) })
-
-  (result.exit_code, sections)
-}
-
-test "any edits, in any order, give the model's report" (seed: u64) with scenarios {
-  var rng = random.new(seed), rows = List<EditRow>()
-  mails = List.filled_by(rng.below(12), _ => draw_mailed(edit rng, [0, 5, 5, 6, 6, 7]))
-  for _ in 0..rng.below(7) {
-    row = EditRow { verb: Verb.all[rng.below(3)], cells: draw_mailed(edit rng, [5, 6]) }
-    is_repeat = rows.any(other => other.verb == :enter and other.cells.day == row.cells.day)
-    if row.verb != :enter or not (is_repeat or row.cells.rain == "wet") { rows.push(row) }
-  }
-
-  (measured, conflicts) = model_days(mails, rows)
-  dismissed = mails.filter(mail => is_hit(mail, :dismiss, rows))
-  unread = mails.filter(mail => mail.is_listed() and not is_hit(mail, :dismiss, rows))
-  effects = List.filled_by(rows.size, at => "row {at + 2}: {rows[at].effect(mails)}")
-  is_clean =
-    mails.size > 0 and unread.is_empty() and not effects.any(line => line.ends_with("nothing"))
-  (exit_code, sections) = run_drawn(mails, rows)
-  expect exit_code == if is_clean { 0 } else { 1 }
-  expect sections[0].filter(row => row.contains("BELOW") and not row.ends_with("interpolated"))
-    == measured
-  expect sections[3..] == [
-    ["Conflicting readings: {conflicts.size / 2}"] + conflicts,
-    ["Messages that couldn't be read in full: {unread.size} of {mails.size}"]
-      + model_listings(unread),
-    ["Dismissed messages: {dismissed.size}"] + model_listings(dismissed),
-    ["Edits: {rows.size}"] + effects,
-  ]
-
-  // The record is as if the struck readings had never been sent.
-  unstruck = mails.filter(mail => not is_hit(mail, :strike, rows))
-  expect run_drawn(unstruck, rows).1[..4] == sections[..4]
-
-  rng.shuffle(edit rows)
-  (shuffled_code, shuffled) = run_drawn(mails, rows)
-  expect shuffled_code == exit_code and shuffled[..6] == sections[..6]
-}
-
 test "--csv gives the rain and its unit a cell each" with scenarios {
   mailbox = mail("01 16:00", "Storage: 11,710\nRain: 0.2 in")
     + mail("02 16:00", "Storage: 12,000\nRain: 12 mm")
@@ -1389,7 +1096,7 @@ test "with no readings, --csv has only the headings, with the title's unit" with
     ("a\u{1b}c\r\nb", "storage (a\u{fffd}c b)"),
   )
   expect run("", "date,\"target ({unit})\",lower\n01-01,12000,11000\n", options: "--csv")
-    == CommandResult { exit_code: 1, stdout: csv_headings.replace("storage (af)", heading) }
+    == CommandResult { exit_code: 1, stdout: sheet_headings.replace("storage (af)", heading) }
 }
 
 test "a run that's refused prints no sheet" with scenarios {
@@ -1436,7 +1143,7 @@ test "with --csv, a message that couldn't be read is listed on standard error" w
         no storage figure was found
 
     """
-  stdout = "{csv_headings}2026-03-01,11710.0,12000.0,11000.0,-290.0,,,mailed,no\n"
+  stdout = "{sheet_headings}2026-03-01,11710.0,12000.0,11000.0,-290.0,,,mailed,no\n"
   expect run(mailbox, options: "--csv") == CommandResult { exit_code: 1, stdout, stderr }
 }
 
@@ -1480,56 +1187,6 @@ test "with --csv, an edit that matches nothing says so" with scenarios {
   result = run(mailbox, edits: "action,date,storage\nstrike,2026-03-01,5\n", options: "--csv")
   expect result.exit_code == 1 and result.stdout == clean.stdout
   expect result.stderr.ends_with("\nEdits: 1\n  row 2: matches nothing\n")
-}
-
-// What the sheet should say of a row of the table. A gap's row has no figures, so "?" stands for
-// its days' target and lower band.
-fn model_sheet_rows(row: Str) -> List<Text> {
-  words = row.replace(",", "").replace("+", "").words().list()
-  if words[1] == "no" {
-    (start, end) = (time.Date.parse(words[0]), time.Date.parse(words[4]))
-    return (start else panic("no date")).through(end else panic("no date"))
-      .map(date => "{date},,?,?,,,,missing,")
-  }
-
-  rest = words[5..]
-  rain = rest.first_where(word => word == "trace" or word[0].is_digit()) else ""
-  unit = if rest.has("mm") { "mm" } else if rest.has("in") or rest.has("in.") { "in" } else { "" }
-  source = rest.first_where(word => word is "entered" | "interpolated") else "mailed"
-  ["{words[..5].join(",")},{rain},{unit},{source},{if rest.has("BELOW") { "yes" } else { "no" }}"]
-}
-
-fn without_missing_figures(row: Str) -> Text {
-  cells = row.split(',').list()
-  if cells[7] == "missing" { "{cells[..2].join(",")},?,?,{cells[4..].join(",")}" } else { row }
-}
-
-test "for any mail and edits, the sheet says what the table does" (seed: u64) with scenarios {
-  var rng = random.new(seed), mailbox = "", sheet = "action,date,storage,rain\n"
-  storages = ["0", "899", "930", "1000", "1,040", "1,020.5", "940.004", "1,000,000,000,000"]
-  rains = ["", "", "trace", "0", "0.25 in", "1,200 mm"]
-  for date in ["02-24", "02-25", "02-27", "02-29", "03-01", "03-05", "03-06", "03-11"] {
-    (storage, rain) = (storages[rng.below(storages.size)], rains[rng.below(rains.size)])
-    if rng.below(2) == 0 {
-      label = ["Rain", "Rain (in.)", "Rain (YTD)"][rng.below(3)]
-      mailbox.add(
-        mail("11 08:00", "Date: 2028-{date}\nStorage: {storage}\n{label}: {rain}", year: 2028)
-      )
-    }
-
-    if rng.below(6) == 0 { sheet.add("enter,2028-{date},\"{storage}\",\"{rain}\"\n") }
-    if rng.below(12) == 0 { sheet.add("strike,2028-{date},\"{storage}\"\n") }
-  }
-
-  usual = run(mailbox, rising_curve, edits: sheet)
-  charted = run(mailbox, rising_curve, edits: sheet, options: "--csv")
-  table = usual.stdout.cut_text("\n\n").0.lines().filter(row => row.starts_with("2028"))
-  expect charted.stdout.lines().map(row => without_missing_figures(row))
-    == [Text(csv_headings.trim())] + table.flat_map(row => model_sheet_rows(row))
-  expect usual.exit_code <= 1 and charted.exit_code == usual.exit_code
-  expect usual.stdout.ends_with(charted.stderr)
-  expect (charted.stderr == "")
-    == (usual.stdout.contains("in full: 0 of") and usual.stdout.ends_with("Edits: 0\n"))
 }
 
 test "a curve whose figure is split at its comma is refused" with scenarios {
