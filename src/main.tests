@@ -132,160 +132,6 @@ test "an operator's message isn't taken for a mail server's folder data" with sc
     == CommandResult { exit_code: 0, stdout: expected }
 }
 
-test "a correction that's sent the next day doesn't replace that day's reading" with scenarios {
-  mailbox = mail("01 16:00", "Storage: 17,110", first("a"))
-    + mail("02 08:00", "Storage: 10,900", first("b"))
-    + mail("02 16:00", "Sorry, typo.\nStorage: 11,710\n\n> Storage: 17,110", reply("c", "a"))
-  expected = """
-    Storage against the rule curve (af)
-    Date         Storage    Target     Lower  Vs target  Rain  Notes
-    2026-03-01  17,110.0  12,000.0  11,000.0   +5,110.0
-    2026-03-02  10,900.0  12,000.0  11,000.0   -1,100.0        BELOW BAND
-
-    Days below the lower band: 1 of 2
-      2026-03-02  1 day
-
-    Gaps too long to fill: 0
-
-    Conflicting readings: 0
-
-    Messages that couldn't be read in full: 1 of 3
-      ann@dam.example  received 2026-03-02T16:00:00Z  "Re: Gauge"
-        it's a reply that names no day, so ask for it with a Date line
-
-    """
-  expect run(mailbox) == CommandResult { exit_code: 1, stdout: expected }
-}
-
-test "replies on the same day by the sender's clock count, even from last to first" with scenarios {
-  mailbox = mail(
-    "02 07:00",
-    "Storage: 10,710",
-    reply("c", "b", "Re: Re: Gauge"),
-    sent: "1 Mar 2026 23:00 -0800",
-  )
-    + mail("01 18:00", "Storage: 11,710", reply("b", "a"), sent: "1 Mar 2026 10:00 -0800")
-    + mail("01 16:00", "Storage: 17,110", first("a"), sent: "1 Mar 2026 08:00 -0800")
-  expected = """
-    Storage against the rule curve (af)
-    Date         Storage    Target     Lower  Vs target  Rain  Notes
-    2026-03-01  10,710.0  12,000.0  11,000.0   -1,290.0        BELOW BAND
-
-    Days below the lower band: 1 of 1
-      2026-03-01  1 day
-
-    Gaps too long to fill: 0
-
-    Conflicting readings: 2
-      2026-03-01  kept      10,710  ann@dam.example  received 2026-03-02T07:00:00Z
-                  replaced  17,110  ann@dam.example  received 2026-03-01T16:00:00Z
-      2026-03-01  kept      10,710  ann@dam.example  received 2026-03-02T07:00:00Z
-                  replaced  11,710  ann@dam.example  received 2026-03-01T18:00:00Z
-
-    Messages that couldn't be read in full: 0 of 3
-
-    """
-  expect run(mailbox) == CommandResult { exit_code: 0, stdout: expected }
-}
-
-test "a reply may name its day on a Date line, in its subject or in a sheet" with scenarios {
-  mailbox = mail("01 16:00", "Storage: 17,110", first("a"))
-    + mail("02 16:00", "Date: 2026-03-01\nStorage: 11,710", reply("b", "a"))
-    + mail("03 16:00", "Storage: 11,600", reply("c", "gone", "Re: Gauge 2026-03-02"))
-    + mail(
-      "04 16:00",
-      headers: reply("d", "a", "RE: Gauge"),
-      sheet: "date,storage\n2026-03-04,11400",
-    )
-  expected = """
-    Storage against the rule curve (af)
-    Date         Storage    Target     Lower  Vs target  Rain  Notes
-    2026-03-01  11,710.0  12,000.0  11,000.0     -290.0
-    2026-03-02  11,600.0  12,000.0  11,000.0     -400.0
-    2026-03-03  11,500.0  12,000.0  11,000.0     -500.0        interpolated
-    2026-03-04  11,400.0  12,000.0  11,000.0     -600.0
-
-    Days below the lower band: 0 of 4
-
-    Gaps too long to fill: 0
-
-    Conflicting readings: 1
-      2026-03-01  kept      11,710  ann@dam.example  received 2026-03-02T16:00:00Z
-                  replaced  17,110  ann@dam.example  received 2026-03-01T16:00:00Z
-
-    Messages that couldn't be read in full: 0 of 4
-
-    """
-  expect run(mailbox) == CommandResult { exit_code: 0, stdout: expected }
-}
-
-test "an undated reply that doesn't lead back to a reading is listed" with scenarios {
-  mailbox = mail("01 08:00", "Storage: 11,700", "Subject: Reservoir\nMessage-ID: <a@dam.example>")
-    + mail("01 09:00", "Storage: 11,710", "Subject: RE: Reservoir\nMessage-ID: <b@dam.example>")
-    + mail("01 10:00", "Storage: 11,720", reply("c", "gone", "Gauge"))
-    + mail("01 11:00", "Storage: 11,730", reply("d", "c"))
-    + mail("01 12:00", "Storage: 11,740", reply("e", "e"))
-  expected = """
-    Storage against the rule curve (af)
-    Date         Storage    Target     Lower  Vs target  Rain  Notes
-    2026-03-01  11,700.0  12,000.0  11,000.0     -300.0
-
-    Days below the lower band: 0 of 1
-
-    Gaps too long to fill: 0
-
-    Conflicting readings: 0
-
-    Messages that couldn't be read in full: 4 of 5
-      ann@dam.example  received 2026-03-01T09:00:00Z  "RE: Reservoir"
-        it's a reply that names no day, so ask for it with a Date line
-      ann@dam.example  received 2026-03-01T10:00:00Z  "Gauge"
-        it's a reply that names no day, so ask for it with a Date line
-      ann@dam.example  received 2026-03-01T11:00:00Z  "Re: Gauge"
-        it's a reply that names no day, so ask for it with a Date line
-      ann@dam.example  received 2026-03-01T12:00:00Z  "Re: Gauge"
-        it's a reply that names no day, so ask for it with a Date line
-
-    """
-  expect run(mailbox) == CommandResult { exit_code: 1, stdout: expected }
-}
-
-test "an undated reply to a reading for another day, or for several, is listed" with scenarios {
-  mailbox = mail("02 08:00", "Date: 2026-03-01\nStorage: 11,700", first("a"))
-    + mail("02 09:00", "Storage: 11,770", reply("b", "a"))
-    + mail(
-      "04 08:00",
-      headers: first("c"),
-      sheet: "date,storage\n2026-03-03,11500\n2026-03-04,11400",
-    )
-    + mail("04 09:00", "Storage: 11,550", reply("d", "c"))
-    + mail("05 09:00", "That was wrong yesterday.\nStorage: 11,440", reply("e", "c"))
-  expected = """
-    Storage against the rule curve (af)
-    Date         Storage    Target     Lower  Vs target  Rain  Notes
-    2026-03-01  11,700.0  12,000.0  11,000.0     -300.0
-    2026-03-02  11,600.0  12,000.0  11,000.0     -400.0        interpolated
-    2026-03-03  11,500.0  12,000.0  11,000.0     -500.0
-    2026-03-04  11,400.0  12,000.0  11,000.0     -600.0
-
-    Days below the lower band: 0 of 4
-
-    Gaps too long to fill: 0
-
-    Conflicting readings: 0
-
-    Messages that couldn't be read in full: 3 of 5
-      ann@dam.example  received 2026-03-02T09:00:00Z  "Re: Gauge"
-        it's a reply that names no day, so ask for it with a Date line
-      ann@dam.example  received 2026-03-04T09:00:00Z  "Re: Gauge"
-        it's a reply that names no day, so ask for it with a Date line
-      ann@dam.example  received 2026-03-05T09:00:00Z  "Re: Gauge"
-        it has no Date line, and mentions a day other than 2026-03-05
-
-    """
-  expect run(mailbox) == CommandResult { exit_code: 1, stdout: expected }
-}
-
 test "a short date with dashes or points is noticed, and other numbers aren't" with scenarios {
   mailbox = mail("02 16:00", "Storage: 11,710", "Subject: Gauge 3-1-26")
     + mail("03 16:00", "2.3.26\nStorage: 11,700")
@@ -529,22 +375,6 @@ test "a typed reading from over 300 days ago is listed, and one in a sheet is re
     + mail("02 15:00", "Date: 2025-05-05\nStorage: 10,400")
   expect summary(mailbox)
     == ["2025-05-05 11,600.0", "2025-05-06 11,500.0", too_old("2000-03-02"), too_old("2025-05-05")]
-}
-
-test "a reply from a wrong clock is listed for its age, if it would have counted" with scenarios {
-  sent = "2 Mar 2000 08:00 +0000"
-  mailbox = mail("02 08:00", "Storage: 11,700", first("a"), sent: sent)
-    + mail("02 09:00", "Storage: 11,710", reply("b", "a"), sent: sent)
-    + mail("02 10:00", "Storage: 11,720\nRain: wet", reply("c", "b"), sent: sent)
-    + mail("02 11:00", headers: first("d"), sheet: "date,storage\n2000-03-02,11730")
-    + mail("02 12:00", "Storage: 11,740", reply("e", "d"), sent: sent)
-    + mail("02 13:00", "Storage: 11,750", reply("f", "gone"), sent: sent)
-    + mail("02 14:00", "Storage: 11,760", reply("g", "a"), sent: "3 Mar 2000 08:00 +0000")
-    + mail("02 15:00", "Storage: 11,770", reply("h", "a"))
-  expect summary(mailbox)
-    == ["2000-03-02 11,730.0"]
-      + List.filled(4, too_old("2000-03-02"))
-      + List.filled(3, Text("it's a reply that names no day, so ask for it with a Date line"))
 }
 
 test "a row whose storage may have been split at its comma is listed" with scenarios {

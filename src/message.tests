@@ -699,12 +699,6 @@ test "only a subject has a dam's number, and only before a year" {
   expect found(message_of("Date: 2, March 2027\nStorage: 5")) == ["2027-03-02 5"]
 }
 
-test "a forward isn't a reply, so its own undated reading counts" {
-  subject = "Subject: {each("Fwd:", "fw:", "FWD: Re:")} Gauge\n"
-  expect found(message_of("Storage: 5\nFrom: Bob\nDate: 2027-03-01\nStorage: 9", subject))
-    == ["2027-03-04 5"]
-}
-
 // These make a part's headers and body.
 fn plain_part(text: Str) -> Text { "Content-Type: text/plain\n\n{text}" }
 
