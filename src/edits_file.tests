@@ -1,4 +1,5 @@
-import ./helpers { acre_feet }
+import server/scenarios { CommandResult, run_command }
+import ./helpers { acre_feet, mail, refused, run, with_files }
 
 // 2026-03-04
 const day = 20_516
@@ -114,4 +115,52 @@ test "the cells that an action doesn't use are ignored" {
     """
   expect actions(text)
     == [:dismiss("a@b", none), :dismiss("a@b", none), :strike(day, 5), :enter(day, 5, none)]
+}
+
+test "edits that can't be used refuse the run" with scenarios {
+  with_files("", () => {
+    expect run_command("mail curve --edits x") == refused(`"x": no such file or folder`)
+    expect run_command("mail curve --edits curve")
+      == refused(`"curve": no row has the heading "action"`)
+  })
+}
+
+test "an edit above the headings refuses the run" with scenarios {
+  sheet = "strike,2026-03-01,17110\naction,date,storage\n"
+  expect run(mail("01 16:00", "Storage: 17,110"), edits: sheet)
+    == refused(`"edits": row 1: it's above the headings`)
+}
+
+test "a note is decoded as a sheet is, and can't write to the terminal" with scenarios {
+  text = "action,date,storage,note\nstrike,2026-03-01,5,\"é\n\u{1b}c\"\n"
+  windows = text.char_list().map(c => u8(Int(c)))
+  utf16 = [u8(0xff), 0xfe] + windows.flat_map(byte => [byte, 0])
+  expect run("", edits: each(copy text.bytes, windows, utf16)).stdout
+    .ends_with("Edits: 1\n  row 2: matches nothing (é\u{fffd}\u{fffd}c)\n")
+}
+
+test "a rain column that isn't the day's is ignored in the edits" with scenarios {
+  expected = """
+    Storage against the rule curve (af)
+    Date         Storage    Target     Lower  Vs target  Rain  Notes
+    2026-03-01  11,710.0  12,000.0  11,000.0     -290.0
+    2026-03-02  11,700.0  12,000.0  11,000.0     -300.0        entered
+
+    Days below the lower band: 0 of 2
+
+    Gaps too long to fill: 0
+
+    Conflicting readings: 0
+
+    Messages that couldn't be read in full: 0 of 1
+
+    Dismissed messages: 0
+
+    Edits: 1
+      row 2: entered 11,700 for 2026-03-02
+
+    """
+  sheet = "action,date,storage,Rain (cm)\nenter,2026-03-02,11700,2\n"
+  expect run(mail("01 16:00", "Storage: 11,710"), edits: sheet)
+    == CommandResult { exit_code: 0, stdout: expected }
 }
