@@ -7,6 +7,7 @@ import server/scenarios { CommandResult, run_command, write_file }
 import ./conventions { Conventions }
 import ./main { with_program }
 import ./message
+import ./outcome { Outcome }
 
 // One message of a mailbox. `received` is a day and a time in March, in UTC, and it was sent then
 // too unless `sent` is given. `sheet` is attached as g.csv.
@@ -104,9 +105,13 @@ pub fn with_file(name: Str, contents: [u8], text: Str = "See attached.") -> mbox
   message_of(parts, "Content-Type: multipart/mixed; boundary=b\n")
 }
 
+pub fn outcome_of(email: mbox.Message, conventions: Conventions = acre_feet) -> Outcome {
+  message.read(email, conventions)
+}
+
 // Each reading as its day and storage, and then each problem.
 pub fn found(email: mbox.Message) -> List<Text> {
-  outcome = message.read(email, acre_feet)
+  outcome = outcome_of(email)
   outcome.readings.map(reading => {
     "{Date.from_day_number(reading.day)} {reading.storage.text().without_trailing_zeros()}"
   }) + outcome.problems

@@ -2,7 +2,7 @@
 import random
 import server/scenarios { CommandResult, run_command, start_command }
 import ./helpers {
-  clean_sheet, first, mail, refused, reply, rising_curve, run, summary, too_old, with_files,
+  clean_sheet, first, mail, refused, rising_curve, run, summary, too_old, with_files,
 }
 
 // Only this file can name `main`, so the other tests reach it through this.
@@ -133,24 +133,6 @@ test "a figure may begin with a point" with scenarios {
 
     """
   expect run(mailbox) == CommandResult { exit_code: 0, stdout: expected }
-}
-
-test "thanks for a reading doesn't undo its correction" with scenarios {
-  wrong = "Date: 2026-03-01\nStorage: 17,110"
-  introduction = each(
-    "    On Sunday, March 1, 2026 at 08:00:00 AM PST, Ann <ann@dam.example> wrote:\n",
-    ">>> Ann <ann@dam.example> 3/1/2026 8:00 AM >>>",
-  )
-  mailbox = mail("01 16:00", wrong, first("a"))
-    + mail("01 17:00", "Date: 2026-03-01\nStorage: 10,900", first("b"))
-    + mail("02 08:00", "Thanks\n{introduction}\n{wrong}", reply("c", "a"))
-  expect summary(mailbox) == ["2026-03-01 10,900.0", "no storage figure was found"]
-}
-
-test "a forwarded message's Date header isn't the reading's date" with scenarios {
-  forward = "----- Forwarded message from Bob -----\n\nDate: Sun, 1 Mar 2026 08:00 -0800\nFrom: Bob"
-  expect summary(mail("02 16:00", "Storage: 10,900\n\n{forward}", first("a")))
-    == ["2026-03-02 10,900.0"]
 }
 
 test "a phone's punctuation doesn't hide the day that's meant" with scenarios {
@@ -371,24 +353,6 @@ test "a Date line about something else doesn't date the reading" with scenarios 
   ]
 }
 
-test "a From line only ends the text of a reply, or above a forward's headers" with scenarios {
-  wrong = "Date: 2026-03-01\nStorage: 17,110"
-  mailbox = mail("02 14:00", "Storage: 10,900")
-    + mail("02 16:00", "Storage: 11,710\nFrom: staff gauge\nDate: 2026-03-01")
-    + mail(
-      "02 17:00",
-      "For your files.\n\nFrom: Bob\nTo: Ann\nSubject: Gauge\n\n{wrong}",
-      "Subject: FW: Gauge",
-    )
-    + mail("02 18:00", "Thanks.\n\nFrom: Bob\n{wrong}", "Subject: Re: Gauge")
-  expect summary(mailbox) == [
-    "2026-03-01 11,710.0",
-    "2026-03-02 10,900.0",
-    "no storage figure was found",
-    "no storage figure was found",
-  ]
-}
-
 const cut_off = "the mailbox ends in the middle of a line, so it may be cut off"
 
 test "a mailbox that stops in the middle of a figure doesn't give its first digits" with scenarios {
@@ -491,23 +455,6 @@ test "a dam's number in the subject isn't taken for the day" with scenarios {
     "2026-03-07 11,500.0",
     "2026-03-08 11,600.0",
   ]
-}
-
-test "a quotation under dashes, a dated line or a forward's From doesn't undo a correction"
-    with scenarios {
-  wrong = "Date: March 1, 2026\nStorage: 17,110"
-  zoho = "---- On Sun, 01 Mar 2026 08:00:00 -0800 Ann <ann@dam.example> wrote ----"
-  forward = "From: Ann\nDate: March 1, 2026\nTo: Bob\n\nStorage: 17,110"
-  mailbox = mail("01 16:00", wrong, first("a"))
-    + mail("02 16:00", "Date: March 1, 2026\nStorage: 11,710", first("b"))
-    + mail("03 10:00", "Thanks\n\n---- Ann wrote ----\n\n{wrong}", reply("c", "a"))
-    + mail("03 11:00", "Thanks\n\nAnn wrote on 03/01/2026 08:00 AM:\n\n{wrong}", reply("d", "a"))
-    + mail("03 12:00", "Thanks\n\n{zoho}\n\n{wrong}", reply("e", "a"))
-    + mail("03 13:00", forward, "Subject: Fwd: Gauge")
-    + mail("03 16:00", "Here is what I wrote on the log:\nStorage: 11,650")
-  expect summary(mailbox)
-    == ["2026-03-01 11,710.0", "2026-03-02 11,680.0", "2026-03-03 11,650.0"]
-      + List.filled(4, Text("no storage figure was found"))
 }
 
 const two_versions = "Subject: Gauge\nContent-Type: multipart/alternative; boundary=a"

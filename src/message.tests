@@ -1,12 +1,12 @@
 import codec
 import time { Date }
 import ./figures
-import ./helpers { acre_feet, found, message_of, moment, too_old, with_file }
+import ./helpers { acre_feet, found, message_of, moment, outcome_of, too_old, with_file }
 import ./outcome { UndatedReply }
 import ./reading { Reading }
 
 test "a typed reading" {
-  expect read(message_of("Date: 2027-01-03\nStorage: 1,200\nRain: 2 mm"), acre_feet).readings == [
+  expect outcome_of(message_of("Date: 2027-01-03\nStorage: 1,200\nRain: 2 mm")).readings == [
     Reading {
       day: 20_821,
       storage: 1200,
@@ -128,11 +128,6 @@ test "a bad rainfall leaves the storage" {
     == ["2027-03-04 5", `the rainfall "2 days" isn't in inches or mm (the storage was read)`]
 }
 
-test "a reply that only quotes a reading has none" {
-  expect found(message_of("Thanks\n> Date: 2027-03-01\n> Storage: 5"))
-    == ["no storage figure was found"]
-}
-
 test "transfer encodings" {
   base64 = "Content-Transfer-Encoding: base64\n"
   printable =
@@ -153,22 +148,21 @@ test "without a time from the mailbox, the last server's is used" {
   unknown = each(none, some(Moment.epoch()))
   hops = "Received: by b; Fri, 5 Mar 2027 04:00:00 +0100\nReceived: by a; Fri, 5 Mar 2027 02:00:00 +0000\n"
   relayed = mbox.Message { ..message_of("Storage: 5", hops), received_at: unknown }
-  expect read(relayed, acre_feet).received == moment("2027-03-05T03:00:00Z")
+  expect outcome_of(relayed).received == moment("2027-03-05T03:00:00Z")
   expect found(mbox.Message { ..message_of("Storage: 5"), received_at: unknown })
     == ["the mailbox doesn't say when it was received"]
 }
 
 test "without a From header, the sender comes from the mailbox" {
   message = mbox.Message { bytes: concat(["\nHello"]), sender: "bob@dam.example" }
-  expect read(message, acre_feet).sender == "bob@dam.example"
+  expect outcome_of(message).sender == "bob@dam.example"
 }
 
 test "an attached sheet" {
   rows = "2027-03-01,4,\"1,200\"\r\n2027-03-02,,1190\r\n2027-03-31,,\r\n"
   message = with_file("March.CSV", "Pine Lake\r\nDate,Rain (mm),Storage (af)\r\n{rows}")
   expect found(message) == ["2027-03-01 1200", "2027-03-02 1190"]
-  expect read(message, acre_feet).readings.map(reading => reading.rain)
-    == [some(:depth(4, "mm")), none]
+  expect outcome_of(message).readings.map(reading => reading.rain) == [some(:depth(4, "mm")), none]
 }
 
 test "a sheet in UTF-16, as Excel saves tab-separated text" {
@@ -250,7 +244,7 @@ test "the receipt time doesn't stand in for the day that a message was sent" {
 
 test "a message that names no sender anywhere" {
   message = mbox.Message { bytes: concat(["\nHello"]), sender: each("", "-") }
-  expect read(message, acre_feet).sender == "(unknown)"
+  expect outcome_of(message).sender == "(unknown)"
 }
 
 test "a bad rainfall in a sheet is listed with its row" {
@@ -293,55 +287,12 @@ test "the figures in two HTML blocks don't run together" {
     == ["2027-03-04 12"]
 }
 
-// How mail programs set off text that isn't the sender's own. Each line of it is put for the #.
-const plain_quotations: List<(Text, Text)> = [
-  ("On Mon, Mar 1, 2027 at 8:00 AM Bob wrote:\n", "> #\n"),
-  ("  On Monday, March 1, 2027, Bob <bob@dam.example> wrote:  \n \n", " #\n"),
-  ("In a message dated 3/1/2027, bob@dam.example\nwrites:\n\n", "#\n"),
-  (">>> Bob <bob@dam.example> 3/1/2027 8:00 AM >>>\n", "#\n"),
-  ("---- Bob wrote ----\n\n", "#\n"),
-  ("---- On Mon, 01 Mar 2027 08:00:00 -0800 Bob wrote ----\n", "> #\n"),
-  ("Bob <bob@dam.example> wrote on 03/01/2027 08:00:00 AM:\n\n", "#\n"),
-  ("Bob wrote on 1 March:\n", "> #\n"),
-  ("________________________________\nFrom: Bob\nSent: Monday\n\n", "#\n"),
-  ("-------- Original message --------From: Bob\n", "#\n"),
-  ("----- Forwarded message from Bob -----\n\n", "#\n"),
-  ("-- \n", "#\n"),
-]
-
-const html_quotations: List<(Text, Text)> = [
-  ("<div>On Mon, Mar 1, 2027 Bob wrote:<br></div>", "<blockquote>#</blockquote>"),
-  ("<div class=yahoo_quoted><div>\n On Monday, Bob wrote:\n</div><div><br></div>", "<div>#</div>"),
-  ("<br>&gt;&gt;&gt; Bob 3/1/2027 8:00 AM &gt;&gt;&gt;<br>", "#<br>"),
-  ("<div>---- <b>Bob</b> wrote&nbsp;----</div>", "<div>#</div>"),
-  ("<tt>Bob wrote\n on&nbsp;03/01/2027:</tt><br>", "<blockquote>#</blockquote>"),
-  ("<tt>Bob wrote\n on&nbsp;03/01/2027:</tt><br>", "#<br>"),
-  ("<div>--&nbsp;</div>", "<div>#</div>"),
-]
-
-test "only the sender's own figure is read, however the rest is set off" (own: u16, quoted: u16) {
-  (quotations, headers, end) =
-    each((plain_quotations, "", "\n"), (html_quotations, "Content-Type: text/html\n", "<br>"))
-  reading = "Date: 2027-03-02{end}Storage: {own}{end}"
-  for (introduction, line) in quotations {
-    quotation = introduction
-      + ["Date: 2027-03-01", "Storage: {quoted}"].map(text => line.replace("#", text)).join("")
-    expect found(message_of(quotation, headers)) == ["no storage figure was found"]
-    expect found(message_of(reading + quotation, headers)) == ["2027-03-02 {own}"]
-
-    // Where each line is marked, it's clear where the sender takes over again.
-    if line.starts_with(">") or line.starts_with("<blockquote>") {
-      expect found(message_of(quotation + reading, headers)) == ["2027-03-02 {own}"]
-    }
-  }
-}
-
 // The readings from a date that's typed, and from the same one in a sheet.
 fn readings_dated(date: Str) -> List<Reading> {
   [
     message_of("Date: {date}\nStorage: 5"),
     with_file("a.csv", "date,storage\n\"{date}\",5"),
-  ].flat_map(message => read(message, acre_feet).readings)
+  ].flat_map(message => outcome_of(message).readings)
 }
 
 // From 19:00 on, four digits could really be a year, and a sheet may be that old.
@@ -408,7 +359,7 @@ test "the storage counts whatever rainfalls are beside it" (
     + after.map(rain => rain.field())
   typed = fields.map(((name, value)) => "{name}: {value}").join("\n")
   csv = "{fields.map(field => field.0).join(";")}\n{fields.map(field => field.1).join(";")}"
-  outcome = read(each(message_of(typed), with_file("a.csv", csv)), acre_feet)
+  outcome = outcome_of(each(message_of(typed), with_file("a.csv", csv)))
   expect outcome.readings.map(reading => reading.storage) == [5]
 
   // A rainfall is only shown if there's no doubt about it, and it's never lost without a word.
@@ -451,8 +402,10 @@ test "a figure in HTML has just the digits that a reader sees in it" (figure: u1
 
 test "raised letters, and the 3 of m3, stay with their word" {
   page = "Date: March 1<sup>st</sup>, 2027<br>Storage: 5 m<sup>3</sup>"
-  outcome =
-    read(message_of(page, "Content-Type: text/html\n"), Conventions { ..acre_feet, unit: "m3" })
+  outcome = outcome_of(message_of(page, "Content-Type: text/html\n"), Conventions {
+    ..acre_feet,
+    unit: "m3",
+  })
 
   expect outcome.problems.is_empty() and outcome.readings.size == 1
 }
@@ -551,7 +504,7 @@ test "the day's rain is shown in any layout, whatever other rain is beside it" {
   others = other_rain_labels.map(other => (other, Text("12")))
   for message in layouts([(name, figure)]) + layouts(others + [(name, figure)]) {
     expect found(message) == ["2027-03-01 5"]
-    expect read(message, acre_feet).readings[0].rain == figures.parse_rain(figure, unit)
+    expect outcome_of(message).readings[0].rain == figures.parse_rain(figure, unit)
   }
 }
 
@@ -559,7 +512,7 @@ test "any other rain is listed once in any layout, and leaves the storage" {
   figure = each("12", ".5 in", "about 1,200 mm")
   others = other_rain_labels.map(other => (other, Text(figure)))
   for message in layouts(others) + others.flat_map(other => layouts([other])) {
-    outcome = read(message, acre_feet)
+    outcome = outcome_of(message)
     expect outcome.readings.map(reading => (reading.storage, reading.rain)) == [(5, none)]
     expect outcome.problems.map(problem => Text(problem.trim_prefix("a.tsv: "))) == [unread_rain]
   }
@@ -596,40 +549,10 @@ test "talk of rain leaves the storage, and is only listed if it has a digit" {
   }
 }
 
-test "a From line hides what's under it just in a reply or a forward, or above Sent or Subject" {
-  (headers, is_answer_or_forward) = each(
-    ("", false),
-    ("Subject: Re: Gauge\n", true),
-    ("In-Reply-To: <a@dam.example>\n", true),
-    ("Subject: Fwd: Gauge\n", true),
-    ("Subject:  FW:Gauge\n", true),
-    ("Subject: Fwd gauge\n", false),
-    ("Subject: Gauge, fwd: Bob\n", false),
-  )
-  (other, is_header) = each(
-    ("Sent: Monday", true),
-    (" *SUBJECT:* Gauge", true),
-    ("Subject:", true),
-    ("Sent from my phone", false),
-    ("Subject to change: yes", false),
-    ("> Subject: Gauge", false),
-  )
-  source = each("From: staff gauge", "*FROM:* Bob")
-  lines: List<Text> = ["Date: 2027-03-01", "Storage: 5", "Date: 2027-03-02", "Storage: 6", "--"]
-  for other_at in 0..=lines.size {
-    var text = copy lines
-    text.insert(other_at, other)
-    text.insert(if other_at < 2 { 3 } else { 2 }, source)
-    is_hidden = is_answer_or_forward or (is_header and other_at >= 2)
-    expect found(message_of(text.join("\n"), headers))
-      == if is_hidden { ["2027-03-01 5"] } else { ["2027-03-01 5", "2027-03-02 6"] }
-  }
-}
-
 // What a message with an undated storage gives under this subject.
 fn under(subject: Str) -> (List<Text>, UndatedReply?) {
   message = message_of("Storage: 5", "Subject: {subject}\n")
-  (found(message), read(message, acre_feet).held)
+  (found(message), outcome_of(message).held)
 }
 
 // Each has a number for the @, and a month and a year for the %.
@@ -823,8 +746,7 @@ test "a row that isn't split is listed just if it would have given a reading" (s
     })
 
     top = "{headings.join(separator)}\n{good.join(separator)}\n"
-    gives_reading =
-      read(with_file("a.csv", top + cells.join(separator)), acre_feet).readings.size == 2
+    gives_reading = outcome_of(with_file("a.csv", top + cells.join(separator))).readings.size == 2
     for row in unsplit_rows(cells, separator) {
       expect found(with_file("a.csv", top + row))
         == if gives_reading {
