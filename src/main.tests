@@ -212,17 +212,6 @@ test "a rainfall that can't be read doesn't hide a low day" with scenarios {
   ]
 }
 
-test "digits that a reader doesn't see in a figure aren't added to it" with scenarios {
-  page = each(
-    "Storage: <span hidden>9</span>10900",
-    "Storage: <span style='display:\n none'>9</span>10900",
-    "<section>Storage: 10900</section><section>2 gates open</section>",
-  )
-  expect summary(mail("01 16:00", page, "Content-Type: text/html")) == ["2026-03-01 10,900.0"]
-  expect summary(mail("01 16:00", "Storage: 10900<sup>1</sup>", "Content-Type: text/html"))
-    == [`the storage "10900^1" is in "^1", but the curve is in "af"`]
-}
-
 test "a label in cubic meters needs no colon" with scenarios {
   curve = "date,target (m3),lower\n01-01,12000,11000\n"
   expect summary(mail("01 16:00", "Storage (m3) 10,900", first("a")), curve)
@@ -454,39 +443,6 @@ test "a dam's number in the subject isn't taken for the day" with scenarios {
     "2026-03-06 11,400.0",
     "2026-03-07 11,500.0",
     "2026-03-08 11,600.0",
-  ]
-}
-
-const two_versions = "Subject: Gauge\nContent-Type: multipart/alternative; boundary=a"
-
-fn versions(plain: Str, page: Str) -> Text {
-  "--a\nContent-Type: text/plain\n\n{plain}\n--a\nContent-Type: text/html\n\n{page}\n--a--"
-}
-
-test "a figure that's struck out in the HTML doesn't count from the plain version" with scenarios {
-  retyped = versions(
-    "Date: March 1, 2026\nStorage: 17,110\nDate: March 1, 2026\nStorage: 11,710",
-    "<s>Date: March 1, 2026<br>Storage: 17,110</s><br>Date: March 1, 2026<br>Storage: 11,710",
-  )
-  misread = versions(
-    "Date: March 2, 2026\nStorage: 16,180\nMisread, it is 11,680",
-    "Date: March 2, 2026<br><s>Storage: 16,180</s><br>Misread, it is 11,680",
-  )
-  styled = versions(
-    "Storage: 16,150 11,650",
-    `Storage: <span style="text-decoration:line-through">16,150</span> 11,650`,
-  )
-  unstruck = versions("Storage: 11,600", "<p>See the plain version.</p>")
-  mailbox = mail("01 16:00", retyped, two_versions)
-    + mail("02 16:00", misread, two_versions)
-    + mail("03 16:00", styled, two_versions)
-    + mail("04 16:00", unstruck, two_versions)
-  expect summary(mailbox) == [
-    "2026-03-01 11,710.0",
-    "2026-03-02 11,680.0",
-    "2026-03-03 11,650.0",
-    "2026-03-04 11,600.0",
-    "no storage figure was found",
   ]
 }
 

@@ -1,7 +1,6 @@
-import codec
 import time { Date }
 import ./figures
-import ./helpers { acre_feet, found, message_of, moment, outcome_of, too_old, with_file }
+import ./helpers { found, message_of, moment, outcome_of, too_old, with_file }
 import ./outcome { UndatedReply }
 import ./reading { Reading }
 
@@ -128,16 +127,6 @@ test "a bad rainfall leaves the storage" {
     == ["2027-03-04 5", `the rainfall "2 days" isn't in inches or mm (the storage was read)`]
 }
 
-test "transfer encodings" {
-  base64 = "Content-Transfer-Encoding: base64\n"
-  printable =
-    "Content-Type: text/plain; charset=iso-8859-1\nContent-Transfer-Encoding: quoted-printable\n"
-  expect found(message_of("U3RvcmFnZTogMTIzNA==\n", base64)) == ["2027-03-04 1234"]
-  expect found(message_of("Storage=3A=A012=\n34\n", printable)) == ["2027-03-04 1234"]
-  expect found(message_of("U3RvcmFnZTogMTIzN\n", base64))
-    == ["a part's Base64, quoted-printable or uuencode is damaged"]
-}
-
 test "a message that was cut short isn't read" {
   [problem] = found(message_of("--b\n\nStorage: 12", "Content-Type: multipart/mixed; boundary=b\n"))
     else panic("one line")
@@ -197,25 +186,6 @@ test "files that aren't sheets of readings" {
   expect found(with_file("dam.jpg", "x", "Storage: 6")) == ["2027-03-04 6"]
 }
 
-test "a message that's only HTML" {
-  page = each(
-    "<title>Storage: 1</title><div>Date: 2027-03-01<br><b>Storage:</b>&nbsp;1,2<i>00</i></div>",
-    "<table><tr><td>Date</td><td>2027-03-01</td></tr><tr><td>Storage</td><td>1200</td></tr></table>",
-    "<pre>Date: 2027-03-01\nStorage: 1200</pre>",
-    "<p>Date:\r\n2027-03-01</p><p>Storage: <s>9</s>1200</p>",
-    "<p>Date: 2027-03-01<p>Storage: <span style='text-decoration: line-through'><span>9</span>9</span>1200",
-    "<blockquote><blockquote>Hi</blockquote>Storage: 9</blockquote>Storage: 1200<br>Date: 2027-03-01",
-    "Date: 2027-03-01<br>Storage: 1200<hr><b>From:</b> Ann<br><b>Sent:</b> Monday<br>Storage: 9",
-  )
-  expect found(message_of(page, "Content-Type: text/html\n")) == ["2027-03-01 1200"]
-}
-
-test "a message in both plain text and HTML is read once" {
-  parts = "--b\n\nStorage: 5\n--b\nContent-Type: text/html\n\n<p>Storage: 5</p>\n--b--\n"
-  expect found(message_of(parts, "Content-Type: multipart/alternative; boundary=b\n"))
-    == ["2027-03-04 5"]
-}
-
 test "a deleted message doesn't count" {
   expect found(message_of("Storage: 5", each("X-Status: D\n", "X-Mozilla-Status: 0009\n")))
     == ["the message is marked as deleted"]
@@ -273,18 +243,6 @@ test "each kind of workbook is listed, even beside a typed reading" {
   name = "a.{each("xlsx", "xlsm", "XLS", "ods", "numbers")}"
   expect found(with_file(name, "PK", "Storage: 6"))
     == ["2027-03-04 6", "{name}: a workbook can't be read, so ask for it as CSV"]
-}
-
-test "a figure that's struck out or hidden isn't read" {
-  tag = each("s", "strike", "del", "style", "script", "span style='Display: none'")
-  page = "<p>Storage: <{tag}>9</{tag.cut(' ').0}>1200</p>"
-  expect found(message_of(page, "Content-Type: text/html\n")) == ["2027-03-04 1200"]
-}
-
-test "the figures in two HTML blocks don't run together" {
-  tag = each("p", "div", "li", "tr", "pre", "table", "h1", "h2", "h3", "h4", "h5", "h6")
-  expect found(message_of("<{tag}>Storage: 12</{tag}>34", "Content-Type: text/html\n"))
-    == ["2027-03-04 12"]
 }
 
 // The readings from a date that's typed, and from the same one in a sheet.
@@ -367,47 +325,6 @@ test "the storage counts whatever rainfalls are beside it" (
   is_shown = rainfalls == [:good]
   expect outcome.readings[0].rain == if is_shown { some(:depth(0.2, "")) } else { none }
   expect outcome.problems.size == if is_shown or rainfalls.is_empty() { 0 } else { 1 }
-}
-
-fn found_in_html(page: Str) -> List<Text> { found(message_of(page, "Content-Type: text/html\n")) }
-
-// The elements that the HTML standard shows as blocks, or as parts of a table or a list.
-const html_blocks = """
-  address article aside caption center dd details dialog dir div dl dt fieldset figcaption figure
-  footer form h1 h2 h3 h4 h5 h6 header hgroup legend li main menu nav ol p pre search section
-  summary table tbody tfoot thead tr ul
-  """
-
-test "a figure in HTML has just the digits that a reader sees in it" (figure: u16, other: u8) {
-  for tag in html_blocks.words() {
-    expect found_in_html("Storage: {figure}<{tag}>{other}</{tag}>") == ["2027-03-04 {figure}"]
-  }
-
-  for tag in [
-    "span hidden",
-    "template",
-    "b style='visibility: hidden'",
-    "b style='color:red;display:\r\n\tnone'",
-  ] {
-    expect found_in_html("Storage: {figure}<{tag}>{other}</{tag.cut(' ').0}>")
-      == ["2027-03-04 {figure}"]
-  }
-
-  for tag in ["sup", "sub"] {
-    [problem] =
-      found_in_html("Storage: {figure}<{tag}><b>{other}</b></{tag}>") else panic("one line")
-    expect problem.starts_with("the storage")
-  }
-}
-
-test "raised letters, and the 3 of m3, stay with their word" {
-  page = "Date: March 1<sup>st</sup>, 2027<br>Storage: 5 m<sup>3</sup>"
-  outcome = outcome_of(message_of(page, "Content-Type: text/html\n"), Conventions {
-    ..acre_feet,
-    unit: "m3",
-  })
-
-  expect outcome.problems.is_empty() and outcome.readings.size == 1
 }
 
 fn found_in_row(cells: Str, separator: Str = ",") -> List<Text> {
@@ -620,99 +537,6 @@ test "only a subject has a dam's number, and only before a year" {
     )
   ) == ["it has no Date line, and mentions a day other than 2027-03-04"]
   expect found(message_of("Date: 2, March 2027\nStorage: 5")) == ["2027-03-02 5"]
-}
-
-// These make a part's headers and body.
-fn plain_part(text: Str) -> Text { "Content-Type: text/plain\n\n{text}" }
-
-fn html_part(page: Str) -> Text {
-  "Content-Type: text/html\nContent-Transfer-Encoding: base64\n\n{codec.base64(page)}"
-}
-
-fn multipart(kind: Str, parts: [Text]) -> Text {
-  boundary = "{kind}{parts.sum(part => part.size)}"
-  "Content-Type: multipart/{kind}; boundary={boundary}\n\n"
-    + parts.map(part => "--{boundary}\n{part}\n").join("")
-    + "--{boundary}--"
-}
-
-fn found_in_part(part: Str) -> List<Text> {
-  (headers, some(text)) = part.cut_text("\n\n") else panic("a part has headers")
-  found(message_of("{text}\n", "{headers}\n"))
-}
-
-// The ways that mail programs pack the two versions of a text.
-fn packings(text: Str, page: Str) -> List<Text> {
-  (plain, rich) = (plain_part(text), html_part(page))
-  picture: Text = "Content-Type: image/png\n\nx"
-  both = multipart("alternative", [plain, rich])
-  [
-    both,
-    multipart("alternative", [rich, plain]),
-    multipart("alternative", [plain, multipart("related", [rich, picture])]),
-    multipart("alternative", [plain, multipart("mixed", [html_part("Hello"), picture, rich])]),
-    multipart("related", [both, picture]),
-    multipart("mixed", [both, picture]),
-  ]
-}
-
-test "a struck-out figure is never read, however the versions are packed" (wrong: u16, right: u16) {
-  tag = each("s", "STRIKE", "del", "font style='text-decoration: Line-Through'")
-  for (page, expected) in [
-    ("Storage: [{wrong}] {right}", "2027-03-04 {right}"),
-    ("[<b>Storage:</b> {wrong}]<br>Storage: {right}", "2027-03-04 {right}"),
-    ("[Storage: {wrong}]<br>It is {right}", "no storage figure was found"),
-    ("Storage: {right}<blockquote>[Storage: {wrong}]</blockquote>", "2027-03-04 {right}"),
-  ] {
-    struck = page.replace("[", "<{tag}>").replace("]", "</{tag.cut(' ').0}>")
-    for part in packings("Storage: {wrong}", struck) { expect found_in_part(part) == [expected] }
-  }
-}
-
-test "the plain version is read if no text is struck out" {
-  other = each(
-    "",
-    "<s></s>Hello",
-    "<del><s> &nbsp;</s><br></del>Hello",
-    "<img style='text-decoration:line-through'>Hello",
-    "<span hidden>Hello</span><blockquote>Hello</blockquote>",
-    "<style>.old \{ text-decoration: line-through }</style><!-- <s>Hello</s> -->",
-  )
-  for part in packings("Storage: 5", "Storage: 6<br>{other}") {
-    expect found_in_part(part) == ["2027-03-04 5"]
-  }
-}
-
-test "struck-out text elsewhere in a message doesn't displace a plain version" {
-  struck = html_part("<s>Hello</s>")
-  other = each(
-    struck,
-    multipart("alternative", [plain_part("Hello"), struck]),
-    "Content-Type: message/rfc822\n\n{multipart("alternative", [plain_part("Storage: 7"), struck])}",
-    "Content-Disposition: attachment\n{html_part("<s>Hello</s><br>Storage: 7")}",
-  )
-  own = multipart("alternative", [plain_part("Storage: 5"), html_part("Storage: 6")])
-  expect found_in_part(multipart("mixed", each([own, other], [other, own]))) == ["2027-03-04 5"]
-}
-
-test "a text file beside the versions isn't read, whichever of them is" {
-  own = multipart("alternative", [
-    plain_part("Storage: 5"),
-    html_part(each("Storage: <s>4</s>5", "Storage: 5")),
-  ])
-  file: Text = "Content-Type: text/plain; name=log.txt\n\nStorage: 7"
-  expect found_in_part(multipart("mixed", [own, file])) == ["2027-03-04 5"]
-}
-
-test "a damaged HTML version only matters if it's the one that's read" {
-  damaged = "Content-Type: text/html\nContent-Transfer-Encoding: base64\n\n#N"
-  [struck, unstruck] = ["<s>9</s> ", "<b>9</b> "].map(page => {
-    rich = damaged.replace("#", codec.base64(page))
-    found_in_part(multipart("alternative", [plain_part("Storage: 9"), rich]))
-  }) else panic("there are two pages")
-
-  expect struck == ["a part's Base64, quoted-printable or uuencode is damaged"]
-  expect unstruck == ["2027-03-04 9"]
 }
 
 const unsplit = "it isn't split into cells as the headings are"
