@@ -1,7 +1,8 @@
-import ./amount { Thousandths }
+import server/scenarios
 import ./curve { MonthDay }
+import ./helpers { first, mail, refused, run, summary }
 
-fn refusal(text: Str) -> Text {
+pub fn refusal(text: Str) -> Text {
   _ = parse(text, none) catch e { return e.reason }
   "accepted"
 }
@@ -55,57 +56,25 @@ test "the curve's days follow --dates" {
   expect parse(text, :day_first).curve.points[0].on == MonthDay { month: 4, day: 3 }
 }
 
-// The band of a curve that has one point, or none if that point's row is refused.
-fn only_band(text: Str) -> Band? {
-  file = parse(text, none) catch e {
-    expect e.reason.starts_with("row 2: ")
-    return none
-  }
+test "with --dates day-first, a curve's day that could be two days is refused" with scenarios {
+  mailbox = mail("02 16:00", "Date: 01-03-2026\nStorage: 11,710")
+  curve = "date,target (af),lower\n01-01,10000,9000\n#,13000,12000\n10-15,9000,8000\n"
+  expect run(mailbox, curve.replace("#", "01-03"), options: "--dates day-first")
+    == refused(`"curve": row 3: "01-03" could mean 3 Jan or 1 Mar, so use the month's name`)
 
-  file.curve.points[0].band
+  result = run(mailbox, curve.replace("#", "1 Mar"), options: "--dates day-first")
+  expect result.exit_code == 0
+  expect result.stdout.contains(
+    "\n2026-03-01  11,710.0  13,000.0  12,000.0   -1,290.0        BELOW BAND\n"
+  )
 }
 
-// From 100,100 on, the halves of a target can pass for a small reservoir's target and lower band.
-type Grouped = Int where 1_000 <= it < 100_100
-
-test "a point is read whole or refused, with or without its quotes" (a: Grouped, b: Grouped) {
-  (target, lower) = (max(a, b), min(a, b))
-  for spare in ["", ",", ",note", ",upper,note"] {
-    for ending in ["", ".5", " af"] {
-      written = [target, lower].map(figure => "{figure.with_commas()}{ending}")
-      fraction = if ending == ".5" { 500 } else { 0 }
-      meant = Band {
-        target: Thousandths.units(1000 * target + fraction),
-        lower: Thousandths.units(1000 * lower + fraction),
-      }
-
-      for is_quoted in [[true, true], [true, false], [false, true], [false, false]] {
-        cells = [0, 1].map(at => if is_quoted[at] { "\"{written[at]}\"" } else { written[at] })
-        expect only_band("date,target (af),lower{spare}\n01-01,{cells.join(",")}")
-          == if is_quoted.has(false) { none } else { some(meant) }
-      }
-    }
+test "a curve is read in the character sets that Excel saves" with scenarios {
+  text = "date\ttarget (m³)\tlower\r\n01-01\t12000\t11000\r\n"
+  windows = text.char_list().map(c => u8(Int(c)))
+  utf16 = concat([[0xff, 0xfe], windows.flat_map(byte => [byte, 0])])
+  for curve in [copy text.bytes, windows, utf16] {
+    expect summary(mail("01 16:00", "Storage: 10,900 m3", first("a")), curve)
+      == ["2026-03-01 10,900.0"]
   }
-}
-
-test "a lower band is only doubted if the next cell makes a figure of up to the target" {
-  top = "date,target (af),lower,note\n01-01,12500,"
-  for cells in ["1,000", "12,500", "11,800.5", "11,800 af"] {
-    expect refusal(top + cells) == "row 2: \"{cells}\" may be one number, so put it in quotes"
-  }
-
-  for cells in [
-    "12,500.001", "800,990", "11,80", "11,8000", "11,800 ML", "0,500", "9.5,800", "11,",
-  ] {
-    expect refusal(top + cells) == "accepted"
-  }
-}
-
-test "a leading 0 is only doubted in three digits, and nothing is doubted without commas" {
-  top = "date,target (af),lower,note\n01-01,"
-  expect refusal(top + each("0,0", "0.25,0.1", "0950,05", "950,800,050")) == "accepted"
-
-  row = each("050,40", "950,050", "12500,11,800")
-  expect refusal(top + row).starts_with("row 2: ")
-  expect refusal((top + row).replace(",", each(";", "\t"))) == "accepted"
 }

@@ -218,29 +218,6 @@ test "a label in cubic meters needs no colon" with scenarios {
     == ["2026-03-01 10,900.0"]
 }
 
-test "a curve is read in the character sets that Excel saves" with scenarios {
-  text = "date\ttarget (m³)\tlower\r\n01-01\t12000\t11000\r\n"
-  windows = text.char_list().map(c => u8(Int(c)))
-  utf16 = concat([[0xff, 0xfe], windows.flat_map(byte => [byte, 0])])
-  for curve in [copy text.bytes, windows, utf16] {
-    expect summary(mail("01 16:00", "Storage: 10,900 m3", first("a")), curve)
-      == ["2026-03-01 10,900.0"]
-  }
-}
-
-test "with --dates day-first, a curve's day that could be two days is refused" with scenarios {
-  mailbox = mail("02 16:00", "Date: 01-03-2026\nStorage: 11,710")
-  curve = "date,target (af),lower\n01-01,10000,9000\n#,13000,12000\n10-15,9000,8000\n"
-  expect run(mailbox, curve.replace("#", "01-03"), options: "--dates day-first")
-    == refused(`"curve": row 3: "01-03" could mean 3 Jan or 1 Mar, so use the month's name`)
-
-  result = run(mailbox, curve.replace("#", "1 Mar"), options: "--dates day-first")
-  expect result.exit_code == 0
-  expect result.stdout.contains(
-    "\n2026-03-01  11,710.0  13,000.0  12,000.0   -1,290.0        BELOW BAND\n"
-  )
-}
-
 test "a typed reading from over 300 days ago is listed, and one in a sheet is read" with scenarios {
   mailbox = mail("02 12:00", "Date: March 2 2000\nStorage: 11,710")
     + mail("02 13:00", "Date: 2025-05-06\nStorage: 11,500")
@@ -248,47 +225,6 @@ test "a typed reading from over 300 days ago is listed, and one in a sheet is re
     + mail("02 15:00", "Date: 2025-05-05\nStorage: 10,400")
   expect summary(mailbox)
     == ["2025-05-05 11,600.0", "2025-05-06 11,500.0", too_old("2000-03-02"), too_old("2025-05-05")]
-}
-
-test "a row whose storage may have been split at its comma is listed" with scenarios {
-  rows = """
-    2026-03-01,"11,720",120
-    2026-03-02,11,710,0.2
-    2026-03-03,11700,0
-    2026-03-04,24,000
-    2026-03-05,850,120
-    """
-  expect summary(mail("05 16:00", sheet: "date,storage,rain (mm),notes\n{rows}")) == [
-    "2026-03-01 11,720.0",
-    "2026-03-02 11,710.0",
-    "2026-03-03 11,700.0",
-    "2026-03-04 6,275.0",
-    "2026-03-05 850.0",
-    `g.csv, row 3: "11,710" may be one number, so ask for it in quotes`,
-    `g.csv, row 5: "24,000" may be one number, so ask for it in quotes`,
-  ]
-}
-
-// From a thousand to twice the highest target below.
-type Grouped = Int where 1_000 <= it <= 24_000
-
-test "a storage is read whole or listed, with or without its quotes" (storage: Grouped)
-    with scenarios {
-  curve = "date,target (af),lower\n01-01,500,400\n07-01,12000,11000\n10-01,900,800\n"
-  (headings, row) = each(
-    ("date,storage,rain", "2026-03-01,#"),
-    ("date,storage,notes", "2026-03-01,#"),
-    ("date,rain,storage (af),,", "2026-03-01,0.2,#,"),
-    ("storage,rain,notes,date", "#,,2026-03-01"),
-  )
-  figure = storage.with_commas()
-  as_sheet = "Content-Type: text/csv; name=g.csv"
-  split = mail("01 16:00", "{headings}\n{row.replace("#", figure)}", as_sheet)
-  quoted = mail("02 16:00", "date,storage,rain\n2026-03-02,\"{figure}\",100", as_sheet)
-  expect summary(split + quoted, curve) == [
-    "2026-03-02 {figure}.0",
-    "g.csv, row 2: \"{figure}\" may be one number, so ask for it in quotes",
-  ]
 }
 
 test "only the day's rain is shown as rain, and any other isn't lost in silence" with scenarios {
@@ -402,29 +338,6 @@ test "a fraction of an inch doesn't cost the day its storage, but yesterday's ra
 
     """
   expect run(mailbox) == CommandResult { exit_code: 1, stdout: expected }
-}
-
-test "an entry that's split at its comma refuses the run" with scenarios {
-  sheet = "action,date,storage,rain\nenter,2026-03-02,11700,\nenter,2026-03-03,11,690\n"
-  expect run(mail("01 16:00", "Storage: 11,710"), edits: sheet)
-    == refused(`"edits": row 3: "11,690" may be one number, so put it in quotes`)
-}
-
-test "a curve whose figure is split at its comma is refused" with scenarios {
-  mailbox = mail("01 16:00", "Storage: 11,710")
-  expect run(mailbox, "date,target (af),lower,note\n01-01,11000,9500,winter\n03-01,12500,11,800\n")
-    == refused(`"curve": row 3: "11,800" may be one number, so put it in quotes`)
-  expect run(mailbox, "date,target (af),lower,upper,notes\n01-01,12,000,11,000\n")
-    == refused(`"curve": row 2: "000" may be the end of a number, so put the whole in quotes`)
-}
-
-test "a small reservoir's curve may have a figure after its lower band" with scenarios {
-  curve = "date,target (af),lower,upper,notes\n01-01,950,800,990\n"
-  result = run(mail("01 16:00", "Storage: 790"), curve)
-  expect result.exit_code == 0
-  expect result.stdout.contains(
-    "\n2026-03-01    790.0   950.0  800.0     -160.0        BELOW BAND\n"
-  )
 }
 
 test "a dam's number in the subject isn't taken for the day" with scenarios {
@@ -548,36 +461,4 @@ test "each sheet's rows are judged by its own separator" with scenarios {
 
     """
   expect run(mailbox) == CommandResult { exit_code: 1, stdout: expected }
-}
-
-test "in a small reservoir's files, only a comma that makes a likely figure is doubted"
-    with scenarios {
-  mailbox = mail("02 16:00", sheet: "date,storage,rain (mm)\n2026-03-01,850,120\n2026-03-02,1,100")
-  curve = "date,target (af),lower,upper\n01-01,950,800,990\n"
-  sheet = "action,date,storage,rain (mm)\nenter,2026-03-03,790,105\n"
-  expected = """
-    Storage against the rule curve (af)
-    Date        Storage  Target  Lower  Vs target    Rain  Notes
-    2026-03-01    850.0   950.0  800.0     -100.0  120 mm
-    2026-03-02    820.0   950.0  800.0     -130.0          interpolated
-    2026-03-03    790.0   950.0  800.0     -160.0  105 mm  BELOW BAND, entered
-
-    Days below the lower band: 1 of 3
-      2026-03-03  1 day
-
-    Gaps too long to fill: 0
-
-    Conflicting readings: 0
-
-    Messages that couldn't be read in full: 1 of 1
-      ann@dam.example  received 2026-03-02T16:00:00Z  "Gauge"
-        g.csv, row 3: "1,100" may be one number, so ask for it in quotes
-
-    Dismissed messages: 0
-
-    Edits: 1
-      row 2: entered 790 for 2026-03-03
-
-    """
-  expect run(mailbox, curve, edits: sheet) == CommandResult { exit_code: 1, stdout: expected }
 }

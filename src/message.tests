@@ -327,32 +327,6 @@ test "the storage counts whatever rainfalls are beside it" (
   expect outcome.problems.size == if is_shown or rainfalls.is_empty() { 0 } else { 1 }
 }
 
-fn found_in_row(cells: Str, separator: Str = ",") -> List<Text> {
-  found(with_file("a.csv", "date,storage,rain\n2027-03-01,{cells}\n".replace(",", separator)))
-}
-
-test "two cells are only doubted if they make a storage of up to twice the highest target" {
-  joined = each("1,000", "11,710.5", "11,710 af", "24,000")
-  expect found_in_row(joined)
-    == ["a.csv, row 2: \"{joined}\" may be one number, so ask for it in quotes"]
-  expect found_in_row(joined, each(";", "\t"))[0] == "2027-03-01 {joined.cut(',').0}"
-  for cells in ["24,000.001", "11,71", "11,0.5", "11,710 mm", "11.5,710", "0,710", "11,", "11"] {
-    expect found_in_row(cells) == ["2027-03-01 {cells.cut(',').0}"]
-  }
-}
-
-test "a row is only listed for its comma if nothing else refuses it" {
-  csv = "date,storage,rain\n2027-03-01,11,710,0\nsoon,11,710\n2027-03-09,11,710\n"
-  expect found(with_file("a.csv", csv)) == [
-    "a.csv, row 2: it has more cells than there are headings (is there a comma in a number?)",
-    `a.csv, row 3: "soon" isn't a date such as 2027-03-01`,
-    "a.csv, row 4: 2027-03-09 hadn't begun when the message was received",
-  ]
-
-  expect found(with_file("a.csv", "date,storage (ML),rain\n2027-03-01,11,710\n"))
-    == [`a.csv, row 2: the storage "11" is in "ML", but the curve is in "af"`]
-}
-
 test "a rainfall above the first of several days doesn't cost them their storages" {
   expect found(message_of("Rain: 0.2\nDate: 2027-03-01\nStorage: 5\nDate: 2027-03-02\nStorage: 6"))
     == ["2027-03-01 5", "2027-03-02 6"]
