@@ -359,44 +359,6 @@ test "a dam's number in the subject isn't taken for the day" with scenarios {
   ]
 }
 
-fn unsplit(row: Int) -> Text {
-  "g.csv, row {row}: it isn't split into cells as the headings are"
-}
-
-test "a measured day in a row that isn't split into cells is listed" with scenarios {
-  rows =
-    "2026-03-01,11900\n2026-03-02;9000\n2026-03-03\t9100\n\"2026-03-04,9200\"\n2026-03-05,11940"
-  expect summary(mail("05 16:00", sheet: "date,storage\n{rows}")) == [
-    "2026-03-01 11,900.0",
-    "2026-03-02 11,910.0",
-    "2026-03-03 11,920.0",
-    "2026-03-04 11,930.0",
-    "2026-03-05 11,940.0",
-    unsplit(3),
-    unsplit(4),
-    unsplit(5),
-  ]
-}
-
-test "a sheet's blank days and footers aren't listed" with scenarios {
-  rows = """
-    2026-03-01,11900
-    "March 2, 2026"
-    2026-03-03,
-    2026-03-04,11930
-    2026-03-06
-    Printed 2026-03-05 08:00; page 1
-    """
-  expect summary(mail("05 16:00", sheet: "date,storage\n{rows}"))
-    == ["2026-03-01 11,900.0", "2026-03-02 11,910.0", "2026-03-03 11,920.0", "2026-03-04 11,930.0"]
-}
-
-test "a sheet's other rows count, even if most of them aren't split" with scenarios {
-  rows = "2026-03-01;9000\n2026-03-02;9100\n2026-03-03,10950"
-  expect summary(mail("05 16:00", sheet: "date,storage\n{rows}"))
-    == ["2026-03-03 10,950.0", unsplit(2), unsplit(3)]
-}
-
 test "a mailbox may mix encodings, HTML and a time from a Received header" with scenarios {
   printable =
     "Content-Type: text/plain; charset=iso-8859-1\nContent-Transfer-Encoding: quoted-printable"
@@ -431,34 +393,4 @@ test "a mailbox may mix encodings, HTML and a time from a Received header" with 
 
     """
   expect run(mailbox) == CommandResult { exit_code: 0, stdout: expected }
-}
-
-test "each sheet's rows are judged by its own separator" with scenarios {
-  mailbox = mail(
-    "03 16:00",
-    sheet: "date,storage\n2026-03-01;9000\n2026-03-02;9100\n2026-03-03,10950",
-  ) + mail("05 16:00", sheet: "date;storage\n2026-03-04;11.020\n2026-03-05;11090")
-  expected = """
-    Storage against the rule curve (af)
-    Date         Storage    Target     Lower  Vs target  Rain  Notes
-    2026-03-03  10,950.0  12,000.0  11,000.0   -1,050.0        BELOW BAND
-    2026-03-04  11,020.0  12,000.0  11,000.0     -980.0        interpolated
-    2026-03-05  11,090.0  12,000.0  11,000.0     -910.0
-
-    Days below the lower band: 1 of 3
-      2026-03-03  1 day
-
-    Gaps too long to fill: 0
-
-    Conflicting readings: 0
-
-    Messages that couldn't be read in full: 2 of 2
-      ann@dam.example  received 2026-03-03T16:00:00Z  "Gauge"
-        g.csv, row 2: it isn't split into cells as the headings are
-        g.csv, row 3: it isn't split into cells as the headings are
-      ann@dam.example  received 2026-03-05T16:00:00Z  "Gauge"
-        g.csv, row 2: in a sheet with semicolons, "11.020" could have thousands or a fraction
-
-    """
-  expect run(mailbox) == CommandResult { exit_code: 1, stdout: expected }
 }

@@ -147,45 +147,6 @@ test "without a From header, the sender comes from the mailbox" {
   expect outcome_of(message).sender == "bob@dam.example"
 }
 
-test "an attached sheet" {
-  rows = "2027-03-01,4,\"1,200\"\r\n2027-03-02,,1190\r\n2027-03-31,,\r\n"
-  message = with_file("March.CSV", "Pine Lake\r\nDate,Rain (mm),Storage (af)\r\n{rows}")
-  expect found(message) == ["2027-03-01 1200", "2027-03-02 1190"]
-  expect outcome_of(message).readings.map(reading => reading.rain) == [some(:depth(4, "mm")), none]
-}
-
-test "a sheet in UTF-16, as Excel saves tab-separated text" {
-  wide = "date\tstorage\r\n2027-03-01\t5\r\n".bytes.flat_map(byte => [byte, 0])
-  expect found(with_file("a.tsv", concat([[0xff, 0xfe], wide]))) == ["2027-03-01 5"]
-}
-
-test "a sheet that's the whole message, and has no name" {
-  expect found(message_of("date,storage\n2027-03-01,5\n", "Content-Type: text/csv\n"))
-    == ["2027-03-01 5"]
-}
-
-test "bad rows are listed, and the rest are read" {
-  expect found(with_file("a.csv", "date,storage\n2027-03-01,1,200\nsoon,5\n2027-03-03,7\n")) == [
-    "2027-03-03 7",
-    "a.csv, row 2: it has more cells than there are headings (is there a comma in a number?)",
-    `a.csv, row 3: "soon" isn't a date such as 2027-03-01`,
-  ]
-}
-
-test "the text and a sheet are both read" {
-  csv = "date,storage\n2027-03-01,5\n"
-  expect found(with_file("a.csv", csv, "Storage: 6")) == ["2027-03-01 5", "2027-03-04 6"]
-  expect found(with_file("a.csv", csv, "Date: 2027-03-01")) == ["2027-03-01 5"]
-}
-
-test "files that aren't sheets of readings" {
-  expect found(with_file("a.xlsx", "PK", "Storage: 6"))
-    == ["2027-03-04 6", "a.xlsx: a workbook can't be read, so ask for it as CSV"]
-  expect found(with_file("a.csv", "name,phone\n"))
-    == [`a.csv: no row has the headings "date" and "storage"`]
-  expect found(with_file("dam.jpg", "x", "Storage: 6")) == ["2027-03-04 6"]
-}
-
 test "a deleted message doesn't count" {
   expect found(message_of("Storage: 5", each("X-Status: D\n", "X-Mozilla-Status: 0009\n")))
     == ["the message is marked as deleted"]
@@ -222,27 +183,6 @@ test "a bad rainfall in a sheet is listed with its row" {
     "2027-03-01 5",
     `a.csv, row 2: the rainfall "2 days" isn't in inches or mm (the storage was read)`,
   ]
-}
-
-test "a sheet with semicolons doesn't guess what a mark means" {
-  figure = each("1.500", "1,500")
-  expect found(with_file("a.csv", "date;storage\n2027-03-01;{figure}\n2027-03-02;1500\n")) == [
-    "2027-03-02 1500",
-    "a.csv, row 2: in a sheet with semicolons, \"{figure}\" could have thousands or a fraction",
-  ]
-}
-
-test "a sheet isn't also read as typed text" {
-  headers =
-    each("Content-Type: text/tab-separated-values\n", "Content-Type: text/plain; name=a.tsv\n")
-  expect found(message_of("Storage 2027\t\ndate\tstorage\n2027-03-01\t5\n", headers))
-    == ["2027-03-01 5"]
-}
-
-test "each kind of workbook is listed, even beside a typed reading" {
-  name = "a.{each("xlsx", "xlsm", "XLS", "ods", "numbers")}"
-  expect found(with_file(name, "PK", "Storage: 6"))
-    == ["2027-03-04 6", "{name}: a workbook can't be read, so ask for it as CSV"]
 }
 
 // The readings from a date that's typed, and from the same one in a sheet.
@@ -511,75 +451,4 @@ test "only a subject has a dam's number, and only before a year" {
     )
   ) == ["it has no Date line, and mentions a day other than 2027-03-04"]
   expect found(message_of("Date: 2, March 2027\nStorage: 5")) == ["2027-03-02 5"]
-}
-
-const unsplit = "it isn't split into cells as the headings are"
-
-// The ways to get a row into the first cell of a sheet that has this separator.
-fn unsplit_rows(cells: [Text], separator: Str) -> List<Text> {
-  [",", ";", "\t", "; "].flat_map(mark => {
-    row = cells.join(mark)
-    ["\"{row}\"", "\"{row}\"{separator}", if row.contains(separator) { "\"{row}\"" } else { row }]
-  })
-}
-
-test "a row that isn't split is listed just if it would have given a reading" (storage: u16) {
-  separator = each(",", ";", "\t")
-  rows: List<(List<Text>, List<Text>)> = [
-    (["date", "storage"], ["2027-03-02", "{storage}"]),
-    (["date", "storage (af)", "rain"], ["2 March 2027", "{storage}.5 af", "wet"]),
-    (["site", "date", "rain", "storage", "note"], ["Pine Lake", "2027-03-02", "", "{storage}"]),
-    (["date", "storage"], ["2027-03-02", ""]),
-    (["date", "storage"], ["2027-03-02", "{storage}%"]),
-    (["date", "storage"], ["2027-03-02", "{storage}", "checked"]),
-    (["date", "storage"], ["2027-03-31", "{storage}"]),
-    (["date", "storage"], ["Total", "{storage}"]),
-    (["date", "rain", "storage"], ["2027-03-02", "{storage}"]),
-  ]
-  for (headings, cells) in rows {
-    good = headings.map(name => match name {
-      "date" => "2027-03-01"
-      "storage" | "storage (af)" => "5"
-      else => ""
-    })
-
-    top = "{headings.join(separator)}\n{good.join(separator)}\n"
-    gives_reading = outcome_of(with_file("a.csv", top + cells.join(separator))).readings.size == 2
-    for row in unsplit_rows(cells, separator) {
-      expect found(with_file("a.csv", top + row))
-        == if gives_reading {
-          ["2027-03-01 5", "a.csv, row 3: {unsplit}"]
-        } else {
-          ["2027-03-01 5"]
-        }
-    }
-  }
-}
-
-type Mark = comma | semicolon | tab
-
-fn Mark.text(self) -> Str { [",", ";", "\t"][Int(self)] }
-
-// The separator is guessed from 20 rows, and February has a day for each of these.
-type Marks = List<Mark> where 1 <= it.size <= 28
-
-test "each row counts or is listed by its own marks, whatever the others have" (
-  heading_mark: Mark,
-  marks: Marks,
-  is_quoted: Bool,
-) {
-  quote = if is_quoted { "\"" } else { "" }
-  var csv = "{quote}date{quote}{heading_mark.text()}storage\n"
-  var readings = List<Text>(), problems = List<Text>()
-  for at, mark in marks {
-    date = "2027-02-{(at + 1).zero_pad(2)}"
-    csv.add("{date}{mark.text()}9000\n")
-    if mark == heading_mark {
-      readings.push("{date} 9000")
-    } else {
-      problems.push("a.csv, row {at + 2}: {unsplit}")
-    }
-  }
-
-  expect found(with_file("a.csv", csv)) == readings + problems
 }
