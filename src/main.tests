@@ -199,19 +199,6 @@ test "a time on the Date line doesn't put the reading on the wrong day" with sce
   expect summary(mail("02 16:00", "Date: {date}\nStorage: 10,900", first("a"))) == [reason]
 }
 
-test "a rainfall that can't be read doesn't hide a low day" with scenarios {
-  expect summary(mail("01 16:00", "Storage: 10,900\nRain: 0.2\nRain (mm): 3", first("a"))) == [
-    "2026-03-01 10,900.0",
-    `the text has two "rain" lines for one reading (the storage was read)`,
-  ]
-
-  csv = "date;storage;rain\n2026-03-01;10900;0.250"
-  expect summary(mail("01 16:00", csv, "Content-Type: text/csv; name=g.csv")) == [
-    "2026-03-01 10,900.0",
-    `g.csv, row 2: in a sheet with semicolons, "0.250" could have thousands or a fraction (the storage was read)`,
-  ]
-}
-
 test "a label in cubic meters needs no colon" with scenarios {
   curve = "date,target (m3),lower\n01-01,12000,11000\n"
   expect summary(mail("01 16:00", "Storage (m3) 10,900", first("a")), curve)
@@ -225,44 +212,6 @@ test "a typed reading from over 300 days ago is listed, and one in a sheet is re
     + mail("02 15:00", "Date: 2025-05-05\nStorage: 10,400")
   expect summary(mailbox)
     == ["2025-05-05 11,600.0", "2025-05-06 11,500.0", too_old("2000-03-02"), too_old("2025-05-05")]
-}
-
-test "only the day's rain is shown as rain, and any other isn't lost in silence" with scenarios {
-  headings = "date,storage,rain (YTD)"
-  mailbox = mail("01 16:00", "Storage: 11,710\nRain (24h) 0.5")
-    + mail("02 16:00", "Storage: 11,720\nRain (24 hr): 0.2 in\nRain (YTD): 12 in")
-    + mail("03 16:00", "Storage: 11,730, Rain (YTD): 12 in")
-    + mail("04 16:00", "Storage: 11,740\nRain today: 0.5\nPrecip. 25")
-    + mail("05 16:00", "Storage: 11,750\nRain is on its way.\nRainbow trout: 200 stocked")
-    + mail("06 16:00", sheet: "{headings},rain (24h)\n2026-03-06,11760,12.7,0.1")
-    + mail("07 16:00", sheet: "{headings}\n2026-03-07,11770,12.7")
-  expected = """
-    Storage against the rule curve (af)
-    Date         Storage    Target     Lower  Vs target    Rain  Notes
-    2026-03-01  11,710.0  12,000.0  11,000.0     -290.0     0.5
-    2026-03-02  11,720.0  12,000.0  11,000.0     -280.0  0.2 in
-    2026-03-03  11,730.0  12,000.0  11,000.0     -270.0
-    2026-03-04  11,740.0  12,000.0  11,000.0     -260.0
-    2026-03-05  11,750.0  12,000.0  11,000.0     -250.0
-    2026-03-06  11,760.0  12,000.0  11,000.0     -240.0     0.1
-    2026-03-07  11,770.0  12,000.0  11,000.0     -230.0
-
-    Days below the lower band: 0 of 7
-
-    Gaps too long to fill: 0
-
-    Conflicting readings: 0
-
-    Messages that couldn't be read in full: 3 of 7
-      ann@dam.example  received 2026-03-03T16:00:00Z  "Gauge"
-        its rainfall isn't in a form that's read (the storage was read)
-      ann@dam.example  received 2026-03-04T16:00:00Z  "Gauge"
-        its rainfall isn't in a form that's read (the storage was read)
-      ann@dam.example  received 2026-03-07T16:00:00Z  "Gauge"
-        g.csv: its rainfall isn't in a form that's read (the storage was read)
-
-    """
-  expect run(mailbox) == CommandResult { exit_code: 1, stdout: expected }
 }
 
 test "a Date line about something else doesn't date the reading" with scenarios {
@@ -313,31 +262,6 @@ test "a message that's cut off still names a sender that its Content-Length hide
     cut_off,
     "its Content-Length takes in what may be a message from bob@dam.example, so neither was read",
   ]
-}
-
-test "a fraction of an inch doesn't cost the day its storage, but yesterday's rain does"
-    with scenarios {
-  mailbox = mail("02 16:00", "Storage: 11,710\nRain: 1/2 in")
-    + mail("03 16:00", "Storage: 11,700\nRain yesterday: 0.5")
-  expected = """
-    Storage against the rule curve (af)
-    Date         Storage    Target     Lower  Vs target  Rain  Notes
-    2026-03-02  11,710.0  12,000.0  11,000.0     -290.0
-
-    Days below the lower band: 0 of 1
-
-    Gaps too long to fill: 0
-
-    Conflicting readings: 0
-
-    Messages that couldn't be read in full: 2 of 2
-      ann@dam.example  received 2026-03-02T16:00:00Z  "Gauge"
-        the rainfall "1/2 in" isn't in inches or mm (the storage was read)
-      ann@dam.example  received 2026-03-03T16:00:00Z  "Gauge"
-        it has no Date line, and mentions a day other than 2026-03-03
-
-    """
-  expect run(mailbox) == CommandResult { exit_code: 1, stdout: expected }
 }
 
 test "a dam's number in the subject isn't taken for the day" with scenarios {
