@@ -1,3 +1,5 @@
+import server/scenarios { CommandResult }
+import ./helpers { first, mail, run, summary }
 import ./unreadable { Unreadable }
 
 fn field(value: Str) -> Field { Field { value } }
@@ -107,4 +109,35 @@ test "a Date label is read if its parentheses hold a pattern, and is otherwise p
       expect records(line.replace("#", start + other + end)).is_empty()
     }
   }
+}
+
+test "a figure may begin with a point" with scenarios {
+  mailbox = mail("01 16:00", "Storage 11,710\nRain .25")
+    + mail("02 16:00", "Storage 11,700; rain .5 in")
+    + mail("03 16:00", "Storage 11,690\nRain: .25")
+    + mail("04 16:00", "Storage 11,680\nRainfall (mm) .8")
+  expected = """
+    Storage against the rule curve (af)
+    Date         Storage    Target     Lower  Vs target    Rain  Notes
+    2026-03-01  11,710.0  12,000.0  11,000.0     -290.0    0.25
+    2026-03-02  11,700.0  12,000.0  11,000.0     -300.0  0.5 in
+    2026-03-03  11,690.0  12,000.0  11,000.0     -310.0    0.25
+    2026-03-04  11,680.0  12,000.0  11,000.0     -320.0  0.8 mm
+
+    Days below the lower band: 0 of 4
+
+    Gaps too long to fill: 0
+
+    Conflicting readings: 0
+
+    Messages that couldn't be read in full: 0 of 4
+
+    """
+  expect run(mailbox) == CommandResult { exit_code: 0, stdout: expected }
+}
+
+test "a label in cubic meters needs no colon" with scenarios {
+  curve = "date,target (m3),lower\n01-01,12000,11000\n"
+  expect summary(mail("01 16:00", "Storage (m3) 10,900", first("a")), curve)
+    == ["2026-03-01 10,900.0"]
 }
