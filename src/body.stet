@@ -85,12 +85,16 @@ pub fn has_unlabeled_rain(text: Str) -> Bool {
 pub fn without_rain_fractions(text: Str) -> Text {
   if not text.has('/') or not label.may_mention_rain(text) { return text }
 
-  text.replace("\u{a0}", " ")
-    .lines()
-    .map(
-      line => pieces_of(line).map(piece => without_rain_fraction(piece.text) + piece.mark).join("")
-    )
-    .join("\n")
+  var kept = ""
+  for at, line in text.replace("\u{a0}", " ").lines() {
+    if at > 0 { kept.push('\n') }
+    for piece in pieces_of(line) {
+      kept.add(without_rain_fraction(piece.text))
+      kept.add(piece.mark)
+    }
+  }
+
+  kept
 }
 
 fn without_rain_fraction(clause: Str) -> Text {
@@ -122,20 +126,32 @@ fn begins_with_inches(text: Str, is_proper_fraction: Bool) -> Bool {
 // `mark` is what ends the piece, so that the line can be put back as it was. The last has none.
 data Piece { text: Str, mark: Str }
 
-// Splits the line wherever a clause may begin, which is after a semicolon, or a comma and a space.
-fn pieces_of(line: Str) -> List<Piece> {
-  var pieces = List<Piece>(), start = 0
-  for at, byte in line.bytes {
-    if byte == ';' or (byte == ',' and line.get(at + 1) == ' ') {
-      end = if byte == ';' { at + 1 } else { at + 2 }
-      pieces.push(Piece { text: line[start..at], mark: line[at..end] })
-      start = end
-    }
-  }
+// Splits a line wherever a clause may begin, which is after a semicolon, or a comma and a space.
+// It goes a piece at a time, since most prose is given up after its first.
+type Pieces { line: Str, start: Size = 0 }
 
-  pieces.push(Piece { text: line[start..], mark: "" })
-  pieces
+Pieces is Iterator {
+  fn next(edit self) -> Piece? {
+    if @start > @line.size { return none }
+
+    start = @start
+    for at in start..@line.size {
+      size = match @line[at] {
+        ';' => 1
+        ',' if @line.get(at + 1) == ' ' => 2
+        else => continue
+      }
+
+      @start = at + size
+      return Piece { text: @line[start..at], mark: @line[at..at + size] }
+    }
+
+    @start = @line.size + 1
+    Piece { text: @line[start..], mark: "" }
+  }
 }
+
+fn pieces_of(line: Str) -> Pieces { Pieces { line } }
 
 // A piece goes with what's before it, unless it begins a new clause.
 fn clauses_on(line: Str) -> List<Clause> {
