@@ -1,7 +1,21 @@
 # rulecurve
 
-Reads dam operators' gauge emails from an exported mailbox, settles corrections, fills gaps of up to
-three days, and prints storage against a seasonal rule curve.
+rulecurve is a command for a water district's hydrologist, whose dam operators send their daily
+gauge readings by email. It reads an exported mailbox, and compares each day's storage with the
+reservoir's rule curve.
+
+A *rule curve* is the plan for how much water a reservoir should hold through the year. For each day
+it gives a target storage, and a *lower band* that the storage shouldn't fall below.
+
+If a day was sent more than once, the reading that was received last counts. A gap of up to three
+days is filled along a straight line, and a longer one stays empty and is reported. Any message that
+can't be read is listed with its sender and the reason. Some mistakes go unnoticed, so read the
+[limits](#limits) before you rely on a report.
+
+## Running it
+
+Build the program, and give it a mailbox and a curve. These commands run from the project's top
+folder:
 
     stet build -o tmp/rulecurve
     tmp/rulecurve example/gauges.mbox example/curve.csv
@@ -34,82 +48,68 @@ That prints:
       bob@dam.example  received 2026-03-05T17:12:55Z  "Gauge"
         the storage "78%" is in "%", but the curve is in "af"
 
+Here Ann's correction for 1 March replaced her first figure, and the storage was below the band for
+three days. Bob sent a percentage on 5 March, so his message is listed and the exit code is 1.
+
+There are three options:
+
+- `--dates month-first` or `--dates day-first` says how to read a date such as 3/4/2026.
+- `--edits FILE` applies your own [corrections](#correcting-the-record).
+- `--csv` prints a [sheet for charting](#charting-the-days) in place of the report.
+
 It exits with 0 if every message was read or dismissed, and with 1 if some weren't, there were none,
 or an edit matches nothing. It exits with 2 if the options or a file can't be used, and 3 if the
 report couldn't be written. A closed pipe ends it with 141.
 
 ## The curve
 
-A CSV file with a row for each point, in UTF-8, UTF-16 or Windows-1252. The target's heading names
-the unit of storage. Between points, and across the new year, the target and the lower band follow
-straight lines. A day with a dash, such as 03-01, has its month first. With `--dates day-first`, one
-that could mean two different days refuses the curve. "1 Mar" always works.
+The curve is a CSV file with a row for each point. The target's heading names the unit of storage.
 
     date,target (af),lower
     01-01,11000,9500
     03-01,12500,11800
 
-Among commas, a figure with a comma of its own needs quotes. The curve is refused if a lower band
-and the next cell together make a figure of no more than the row's target, as in
-`03-01,12500,11,800`. So it is if a target or a lower band is three digits that begin with 0, as in
-`01-01,12,000,11,000`.
+Between points, and across the new year, the target and the lower band follow straight lines. A day
+with a dash, such as 03-01, has its month first. With `--dates day-first`, one that could mean two
+different days refuses the curve. "1 Mar" always works.
+
+The file may be in UTF-8, UTF-16 or Windows-1252. Among commas, a figure with a comma of its own
+needs quotes, as in `"11,800"`. A mistake in any row, such as a lower band above the target, refuses
+the whole curve.
 
 ## The mail
 
-The mailbox is an mbox file about one reservoir. A message may have lines like these, for one day or
-for several. Only the storage is needed.
+The mailbox is an mbox file about one reservoir. An operator may type a reading, or attach a sheet.
+
+**A typed reading** has lines like these, for one day or for several. Only the storage is needed.
 
     Date: March 1, 2026
     Storage: 11,710 af
     Rain: 0.2 in
 
-A Date label may have a pattern of d, m, y and punctuation in parentheses, such as (yyyy-mm-dd),
-which is ignored. With anything else there, it isn't a Date line.
-
 Without a Date line, the day is the date in the subject, or else the day that the message was sent.
-Such a message is listed if it seems to mention another day, as with "yesterday", 3/1, 3-1-26 or
-3.1.26. The fraction in "Rain: 1/2 in" isn't a day. That rainfall is listed, and the storage counts.
 
-In a subject, a bare number before a month's name, a space and a year isn't a day if it follows "#",
-or if a comma, a colon, a parenthesis or a spaced dash parts it from the month. So "Dam 2 - March
-2026" is read as "Dam - March 2026". "Dam 2 March 2026" and "2 - Mar - 2026" are dates.
+**An attached sheet** is a .csv or .tsv file with the columns `date`, `storage` and, optionally,
+`rain`. A row with no storage is skipped, as a blank day or a footer. A bad row is listed, and the
+other rows count. A workbook (.xlsx, .xls or .ods) is listed, with a request for CSV.
 
-A typed reading for a day more than 300 days before its receipt is listed and not used, since its
-year may be wrong. Older records have to come in a sheet.
+**A correction** is just the day's reading sent again, best with a Date line. Quoted, forwarded and
+struck-out text isn't read, so the old figure may stay in the message.
 
-A reply could be a correction or a new reading, so one that names no day counts only if the message
-that it answers gave a reading for the day the reply was sent, and for no other. That message may be
-such a reply too, and may stand anywhere in the mailbox. Otherwise the reply is listed, and its
-typed reading isn't used. A reply is a message with an In-Reply-To header, or whose subject begins
-with "Re:" in any case.
+A storage with no unit is taken to be in the curve's. Rainfall is in inches or mm, and is only
+shown. If it can't be read, the message is listed and its storage still counts.
 
-Quoted text isn't read. A line that ends in "wrote:" marks a quotation. So does one that begins with
-two or more dashes and ends with "wrote" and two or more dashes, and one that has "wrote on" and a
-later digit and ends in a colon. A "From:" line ends the sender's text in a reply, and under a
-subject that begins with "Fwd:" or "Fw:" in any case. Such a subject doesn't make a message a reply.
+These are the usual reasons for a reading to be listed and not used:
 
-Struck-out text isn't read either. If a message has both a plain and an HTML version, the HTML is
-read if it has any struck-out text, and otherwise the plain one is.
+- Its storage is in another unit than the curve's.
+- Its date could mean two days, as 3/4/2026 does without `--dates`.
+- It has no Date line, and seems to mention another day, as with "yesterday" or 3/1.
+- It's in a reply that names no day, which could be a correction or a new reading. That only counts
+  if the message that it answers gave a reading for the day the reply was sent, and for no other.
+- It's typed, and its day is more than 300 days before its receipt, so its year may be wrong. Older
+  records have to come in a sheet.
+- Its storage may have been split at its comma, as in the row `2026-03-01,11,710`.
 
-A message may also have attached .csv or .tsv sheets, with the columns `date`, `storage` and,
-optionally, `rain`. Excel workbooks aren't read. In a sheet with commas, a row such as
-`2026-03-01,11,710` is listed if the storage and the next cell together make a storage of no more
-than twice the curve's highest target.
-
-A row with no storage is skipped, as a blank day or a footer. But it's listed if its first cell,
-split at its commas, its semicolons or its tabs, makes a row that would have given a reading, as
-`2026-03-02;9000` does among commas. It isn't used, and the other rows count.
-
-A rain label may have inches or mm in parentheses, or else `24h`, `24 hr` or `24 hours`. Any other
-heading that begins with rain, rainfall, precip or precipitation, such as "Rain (YTD)", isn't the
-day's rain. Nor is a typed line or clause that begins so and has a digit, such as "Rain today: 0.5".
-It's listed if that sheet or text gave a reading and has no proper rain label. The storage counts.
-
-If the mailbox's last line has no line end, its last message is listed and not read, since the
-export may have been cut off.
-
-A date such as 3/4/2026 is refused unless you pass `--dates month-first` or `--dates day-first`. A
-storage with no unit is taken to be in the curve's, and one in another unit is refused.
 [NOTES.md](NOTES.md) has the finer rules.
 
 ## Correcting the record
@@ -180,40 +180,94 @@ lists them. To see the conflicting readings, run it without `--csv`.
 
 ## Limits
 
-- A message that isn't a reply, and names no day in a form that's noticed, is taken for the day it
-  was sent.
-- A dam's number is still taken for the day in "Dam 2 March 2026", "Dam 2-March 2026" and "Dam 2 -
-  March, 2026". A true day is lost in "2, March 2026" and "March 2 (March 2026)", so that reading
-  is taken for the day it was sent.
+Unless it says otherwise, each of these goes wrong with no warning. Where a wrong reading replaces a
+right one, the report shows a conflict, but `--csv` doesn't.
+
+**In the options**
+
+- If `--edits` is given twice, the first file is ignored.
+
+**In the mailbox**
+
+- An exporter may put its own times on the "From " lines. They're believed, so a correction can lose
+  to the reading that it corrects.
+- "From root" has neither a time nor an address, so what follows it is taken for part of the message
+  before.
+- An export that's cut off exactly at the end of a line may not be noticed.
+
+**In a typed reading**
+
+- A wrapped sentence is read as a reading if one of its lines begins like one, as "storage: 12,400."
+  does under "Last year's peak". A line that's wrapped after "Rain:" loses its rainfall.
+- A unit on a line of its own, as in "Unit: ML", is ignored, so the storage is taken to be in the
+  curve's unit.
+- A wrong date within the 300 days is believed.
+- The same rainfall is shown as a conflict if one message has "Rain (in.)" and the other "in".
+
+**In a message with no Date line**
+
+- Unless it's a reply, it's taken for the day it was sent if its day isn't noticed. That's so of
+  "01MAR2026", "Gauge-3/1", "Weds" and "last night". It's also so of "6 March, 7 am" in a message of
+  7 March, where the number on the month's other side is the day it was sent.
+- In a subject, a dam's number is taken for the day in "Dam 2 March 2026", "Dam 2-March 2026" and
+  "Dam 2 - March, 2026". A true day is lost in "2, March 2026" and "March 2 (March 2026)", so that
+  reading is taken for the day it was sent.
+- The subject "Water year 2026, 2/3" means 3 February, even with `--dates day-first`.
+
+**In a reply or a forward**
+
 - Only English marks of a quotation are known. Under Outlook's "Von:" or "De :", a quoted figure is
-  read as new, and can undo a correction. The report shows the conflict.
+  read as new, and can undo a correction.
 - So is a figure under "Ann wrote on Monday:", under a line with dashes or "wrote on" that's wrapped
   in two, or under a lone "From:" line if the subject begins "[Dam] Fwd:". A sheet that's attached
   to a forward is read as new too.
 - An operator's own "Here is what I wrote on page 2:" hides what's under it, and so does "From:
   staff gauge" in a forward. The message is only listed if that leaves it with no reading.
-- Text is only seen to be struck out by an HTML tag or its own style, so not by a style sheet's
-  class, nor by ~~ in plain text. Once the HTML version is chosen, nothing in the plain one is read,
-  and only the HTML's own marks of a quotation count. A struck-out paragraph with no end tag hides
-  all that follows it, and a struck-out line break joins two lines.
-- "From root" isn't a separator, since it has neither a time nor an address. What follows it is
-  taken for part of the message before, and isn't listed on its own.
-- The rules about 300 days and about commas won't catch every slip. A wrong date within the 300
-  days is believed, as is a wrong year in a sheet. So is the first half of a split storage, if the
-  whole is over twice the highest target.
-- A curve's split figure is missed if the row still looks like a small reservoir's. Under spare
-  columns, `01-01,500,100,400,000` is a target of 500 and a lower band of 100. A split lower band is
-  also missed if the whole is above its target, as in `01-01,12500,13,800`.
-- A curve that's right may be refused. A lower band of 9 is, under a target of 12500 and before a
-  cell of 800. Putting another column between them settles it.
-- In an attached sheet, a comma in a column before the storage can shift the storage unnoticed.
-  Under `date,elevation,storage,note`, the row `2026-03-01,1,204,11710` gives a storage of 204.
-- A row that isn't split into cells is skipped in silence if it wouldn't have given a reading, as
-  with `2026-03-02;78%` or `"2026-03-02,9,000"`. So is one with another mark, as in
-  `2026-03-02 9000`. Only a row's first cell is tried.
-- An export that's cut off exactly at the end of a line may not be noticed.
-- In the edits, a column such as "Rain (cm)" or "Rain (YTD)" is ignored like any other. An entry
-  under it has no rainfall, and nothing says so.
+
+**In HTML mail**
+
+- Text is only seen to be struck out or hidden by its own tag or attributes, so not by a style
+  sheet's class, nor by ~~ in plain text.
+- Struck-out text has the HTML version read in place of the plain one. Nothing in the plain one is
+  then read, and only the HTML's own marks of a quotation count.
+- A struck-out paragraph with no end tag hides the readings after it. A struck-out line break joins
+  two lines, which can lose the second.
+- A footnote's digit joins the figure if a style raises it, or hides it by `font-size:0` or
+  `opacity:0`, so 11710 can become 117,101. So does a raised digit just before the figure.
+
+**In any sheet, including the curve and the edits**
+
+- A lone `"` as a ditto mark in two rows makes one cell of all that's between them, so the second
+  row is lost.
+- In the curve or an attached sheet, rows above the headings are dropped, as they may be once the
+  sheet is sorted. In the curve, that can hide days below the band.
+
+**In an attached sheet**
+
+- If a `--csv` sheet is mailed in, its interpolated days count as measured, and can replace true
+  readings.
+- A unit in its own column, or in the sheet's title, is ignored, so the storage is taken to be in
+  the curve's unit.
+- A wrong year is believed.
+- The first half of a storage that's split at its comma is believed if the whole is over twice the
+  highest target. A comma in an earlier column can shift the storage too. Under
+  `date,elevation,storage,note`, the row `2026-03-01,1,204,11710` gives a storage of 204.
+- A row that isn't split into cells is skipped if it wouldn't have given a reading, as with
+  `2026-03-02;78%` or `"2026-03-02,9,000"`. So is one with another mark, as in `2026-03-02 9000`.
+
+**In the curve**
+
+- A figure that's split at its comma is missed if the row still looks like a small reservoir's.
+  Under spare columns, `01-01,500,100,400,000` is a target of 500 and a lower band of 100. A split
+  lower band is also missed if the whole is above its target, as in `01-01,12500,13,800`.
+- A curve that's right may be refused for a comma. A lower band of 9 is, under a target of 12500 and
+  before a cell of 800. Putting another column between them settles it.
+- A unit that the program doesn't know loses its capitals, so Mm³ is shown as mm³.
+
+**In the edits**
+
+- A column such as "Rain (cm)" or "Rain (YTD)" is ignored like any other, so an entry under it has
+  no rainfall.
 
 ## What's proved, and what's tested
 
@@ -221,7 +275,6 @@ The proofs begin once the files have been read. **Getting the right dates, figur
 receipt times out of the mail, the curve and the edits is only tested.** So is telling a sender's
 own text from what's quoted or struck out, and choosing between the plain and HTML versions. A
 message that gives one reading may have another that's missed, with no warning.
-[REVIEWS.md](REVIEWS.md) has the known cases.
 
 The rules below are proved for any readings, curve and edits, except where they say "only tested".
 
@@ -299,3 +352,17 @@ plain model, without edits and with 30,000. Its 41,000 messages take the program
 either way. So does the thread of 40,000 replies in test/long_thread.py, and the longest sheet, from
 1900 to 9999, in test/long_gap.py. test/long_names.py checks that very long names don't swell the
 report.
+
+## Working on it
+
+`stet test` runs the tests, `stet test --scripts` also runs those in test/, and `stet prove` proves
+the claims. The code is in src/, where each module's first comment says what it's for:
+
+- `main` reads the files and prints. `curve_file` and `edits_file` read their sheets.
+- `message` turns one email into an `Outcome`, by way of `envelope`, `attachments` and `typed`.
+- `replies` settles which replies count, and `edits` and `logbook` which reading counts for a day.
+- `series` fills the gaps, `spells` finds the days below the band, and `report` lays it all out.
+
+A rule's tests are beside its module, as `commas.tests` is beside `commas.stet`. Those of rainfall
+are in `rain.tests`, the slow models are in src/models/, and the shared helpers are in
+`helpers.tests`.
